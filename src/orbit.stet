@@ -1,0 +1,82 @@
+// The arithmetic of the fractals, and the plain loop that defines a point's escape count.
+
+// A point has escaped once it's farther than this from 0. A radius of 2 would give the same set,
+// but a large one lets the colors blend smoothly from one count to the next.
+const escape_radius = 256.0
+pub const escape_norm = escape_radius * escape_radius
+
+// A complex number.
+pub data Point { re: F64, im: F64 }
+
+// Returns the square of the distance from 0.
+pub inline fn Point.norm(self) -> F64 { @re.mul_add(@re, @im * @im) }
+
+// This is false for a point that has overflowed to infinity or NaN.
+pub inline fn Point.is_inside(self) -> Bool { @norm() <= escape_norm }
+
+// One round of squaring and adding. Every loop calls this, so that they all round alike.
+pub inline fn step(z: Point, c: Point) -> Point {
+  Point {
+    re: z.re.mul_add(z.re, (-z.im).mul_add(z.im, c.re)),
+    im: (z.re + z.re).mul_add(z.im, c.im),
+  }
+}
+
+// A point that has reached `z` after `count` steps, each of which added `c`.
+pub data Orbit { z: Point, c: Point, count: Size = 0 }
+
+pub fn Orbit.has_escaped(self) -> Bool { not @z.is_inside() }
+
+pub type Fractal = mandelbrot | julia(Point)
+
+pub fn Fractal.start(self, point: Point) -> Orbit {
+  match self {
+    :mandelbrot => Orbit { z: Point { re: 0.0, im: 0.0 }, c: point }
+    :julia(c) => Orbit { z: point, c }
+  }
+}
+
+spec fn orbit_at_limit(orbit: Orbit, limit: Size) -> Orbit {
+  decreases limit - orbit.count
+
+  if orbit.count >= limit or orbit.has_escaped() { return orbit }
+  orbit_at_limit(Orbit { z: step(orbit.z, orbit.c), c: orbit.c, count: orbit.count + 1 }, limit)
+}
+
+// The plain loop. It takes steps until the orbit escapes or its count reaches the limit.
+pub fn Orbit.advanced(self, limit: Size) -> Orbit {
+  claim identical(result, orbit_at_limit(self, limit))
+  claim result.has_escaped() or result.count >= limit
+  claim @count <= result.count <= max(@count, limit)
+
+  var orbit = self
+  while orbit.count < limit and not orbit.has_escaped() {
+    invariant identical(orbit_at_limit(orbit, limit), orbit_at_limit(self, limit))
+
+    orbit.z = step(orbit.z, orbit.c)
+    orbit.count += 1
+  }
+
+  orbit
+}
+
+pub proof fn resuming_equals_starting_over(orbit: Orbit, low: Size, high: Size) {
+  require low <= high
+  claim identical(orbit.advanced(low).advanced(high), orbit.advanced(high))
+
+  limits_compose(orbit, low, high)
+}
+
+proof fn limits_compose(orbit: Orbit, low: Size, high: Size) {
+  require low <= high
+  claim identical(orbit_at_limit(orbit_at_limit(orbit, low), high), orbit_at_limit(orbit, high))
+  decreases low - orbit.count
+
+  if orbit.count < low and not orbit.has_escaped() {
+    limits_compose(
+      Orbit { z: step(orbit.z, orbit.c), c: orbit.c, count: orbit.count + 1 },
+      low,
+      high,
+    )
+  }
+}
