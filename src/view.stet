@@ -1,0 +1,70 @@
+// Which point each pixel stands for, and how deep a zoom can go before 64-bit floats give out.
+import ./orbit { Point }
+
+// At a zoom of 1, the picture's shorter side spans this much, which shows a whole fractal.
+const full_span = 3.0
+
+// Two units in the last place of a float near 1. Pixels that are closer would be unevenly spaced.
+const resolution = 4.5e-16
+
+// This keeps the coordinates of a picture that's zoomed far out from overflowing.
+const widest_spacing = 1e30
+
+// A width or a height in pixels. The upper limit is the PNG format's.
+pub type Side = Int where 1 <= it < 1 << 31
+
+pub type Refusal = too_deep(deepest_zoom: F64) | too_wide
+
+pub type View {
+  pub readonly center: Point,
+  pub readonly spacing: F64,  // The distance between neighboring pixels.
+  pub readonly width: Side,
+  pub readonly height: Side,
+}
+  claim is_resolved(@center, @spacing) and @spacing <= widest_spacing
+
+// Orbits pass through numbers near 1 wherever they start, so a center near 0 allows no finer step.
+fn is_resolved(center: Point, spacing: F64) -> Bool {
+  spacing >= resolution
+    and spacing >= resolution * center.re.abs()
+    and spacing >= resolution * center.im.abs()
+}
+
+pub fn View.new(center: Point, zoom: F64, width: Side, height: Side) -> View {
+  claim if center.re.abs() <= 2.0
+      and center.im.abs() <= 2.0
+      and 0.001 <= zoom <= 1e10
+      and min(width, height) <= 100_000 {
+    succeeds
+  }
+
+  unzoomed_spacing = full_span / F64(min(width, height))
+  spacing = unzoomed_spacing / zoom
+  if spacing > widest_spacing { fail Refusal.too_wide }
+  if not is_resolved(center, spacing) {
+    scale = center.re.abs().max_ignoring_nan(center.im.abs()).max_ignoring_nan(1.0)
+    fail Refusal.too_deep(unzoomed_spacing / (resolution * scale))
+  }
+
+  View { center, spacing, width, height }
+}
+
+fn offset(position: F64, side: Side, spacing: F64) -> F64 { (position - F64(side) / 2.0) * spacing }
+
+// Returns the point that's `x` pixels to the right of the top left corner, and `y` below it.
+pub fn View.point_at(self, x: F64, y: F64) -> Point {
+  Point {
+    re: @center.re + offset(x, @width, @spacing),
+    im: @center.im - offset(y, @height, @spacing),
+  }
+}
+
+pub fn View.pixel_center(self, x: Int, y: Int) -> Point { @point_at(F64(x) + 0.5, F64(y) + 0.5) }
+
+pub proof fn neighbors_are_apart(view: View, x: Size, y: Size) {
+  require x < view.width, y < view.height
+  claim view.pixel_center(x, y).re < view.pixel_center(x + 1, y).re
+  claim view.pixel_center(x, y).im > view.pixel_center(x, y + 1).im
+
+  prove view.center.re.abs() <= 1e46 and view.center.im.abs() <= 1e46
+}
