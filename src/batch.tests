@@ -1,0 +1,82 @@
+import ./view { View }
+
+// Places where orbits take very different times.
+table Place       | re: F64            | im: F64          | zoom: F64 {
+  whole_set       | -0.6               | 0.0              | 1.0
+  far_outside     | 2.0                | 2.0              | 10.0
+  deep_inside     | -0.1               | 0.1              | 30.0
+  seahorse_valley | -0.75              | 0.1              | 60.0
+  spiral          | -0.743643887037151 | 0.13182590420533 | 1e9
+}
+
+fn grid(center: Point, zoom: F64) -> List<Point> {
+  view = View(center, zoom, 9, 9)
+  List.filled_by(81, i => view.pixel_center(i % 9, i / 9))
+}
+
+fn Place.points(self) -> List<Point> { grid(Point { re: @re, im: @im }, @zoom) }
+
+fn Batch.counts(self) -> List<Int?> { @escapes.map(escape => escape?.count) }
+
+// The model. It shares no code with the program.
+fn plain_count(fractal: Fractal, point: Point, limit: Int) -> Int? {
+  var x = 0.0, y = 0.0, a = point.re, b = point.im
+  if fractal is :julia(c) { (x, y, a, b) = (point.re, point.im, c.re, c.im) }
+  for count in 0..=limit {
+    if x.mul_add(x, y * y) > 65_536.0 { return count }
+    (x, y) = (x.mul_add(x, y.mul_add(-y, a)), (2.0 * x).mul_add(y, b))
+  }
+
+  none
+}
+
+type SmallLimit = Int where 1 <= it <= 2000
+
+test "resuming gives the counts of a fresh start, and of a plain loop" (
+  place: Place,
+  is_julia: Bool,
+  limits: [SmallLimit; 3],
+) {
+  fractal: Fractal = if is_julia { :julia(Point { re: -0.123, im: 0.745 }) } else { :mandelbrot }
+  points = place.points()
+  rising = limits.sorted()
+  var batch = Batch(fractal, points, rising[0])
+  for limit in rising {
+    batch.resume(limit)
+    expect batch.escapes == Batch(fractal, points, limit).escapes
+    expect batch.counts() == points.map(point => plain_count(fractal, point, limit))
+  }
+}
+
+fn settled(fractal: Fractal, points: [Point], max_limit: Limit) -> Batch {
+  var batch = Batch(fractal, points, 256)
+  batch.settle(max_limit)
+  batch
+}
+
+test "the limit stays low far outside the set, and deep inside it" {
+  expect settled(:mandelbrot, Place.far_outside.points(), 100_000).limit == 256
+  expect settled(:mandelbrot, Place.deep_inside.points(), 100_000).limit == 512
+}
+
+test "settling stops early, and finds what a much higher limit would" {
+  points = each(Place.all).points()
+  batch = settled(:mandelbrot, points, 50_000)
+  expect batch.is_settled() and batch.limit < 50_000
+  expect batch.counts() == points.map(point => plain_count(:mandelbrot, point, 50_000))
+}
+
+test "a long quiet spell doesn't settle a batch that has no trapped point" {
+  // Half of these points escape within 20 steps, and the rest take about 3,000.
+  barely_broken = Fractal.julia(Point { re: 0.250001, im: 0.0 })
+  points = grid(Point { re: 0.0, im: 0.0 }, 1.5)
+  expect Batch(barely_broken, points, 256).escapes == Batch(barely_broken, points, 1024).escapes
+  expect settled(barely_broken, points, 100_000).escapes.all(escape => escape is not none)
+}
+
+test "a batch that needs more than the highest limit stops there, unsettled" {
+  batch = settled(:mandelbrot, Place.spiral.points(), 700)
+  expect batch.limit == 700 and not batch.is_settled()
+}
+
+expect settled(:mandelbrot, [], 1000).limit == 256
