@@ -1,5 +1,7 @@
 // Slow decoders for the tests, written from the formats' specifications.
+import crc
 import cursor/low_bits { Reader }
+import ./color { Rgb }
 
 // Maps a code's length and value to its symbol.
 type Alphabet = Map<(Int, Int), Int>
@@ -91,4 +93,46 @@ pub fn inflate(stream: [u8]) -> List<u8> {
 
   expect bits.remaining() == 0 and stream.load_be32(stream.size - 4) == high * 65_536 + low
   out
+}
+
+pub data Image { width: Int, height: Int, pixels: List<Rgb> }
+
+pub fn decode_png(file: [u8]) -> Image {
+  expect file.starts_with([137, 80, 78, 71, 13, 10, 26, 10])
+  var at = 8, names = List<Text>(), stream = List<u8>()
+  while at < file.size {
+    end = at + 8 + Int(file.load_be32(at))
+    expect file.load_be32(end) == crc.crc32(0, file[at + 4..end])
+    names.push(file[at + 4..at + 8].utf8_lossy())
+    if names.last() == "IDAT" { stream.extend(file[at + 8..end]) }
+    at = end + 4
+  }
+
+  names.dedup()
+  expect names.join(" ") == "IHDR sRGB IDAT IEND" and file[24..29] == [8, 2, 0, 0, 0]
+  (width, height) = (Int(file.load_be32(16)), Int(file.load_be32(20)))
+  Image { width, height, pixels: unfilter(inflate(stream), width, height) }
+}
+
+fn unfilter(rows: [u8], width: Int, height: Int) -> List<Rgb> {
+  expect rows.size == height * (1 + 3 * width)
+  var pixels = List.filled(width * height, color.black)
+  for y in 0..height {
+    row = rows[y * (1 + 3 * width)..]
+    expect row[0] is 1 | 4
+    for i in 0..3 * width {
+      (at, channel) = (y * width + i / 3, i % 3)
+      a = if i >= 3 { Int(pixels[at - 1][channel]) } else { 0 }
+      b = if y > 0 { Int(pixels[at - width][channel]) } else { 0 }
+      c = if i >= 3 and y > 0 { Int(pixels[at - width - 1][channel]) } else { 0 }
+      var guess = a
+      for other in [b, c] {
+        if row[0] == 4 and (a + b - c - other).abs() < (a + b - c - guess).abs() { guess = other }
+      }
+
+      pixels[at][channel] = u8.wrap(guess + row[1 + i])
+    }
+  }
+
+  pixels
 }
