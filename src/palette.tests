@@ -1,0 +1,46 @@
+import ./orbit { Fractal, Point }
+
+test "presets and lists of colors are read" {
+  expect parse_stops(each(Preset.all).name) is not none
+  expect parse_stops("red, #00f") == [colors.rgb(255, 0, 0), colors.rgb(0, 0, 255)]
+}
+
+test "anything else is refused" {
+  expect parse_stops(each("", "red", "red,", "red,bleu", "red,#00f8", "ocean,red")) is none
+}
+
+fn red_and_blue(density: F64, shift: F64) -> Palette {
+  Palette([colors.rgb(255, 0, 0), colors.rgb(0, 0, 255)], density, shift)
+}
+
+fn after(steps: Size) -> Escape { Escape { count: steps + 3, norm: 65_536.5 } }
+
+test "colors cycle through the stops, and the set is black" {
+  expect red_and_blue(1.0, 0.0).color_of(none) == [0, 0, 0]
+  expect red_and_blue(1.0, 0.0).color_of(after(0)) == [255, 0, 0]
+  expect red_and_blue(1.0, 0.0).color_of(after(36)) == [0, 0, 255]
+  expect red_and_blue(1.0, 0.0).color_of(after(144)) == [255, 0, 0]
+  expect red_and_blue(2.0, 0.0).color_of(after(9)) == [0, 0, 255]
+  expect red_and_blue(1.0, -2.5).color_of(after(0)) == [0, 0, 255]
+}
+
+test "any escape has a color" (escape: Escape, density: F64, shift: F64) {
+  expect red_and_blue(density, shift).color_of(escape) != color.black
+}
+
+test "the table is close to the logarithms, inside its range and beyond" {
+  for i in 0..1000 {
+    norm = 65_536.0 * 1.013.powi(i)
+    expect overshoot(norm).is_near(exact_overshoot(norm), 0.001)
+  }
+}
+
+test "the smooth count has no jumps" {
+  counts = List.filled_by(1000, i => {
+    orbit = Fractal.mandelbrot.start(Point { re: 0.4 + F64(i) / 1000.0, im: 0.0 }).advanced(100)
+    smooth_count(Escape { count: orbit.count, norm: orbit.z.norm() })
+  })
+
+  expect counts[0] - counts[999] > 4.0
+  for i in 1..1000 { expect 0.0 < counts[i - 1] - counts[i] < 0.05 }
+}
