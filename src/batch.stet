@@ -2,6 +2,10 @@
 import ./lanes
 import ./orbit { Fractal, Point }
 
+// Near the set, the limit rises to this many times the highest escape count. With 2 or 4, a picture
+// has a few stray black pixels.
+const patience = 8
+
 pub type Limit = Size where it >= 1
 
 pub data Escape {
@@ -49,11 +53,11 @@ fn Batch.resume(edit self, limit: Limit) {
   @open.retain(job => not job.is_trapped and not job.orbit.has_escaped())
 }
 
-// A batch is settled when no orbit is open, or when it's known to reach into the set and the
-// second half of its steps let nothing out. A quiet spell alone isn't enough: in a deep zoom, or a
-// Julia set that has only just broken apart, whole regions escape after thousands of quiet steps.
+// A batch is settled when no orbit is open, or when it's known to reach into the set and its last
+// escape was long ago. A quiet spell alone isn't enough: in a deep zoom, or a Julia set that has
+// only just broken apart, whole regions escape after thousands of quiet steps.
 pub fn Batch.is_settled(self) -> Bool {
-  @open.is_empty() or (@has_trapped_point and @highest_count <= @limit / 2)
+  @open.is_empty() or (@has_trapped_point and @highest_count <= @limit / patience)
 }
 
 // Doubles the limit until the batch is settled, or the limit is `max_limit`.

@@ -74,6 +74,13 @@ test "a long quiet spell doesn't settle a batch that has no trapped point" {
   expect settled(barely_broken, points, 100_000).escapes.all(escape => escape is not none)
 }
 
+test "a straggler that escapes four times later than the rest is found" {
+  view = View(Point { re: -0.4, im: 0.3 }, 1.2, 64, 16)
+  points = List.filled_by(64 * 16, i => view.pixel_center(i % 64, i / 64))
+  expect Batch(:mandelbrot, points, 512).highest_count <= 128
+  expect settled(:mandelbrot, points, 100_000).highest_count == 535
+}
+
 test "a batch that needs more than the highest limit stops there, unsettled" {
   batch = settled(:mandelbrot, Place.spiral.points(), 700)
   expect batch.limit == 700 and not batch.is_settled()
