@@ -1,0 +1,51 @@
+import ./batch { Escape }
+import ./decoding { Image, decode_png }
+import ./orbit { Fractal, Point }
+import ./palette { Palette }
+import ./view { Side, View }
+
+fn scene_of(fractal: Fractal, width: Side, height: Side) -> Scene {
+  stops = palette.parse_stops("ocean") else panic("ocean is a preset")
+  Scene {
+    fractal,
+    view: View(Point { re: -0.4, im: 0.3 }, 1.2, width, height),
+    palette: Palette(stops, 1.0, 0.0),
+    min_limit: 40,
+    max_limit: 40,
+  }
+}
+
+fn rendered(scene: Scene, wave_size: Size = tiles_per_wave) -> (Image, Effort) {
+  var file = List<u8>()
+  effort = write(scene, bytes => file.extend(bytes), wave_size)
+  (decode_png(file), effort)
+}
+
+fn plain_color(scene: Scene, x: F64, y: F64) -> Rgb {
+  orbit = scene.fractal.start(scene.view.point_at(x, y)).advanced(scene.max_limit)
+  if not orbit.has_escaped() { return color.black }
+  scene.palette.color_of(Escape { count: orbit.count, norm: orbit.z.norm() })
+}
+
+// The model draws a pixel at a time, with no tiles or lanes, and always to the highest limit.
+fn plain_image(scene: Scene) -> Image {
+  (width, height) = (scene.view.width, scene.view.height)
+  pixels = List.filled_by(width * height, i => plain_pixel(scene, F64(i % width), F64(i / width)))
+  Image { width, height, pixels }
+}
+
+fn plain_pixel(scene: Scene, x: F64, y: F64) -> Rgb { plain_color(scene, x + 0.5, y + 0.5) }
+
+test "the file holds the plain loop's picture, wherever tiles and waves end" {
+  (width, height, wave_size) = each((1, 1, 1), (64, 3, 1), (65, 66, 1), (130, 9, 2), (7, 129, 2))
+  scene = scene_of(each(Fractal.mandelbrot, :julia(Point { re: -0.8, im: 0.156 })), width, height)
+  expect rendered(scene, wave_size).0 == plain_image(scene)
+}
+
+test "only the tile that has the set in it is resumed" {
+  scene = Scene { ..scene_of(:mandelbrot, 192, 16), min_limit: 128, max_limit: 20_000 }
+  (image, effort) = rendered(scene)
+  expect image == plain_image(scene)
+  expect (effort.tiles, effort.resumed_tiles, effort.unsettled_tiles) == (3, 1, 0)
+  expect effort.highest_limit < 20_000
+}
