@@ -6,7 +6,8 @@ import ./orbit { Fractal, Point }
 // has a few stray black pixels.
 const patience = 8
 
-pub type Limit = Size where it >= 1
+// The upper end is the largest Size, which no run could reach.
+pub type Limit = Int where 1 <= it <= 1 << 56
 
 pub data Escape {
   count: Size,
