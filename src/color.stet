@@ -1,4 +1,45 @@
+// Pixels' colors, and how to compare and average them.
+import colors
+
 // A pixel's red, green and blue, in sRGB.
 pub type Rgb = [u8; 3]
 
 pub const black: Rgb = [0, 0, 0]
+
+// Returns the largest difference in any channel.
+pub inline fn difference(a: Rgb, b: Rgb) -> Int {
+  var largest = 0
+  for channel in 0..3 {
+    largest = max(largest, (Int(a[channel]) - Int(b[channel])).abs())
+  }
+
+  largest
+}
+
+// These convert between sRGB's levels and amounts of light.
+const full_light = 65_535
+
+const light_of_level: List<Int> =
+  List.filled_by(256, level => scaled(colors.srgb_to_linear(F64(level) / 255.0), full_light))
+
+const level_of_light: List<u8> = List.filled_by(
+  full_light + 1,
+  light => u8(scaled(colors.linear_to_srgb(F64(light) / F64(full_light)), 255)),
+)
+
+fn scaled(share: F64, full: Size) -> Int {
+  (share * F64(full)).round().to_int(0, full) else panic("a share is from 0 to 1")
+}
+
+// Averages the light, as an eye does. Averaging the levels would darken fine, bright detail.
+pub fn average(samples: [Rgb]) -> Rgb {
+  require samples.size > 0
+
+  var mean = black
+  for channel in 0..3 {
+    total = samples.sum(sample => light_of_level[sample[channel]])
+    mean[channel] = level_of_light[total / samples.size]
+  }
+
+  mean
+}

@@ -9,8 +9,9 @@ fn with_tool(commands: fn()) {
   scenarios.run(main, autostart: false, files: [("old.png", "an old picture")], commands)
 }
 
+// Smoothing is off unless the arguments turn it on.
 fn draw(arguments: Str) -> Image {
-  expect run_command("-o new.png {arguments}").exit_code == 0
+  expect run_command("-o new.png --smooth 1 {arguments}").exit_code == 0
   decode_png(read_file_bytes("new.png") else panic("nothing was written"))
 }
 
@@ -37,6 +38,12 @@ test "the palette, its shift and its density choose the colors" with scenarios {
     expect draw("-s 1x1 -c 99,0 -p red,blue").pixels == [[255, 0, 0]]
     expect draw("-s 1x1 -c 99,0 -p red,blue --shift 0.5").pixels == [[0, 0, 255]]
     expect draw("-s 1x1 -c 1,0 --density 2") != draw("-s 1x1 -c 1,0")
+  })
+}
+
+test "smoothing blends the pixels that are only partly in the set" with scenarios {
+  with_tool(() => {
+    expect outline(draw("-s 5x3 --julia 0,0 --smooth 4")) == "..... ..#.. ....."
   })
 }
 
@@ -76,6 +83,7 @@ test "a bad option is named, and nothing is written" with scenarios {
       "--size 0x9",
       "--size 9x2147483648",
       "--palette red",
+      "--smooth 0",
       "--max-limit 0",
       "--min-limit 9 --max-limit 8",
     ] {

@@ -3,7 +3,7 @@ import cli
 import ./batch { Limit }
 import ./orbit { Fractal, Point }
 import ./palette { Palette }
-import ./tile { Scene }
+import ./tile { GridSize, Scene }
 import ./view { Side, View }
 
 // Draws the Mandelbrot set, or a Julia set, as a PNG picture.
@@ -16,6 +16,7 @@ pub data Options {
   palette: PaletteText = "ocean",   // ocean, ember, aurora, orchid, ink, or a list: navy,#fc0
   density: Positive = 1.0,          // how fast the colors change
   shift: Finite = 0.0,              // where in the palette to start, from 0 to 1
+  smooth: GridSize = 3,             // sample pixels on an edge N by N times, where 1 is quickest
   min_limit: Limit?,                // the iteration limit that every tile starts with, or else 256
   max_limit: Limit = 1_000_000,     // the highest limit that a tile is resumed with
 } where (min_limit else 1) <= max_limit, "--min-limit is above --max-limit"
@@ -87,5 +88,6 @@ pub fn Options.scene(self) -> Scene {
     palette: Palette(stops, @density, @shift),
     min_limit: @min_limit else min(default_min_limit, @max_limit),
     max_limit: @max_limit,
+    grid_size: @smooth,
   }
 }

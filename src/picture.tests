@@ -12,6 +12,7 @@ fn scene_of(fractal: Fractal, width: Side, height: Side) -> Scene {
     palette: Palette(stops, 1.0, 0.0),
     min_limit: 40,
     max_limit: 40,
+    grid_size: 1,
   }
 }
 
@@ -34,7 +35,17 @@ fn plain_image(scene: Scene) -> Image {
   Image { width, height, pixels }
 }
 
-fn plain_pixel(scene: Scene, x: F64, y: F64) -> Rgb { plain_color(scene, x + 0.5, y + 0.5) }
+fn plain_pixel(scene: Scene, x: F64, y: F64) -> Rgb {
+  middle = plain_color(scene, x + 0.5, y + 0.5)
+  n = scene.grid_size
+  if n == 1 { return middle }
+
+  around = List.filled_by(9, i => plain_color(scene, x + F64(i % 3) - 0.5, y + F64(i / 3) - 0.5))
+  if around.all(neighbor => color.difference(neighbor, middle) <= 8) { return middle }
+  color.average(List.filled_by(n * n, i => {
+    plain_color(scene, x + (F64(i % n) + 0.5) / F64(n), y + (F64(i / n) + 0.5) / F64(n))
+  }))
+}
 
 test "the file holds the plain loop's picture, wherever tiles and waves end" {
   (width, height, wave_size) = each((1, 1, 1), (64, 3, 1), (65, 66, 1), (130, 9, 2), (7, 129, 2))
@@ -48,4 +59,12 @@ test "only the tile that has the set in it is resumed" {
   expect image == plain_image(scene)
   expect (effort.tiles, effort.resumed_tiles, effort.unsettled_tiles) == (3, 1, 0)
   expect effort.highest_limit < 20_000
+}
+
+test "edges are smoothed across tiles and batches, and nothing else changes" {
+  (width, height, grid_size) = each((1, 1, 3), (70, 67, 2), (30, 20, 3), (10, 9, 16))
+  scene = Scene { ..scene_of(:mandelbrot, width, height), grid_size }
+  image = rendered(scene).0
+  expect image == plain_image(scene)
+  expect image != plain_image(Scene { ..scene, grid_size: 1 })
 }

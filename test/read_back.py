@@ -49,7 +49,7 @@ def escapes(z, c, limit):
 
 def check_outline(arguments, center, start):
     # Python rounds each step differently, so the limit is too low for that to add up.
-    width, height, rows = draw(f"-s 200x150 --max-limit 40 {arguments}")
+    width, height, rows = draw(f"-s 200x150 --smooth 1 --max-limit 40 {arguments}")
     for y, row in enumerate(unfilter(width, rows)):
         for x in range(width):
             point = center + complex(x + 0.5 - width / 2, height / 2 - y - 0.5) * 3 / height
