@@ -6,6 +6,14 @@ import ./orbit { Fractal, Point }
 // has a few stray black pixels.
 const patience = 8
 
+// This many trapped orbits show that a batch reaches into the set. A few could be points with round
+// coordinates that land exactly on a cycle at its boundary.
+const min_trapped = 8
+
+// A Julia set's batch that's still quiet at this limit sends this many orbits ahead.
+const scouting_limit = 16_384
+const scout_count = 32
+
 // The upper end is the largest Size, which no run could reach.
 pub type Limit = Int where 1 <= it <= 1 << 56
 
@@ -18,8 +26,9 @@ pub type Batch {
   pub readonly escapes: List<Escape?>,  // One for each point, which is none if it hasn't escaped.
   pub readonly limit: Limit,
   open: List<lanes.Job>,  // The orbits that may still escape.
+  fractal: Fractal,
   highest_count: Size = 0,
-  has_trapped_point: Bool = false,
+  trapped_count: Size = 0,
 }
 
 pub fn Batch.new(fractal: Fractal, points: [Point], limit: Limit) -> Batch {
@@ -29,6 +38,7 @@ pub fn Batch.new(fractal: Fractal, points: [Point], limit: Limit) -> Batch {
     escapes: List.filled(points.size, none),
     limit,
     open: List.filled_by(points.size, id => lanes.Job { orbit: fractal.start(points[id]), id }),
+    fractal,
   }
 
   batch.resume(limit)
@@ -44,29 +54,54 @@ fn Batch.resume(edit self, limit: Limit) {
   lanes.advance(edit @open, limit)
   for job in @open {
     if job.is_trapped {
-      @has_trapped_point = true
+      @trapped_count += 1
     } else if job.orbit.has_escaped() {
       @escapes[job.id] = Escape { count: job.orbit.count, norm: job.orbit.z.norm() }
       @highest_count = max(@highest_count, job.orbit.count)
     }
   }
 
-  @open.retain(job => not job.is_trapped and not job.orbit.has_escaped())
+  @open.retain(is_open)
 }
+
+fn is_open(job: lanes.Job) -> Bool { not job.is_trapped and not job.orbit.has_escaped() }
+
+fn Batch.is_quiet(self) -> Bool { @highest_count <= @limit / patience }
 
 // A batch is settled when no orbit is open, or when it's known to reach into the set and its last
 // escape was long ago. A quiet spell alone isn't enough: in a deep zoom, or a Julia set that has
 // only just broken apart, whole regions escape after thousands of quiet steps.
 pub fn Batch.is_settled(self) -> Bool {
-  @open.is_empty() or (@has_trapped_point and @highest_count <= @limit / patience)
+  @open.is_empty() or (@trapped_count >= min_trapped and @is_quiet())
 }
 
-// Doubles the limit until the batch is settled, or the limit is `max_limit`.
+// Inside some Julia sets, such as that of -0.75, orbits neither escape nor repeat, so every black
+// pixel would run to the highest limit. A few scouts can find that out for the whole batch.
+fn Batch.is_worth_scouting(self) -> Bool {
+  @fractal is :julia(_) and @limit >= scouting_limit and @is_quiet() and @open.size > scout_count
+}
+
+fn Batch.scouts_stay_open(self, max_limit: Limit) -> Bool {
+  var scouts = List.filled_by(scout_count, i => @open[i * (@open.size - 1) / (scout_count - 1)])
+  lanes.advance(edit scouts, max_limit)
+  scouts.all(is_open)
+}
+
+// Doubles the limit until the batch is settled. It gives up at `max_limit`, or if scouts find
+// nothing on the way there.
 pub fn Batch.settle(edit self, max_limit: Limit) {
   require @limit <= max_limit
   claim old @limit <= @limit <= max_limit
-  claim @is_settled() or @limit == max_limit
+  claim @is_settled() or @limit == max_limit or @is_worth_scouting()
   claim if (old self).is_settled() { identical(self, old self) }
 
-  while @limit < max_limit and not @is_settled() { @resume(min(2 * @limit, max_limit)) }
+  var has_scouted = false
+  while @limit < max_limit and not @is_settled() {
+    if not has_scouted and @is_worth_scouting() {
+      if @scouts_stay_open(max_limit) { return }
+      has_scouted = true
+    }
+
+    @resume(min(2 * @limit, max_limit))
+  }
 }

@@ -81,6 +81,26 @@ test "a straggler that escapes four times later than the rest is found" {
   expect settled(:mandelbrot, points, 100_000).highest_count == 535
 }
 
+test "one pixel that sits exactly on a fixed point doesn't settle a batch" {
+  cauliflower = Fractal.julia(Point { re: 0.25, im: 0.0 })
+  points = grid(Point { re: 0.5, im: 0.0 }, 1000.0)
+  expect Batch(cauliflower, points, 256).trapped_count == 1
+  expect settled(cauliflower, points, 4000).counts()
+    == points.map(point => plain_count(cauliflower, point, 4000))
+}
+
+test "scouts stop a batch whose orbits neither escape nor repeat" {
+  cauliflower = Fractal.julia(Point { re: 0.25, im: 0.0 })
+  batch = settled(cauliflower, grid(Point { re: 0.0, im: 0.0 }, 2.0), 50_000)
+  expect batch.limit == scouting_limit and not batch.is_settled()
+}
+
+test "scouts don't stop a batch whose orbits escape late" {
+  barely_broken = Fractal.julia(Point { re: 0.25000001, im: 0.0 })
+  batch = settled(barely_broken, grid(Point { re: 0.0, im: 0.0 }, 2.0), 70_000)
+  expect batch.highest_count > scouting_limit and batch.escapes.all(escape => escape is not none)
+}
+
 test "a batch that needs more than the highest limit stops there, unsettled" {
   batch = settled(:mandelbrot, Place.spiral.points(), 700)
   expect batch.limit == 700 and not batch.is_settled()

@@ -44,7 +44,6 @@ pub fn Effort.add(edit self, other: Effort) {
 
 pub fn Scene.settled_batch(self, points: [Point]) -> Batch {
   claim @min_limit <= result.limit <= @max_limit
-  claim result.is_settled() or result.limit == @max_limit
 
   var batch = Batch(@fractal, points, @min_limit)
   batch.settle(@max_limit)
