@@ -2,6 +2,7 @@
 import cli
 import io
 import system
+import ./blur
 import ./options { Options }
 import ./picture
 import ./tile { Effort }
@@ -18,6 +19,9 @@ fn explain(refusal: Refusal) -> Text {
     :too_deep(deepest_zoom) =>
       "this zoom is too deep to tell neighboring pixels apart. At this center and size, "
         + "64-bit floats reach a zoom of about {two_digits(deepest_zoom * 0.999)}"
+    :orbits_merge =>
+      "this zoom is too deep to tell neighboring pixels apart. In this part of the Julia set, "
+        + "rounding merges their orbits"
     :too_wide => "this zoom is too far out to compute"
   }
 }
@@ -38,7 +42,7 @@ fn report(exit_code: u8, message: Str) -> u8 {
 
 fn main() -> u8 {
   // A zoom that's refused writes nothing.
-  claim before io.save_or_print(_, _) { View.new returned _ }
+  claim before io.save_or_print(_, _) { View.new returned _ and blur.merges_pixels returned false }
 
   options = cli.read<Options>("fractal") catch e { return cli.report(e) }
   scene = options.scene() catch refusal { return report(2, explain(refusal)) }

@@ -73,6 +73,18 @@ test "a zoom that's too deep is refused, and the one that's suggested isn't" wit
   })
 }
 
+test "a zoom at which a Julia set's orbits merge is refused" with scenarios {
+  with_tool(() => {
+    expect run_command("-o old.png --julia 0,1 -z 1e8") == CommandResult {
+      exit_code: 2,
+      stderr: "fractal: this zoom is too deep to tell neighboring pixels apart. "
+        + "In this part of the Julia set, rounding merges their orbits\n",
+    }
+
+    expect read_file("old.png") == "an old picture"
+  })
+}
+
 test "a bad option is named, and nothing is written" with scenarios {
   with_tool(() => {
     for bad in [

@@ -1,10 +1,11 @@
 // The command line, and the scene that it asks for.
 import cli
 import ./batch { Limit }
+import ./blur
 import ./orbit { Fractal, Point }
 import ./palette { Palette }
 import ./tile { GridSize, Scene }
-import ./view { Side, View }
+import ./view { Refusal, Side, View }
 
 // Draws the Mandelbrot set, or a Julia set, as a PNG picture.
 pub data Options {
@@ -82,7 +83,7 @@ fn default_center(fractal: Fractal) -> Point {
 pub fn Options.scene(self) -> Scene {
   fractal: Fractal = if @julia is some(constant) { :julia(constant.point) } else { :mandelbrot }
   stops = palette.parse_stops(@palette) else panic("a PaletteText always parses")
-  Scene {
+  scene = Scene {
     fractal,
     view: View(@center?.point else default_center(fractal), @zoom, @size.width, @size.height),
     palette: Palette(stops, @density, @shift),
@@ -90,4 +91,7 @@ pub fn Options.scene(self) -> Scene {
     max_limit: @max_limit,
     grid_size: @smooth,
   }
+
+  if blur.merges_pixels(fractal, scene.view, @max_limit) { fail Refusal.orbits_merge }
+  scene
 }

@@ -13,7 +13,8 @@ const widest_spacing = 1e30
 // A width or a height in pixels. The upper limit is the PNG format's.
 pub type Side = Int where 1 <= it < 1 << 31
 
-pub type Refusal = too_deep(deepest_zoom: F64) | too_wide
+// Why a zoom can't be drawn. blur.stet finds out whether orbits merge.
+pub type Refusal = too_deep(deepest_zoom: F64) | orbits_merge | too_wide
 
 pub type View {
   pub readonly center: Point,
