@@ -67,7 +67,7 @@ test "settling stops early, and finds what a much higher limit would" {
 }
 
 test "a long quiet spell doesn't settle a batch that has no trapped point" {
-  // Half of these points escape within 20 steps, and the rest take about 3,000.
+  // Some of these points escape at once, and the rest take thousands of steps.
   barely_broken = Fractal.julia(Point { re: 0.250001, im: 0.0 })
   points = grid(Point { re: 0.0, im: 0.0 }, 1.5)
   expect Batch(barely_broken, points, 256).escapes == Batch(barely_broken, points, 1024).escapes

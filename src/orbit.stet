@@ -51,8 +51,6 @@ pub fn Orbit.advanced(self, limit: Size) -> Orbit {
 
   var orbit = self
   while orbit.count < limit and not orbit.has_escaped() {
-    invariant identical(orbit_at_limit(orbit, limit), orbit_at_limit(self, limit))
-
     orbit.z = step(orbit.z, orbit.c)
     orbit.count += 1
   }

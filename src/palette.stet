@@ -28,7 +28,7 @@ pub fn parse_stops(text: Str) -> Stops? {
   if stops.size >= 2 { stops } else { none }
 }
 
-// There are enough shades that no level of a channel is skipped between two stops.
+// This is enough that the steps between shades are too small to see.
 const shades_per_stop = 512
 
 // Counts soar near the set, so colors follow their square root. At a density of 1, the palette
