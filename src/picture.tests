@@ -2,6 +2,7 @@ import ./batch { Escape }
 import ./decoding { Image, decode_png }
 import ./orbit { Fractal, Point }
 import ./palette { Palette }
+import ./plain
 import ./view { Side, View }
 
 fn scene_of(fractal: Fractal, width: Side, height: Side) -> Scene {
@@ -67,4 +68,49 @@ test "edges are smoothed across tiles and batches, and nothing else changes" {
   image = rendered(scene).0
   expect image == plain_image(scene)
   expect image != plain_image(Scene { ..scene, grid_size: 1 })
+}
+
+// Places whose tiles settle in different ways. A Julia set has a constant, and the rest have none.
+table Place    | re: F64      | im: F64 | zoom: F64 | constant: Point? {
+  whole_set    | -0.6         | 0.0     | 1.0       | none
+  cardioid     | -0.1         | 0.1     | 30.0      | none
+  neck         | -0.75        | 0.03    | 40.0      | none
+  cusp         | 0.25         | 0.0     | 3000.0    | none
+  bulb         | -0.12        | 0.74    | 14.0      | none
+  small_copy   | -1.7549      | 0.0     | 70.0      | none
+  tiny_copy    | -1.996376138 | 0.0     | 1e5       | none
+  seahorses    | -0.7453      | 0.1127  | 400.0     | none
+  rabbit       | 0.0          | 0.0     | 1.0       | Point { re: -0.123, im: 0.745 }
+  basilica     | 0.0          | 0.0     | 1.0       | Point { re: -1.0, im: 0.0 }
+  dust         | 0.0          | 0.0     | 1.3       | Point { re: -0.8, im: 0.156 }
+  far_constant | 32.0         | 0.0     | 1e4       | Point { re: -992.0, im: 0.0 }
+}
+
+fn Place.scene(self, width: Side, height: Side) -> Scene {
+  fractal: Fractal = if @constant is some(c) { :julia(c) } else { :mandelbrot }
+  Scene {
+    ..scene_of(fractal, width, height),
+    view: View(Point { re: @re, im: @im }, @zoom, width, height),
+  }
+}
+
+test "pixels and the summary match the plain model, as the limit rises" {
+  set_time_limit(120s)
+  place = each(Place.all)
+  scene = Scene { ..place.scene(13, 9), min_limit: 256, max_limit: 9000, grid_size: each(1, 3) }
+  expect rendered(scene) == plain.draw(scene)
+}
+
+type Few = Int where 1 <= it <= 7
+type LowLimit = Int where 1 <= it <= 1500
+
+test "so do they under any limits" (place: Place, size: [Few; 3], limits: [LowLimit; 2]) {
+  scene = Scene {
+    ..place.scene(size[0], size[1]),
+    min_limit: limits[0].ceil_div(4),
+    max_limit: limits[0] + limits[1] - 1,
+    grid_size: size[2].ceil_div(2),
+  }
+
+  expect rendered(scene) == plain.draw(scene)
 }

@@ -1,0 +1,63 @@
+#!/usr/bin/env python3
+"""Times an artist's session of 40 previews and 4 prints, as in `slow/session.py tmp/fractal`.
+
+Each digest is of the file and the summary that the program wrote before it was tuned.
+"""
+import hashlib
+import os
+import subprocess
+import sys
+import tempfile
+import time
+
+# A view's digests with --smooth 1 and with the default smoothing.
+PREVIEWS = [
+    ("18c3a2ff18eb", "cd42361df182", "-z 1"),
+    ("de8b493f7ff3", "bacd3cfcb298", "-c -0.75,0.1 -z 10"),
+    ("a89bce7a5765", "498634a93ac3", "-c -0.16,1.0405 -z 60"),
+    ("9ca8153dba41", "a9dd9cd07d83", "-c -0.7453,0.1127 -z 400"),
+    ("fc885b190652", "a769f0e3ba56", "-c -1.7685,0.001 -z 60"),
+    ("3fad8ad8b429", "60fe24ffacff", "-c 0.2925,0.0149 -z 300"),
+    ("2997629a4aac", "d68f998795f0", "-c -1.25066,0.02012 -z 5000"),
+    ("d2ccba0becea", "fbcfcc727c71", "-c -0.77568377,0.13646737 -z 1e5"),
+    ("11487cca078d", "7b590b3af724", "-c -0.10109636384562,0.95628651080914 -z 1e6"),
+    ("4af117b04a20", "39d46a1f94b0", "-c -0.743643887037151,0.13182590420533 -z 1e7"),
+    ("0e6586a26034", "391ee5ac0a44", "-c -1.9963761377111938,0 -z 3e5"),
+    ("5c61ab681f09", "ce6956b285ce", "-c 0.001643721971153,-0.822467633298876 -z 1e9"),
+    ("ea6ec0a999c0", "b2222a8b4866", "-c -0.743643887037151,0.13182590420533 -z 1e11"),
+    ("6d345898575e", "35210b398401", "-c -0.7436447860,0.1318252536 -z 4e5"),
+    ("740d61e7b5d9", "372170a8bc8c", "-j -0.123,0.745"),
+    ("eb935ac94111", "cd6c146c8f2f", "-j -1,0"),
+    ("5e6ae1edc368", "101e104afa44", "-j -0.8,0.156 -z 1.3"),
+    ("ed28c424b70c", "e0a98924251c", "-j 0.285,0.01"),
+    ("0510f8848750", "1a4e8c6a79c5", "-j -0.4,0.6"),
+    ("05ab7d702286", "e55ed8ebdf39", "-j -0.391,-0.587"),
+]
+
+PRINTS = [
+    ("a987b4f1c5c3", "-s 9000x6000"),
+    ("5430203a5cd2", "-c -0.7453,0.1127 -z 400 -s 5400x3600"),
+    ("b9cca7f373d0", "-c -0.743643887037151,0.13182590420533 -z 1e10 -s 3840x2160"),
+    ("0c67cb45617c", "-j -0.8,0.156 -z 1.3 -s 7200x4800 --smooth 4"),
+]
+
+
+def seconds_for(digest, arguments):
+    with tempfile.TemporaryDirectory() as folder:
+        path = os.path.join(folder, "picture.png")
+        start = time.monotonic()
+        run = subprocess.run([sys.argv[1], "-o", path, *arguments.split()], capture_output=True)
+        seconds = time.monotonic() - start
+        assert run.returncode == 0, run.stderr
+        with open(path, "rb") as file:
+            assert hashlib.sha256(file.read() + run.stderr).hexdigest()[:12] == digest, arguments
+    return seconds
+
+
+times = [sum(
+    seconds_for(rough, f"{view} --smooth 1") + seconds_for(smooth, view)
+    for rough, smooth, view in PREVIEWS
+)]
+times += [seconds_for(digest, arguments) for digest, arguments in PRINTS]
+prints = ", ".join(f"{seconds:.2f}" for seconds in times[1:])
+print(f"Session {sum(times):.2f} s: previews {times[0]:.2f}, prints {prints}.")

@@ -1,0 +1,49 @@
+#!/usr/bin/env python3
+"""Checks that ordinary and odd views give the files and summaries that they did before tuning.
+
+The digests came from a program that took every step of every orbit. If the compression changes on
+purpose, compare the pixels with the previous build's before you record new ones.
+"""
+import hashlib
+import os
+import subprocess
+
+VIEWS = [
+    ("141598d376c7", "-s 1x1"),
+    ("de688b74a470", "-s 601x401 -c -0.6,0"),
+    ("0184848c59aa", "-s 500x300 --smooth 2 -p ember --density 3 --shift 0.4"),
+    ("6fcadc630c42", "-s 130x70 --smooth 16"),
+    ("65b4966f219d", "-s 400x300 --min-limit 100 --max-limit 7777"),
+    ("e6c94853dd8b", "-s 400x300 --min-limit 1 --max-limit 300"),
+    ("55488c880515", "-s 200x150 --min-limit 5000 --max-limit 5000"),
+    ("54c43f53e8eb", "-s 300x200 --max-limit 1000000000 -c -0.5,0.3 -z 3"),
+    ("85825e346017", "-s 300x200 -c -0.1,0.1 -z 30"),
+    ("85825e346017", "-s 300x200 -c -0.12,0.74 -z 40"),
+    ("460da6df8f90", "-s 301x201 -c 0.25,0 -z 3000"),
+    ("cf36dbcec41a", "-s 300x200 -c -0.75,0.03 -z 40"),
+    ("b99a5a788765", "-s 301x201 -c -1.5,1e-310 -z 20"),
+    ("f7bdb206e8e6", "-s 301x201 -c -1.401155,0 -z 3000"),
+    ("5b7b1358d70b", "-s 300x200 -c -0.7453,0.1127 -z 400"),
+    ("465728dea2b0", "-s 300x200 -c -0.743643887037151,0.13182590420533 -z 1e7"),
+    ("d40c5980d7bb", "-s 300x200 -c -1.9999991175872,0 -z 1e11"),
+    ("a63ec6f4e0dc", "-s 300x200 -z 0.001"),
+    ("a63ec6f4e0dc", "-s 300x200 -z 1e-28"),
+    ("670bdc8b3546", "-s 300x200 --density 1e300"),
+    ("06153e9b328e", "-s 300x200 -j -0.123,0.745 --smooth 2"),
+    ("e011786fc816", "-s 301x201 -j -1,0"),
+    ("bea81acee1ee", "-s 300x200 -j -0.8,0.156 -z 1.3 --smooth 4"),
+    ("7c6745fcc1da", "-s 640x512 -j -0.4,0.6 --smooth 2"),
+    ("81c10ba7a343", "-s 200x100 -j -0.75,0 --max-limit 100000"),
+    ("443c511e3a82", "-s 200x100 -j 0.25000001,0 --max-limit 100000"),
+    ("33bb9d4b5880", "-s 300x200 -j -0.74,0.11"),
+    ("75d30d97a9d9", "-s 65x65 -j -992,0 -c 32,0 -z 1e4"),
+    ("e10e961c1d20", "-s 301x201 -j -1.9,1e-310"),
+    ("a63ec6f4e0dc", "-s 300x200 -j 0,1 -z 0.004"),
+    ("5841172d8d82", "-s 100000x3 -z 30000"),
+    ("552d8ac605c9", "-s 3x100000 -z 30000"),
+]
+
+for digest, arguments in VIEWS:
+    command = [os.environ["PROGRAM"], "-o", "-", *arguments.split()]
+    run = subprocess.run(command, check=True, capture_output=True)
+    assert hashlib.sha256(run.stdout + run.stderr).hexdigest()[:12] == digest, arguments
