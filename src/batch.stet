@@ -1,5 +1,5 @@
 // The points of one tile, under an iteration limit that rises for as long as they need it to.
-import ./lanes
+import ./lanes { Orbits }
 import ./orbit { Fractal, Point }
 
 // Near the set, the limit rises to this many times the highest escape count. With 2 or 4, a picture
@@ -25,7 +25,7 @@ pub data Escape {
 pub type Batch {
   pub readonly escapes: List<Escape?>,  // One for each point, which is none if it hasn't escaped.
   pub readonly limit: Limit,
-  open: List<lanes.Job>,  // The orbits that may still escape.
+  open: Orbits,  // The orbits that may still escape.
   fractal: Fractal,
   highest_count: Size = 0,
   trapped_count: Size = 0,
@@ -37,7 +37,11 @@ pub fn Batch.new(fractal: Fractal, points: [Point], limit: Limit) -> Batch {
   var batch = Batch {
     escapes: List.filled(points.size, none),
     limit,
-    open: List.filled_by(points.size, id => lanes.Job { orbit: fractal.start(points[id]), id }),
+    open: Orbits.start(fractal, points.size, (first, edit re, edit im, edit ids) => {
+      for k, point in points[first..first + ids.size] {
+        (re[k], im[k], ids[k]) = (point.re, point.im, first + k)
+      }
+    }),
     fractal,
   }
 
@@ -51,20 +55,15 @@ fn Batch.resume(edit self, limit: Limit) {
   claim @limit == limit
 
   @limit = limit
-  lanes.advance(edit @open, limit)
-  for job in @open {
-    if job.is_trapped {
-      @trapped_count += 1
-    } else if job.orbit.has_escaped() {
-      @escapes[job.id] = Escape { count: job.orbit.count, norm: job.orbit.z.norm() }
-      @highest_count = max(@highest_count, job.orbit.count)
+  round = @open.advance(limit)
+  @trapped_count += round.trapped.size
+  for found in round.escapes {
+    for k in 0..found.size {
+      @escapes[found.id[k]] = Escape { count: found.count[k], norm: found.norm[k] }
+      @highest_count = max(@highest_count, found.count[k])
     }
   }
-
-  @open.retain(is_open)
 }
-
-fn is_open(job: lanes.Job) -> Bool { not job.is_trapped and not job.orbit.has_escaped() }
 
 fn Batch.is_quiet(self) -> Bool { @highest_count <= @limit / patience }
 
@@ -72,7 +71,7 @@ fn Batch.is_quiet(self) -> Bool { @highest_count <= @limit / patience }
 // escape was long ago. A quiet spell alone isn't enough: in a deep zoom, or a Julia set that has
 // only just broken apart, whole regions escape after thousands of quiet steps.
 pub fn Batch.is_settled(self) -> Bool {
-  @open.is_empty() or (@trapped_count >= min_trapped and @is_quiet())
+  @open.size == 0 or (@trapped_count >= min_trapped and @is_quiet())
 }
 
 // Inside some Julia sets, such as that of -0.75, orbits neither escape nor repeat, so every black
@@ -82,9 +81,11 @@ fn Batch.is_worth_scouting(self) -> Bool {
 }
 
 fn Batch.scouts_stay_open(self, max_limit: Limit) -> Bool {
-  var scouts = List.filled_by(scout_count, i => @open[i * (@open.size - 1) / (scout_count - 1)])
-  lanes.advance(edit scouts, max_limit)
-  scouts.all(is_open)
+  open = @open.jobs().sorted_by(job => job.id)
+  var scouts = Orbits(@limit)
+  for i in 0..scout_count { scouts.push(open[i * (open.size - 1) / (scout_count - 1)]) }
+  _ = scouts.advance(max_limit)
+  scouts.size == scout_count
 }
 
 // Doubles the limit until the batch is settled. It gives up at `max_limit`, or if scouts find

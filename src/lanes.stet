@@ -1,172 +1,410 @@
 // Advances many orbits side by side, to exactly where the plain loop would take each of them.
 //
-// Testing for an escape costs as much as a step, so the work is done in two passes. The sprint
-// takes a stride of steps between tests, and takes back the stride in which an orbit escaped. The
-// finish then takes the few steps that remain, with a test before each.
+// The orbits are packed into groups of lanes, and all have the same count. Testing for an escape
+// costs as much as a step, so a sweep takes each group through a stride of steps between tests. A
+// lane that finishes takes the last orbit that's waiting, so the groups stay full. An orbit that
+// escaped has its stride taken back, and a binary search then finds the step.
 //
-// The sprint relies on an escaped orbit never coming back. That holds when c is inside the circle,
-// since |z² + c| >= |z|² - 256 > |z|, and an overflow stays infinite or NaN.
-import masks
-import ./orbit { Orbit, Point, step }
+// That relies on an escaped orbit never coming back, which holds when c is inside the circle, since
+// |z² + c| >= |z|² - 256 > |z|, and an overflow stays infinite or NaN. It also holds for any orbit
+// that starts at 0.
+import ./orbit { Fractal, Orbit, Point, step }
 
-const stride = 16
+// Six of AVX-512's vectors keep its multipliers busy, and leave just enough registers for c.
+const row_size = 8
+const row_count = 6
+pub const lane_count = row_size * row_count
 
-// A group's points fit in AVX2's registers. With two groups, the processor can work on one while
-// it waits for the other's results.
-const group_size = 16
-const group_count = 2
-const lane_count = group_size * group_count
+// Orbits are compared with where they began after each lap.
+const lap = 16
 
-type Lane = Int where 0 <= it < lane_count
+const longest_stride = 1024
 
-pub data Job {
-  orbit: Orbit,
-  id: Size,                  // This is for the caller's use.
-  is_trapped: Bool = false,  // The orbit has repeated itself exactly, so it can never escape.
+pub type Lane = Int where 0 <= it < lane_count
+pub type LaneCount = Int where 0 <= it <= lane_count
+
+type Points { re: [F64; lane_count] = [0.0; lane_count], im: [F64; lane_count] = [0.0; lane_count] }
+
+inline fn Points.get(self, lane: Lane) -> Point { Point { re: @re[lane], im: @im[lane] } }
+
+inline fn Points.set(edit self, lane: Lane, point: Point) {
+  @re[lane] = point.re
+  @im[lane] = point.im
+}
+
+// The same points as a local value, which the compiler keeps in registers.
+type Rows {
+  re: [[F64; row_size]; row_count] = [[0.0; row_size]; row_count],
+  im: [[F64; row_size]; row_count] = [[0.0; row_size]; row_count],
+}
+
+type Row = Int where 0 <= it < row_count
+type Column = Int where 0 <= it < row_size
+
+inline fn Rows.get(self, row: Row, k: Column) -> Point {
+  Point { re: @re[row][k], im: @im[row][k] }
+}
+
+inline fn Rows.set(edit self, row: Row, k: Column, point: Point) {
+  @re[row][k] = point.re
+  @im[row][k] = point.im
+}
+
+inline fn Rows.of(points: Points) -> Rows {
+  var rows = Rows {}
+  for row in 0..row_count {
+    for k in 0..row_size { rows.set(row, k, points.get(row * row_size + k)) }
+  }
+
+  rows
+}
+
+// Two steps in seven operations, where `step` would take eight. The first finds half of the
+// imaginary part, which needs no doubling. Scaling by 2 is exact, so this rounds just as `step`
+// does, provided that `can_halve`.
+inline fn two_steps(z: Point, c: Point) -> Point {
+  re = z.re.mul_add(z.re, (-z.im).mul_add(z.im, c.re))
+  half_im = z.re.mul_add(z.im, 0.5 * c.im)
+  twice_im = 4.0 * half_im
+  Point { re: re.mul_add(re, (-half_im).mul_add(twice_im, c.re)), im: re.mul_add(twice_im, c.im) }
+}
+
+// Halving loses a bit if the imaginary part is subnormal. It can't get that small, other than 0,
+// while each step adds a c.im of ordinary size.
+inline fn can_halve(z: Point, c: Point) -> Bool {
+  (c.im.abs() >= 1e-200) | ((c.im == 0.0) & (z.im == 0.0))
+}
+
+inline fn Rows.take_two_steps(edit self, c: Points, halves: Bool) {
+  for row in 0..row_count {
+    for k in 0..row_size {
+      (z, its_c) = (@get(row, k), c.get(row * row_size + k))
+      @set(row, k, if halves { two_steps(z, its_c) } else { step(step(z, its_c), its_c) })
+    }
+  }
+}
+
+inline fn Rows.take_steps(edit self, c: Points, steps: Size, halves: Bool) {
+  for _ in 0..steps / 2 { @take_two_steps(c, halves) }
+  if steps % 2 == 0 { return }
+  for row in 0..row_count {
+    for k in 0..row_size { @set(row, k, step(@get(row, k), c.get(row * row_size + k))) }
+  }
+}
+
+// Returns a bit for each lane that passes the test.
+inline fn lanes_where(passes: fn(Row, Column) -> Bool) -> u64 {
+  var lanes: u64 = 0
+  for row in 0..row_count {
+    var in_row: u8 = 0
+    for k in 0..row_size {
+      in_row |= if passes(row, k) { u8(1) << k } else { 0 }
+    }
+
+    lanes |= u64(in_row) << (row * row_size)
+  }
+
+  lanes
+}
+
+// This is spelled out so that it compiles to one instruction for each row.
+inline fn Rows.has_any_re_of(self, points: Points) -> Bool {
+  var columns: u8 = 0
+  for k in 0..row_size {
+    is_found = (@re[0][k] == points.re[k])
+      | (@re[1][k] == points.re[k + row_size])
+      | (@re[2][k] == points.re[k + 2 * row_size])
+      | (@re[3][k] == points.re[k + 3 * row_size])
+      | (@re[4][k] == points.re[k + 4 * row_size])
+      | (@re[5][k] == points.re[k + 5 * row_size])
+    columns |= if is_found { u8(1) << k } else { 0 }
+  }
+
+  columns != 0
+}
+
+// Moves each point to where its lane has got to, unless that's outside the circle.
+inline fn Points.move_if_inside(edit self, z: Rows) {
+  for row in 0..row_count {
+    for k in 0..row_size {
+      lane = row * row_size + k
+      is_inside = z.get(row, k).is_inside()
+      @re[lane] = if is_inside { z.re[row][k] } else { @re[lane] }
+      @im[lane] = if is_inside { z.im[row][k] } else { @im[lane] }
+    }
+  }
+}
+
+type Group {
+  z: Points = Points {},
+  c: Points = Points {},
+  first_z: Points = Points {},  // An orbit that gets back here is trapped.
+  id: [Int; lane_count] = [0; lane_count],
+}
+
+// A bit for each lane that has finished in either way.
+data Finished { escaped: u64, trapped: u64 }
+
+inline fn Group.take_stride(edit self, stride: Size, halves: Bool) -> Finished {
+  var z = Rows.of(@z), trapped: u64 = 0
+  for _ in 0..stride / lap {
+    for _ in 0..lap / 2 { z.take_two_steps(@c, halves) }
+    if z.has_any_re_of(@first_z) {
+      // Testing with == would make the compiler keep the comparisons above, on every lap.
+      trapped |= lanes_where((row, k) => {
+        lane = row * row_size + k
+        (z.re[row][k] - @first_z.re[lane]).abs() + (z.im[row][k] - @first_z.im[lane]).abs() == 0.0
+      })
+    }
+  }
+
+  z.take_steps(@c, stride % lap, halves)
+  @z.move_if_inside(z)
+  escaped = lanes_where((row, k) => not z.get(row, k).is_inside())
+  Finished { escaped, trapped: trapped & ~escaped }
+}
+
+simd fn take_stride(edit group: Group, stride: Size, halves: Bool) -> Finished {
+  if halves { group.take_stride(stride, true) } else { group.take_stride(stride, false) }
+}
+
+// Up to a group's worth of orbits that have escaped. The rest of each array means nothing.
+pub data Escapes {
+  size: LaneCount = 0,
+  id: [Int; lane_count] = [0; lane_count],
+  count: [Int; lane_count] = [0; lane_count],
+  norm: [F64; lane_count] = [0.0; lane_count],  // The square of how far out the orbit landed.
+}
+
+// Orbits that are outside the circle already, or will be within `reach` steps.
+type Leavers {
+  z: Points = Points {},
+  c: Points = Points {},
+  escapes: Escapes = Escapes {},
+  reach: Size = 0,
+}
+
+// Takes each orbit to its last point inside the circle, and then one step more.
+inline fn Leavers.find_escapes(edit self, halves: Bool) {
+  var steps_left = @reach
+  while steps_left > 1 {
+    steps = steps_left / 2
+    steps_left -= steps
+    var z = Rows.of(@z)
+    z.take_steps(@c, steps, halves)
+    for row in 0..row_count {
+      for k in 0..row_size {
+        // A count can't wrap, since it stops at the limit. A guard would cost more than the sum.
+        edit count = @escapes.count[row * row_size + k]
+        count = if z.get(row, k).is_inside() { count +% steps } else { count }
+      }
+    }
+
+    @z.move_if_inside(z)
+  }
+
+  for lane in 0..lane_count {
+    z = @z.get(lane)
+    @escapes.norm[lane] = if z.is_inside() { step(z, @c.get(lane)).norm() } else { z.norm() }
+    @escapes.count[lane] = @escapes.count[lane] +% Int(z.is_inside())
+  }
+}
+
+simd fn find_escapes(edit leavers: Leavers, halves: Bool) {
+  if halves { leavers.find_escapes(true) } else { leavers.find_escapes(false) }
+}
+
+fn Leavers.pass_on(edit self, halves: Bool, edit round: Round) {
+  find_escapes(edit self, halves)
+  round.escapes.push(@escapes)
+  (@escapes.size, @reach) = (0, 0)
+}
+
+// The orbits that finished on the way to a limit.
+pub data Round {
+  escapes: List<Escapes> = [],
+  trapped: List<Int> = [],  // These have repeated themselves exactly, so they can never escape.
+}
+
+// An orbit that hasn't finished, with the number that its owner knows it by.
+pub data Job { id: Int, z: Point, c: Point }
+
+inline fn Group.job(self, lane: Lane) -> Job {
+  Job { id: @id[lane], z: @z.get(lane), c: @c.get(lane) }
+}
+
+pub type Orbits {
+  pub readonly count: Size = 0,  // The steps that each has taken.
+  pub readonly size: Size = 0,
+  groups: List<Group> = [],
+  halves: Bool = true,       // Each of them `can_halve`.
+  may_return: Bool = false,  // One of them might escape and come back.
+}
+
+pub fn Orbits.new(count: Size) -> Orbits { Orbits { count } }
+
+// Starts an orbit at each point. The lanes of the last group that aren't needed mean nothing.
+pub inline fn Orbits.start(
+  fractal: Fractal,
+  size: Size,
+  fill: fn(Size, edit [F64], edit [F64], edit [Int]),
+) -> Orbits {
+  var orbits = Orbits { size, groups: List.filled(size.ceil_div(lane_count), Group {}) }
+  for i, edit group in orbits.groups {
+    used = min(lane_count, size - i * lane_count)
+    fill(i * lane_count, edit group.c.re[..used], edit group.c.im[..used], edit group.id[..used])
+    if fractal is :julia(c) {
+      group.z = group.c
+      group.c = Points { re: [c.re; lane_count], im: [c.im; lane_count] }
+    }
+
+    orbits.halves = orbits.halves and can_all_halve(group)
+  }
+
+  orbits.may_return = fractal is :julia(c) and not c.is_inside()
+  orbits
+}
+
+simd fn can_all_halve(group: Group) -> Bool {
+  lanes_where((row, k) => {
+    lane = row * row_size + k
+    not can_halve(group.z.get(lane), group.c.get(lane))
+  }) == 0
+}
+
+pub fn Orbits.get(self, at: Size) -> Job {
+  require at < @size
+
+  @groups[at / lane_count].job(at % lane_count)
+}
+
+pub fn Orbits.jobs(self) -> List<Job> { List.filled_by(@size, at => @get(at)) }
+
+pub fn Orbits.push(edit self, job: Job) {
+  lane = @size % lane_count
+  if lane == 0 { @groups.push(Group {}) }
+  edit group = @groups[@size / lane_count]
+  group.z.set(lane, job.z)
+  group.c.set(lane, job.c)
+  group.id[lane] = job.id
+  @size += 1
+  @halves = @halves and can_halve(job.z, job.c)
+  @may_return = @may_return or not job.c.is_inside()
 }
 
 // Advances each orbit until it escapes, reaches the limit or is found to be trapped.
-pub fn advance(edit jobs: [Job], limit: Size) {
-  tested claim every i in 0..jobs.size { matches_plain_loop((old jobs)[i], jobs[i], limit) }
+pub fn Orbits.advance(edit self, limit: Size) -> Round {
+  require limit >= @count
+  tested claim (old self).jobs().all(job => ends_plainly(job, old @count, self, result))
 
-  sprint(edit jobs, limit)
-  finish(edit jobs, limit)
-}
+  var round = Round {}, leavers = Leavers {}, stride: Size = lap
+  round.escapes.reserve(@groups.size)
+  for edit group in @groups { group.first_z = group.z }
 
-spec fn matches_plain_loop(before: Job, after: Job, limit: Size) -> Bool {
-  plain = before.orbit.advanced(limit)
-  if before.is_trapped { return identical(after, before) }
-  if after.is_trapped { return after.id == before.id and not plain.has_escaped() }
-  identical(after, Job { ..before, orbit: plain })
-}
+  // Without this, an empty lane would sit at 0, and look trapped after every lap.
+  if edit @groups.last() is some(last) { last.z.re[(@size - 1) % lane_count + 1..].fill(F64.nan()) }
 
-type Points<n> { re: [F64; n] = [0.0; n], im: [F64; n] = [0.0; n] }
-
-inline fn Points.get(self, at: Int) -> Point { Point { re: @re[at], im: @im[at] } }
-
-inline fn Points.set(edit self, at: Int, point: Point) {
-  @re[at] = point.re
-  @im[at] = point.im
-}
-
-// This chooses between values without a branch, so that a loop that calls it can be vectorized.
-inline fn Points.set_if(edit self, at: Int, is_wanted: Bool, point: Point) {
-  @re[at] = if is_wanted { point.re } else { @re[at] }
-  @im[at] = if is_wanted { point.im } else { @im[at] }
-}
-
-type Lanes {
-  z: Points<lane_count> = Points {},
-  c: Points<lane_count> = Points {},
-  first_z: Points<lane_count> = Points {},  // An orbit that gets back here is trapped.
-  count: [Int; lane_count] = [0; lane_count],
-}
-
-inline fn Lanes.load(edit self, lane: Lane, orbit: Orbit) {
-  @z.set(lane, orbit.z)
-  @c.set(lane, orbit.c)
-  @first_z.set(lane, orbit.z)
-  @count[lane] = orbit.count
-}
-
-// Takes a stride in every lane, and returns a bit for each lane that shouldn't take another. An
-// idle lane goes on with its old orbit, and its bit means nothing.
-inline fn Lanes.take_stride(edit self, limit: Size) -> u64 {
-  var done: u64 = 0
-  for group in 0..group_count {
-    first = group * group_size
-    var z = Points<group_size> {}
-    for k in 0..group_size { z.set(k, @z.get(first + k)) }
-
-    for _ in 0..stride {
-      for k in 0..group_size { z.set(k, step(z.get(k), @c.get(first + k))) }
-    }
-
-    var done_in_group: u64 = 0
-    for k in 0..group_size {
-      lane = first + k
-      is_inside = z.get(k).is_inside()
-      @z.set_if(lane, is_inside, z.get(k))
-
-      // A count can't wrap, since it stops at the limit, and a guard would cost more than the sum.
-      @count[lane] = @count[lane] +% (if is_inside { stride } else { 0 })
-      is_back = (z.re[k] == @first_z.re[lane]) & (z.im[k] == @first_z.im[lane])
-      is_done = (not is_inside) | is_back | (@count[lane] > limit - stride)
-      done_in_group |= if is_done { u64(1) << k } else { 0 }
-    }
-
-    done |= done_in_group << first
+  // An orbit may start outside the circle, which the first stride usually shows.
+  if @may_return or limit == @count { @sweep(0, edit leavers, edit round) }
+  while @count < limit and @size > 0 {
+    stride = min(if @may_return { 1 } else { stride }, limit - @count)
+    size_before = @size
+    @sweep(stride, edit leavers, edit round)
+    @count += stride
+    stride = next_stride(stride, @count, size_before, size_before - @size)
   }
 
-  done
+  if leavers.escapes.size > 0 { leavers.pass_on(@halves, edit round) }
+  @count = limit
+  round
 }
 
-inline fn Job.can_sprint(self, limit: Size) -> Bool {
-  not @is_trapped and @orbit.count <= limit - stride and @orbit.c.is_inside()
+spec fn ends_plainly(job: Job, count: Size, after: Orbits, round: Round) -> Bool {
+  plain = Orbit { z: job.z, c: job.c, count }.advanced(after.count)
+  if not plain.has_escaped() {
+    return round.trapped.has(job.id)
+      or after.jobs().any(open => identical(open, Job { ..job, z: plain.z }))
+  }
+
+  round.escapes.any(escapes => {
+    List
+      .filled_by(escapes.size, k => (escapes.id[k], escapes.count[k], escapes.norm[k].bits()))
+      .has((job.id, plain.count, plain.z.norm().bits()))
+  })
 }
 
-simd fn sprint(edit jobs: [Job], limit: Size) {
-  all_lanes: u64 = (1 << lane_count) - 1
-  var lanes = Lanes {}, job_in = [0; lane_count], idle = all_lanes, next: Size = 0
-  loop {
-    while idle != 0 and next < jobs.size {
-      if jobs[next].can_sprint(limit) {
-        lane = masks.first_set_bit(idle)
-        idle = masks.clear_first_set_bit(idle)
-        lanes.load(lane, jobs[next].orbit)
-        job_in[lane] = next
+// A longer stride has fewer tests, but wastes more steps at each escape. The best is near twice the
+// square root of the steps that an orbit has left, which is guessed from the last sweep.
+fn next_stride(stride: Size, count: Size, size: Size, finished: Size) -> Size {
+  steps_left = min(stride * size / (finished + 1), 2 * count)
+  var next: Size = lap
+  while next < longest_stride and next <= stride and 4 * next * next <= 5 * steps_left { next *= 2 }
+  next
+}
+
+// Going from the last group to the first, a lane is only refilled with an orbit that has had its
+// stride.
+fn Orbits.sweep(edit self, stride: Size, edit leavers: Leavers, edit round: Round) {
+  for i in reverse 0..@groups.size {
+    used = (u64(1) << min(@size - i * lane_count, lane_count)) - 1
+    finished = take_stride(edit @groups[i], stride, @halves)
+    if finished.escaped & used == (1 << lane_count) - 1 {
+      @remove_escaped_group(i, stride, edit round)
+      continue
+    }
+
+    var lanes = (finished.escaped | finished.trapped) & used
+    while lanes != 0 {
+      lane = Lane(lanes.bit_width() - 1)
+      lanes ^= u64(1) << lane
+      if (finished.trapped >> lane) & 1 == 1 {
+        round.trapped.push(@groups[i].id[lane])
+      } else {
+        leavers.add(@groups[i], lane, @count, stride)
+        if leavers.escapes.size == lane_count { leavers.pass_on(@halves, edit round) }
       }
 
-      next += 1
-    }
-
-    if idle == all_lanes { return }
-
-    var done = lanes.take_stride(limit) & ~idle
-    idle |= done
-    while done != 0 {
-      lane = masks.first_set_bit(done)
-      done = masks.clear_first_set_bit(done)
-      edit job = jobs[job_in[lane]]
-      job.is_trapped = lanes.count[lane] > job.orbit.count and lanes.z.get(lane) == job.orbit.z
-      job.orbit.z = lanes.z.get(lane)
-      job.orbit.count = lanes.count[lane]
+      @refill(i, lane)
     }
   }
+
+  @groups.truncate(@size.ceil_div(lane_count))
 }
 
-simd fn finish(edit jobs: [Job], limit: Size) {
-  for first in 0..jobs.size by group_size {
-    finish_group(edit jobs[first..min(first + group_size, jobs.size)], limit)
-  }
+inline fn Leavers.add(edit self, group: Group, lane: Lane, count: Size, stride: Size) {
+  at = Lane(@escapes.size)
+  @z.set(at, group.z.get(lane))
+  @c.set(at, group.c.get(lane))
+  @escapes.id[at] = group.id[lane]
+  @escapes.count[at] = count
+  @escapes.size = at + 1
+  @reach = max(@reach, stride)
 }
 
-inline fn finish_group(edit jobs: [Job], limit: Size) {
-  require jobs.size <= group_size
+inline fn Orbits.refill(edit self, i: Size, lane: Lane) {
+  @size -= 1
+  (last, last_lane) = (@size / lane_count, @size % lane_count)
+  (job, first_z) = (@groups[last].job(last_lane), @groups[last].first_z.get(last_lane))
+  edit group = @groups[i]
+  group.z.set(lane, job.z)
+  group.c.set(lane, job.c)
+  group.first_z.set(lane, first_z)
+  group.id[lane] = job.id
+}
 
-  // A lane with no job, or with a trapped one, has no steps left.
-  var z = Points<group_size> {}, c = Points<group_size> {}, steps_left = [0; group_size]
-  for k, job in jobs {
-    z.set(k, job.orbit.z)
-    c.set(k, job.orbit.c)
-    steps_left[k] = if job.is_trapped { 0 } else { limit - job.orbit.count }
+// Far from the set, all of a group's orbits escape together, and can be moved as one.
+fn Orbits.remove_escaped_group(edit self, i: Size, stride: Size, edit round: Round) {
+  group = @groups[i]
+  var leavers = Leavers {
+    z: group.z,
+    c: group.c,
+    escapes: Escapes { size: lane_count, id: group.id, count: [@count; lane_count] },
+    reach: stride,
   }
 
-  loop {
-    var moved = 0
-    for k in 0..group_size {
-      moves = z.get(k).is_inside() & (steps_left[k] > 0)
-      z.set_if(k, moves, step(z.get(k), c.get(k)))
-      steps_left[k] = steps_left[k] -% Int(moves)
-      moved |= Int(moves)
-    }
-
-    if moved == 0 { break }
-  }
-
-  for k, edit job in jobs {
-    if job.is_trapped { continue }
-    job.orbit.z = z.get(k)
-    job.orbit.count = limit - steps_left[k]
-  }
+  leavers.pass_on(@halves, edit round)
+  last_full = @size / lane_count - 1
+  if last_full > i { @groups[i] = @groups[last_full] }
+  if @size % lane_count > 0 { @groups[last_full] = @groups[last_full + 1] }
+  @size -= lane_count
 }

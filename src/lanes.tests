@@ -1,27 +1,38 @@
 import random
-import ./orbit { Fractal }
 
-fn jobs_for(orbits: [Orbit]) -> List<Job> {
-  List.filled_by(orbits.size, id => Job { orbit: orbits[id], id })
+// The orbits have to have the same count.
+fn in_lanes(orbits: [Orbit]) -> Orbits {
+  var lanes = Orbits(orbits.first()?.count else 0)
+  for id, orbit in orbits { lanes.push(Job { id, z: orbit.z, c: orbit.c }) }
+  lanes
 }
 
-fn bits_of(orbit: Orbit) -> (Int, u64, u64) { (orbit.count, orbit.z.re.bits(), orbit.z.im.bits()) }
-
 fn expect_plain_results(orbits: [Orbit], limit: Size) {
-  var jobs = jobs_for(orbits)
-  advance(edit jobs, limit)
-  for id, job in jobs {
-    expect job.id == id
-    if job.is_trapped {
-      expect not orbits[id].advanced(4 * limit).has_escaped()
-    } else {
-      expect bits_of(job.orbit) == bits_of(orbits[id].advanced(limit))
+  var lanes = in_lanes(orbits), seen = List<Int>()
+  round = lanes.advance(limit)
+  for escapes in round.escapes {
+    for k in 0..escapes.size {
+      plain = orbits[escapes.id[k]].advanced(limit)
+      expect plain.has_escaped() and escapes.count[k] == plain.count
+      expect escapes.norm[k].bits() == plain.z.norm().bits()
+      seen.push(escapes.id[k])
     }
   }
+
+  for id in round.trapped { expect not orbits[id].advanced(4 * limit).has_escaped() }
+  for job in lanes.jobs() {
+    plain = orbits[job.id].advanced(limit)
+    expect not plain.has_escaped()
+    expect (job.z.re.bits(), job.z.im.bits()) == (plain.z.re.bits(), plain.z.im.bits())
+    seen.push(job.id)
+  }
+
+  expect (seen + round.trapped).sorted() == List.filled_by(orbits.size, id => id)
 }
 
 test "scattered orbits end where the plain loop's do" (seed: u32, size: u8, limit: u8) {
   var rng = random.new(seed), orbits = List<Orbit>()
+  head_start = rng.below(100)
   for _ in 0..size {
     point = Point { re: 2.6 * rng.float() - 2.0, im: rng.float() }
     fractal: Fractal = if rng.below(2) == 0 {
@@ -30,10 +41,10 @@ test "scattered orbits end where the plain loop's do" (seed: u32, size: u8, limi
       :julia(Point { re: -0.8, im: 0.156 })
     }
 
-    orbits.push(fractal.start(point).advanced(rng.below(100)))
+    orbits.push(Orbit { ..fractal.start(point).advanced(head_start), count: head_start })
   }
 
-  expect_plain_results(orbits, limit)
+  expect_plain_results(orbits, head_start + limit)
 }
 
 test "any floats end where the plain loop's do" (points: List<(Point, Point)>, limit: u8) {
@@ -43,7 +54,25 @@ test "any floats end where the plain loop's do" (points: List<(Point, Point)>, l
 test "an escape is exact at every step of a stride, under every limit" {
   orbits =
     List.filled_by(70, i => Fractal.mandelbrot.start(Point { re: -0.75, im: 2.0 / F64(i + 1) }))
-  for limit in 0..=3 * stride + 1 { expect_plain_results(orbits, limit) }
+  for limit in 0..=3 * lap + 1 { expect_plain_results(orbits, limit) }
+}
+
+test "escapes are exact when strides are long, and when whole groups leave at once" {
+  orbits = List.filled_by(each(4 * lane_count, 200), i => {
+    is_far = i / lane_count % 2 == 1
+    Fractal.mandelbrot.start(Point { re: if is_far { 1.0 } else { -0.75 }, im: 0.2 / F64(i + 1) })
+  })
+
+  expect_plain_results(orbits, 2500)
+}
+
+test "imaginary parts that are too small to halve are still exact" {
+  tiny = F64.from_bits(each(1, 3, 12_345))
+  expect_plain_results([Fractal.mandelbrot.start(Point { re: -1.9, im: tiny })], 99)
+  expect_plain_results(
+    [Fractal.julia(Point { re: -1.9, im: 0.0 }).start(Point { re: 0.3, im: tiny })],
+    99,
+  )
 }
 
 test "an orbit that escapes and comes back has still escaped" {
@@ -51,20 +80,21 @@ test "an orbit that escapes and comes back has still escaped" {
   c = Point { re: -65_792.0, im: 0.0 }
   orbit = Orbit { z: Point { re: 255.999, im: 0.0 }, c }
   expect not step(orbit.z, c).is_inside() and step(step(orbit.z, c), c).is_inside()
-  expect_plain_results([orbit], 100)
+  expect_plain_results([orbit, Orbit { z: step(orbit.z, c), c }], 100)
 }
 
-test "an orbit that can't sprint still runs to the limit" {
+test "an orbit that can't take strides still runs to the limit" {
   fixed = Orbit { z: Point { re: 32.0, im: 0.0 }, c: Point { re: -992.0, im: 0.0 } }
   expect fixed.advanced(100).count == 100
   expect_plain_results([fixed], 100)
 }
 
-test "a cycle is trapped after one stride, and an orbit that only lingers isn't" {
+test "a cycle is trapped after one lap, and an orbit that only lingers isn't" {
   cycle = Fractal.mandelbrot.start(Point { re: -1.0, im: 0.0 })
+  expect in_lanes([cycle]).advance(lap - 1).trapped == []
+  expect in_lanes([cycle]).advance(lap).trapped == [0]
+
   lingering = Fractal.mandelbrot.start(Point { re: 0.25000001, im: 0.0 }).advanced(15_700)
-  var jobs = jobs_for([cycle, lingering])
-  advance(edit jobs, 40_000)
-  expect jobs[0].is_trapped and jobs[0].orbit.count == stride
-  expect not jobs[1].is_trapped and jobs[1].orbit.has_escaped()
+  round = in_lanes([lingering]).advance(40_000)
+  expect round.trapped == [] and round.escapes.size == 1
 }
