@@ -1,5 +1,5 @@
 // The points of one tile, under an iteration limit that rises for as long as they need it to.
-import ./lanes { Orbits }
+import ./lanes { Escapes, Orbits, Round, Start }
 import ./orbit { Fractal, Point }
 
 // Near the set, the limit rises to this many times the highest escape count. With 2 or 4, a picture
@@ -23,7 +23,7 @@ pub data Escape {
 }
 
 pub type Batch {
-  pub readonly escapes: List<Escape?>,  // One for each point, which is none if it hasn't escaped.
+  pub readonly escapes: List<Escapes> = [],
   pub readonly limit: Limit,
   open: Orbits,  // The orbits that may still escape.
   fractal: Fractal,
@@ -31,21 +31,13 @@ pub type Batch {
   trapped_count: Size = 0,
 }
 
-pub fn Batch.new(fractal: Fractal, points: [Point], limit: Limit) -> Batch {
+// `add_points` adds up to `room` points, whose ids rise in the order that scouts are picked in.
+pub fn Batch.new(fractal: Fractal, limit: Limit, room: Size, add_points: fn(edit Start)) -> Batch {
   claim result.limit == limit
 
-  var batch = Batch {
-    escapes: List.filled(points.size, none),
-    limit,
-    open: Orbits.start(fractal, points.size, (first, edit re, edit im, edit ids) => {
-      for k, point in points[first..first + ids.size] {
-        (re[k], im[k], ids[k]) = (point.re, point.im, first + k)
-      }
-    }),
-    fractal,
-  }
-
-  batch.resume(limit)
+  (open, round) = lanes.first_round(fractal, limit, room, add_points)
+  var batch = Batch { limit, open, fractal }
+  batch.record(round)
   batch
 }
 
@@ -55,14 +47,28 @@ fn Batch.resume(edit self, limit: Limit) {
   claim @limit == limit
 
   @limit = limit
-  round = @open.advance(limit)
+  @record(@open.advance(limit))
+}
+
+fn Batch.record(edit self, take round: Round) {
   @trapped_count += round.trapped.size
-  for found in round.escapes {
-    for k in 0..found.size {
-      @escapes[found.id[k]] = Escape { count: found.count[k], norm: found.norm[k] }
-      @highest_count = max(@highest_count, found.count[k])
+  @highest_count = max(@highest_count, highest_count(round.escapes))
+  if @escapes.is_empty() {
+    @escapes = take round.escapes
+  } else {
+    @escapes.append(take round.escapes)
+  }
+}
+
+simd fn highest_count(escapes: [Escapes]) -> Int {
+  var highest = [0; lanes.lane_count]
+  for found in escapes {
+    for k in 0..lanes.lane_count {
+      highest[k] = max(highest[k], if k < found.size { found.count[k] } else { 0 })
     }
   }
+
+  highest.max() else 0
 }
 
 fn Batch.is_quiet(self) -> Bool { @highest_count <= @limit / patience }

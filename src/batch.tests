@@ -16,7 +16,23 @@ fn grid(center: Point, zoom: F64) -> List<Point> {
 
 fn Place.points(self) -> List<Point> { grid(Point { re: @re, im: @im }, @zoom) }
 
-fn Batch.counts(self) -> List<Int?> { @escapes.map(escape => escape?.count) }
+fn batch_of(fractal: Fractal, points: [Point], limit: Limit) -> Batch {
+  Batch(fractal, limit, points.size, (edit start) => start.add(points.size, id => (id, points[id])))
+}
+
+// Returns an item for each point, which is none if it hasn't escaped.
+fn Batch.by_point(self, size: Size = 81) -> List<Escape?> {
+  var escapes: List<Escape?> = List.filled(size, none)
+  for found in @escapes {
+    for k in 0..found.size {
+      escapes[found.id[k]] = Escape { count: found.count[k], norm: found.norm[k] }
+    }
+  }
+
+  escapes
+}
+
+fn Batch.counts(self) -> List<Int?> { @by_point().map(escape => escape?.count) }
 
 // The model. It shares no code with the program.
 fn plain_count(fractal: Fractal, point: Point, limit: Int) -> Int? {
@@ -40,16 +56,16 @@ test "resuming gives the counts of a fresh start, and of a plain loop" (
   fractal: Fractal = if is_julia { :julia(Point { re: -0.123, im: 0.745 }) } else { :mandelbrot }
   points = place.points()
   rising = limits.sorted()
-  var batch = Batch(fractal, points, rising[0])
+  var batch = batch_of(fractal, points, rising[0])
   for limit in rising {
     batch.resume(limit)
-    expect batch.escapes == Batch(fractal, points, limit).escapes
+    expect batch.by_point() == batch_of(fractal, points, limit).by_point()
     expect batch.counts() == points.map(point => plain_count(fractal, point, limit))
   }
 }
 
 fn settled(fractal: Fractal, points: [Point], max_limit: Limit) -> Batch {
-  var batch = Batch(fractal, points, 256)
+  var batch = batch_of(fractal, points, 256)
   batch.settle(max_limit)
   batch
 }
@@ -70,21 +86,22 @@ test "a long quiet spell doesn't settle a batch that has no trapped point" {
   // Some of these points escape at once, and the rest take thousands of steps.
   barely_broken = Fractal.julia(Point { re: 0.250001, im: 0.0 })
   points = grid(Point { re: 0.0, im: 0.0 }, 1.5)
-  expect Batch(barely_broken, points, 256).escapes == Batch(barely_broken, points, 1024).escapes
-  expect settled(barely_broken, points, 100_000).escapes.all(escape => escape is not none)
+  expect batch_of(barely_broken, points, 256).by_point()
+    == batch_of(barely_broken, points, 1024).by_point()
+  expect settled(barely_broken, points, 100_000).by_point().all(escape => escape is not none)
 }
 
 test "a straggler that escapes four times later than the rest is found" {
   view = View(Point { re: -0.4, im: 0.3 }, 1.2, 64, 16)
   points = List.filled_by(64 * 16, i => view.pixel_center(i % 64, i / 64))
-  expect Batch(:mandelbrot, points, 512).highest_count <= 128
+  expect batch_of(:mandelbrot, points, 512).highest_count <= 128
   expect settled(:mandelbrot, points, 100_000).highest_count == 535
 }
 
 test "one pixel that sits exactly on a fixed point doesn't settle a batch" {
   cauliflower = Fractal.julia(Point { re: 0.25, im: 0.0 })
   points = grid(Point { re: 0.5, im: 0.0 }, 1000.0)
-  expect Batch(cauliflower, points, 256).trapped_count == 1
+  expect batch_of(cauliflower, points, 256).trapped_count == 1
   expect settled(cauliflower, points, 4000).counts()
     == points.map(point => plain_count(cauliflower, point, 4000))
 }
@@ -98,7 +115,7 @@ test "scouts stop a batch whose orbits neither escape nor repeat" {
 test "scouts don't stop a batch whose orbits escape late" {
   barely_broken = Fractal.julia(Point { re: 0.25000001, im: 0.0 })
   batch = settled(barely_broken, grid(Point { re: 0.0, im: 0.0 }, 2.0), 70_000)
-  expect batch.highest_count > scouting_limit and batch.escapes.all(escape => escape is not none)
+  expect batch.highest_count > scouting_limit and batch.by_point().all(escape => escape is not none)
 }
 
 test "a batch that needs more than the highest limit stops there, unsettled" {

@@ -43,3 +43,21 @@ pub fn average(samples: [Rgb]) -> Rgb {
 
   mean
 }
+
+// Amounts of red, green and blue light. The fourth number is only there to fill a vector.
+pub type Light = [u32; 4]
+
+pub const no_light: Light = [0, 0, 0, 0]
+
+pub fn light_of(pixel: Rgb) -> Light {
+  var light = no_light
+  for channel in 0..3 { light[channel] = u32(light_of_level[pixel[channel]]) }
+  light
+}
+
+// Gives the `average` of some samples, from the sum of their light.
+pub inline fn mean(total: Light, samples: u32) -> Rgb {
+  var pixel = black
+  for channel in 0..3 { pixel[channel] = level_of_light[total[channel] / samples] }
+  pixel
+}

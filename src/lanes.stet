@@ -8,7 +8,7 @@
 // That relies on an escaped orbit never coming back, which holds when c is inside the circle, since
 // |z² + c| >= |z|² - 256 > |z|, and an overflow stays infinite or NaN. It also holds for any orbit
 // that starts at 0.
-import ./orbit { Fractal, Orbit, Point, step }
+import ./orbit { Fractal, Orbit, Point, escape_norm, step }
 
 // Six of AVX-512's vectors keep its multipliers busy, and leave just enough registers for c.
 const row_size = 8
@@ -142,6 +142,14 @@ type Group {
   id: [Int; lane_count] = [0; lane_count],
 }
 
+inline fn Group.begin_round(edit self, used: LaneCount) {
+  for lane in 0..lane_count {
+    // Without this, an empty lane could sit at 0, and look trapped after every lap.
+    @z.re[lane] = if lane < used { @z.re[lane] } else { F64.nan() }
+    @first_z.set(lane, @z.get(lane))
+  }
+}
+
 // A bit for each lane that has finished in either way.
 data Finished { escaped: u64, trapped: u64 }
 
@@ -241,36 +249,14 @@ pub type Orbits {
   may_return: Bool = false,  // One of them might escape and come back.
 }
 
+spec fn Orbits.is_sound(self) -> Bool {
+  @groups.size == @size.ceil_div(lane_count) and @jobs().all(job => {
+    (can_halve(job.z, job.c) or not @halves)
+      and (job.c.is_inside() or @may_return or job.z == Point { re: 0.0, im: 0.0 })
+  })
+}
+
 pub fn Orbits.new(count: Size) -> Orbits { Orbits { count } }
-
-// Starts an orbit at each point. The lanes of the last group that aren't needed mean nothing.
-pub inline fn Orbits.start(
-  fractal: Fractal,
-  size: Size,
-  fill: fn(Size, edit [F64], edit [F64], edit [Int]),
-) -> Orbits {
-  var orbits = Orbits { size, groups: List.filled(size.ceil_div(lane_count), Group {}) }
-  for i, edit group in orbits.groups {
-    used = min(lane_count, size - i * lane_count)
-    fill(i * lane_count, edit group.c.re[..used], edit group.c.im[..used], edit group.id[..used])
-    if fractal is :julia(c) {
-      group.z = group.c
-      group.c = Points { re: [c.re; lane_count], im: [c.im; lane_count] }
-    }
-
-    orbits.halves = orbits.halves and can_all_halve(group)
-  }
-
-  orbits.may_return = fractal is :julia(c) and not c.is_inside()
-  orbits
-}
-
-simd fn can_all_halve(group: Group) -> Bool {
-  lanes_where((row, k) => {
-    lane = row * row_size + k
-    not can_halve(group.z.get(lane), group.c.get(lane))
-  }) == 0
-}
 
 pub fn Orbits.get(self, at: Size) -> Job {
   require at < @size
@@ -295,28 +281,33 @@ pub fn Orbits.push(edit self, job: Job) {
 // Advances each orbit until it escapes, reaches the limit or is found to be trapped.
 pub fn Orbits.advance(edit self, limit: Size) -> Round {
   require limit >= @count
-  tested claim (old self).jobs().all(job => ends_plainly(job, old @count, self, result))
+  tested claim if (old self).is_sound() {
+    @is_sound() and (old self).jobs().all(job => ends_plainly(job, old @count, self, result))
+  }
 
-  var round = Round {}, leavers = Leavers {}, stride: Size = lap
+  var round = Round {}, leavers = Leavers {}
   round.escapes.reserve(@groups.size)
-  for edit group in @groups { group.first_z = group.z }
-
-  // Without this, an empty lane would sit at 0, and look trapped after every lap.
-  if edit @groups.last() is some(last) { last.z.re[(@size - 1) % lane_count + 1..].fill(F64.nan()) }
+  for i, edit group in @groups { group.begin_round(min(@size - i * lane_count, lane_count)) }
 
   // An orbit may start outside the circle, which the first stride usually shows.
   if @may_return or limit == @count { @sweep(0, edit leavers, edit round) }
+  @end_round(limit, edit leavers, edit round)
+  round
+}
+
+fn Orbits.end_round(edit self, limit: Size, edit leavers: Leavers, edit round: Round) {
+  claim @count == limit
+
+  var stride: Size = lap
   while @count < limit and @size > 0 {
     stride = min(if @may_return { 1 } else { stride }, limit - @count)
     size_before = @size
     @sweep(stride, edit leavers, edit round)
-    @count += stride
     stride = next_stride(stride, @count, size_before, size_before - @size)
   }
 
   if leavers.escapes.size > 0 { leavers.pass_on(@halves, edit round) }
   @count = limit
-  round
 }
 
 spec fn ends_plainly(job: Job, count: Size, after: Orbits, round: Round) -> Bool {
@@ -342,33 +333,43 @@ fn next_stride(stride: Size, count: Size, size: Size, finished: Size) -> Size {
   next
 }
 
-// Going from the last group to the first, a lane is only refilled with an orbit that has had its
-// stride.
 fn Orbits.sweep(edit self, stride: Size, edit leavers: Leavers, edit round: Round) {
   for i in reverse 0..@groups.size {
-    used = (u64(1) << min(@size - i * lane_count, lane_count)) - 1
-    finished = take_stride(edit @groups[i], stride, @halves)
-    if finished.escaped & used == (1 << lane_count) - 1 {
-      @remove_escaped_group(i, stride, edit round)
-      continue
-    }
-
-    var lanes = (finished.escaped | finished.trapped) & used
-    while lanes != 0 {
-      lane = Lane(lanes.bit_width() - 1)
-      lanes ^= u64(1) << lane
-      if (finished.trapped >> lane) & 1 == 1 {
-        round.trapped.push(@groups[i].id[lane])
-      } else {
-        leavers.add(@groups[i], lane, @count, stride)
-        if leavers.escapes.size == lane_count { leavers.pass_on(@halves, edit round) }
-      }
-
-      @refill(i, lane)
-    }
+    @retire(i, take_stride(edit @groups[i], stride, @halves), stride, edit leavers, edit round)
   }
 
+  @end_sweep(stride)
+}
+
+fn Orbits.end_sweep(edit self, stride: Size) {
   @groups.truncate(@size.ceil_div(lane_count))
+  @count += stride
+}
+
+// Refills a group's finished lanes. The groups after it have to have been retired already, so that
+// a lane only takes an orbit that's open and has had its stride.
+inline fn Orbits.retire(
+  edit self,
+  i: Size,
+  finished: Finished,
+  stride: Size,
+  edit leavers: Leavers,
+  edit round: Round,
+) {
+  used = (u64(1) << min(@size - i * lane_count, lane_count)) - 1
+  var lanes = (finished.escaped | finished.trapped) & used
+  while lanes != 0 {
+    lane = Lane(lanes.bit_width() - 1)
+    lanes ^= u64(1) << lane
+    if (finished.trapped >> lane) & 1 == 1 {
+      round.trapped.push(@groups[i].id[lane])
+    } else {
+      leavers.add(@groups[i], lane, @count, stride)
+      if leavers.escapes.size == lane_count { leavers.pass_on(@halves, edit round) }
+    }
+
+    @refill(i, lane)
+  }
 }
 
 inline fn Leavers.add(edit self, group: Group, lane: Lane, count: Size, stride: Size) {
@@ -392,19 +393,116 @@ inline fn Orbits.refill(edit self, i: Size, lane: Lane) {
   group.id[lane] = job.id
 }
 
-// Far from the set, all of a group's orbits escape together, and can be moved as one.
-fn Orbits.remove_escaped_group(edit self, i: Size, stride: Size, edit round: Round) {
-  group = @groups[i]
-  var leavers = Leavers {
-    z: group.z,
-    c: group.c,
-    escapes: Escapes { size: lane_count, id: group.id, count: [@count; lane_count] },
-    reach: stride,
+// Collects the points of a first round. Each group takes its first stride as soon as it's full, so
+// one that escapes at once, as most do in a wide view, is never stored.
+pub type Start {
+  fractal: Fractal,
+  stride: Size,
+  points: Points = Points {},
+  id: [Int; lane_count] = [0; lane_count],
+  size: LaneCount = 0,
+  orbits: Orbits,
+  finished: List<Finished> = [],  // One for each group in `orbits`.
+  round: Round = Round {},
+  quick_reach: Size = 0,  // The last group was gone within this many steps, unless it's 0.
+}
+
+// Advances the orbits of up to `room` points as `advance` would, from their start.
+pub fn first_round(
+  fractal: Fractal,
+  limit: Size,
+  room: Size,
+  add_points: fn(edit Start),
+) -> (Orbits, Round) {
+  claim result.0.count == limit
+
+  may_return = fractal is :julia(c) and not c.is_inside()
+  stride = if may_return { 0 } else { min(lap, limit) }
+  var start = Start { fractal, stride, orbits: Orbits { may_return } }
+  start.orbits.groups.reserve_exact(room.ceil_div(lane_count))
+  start.round.escapes.reserve_exact(room.ceil_div(lane_count))
+  add_points(edit start)
+  if start.size > 0 { launch(edit start) }
+
+  var orbits = take start.orbits, round = take start.round, leavers = Leavers {}
+  for i, finished in reverse start.finished {
+    orbits.retire(i, finished, stride, edit leavers, edit round)
   }
 
-  leavers.pass_on(@halves, edit round)
-  last_full = @size / lane_count - 1
-  if last_full > i { @groups[i] = @groups[last_full] }
-  if @size % lane_count > 0 { @groups[last_full] = @groups[last_full + 1] }
-  @size -= lane_count
+  orbits.end_sweep(stride)
+  orbits.end_round(limit, edit leavers, edit round)
+  (orbits, round)
+}
+
+// Adds `count` points, each with its id.
+pub inline fn Start.add(edit self, count: Size, point_number: fn(Size) -> (Int, Point)) {
+  var added: Size = 0
+  while added < count {
+    run = min(count - added, lane_count - @size)
+    edit re = @points.re[@size..@size + run]
+    edit im = @points.im[@size..@size + run]
+    edit ids = @id[@size..@size + run]
+    for k in 0..run {
+      (id, point) = point_number(added + k)
+      (re[k], im[k], ids[k]) = (point.re, point.im, id)
+    }
+
+    added += run
+    @size += run
+    if @size == lane_count { launch(edit self) }
+  }
+}
+
+// Does what `Fractal.start` does, for each of the new points.
+inline fn Start.place(self, edit z: Points, edit c: Points) {
+  match @fractal {
+    :mandelbrot => for lane in 0..lane_count {
+      z.set(lane, Point { re: 0.0, im: 0.0 })
+      c.set(lane, @points.get(lane))
+    }
+    :julia(constant) => for lane in 0..lane_count {
+      z.set(lane, @points.get(lane))
+      c.set(lane, constant)
+    }
+  }
+}
+
+simd fn launch(edit start: Start) {
+  size = replace(edit start.size, 0)
+  if start.quick_reach > 0 and start.pass_on_if_gone(size) { return }
+
+  var group = Group { id: start.id }
+  start.place(edit group.z, edit group.c)
+  halves = lanes_where((row, k) => {
+    lane = row * row_size + k
+    not can_halve(group.z.get(lane), group.c.get(lane))
+  }) == 0
+
+  start.orbits.halves = start.orbits.halves and halves
+  group.begin_round(size)
+  finished = take_stride(edit group, start.stride, start.orbits.halves)
+  is_gone = finished.escaped.count_ones() == lane_count and not start.orbits.may_return
+  start.quick_reach = if is_gone { start.stride } else { 0 }
+  if is_gone and start.pass_on_if_gone(size) { return }
+
+  start.orbits.groups.push(group)
+  start.orbits.size += size
+  start.finished.push(finished)
+}
+
+// Finds the new points' escapes with no stride first, if they all come within `quick_reach` steps.
+inline fn Start.pass_on_if_gone(edit self, size: LaneCount) -> Bool {
+  var leavers = Leavers { escapes: Escapes { size, id: @id }, reach: @quick_reach }
+  @place(edit leavers.z, edit leavers.c)
+  leavers.find_escapes(false)
+  var is_any_inside = false, highest = 0
+  for lane in 0..lane_count {
+    is_any_inside = is_any_inside | (leavers.escapes.norm[lane] <= escape_norm)
+    highest = max(highest, leavers.escapes.count[lane])
+  }
+
+  if is_any_inside { return false }
+  @round.escapes.push(leavers.escapes)
+  @quick_reach = min(if highest < lap / 2 { lap / 2 } else { lap }, @stride)
+  true
 }

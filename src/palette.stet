@@ -1,7 +1,8 @@
 // Turns escapes into colors.
 import colors { Color }
 import ./batch { Escape }
-import ./color { Rgb }
+import ./color { Light, Rgb }
+import ./lanes { Escapes, lane_count }
 import ./orbit { escape_norm }
 
 pub table Preset | stops: Str {
@@ -35,7 +36,12 @@ const shades_per_stop = 512
 // repeats each time that grows by this much.
 const cycle_length = 12.0
 
-pub type Palette { shades: List<Rgb>, density: F64, shift: F64 } where shades.size > 0
+pub type Palette {
+  pub readonly shades: List<Rgb>,
+  pub readonly lights: List<Light>,  // One for each shade.
+  density: F64,
+  shift: F64,
+} where shades.size > 0
 
 // `density` multiplies how fast the colors change, and `shift` is the part of a cycle to start at.
 pub fn Palette.new(stops: Stops, density: F64, shift: F64) -> Palette {
@@ -47,7 +53,12 @@ pub fn Palette.new(stops: Stops, density: F64, shift: F64) -> Palette {
     }
   }
 
-  Palette { shades, density, shift: fraction(shift) }
+  Palette {
+    lights: shades.map(shade => color.light_of(shade)),
+    shades,
+    density,
+    shift: fraction(shift),
+  }
 }
 
 // Blends in Oklab, where the steps look even, and eases off near a stop so that it leaves no
@@ -64,18 +75,35 @@ fn blend(from: Color, to: Color, progress: F64) -> Rgb {
 // A point that hasn't escaped is black.
 pub fn Palette.color_of(self, escape: Escape?) -> Rgb {
   found = escape else return color.black
-  cycles = smooth_count(found).sqrt() * (@density / cycle_length) + @shift
-  @shades[(fraction(cycles) * F64(@shades.size)).to_int_clamped(0, @shades.size - 1)]
+  @shades[@shade_at(smooth_count(found))]
 }
 
-fn fraction(x: F64) -> F64 { x - x.floor() }
+inline fn Palette.shade_at(self, smooth_count: F64) -> Int {
+  cycles = smooth_count.sqrt() * (@density / cycle_length) + @shift
+  (fraction(cycles) * F64(@shades.size)).to_int_clamped(0, @shades.size - 1)
+}
+
+// Returns where each escape's color is in `shades`.
+pub inline fn Palette.shades_of(self, escapes: Escapes) -> [Int; lane_count] {
+  var past = [0.0; lane_count], shades = [0; lane_count]
+  for k in 0..escapes.size { past[k] = overshoot(escapes.norm[k]) }
+  for k in 0..lane_count {
+    shades[k] = @shade_at(count_before(escapes.count[k], past[k]))
+  }
+
+  shades
+}
+
+inline fn fraction(x: F64) -> F64 { x - x.floor() }
 
 // About this many of an orbit's steps go to crossing from a radius of 2 to the escape circle.
 const crossing_steps = 3.0
 
 // Returns a count with a fraction, which has no jump where the whole count changes.
-fn smooth_count(escape: Escape) -> F64 {
-  (F64(escape.count) - overshoot(escape.norm) - crossing_steps).max_ignoring_nan(0.0)
+fn smooth_count(escape: Escape) -> F64 { count_before(escape.count, overshoot(escape.norm)) }
+
+inline fn count_before(count: Int, overshoot: F64) -> F64 {
+  (F64(count) - overshoot - crossing_steps).max_ignoring_nan(0.0)
 }
 
 // Returns how many steps ago an orbit crossed the circle: 0 on the circle, and 1 at its square.
@@ -89,6 +117,6 @@ const first_entry = Int(escape_norm.bits() >> dropped_bits)
 const overshoots: List<F64> =
   List.filled_by(16 << 8, i => exact_overshoot(F64.from_bits(u64(first_entry + i) << dropped_bits)))
 
-fn overshoot(norm: F64) -> F64 {
+inline fn overshoot(norm: F64) -> F64 {
   overshoots.get(Int(norm.bits() >> dropped_bits) - first_entry) else exact_overshoot(norm)
 }

@@ -1,6 +1,5 @@
 // Draws a whole picture on all cores, and passes it on as a PNG file.
 import parallel
-import ./color { Rgb }
 import ./png
 import ./tile { Effort, Scene, Tile }
 import ./zlib { Checksum }
@@ -43,11 +42,9 @@ fn draw_band(scene: Scene, top: Int) -> (png.Band, Effort) {
 
   drawn = parallel.map(tiles, tile => tile.draw(scene))
 
-  var rows = List<Rgb>(), total = Effort {}
+  var rows = List<u8>(), total = Effort {}
   for y in 0..height {
-    for i, tile in tiles {
-      rows.extend(drawn[i].0[y * tile.width..(y + 1) * tile.width])
-    }
+    for (canvas, _) in drawn { rows.extend(canvas.row(y + scene.margin(), scene.margin())) }
   }
 
   for (_, effort) in drawn { total.add(effort) }

@@ -1,4 +1,5 @@
 import ./batch { Escape }
+import ./color { Rgb }
 import ./decoding { Image, decode_png }
 import ./orbit { Fractal, Point }
 import ./palette { Palette }

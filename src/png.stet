@@ -1,12 +1,11 @@
 // Writes a PNG file a band of rows at a time, so that a large print is never in memory whole.
 // A file is `header`, each band's `chunks` from top to bottom, and then `trailer`.
 import crc
-import ./color { Rgb }
+import ./canvas { pixel_size }
 import ./view { Side }
 import ./zlib { Checksum }
 
 const signature: [u8] = [0x89, 'P', 'N', 'G', '\r', '\n', 0x1a, '\n']
-const pixel_size = 3
 const max_chunk_size = 1 << 20
 const sub_filter: u8 = 1
 const paeth_filter: u8 = 4
@@ -21,8 +20,8 @@ pub fn header(width: Side, height: Side) -> List<u8> {
 
 pub data Band { chunks: List<u8>, checksum: Checksum }
 
-pub fn Band.new(pixels: [Rgb], width: Side) -> Band {
-  require pixels.size % width == 0
+pub fn Band.new(pixels: [u8], width: Side) -> Band {
+  require pixels.size % (width * pixel_size) == 0
 
   filtered = filter_rows(pixels, width)
   var chunks = List<u8>()
@@ -48,16 +47,14 @@ fn chunk(name: Str, contents: [u8]) -> List<u8> {
 }
 
 // Replaces each byte by its difference from a guess that's made from the pixels before it.
-fn filter_rows(pixels: [Rgb], width: Side) -> List<u8> {
+fn filter_rows(pixels: [u8], width: Side) -> List<u8> {
   row_size = width * pixel_size
-  var filtered = List.filled(pixels.size / width * (1 + row_size), u8(0))
+  var filtered = List.filled(pixels.size / row_size * (1 + row_size), u8(0))
 
   // These begin with the black pixel that PNG imagines to the left of each row.
   var row = List.filled(pixel_size + row_size, u8(0)), above = List.filled(row.size, u8(0))
-  for y in 0..pixels.size / width {
-    for x, pixel in pixels[y * width..(y + 1) * width] {
-      for channel in 0..pixel_size { row[(x + 1) * pixel_size + channel] = pixel[channel] }
-    }
+  for y in 0..pixels.size / row_size {
+    row[pixel_size..].copy_from(pixels.chunk(y, row_size))
 
     // The first row can't refer to the band above. Under a row of zeros, Paeth's guess is always
     // the pixel to the left, which is the Sub filter's.

@@ -1,4 +1,5 @@
 import random
+import ./color
 import ./decoding { Image, decode_png }
 
 type Small = Int where 1 <= it <= 30
@@ -18,7 +19,7 @@ test "any pixels read back, however they're cut into bands" (
 
   var file = header(width, height), checksum = Checksum([])
   for rows in pixels.chunks(width * band_height) {
-    band = Band(rows, width)
+    band = Band(rows.flat_map(pixel => pixel.list()), width)
     file.extend(band.chunks)
     checksum = checksum.followed_by(band.checksum)
   }

@@ -1,15 +1,17 @@
 // Draws one tile. Tiles share nothing, so they can be drawn on any core and in any order.
 import ./batch { Batch, Limit }
-import ./color { Rgb }
+import ./canvas { Canvas, Place }
+import ./color { Light }
+import ./lanes { Escapes, Start }
 import ./orbit { Fractal, Point }
 import ./palette { Palette }
 import ./view { View }
 
-// A pixel is on an edge if it differs from a neighbor by more than this many levels of a channel.
-const edge_contrast = 8
-
-// A batch of this many samples stays in a core's cache.
+// Samples settle in batches of up to this many, which stay in a core's cache.
 const samples_per_batch = 16_384
+
+// A sample's id has its pixel's place among the edges, and then this many bits for the sample.
+const sample_bits = 8
 
 // The side of the grid of samples in a pixel on an edge. 16 by 16 has one for each 8-bit level.
 pub type GridSize = Int where 1 <= it <= 16
@@ -42,36 +44,27 @@ pub fn Effort.add(edit self, other: Effort) {
   @highest_limit = max(@highest_limit, other.highest_limit)
 }
 
-pub fn Scene.settled_batch(self, points: [Point]) -> Batch {
+fn Scene.settled_batch(self, room: Size, add_points: fn(edit Start)) -> Batch {
   claim @min_limit <= result.limit <= @max_limit
 
-  var batch = Batch(@fractal, points, @min_limit)
+  var batch = Batch(@fractal, @min_limit, room, add_points)
   batch.settle(@max_limit)
   batch
 }
 
-fn Scene.colors_of(self, batch: Batch) -> List<Rgb> {
-  batch.escapes.map(escape => @palette.color_of(escape))
-}
+// A margin gives a tile's outermost pixels their neighbors, so that smoothing leaves no seams.
+pub fn Scene.margin(self) -> Size { Int(@grid_size > 1) }
 
-fn Tile.pixel_centers(self, view: View) -> List<Point> {
-  var points = List<Point>()
-  for y in @top..@top + @height {
-    for x in @left..@left + @width { points.push(view.pixel_center(x, y)) }
-  }
+// Returns the tile's pixels, with their margin.
+pub fn Tile.draw(self, scene: Scene) -> (Canvas, Effort) {
+  padded = @grown_by(scene.margin())
+  batch = scene.settled_batch(
+    padded.width * padded.height,
+    (edit start) => padded.add_centers(scene.view, edit start),
+  )
 
-  points
-}
-
-// Returns the tile's pixels, row by row.
-pub fn Tile.draw(self, scene: Scene) -> (List<Rgb>, Effort) {
-  // A margin gives the outermost pixels their neighbors, so that smoothing leaves no seams.
-  margin = Int(scene.grid_size > 1)
-  padded = @grown_by(margin)
-  batch = scene.settled_batch(padded.pixel_centers(scene.view))
-  var pixels = scene.colors_of(batch)
-  if scene.grid_size > 1 { padded.smooth(edit pixels, padded.find_edges(pixels), scene) }
-
+  var canvas = Canvas(padded.width, padded.height)
+  paint(batch.escapes, scene.palette, edit canvas)
   effort = Effort {
     tiles: 1,
     resumed_tiles: Int(batch.limit > scene.min_limit),
@@ -79,7 +72,13 @@ pub fn Tile.draw(self, scene: Scene) -> (List<Rgb>, Effort) {
     highest_limit: batch.limit,
   }
 
-  (padded.crop(pixels, margin), effort)
+  if scene.grid_size > 1 {
+    for edges in canvas.find_edges().chunks(samples_per_batch / scene.grid_size.pow(2)) {
+      padded.smooth(edit canvas, edges, scene)
+    }
+  }
+
+  (canvas, effort)
 }
 
 fn Tile.grown_by(self, margin: Size) -> Tile {
@@ -91,54 +90,64 @@ fn Tile.grown_by(self, margin: Size) -> Tile {
   }
 }
 
-fn Tile.crop(self, pixels: [Rgb], margin: Size) -> List<Rgb> {
-  var inner = List<Rgb>()
-  for y in margin..@height - margin {
-    inner.extend(pixels[y * @width + margin..(y + 1) * @width - margin])
+// A center's id is its pixel's number.
+simd fn Tile.add_centers(self, view: View, edit start: Start) {
+  columns = List.filled_by(@width, x => view.pixel_center(@left + x, @top).re)
+  ids = List.filled_by(@width * @height, id => id)
+  for y in 0..@height {
+    (im, row_ids) = (view.pixel_center(@left, @top + y).im, ids.chunk(y, @width))
+    start.add(@width, x => (row_ids[x], Point { re: columns[x], im }))
   }
-
-  inner
 }
 
-// Returns the indexes of the pixels that are on an edge, among those that have eight neighbors.
-fn Tile.find_edges(self, pixels: [Rgb]) -> List<Size> {
-  to_neighbors = [-1, 1, -@width, @width, -@width - 1, -@width + 1, @width - 1, @width + 1]
-  var edges = List<Size>()
-  for y in 1..@height - 1 {
-    for at in y * @width + 1..(y + 1) * @width - 1 {
-      if to_neighbors.any(step => color.difference(pixels[at], pixels[at + step]) > edge_contrast) {
-        edges.push(at)
-      }
-    }
+simd fn paint(escapes: [Escapes], palette: Palette, edit canvas: Canvas) {
+  for found in escapes {
+    shades = palette.shades_of(found)
+    for k in 0..found.size { canvas.set(found.id[k], palette.shades[shades[k]]) }
   }
-
-  edges
 }
 
 // Replaces each of the `edges` by the average of a grid of samples.
-fn Tile.smooth(self, edit pixels: [Rgb], edges: [Size], scene: Scene) {
-  claim every at in 0..pixels.size { edges.has(at) or pixels[at] == (old pixels)[at] }
+fn Tile.smooth(self, edit canvas: Canvas, edges: [Place], scene: Scene) {
+  tested claim every at in 0..canvas.width * canvas.height {
+    edges.any(edge => canvas.number_of(edge) == at) or canvas.get(at) == (old canvas).get(at)
+  }
 
   per_pixel = scene.grid_size * scene.grid_size
-  per_batch = samples_per_batch / per_pixel
-  for first in 0..edges.size by per_batch {
-    end = min(first + per_batch, edges.size)
-    samples = scene.colors_of(scene.settled_batch(@sample_points(edges[first..end], scene)))
-    for i in 0..end - first {
-      pixels[edges[first + i]] = color.average(samples[i * per_pixel..(i + 1) * per_pixel])
-    }
+  batch = scene.settled_batch(
+    edges.size * per_pixel,
+    (edit start) => @add_samples(edges, scene, edit start),
+  )
+
+  var totals = List.filled(edges.size, color.no_light)
+  add_light(batch.escapes, scene.palette, edit totals)
+  for i, edge in edges {
+    canvas.set(canvas.number_of(edge), color.mean(totals[i], u32(per_pixel)))
   }
 }
 
-fn Tile.sample_points(self, edges: [Size], scene: Scene) -> List<Point> {
-  offsets = List.filled_by(scene.grid_size, i => (F64(i) + 0.5) / F64(scene.grid_size))
-  var points = List<Point>()
-  for at in edges {
-    (x, y) = (F64(@left + at % @width), F64(@top + at / @width))
-    for down in offsets {
-      for across in offsets { points.push(scene.view.point_at(x + across, y + down)) }
+simd fn Tile.add_samples(self, edges: [Place], scene: Scene, edit start: Start) {
+  (view, n) = (scene.view, scene.grid_size)
+  xs = edges.map(edge => F64(@left + Int(edge.x)))
+  ys = edges.map(edge => F64(@top + Int(edge.y)))
+  for sample in 0..n * n {
+    (across, down) = ((F64(sample % n) + 0.5) / F64(n), (F64(sample / n) + 0.5) / F64(n))
+    start.add(
+      edges.size,
+      i => ((i <<% sample_bits) | sample, view.point_at(xs[i] + across, ys[i] + down)),
+    )
+  }
+}
+
+simd fn add_light(escapes: [Escapes], palette: Palette, edit totals: [Light]) {
+  for found in escapes {
+    shades = palette.shades_of(found)
+    for k in 0..found.size {
+      light = palette.lights[shades[k]]
+      edit total = totals[found.id[k] >> sample_bits]
+
+      // This can't wrap, since a pixel has at most 256 samples, of 16 bits each.
+      for channel in 0..4 { total[channel] = total[channel] +% light[channel] }
     }
   }
-
-  points
 }
