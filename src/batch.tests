@@ -1,3 +1,4 @@
+import ./plain
 import ./view { View }
 
 // Places where orbits take very different times.
@@ -16,8 +17,12 @@ fn grid(center: Point, zoom: F64) -> List<Point> {
 
 fn Place.points(self) -> List<Point> { grid(Point { re: @re, im: @im }, @zoom) }
 
-fn batch_of(fractal: Fractal, points: [Point], limit: Limit) -> Batch {
-  Batch(fractal, limit, points.size, (edit start) => start.add(points.size, id => (id, points[id])))
+fn batch_of(fractal: Fractal, points: [Point], limit: Limit, max_limit: Limit = 1 << 56) -> Batch {
+  Batch(
+    Rules { fractal, min_limit: limit, max_limit },
+    points.size,
+    (edit start) => start.add(points.size, id => (id, points[id])),
+  )
 }
 
 // Returns an item for each point, which is none if it hasn't escaped.
@@ -65,9 +70,10 @@ test "resuming gives the counts of a fresh start, and of a plain loop" (
 }
 
 fn settled(fractal: Fractal, points: [Point], max_limit: Limit) -> Batch {
-  var batch = batch_of(fractal, points, 256)
-  batch.settle(max_limit)
-  batch
+  var batches: List<Batch> = [batch_of(fractal, points, 256, max_limit)]
+  batches[0].settle_alone()
+  settle_together(edit batches)
+  batches.remove(0)
 }
 
 test "the limit stays low far outside the set, and deep inside it" {
@@ -124,3 +130,16 @@ test "a batch that needs more than the highest limit stops there, unsettled" {
 }
 
 expect settled(:mandelbrot, [], 1000).limit == 256
+
+test "batches that share lanes end as they would alone" {
+  var batches = Place.all.map(place => batch_of(:mandelbrot, place.points(), 256, 5000))
+  batches[4].settle_alone()
+  settle_together(edit batches)
+  for i, place in Place.all {
+    expect plain.Outcome {
+      escapes: batches[i].by_point(),
+      limit: batches[i].limit,
+      is_settled: batches[i].is_settled(),
+    } == plain.settle(:mandelbrot, place.points(), 256, 5000)
+  }
+}

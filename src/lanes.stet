@@ -234,6 +234,13 @@ pub data Round {
   trapped: List<Int> = [],  // These have repeated themselves exactly, so they can never escape.
 }
 
+pub fn Round.add_escape(edit self, id: Int, count: Int, norm: F64) {
+  if (@escapes.last()?.size else lane_count) == lane_count { @escapes.push(Escapes {}) }
+  edit last = @escapes[@escapes.size - 1]
+  (last.id[last.size], last.count[last.size], last.norm[last.size]) = (id, count, norm)
+  last.size += 1
+}
+
 // An orbit that hasn't finished, with the number that its owner knows it by.
 pub data Job { id: Int, z: Point, c: Point }
 
@@ -265,6 +272,8 @@ pub fn Orbits.get(self, at: Size) -> Job {
 }
 
 pub fn Orbits.jobs(self) -> List<Job> { List.filled_by(@size, at => @get(at)) }
+
+pub fn Orbits.shrink_to_fit(edit self) { @groups.shrink_to_fit() }
 
 pub fn Orbits.push(edit self, job: Job) {
   lane = @size % lane_count

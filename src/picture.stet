@@ -1,30 +1,42 @@
 // Draws a whole picture on all cores, and passes it on as a PNG file.
 import parallel
 import ./png
-import ./tile { Effort, Scene, Tile }
+import ./tile { Drawing, Effort, Scene, Tile }
 import ./zlib { Checksum }
 
 const tile_size = 64
 
-// Bands of tiles are drawn in waves. A larger wave would use more memory, and a smaller one would
-// leave cores idle more often, while they wait for its slowest tile.
-const tiles_per_wave = 2048
+// Bands of tiles are drawn in strips, whose slowest orbits share lanes. A larger strip would use
+// more memory, and a smaller one would leave more lanes empty.
+const tiles_per_strip = 256
+
+// Strips are drawn in waves, and kept compressed until their wave is written. A smaller wave would
+// leave cores idle more often, while they wait for its slowest strip.
+const strips_per_wave = 16
 
 // Calls `add` with each piece of the file, in order.
-pub fn write<E>(scene: Scene, add: fn([u8]) fails E, wave_size: Size = tiles_per_wave) -> Effort {
-  band_count = scene.view.height.ceil_div(tile_size)
-  bands_per_wave = wave_size.ceil_div(scene.view.width.ceil_div(tile_size))
+pub fn write<E>(
+  scene: Scene,
+  add: fn([u8]) fails E,
+  strip_size: Size = tiles_per_strip,
+  wave_size: Size = strips_per_wave,
+) -> Effort {
+  height = scene.view.height
+  strip_height = strip_size.ceil_div(scene.view.width.ceil_div(tile_size)) * tile_size
   var checksum = Checksum([]), total = Effort {}
 
-  add(png.header(scene.view.width, scene.view.height))
-  for first in 0..band_count by bands_per_wave {
-    count = min(bands_per_wave, band_count - first)
-    for (band, effort) in parallel.filled_by(
-      count,
-      i => draw_band(scene, (first + i) * tile_size),
-    ) {
-      add(band.chunks)
-      checksum = checksum.followed_by(band.checksum)
+  add(png.header(scene.view.width, height))
+  for top in 0..height by wave_size * strip_height {
+    count = min(wave_size, (height - top).ceil_div(strip_height))
+    for (bands, effort) in parallel.filled_by(count, i => {
+      strip_top = top + i * strip_height
+      draw_strip(scene, strip_top, min(strip_top + strip_height, height))
+    }) {
+      for band in bands {
+        add(band.chunks)
+        checksum = checksum.followed_by(band.checksum)
+      }
+
       total.add(effort)
     }
   }
@@ -33,20 +45,31 @@ pub fn write<E>(scene: Scene, add: fn([u8]) fails E, wave_size: Size = tiles_per
   total
 }
 
-fn draw_band(scene: Scene, top: Int) -> (png.Band, Effort) {
+fn draw_strip(scene: Scene, top: Int, bottom: Int) -> (List<png.Band>, Effort) {
   width = scene.view.width
-  height = min(tile_size, scene.view.height - top)
-  tiles = List.filled_by(width.ceil_div(tile_size), i => {
-    Tile { left: i * tile_size, top, width: min(tile_size, width - i * tile_size), height }
-  })
-
-  drawn = parallel.map(tiles, tile => tile.draw(scene))
-
-  var rows = List<u8>(), total = Effort {}
-  for y in 0..height {
-    for (canvas, _) in drawn { rows.extend(canvas.row(y + scene.margin(), scene.margin())) }
+  var tiles = List<Tile>(), total = Effort {}
+  for y in top..bottom by tile_size {
+    for x in 0..width by tile_size {
+      tiles.push(Tile {
+        left: x,
+        top: y,
+        width: min(tile_size, width - x),
+        height: min(tile_size, bottom - y),
+      })
+    }
   }
 
-  for (_, effort) in drawn { total.add(effort) }
-  (png.Band(rows, width), total)
+  drawings = tile.draw_all(tiles, scene)
+  for drawing in drawings { total.add(drawing.effort) }
+  bands = drawings.chunks(width.ceil_div(tile_size)).list()
+  (parallel.map(bands, band => compress(band, scene)), total)
+}
+
+fn compress(band: [Drawing], scene: Scene) -> png.Band {
+  var rows = List<u8>()
+  for y in scene.margin()..band[0].canvas.height - scene.margin() {
+    for drawing in band { rows.extend(drawing.canvas.row(y, scene.margin())) }
+  }
+
+  png.Band(rows, scene.view.width)
 }

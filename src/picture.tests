@@ -18,9 +18,9 @@ fn scene_of(fractal: Fractal, width: Side, height: Side) -> Scene {
   }
 }
 
-fn rendered(scene: Scene, wave_size: Size = tiles_per_wave) -> (Image, Effort) {
+fn rendered(scene: Scene, strip_size: Size = tiles_per_strip) -> (Image, Effort) {
   var file = List<u8>()
-  effort = write(scene, bytes => file.extend(bytes), wave_size)
+  effort = write(scene, bytes => file.extend(bytes), strip_size, wave_size: 2)
   (decode_png(file), effort)
 }
 
@@ -49,10 +49,11 @@ fn plain_pixel(scene: Scene, x: F64, y: F64) -> Rgb {
   }))
 }
 
-test "the file holds the plain loop's picture, wherever tiles and waves end" {
-  (width, height, wave_size) = each((1, 1, 1), (64, 3, 1), (65, 66, 1), (130, 9, 2), (7, 129, 2))
+test "the file holds the plain loop's picture, wherever tiles, strips and waves end" {
+  (width, height, strip_size) =
+    each((1, 1, 1), (64, 3, 1), (65, 66, 1), (130, 9, 2), (7, 129, 2), (3, 129, 1))
   scene = scene_of(each(Fractal.mandelbrot, :julia(Point { re: -0.8, im: 0.156 })), width, height)
-  expect rendered(scene, wave_size).0 == plain_image(scene)
+  expect rendered(scene, strip_size).0 == plain_image(scene)
 }
 
 test "only the tile that has the set in it is resumed" {

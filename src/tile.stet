@@ -1,5 +1,7 @@
-// Draws one tile. Tiles share nothing, so they can be drawn on any core and in any order.
-import ./batch { Batch, Limit }
+// Draws tiles. No tile's result depends on another's, so they can be drawn on any core, in any
+// order and in any company.
+import parallel
+import ./batch { Batch, Limit, Rules }
 import ./canvas { Canvas, Place }
 import ./color { Light }
 import ./lanes { Escapes, Start }
@@ -44,41 +46,96 @@ pub fn Effort.add(edit self, other: Effort) {
   @highest_limit = max(@highest_limit, other.highest_limit)
 }
 
-fn Scene.settled_batch(self, room: Size, add_points: fn(edit Start)) -> Batch {
-  claim @min_limit <= result.limit <= @max_limit
-
-  var batch = Batch(@fractal, @min_limit, room, add_points)
-  batch.settle(@max_limit)
-  batch
+fn Scene.rules(self) -> Rules {
+  Rules { fractal: @fractal, min_limit: @min_limit, max_limit: @max_limit }
 }
 
 // A margin gives a tile's outermost pixels their neighbors, so that smoothing leaves no seams.
 pub fn Scene.margin(self) -> Size { Int(@grid_size > 1) }
 
-// Returns the tile's pixels, with their margin.
-pub fn Tile.draw(self, scene: Scene) -> (Canvas, Effort) {
-  padded = @grown_by(scene.margin())
-  batch = scene.settled_batch(
-    padded.width * padded.height,
-    (edit start) => padded.add_centers(scene.view, edit start),
-  )
+// What a batch's escapes are for.
+type Purpose = centers | samples(edges: List<Place>, totals: List<Light>)
 
-  var canvas = Canvas(padded.width, padded.height)
-  paint(batch.escapes, scene.palette, edit canvas)
-  effort = Effort {
-    tiles: 1,
-    resumed_tiles: Int(batch.limit > scene.min_limit),
-    unsettled_tiles: Int(not batch.is_settled()),
-    highest_limit: batch.limit,
-  }
+pub type Drawing {
+  area: Tile,  // This and the canvas include the margin.
+  pub readonly canvas: Canvas,
+  pub readonly effort: Effort = Effort {},
+  waiting: List<Batch> = [],     // These are left for `settle_together`.
+  purposes: List<Purpose> = [],  // One for each of those.
+}
 
-  if scene.grid_size > 1 {
-    for edges in canvas.find_edges().chunks(samples_per_batch / scene.grid_size.pow(2)) {
-      padded.smooth(edit canvas, edges, scene)
+// Each tile goes as far as it can alone, and then the tiles' slowest orbits finish together.
+pub fn draw_all(tiles: [Tile], scene: Scene) -> List<Drawing> {
+  var drawings = parallel.map(tiles, tile => Drawing(tile, scene))
+  while drawings.any(drawing => not drawing.waiting.is_empty()) {
+    var batches = List<Batch>()
+    for edit drawing in drawings { batches.append(drawing.waiting.take()) }
+    batch.settle_together(edit batches)
+    for edit drawing in reverse drawings {
+      drawing.waiting = batches.split_off(batches.size - drawing.purposes.size)
     }
+
+    drawings.parallel_each((_, edit drawing) => drawing.carry_on(scene))
   }
 
-  (canvas, effort)
+  drawings
+}
+
+fn Drawing.new(tile: Tile, scene: Scene) -> Drawing {
+  area = tile.grown_by(scene.margin())
+  var drawing = Drawing { area, canvas: Canvas(area.width, area.height) }
+  drawing.run(area.centers(scene), :centers, scene)
+  drawing
+}
+
+fn Drawing.carry_on(edit self, scene: Scene) {
+  var batches = @waiting.take(), purposes = @purposes.take()
+  while batches.pop() is some(batch) and purposes.pop() is some(purpose) {
+    @run(batch, purpose, scene)
+  }
+}
+
+// Takes a batch as far as it can go alone. If it's then done, this goes on to what comes next.
+fn Drawing.run(edit self, take batch: Batch, take purpose: Purpose, scene: Scene) {
+  batch.settle_alone()
+  match edit purpose {
+    :centers => paint(batch.take_escapes(), scene.palette, edit @canvas)
+    :samples(_, totals) => add_light(batch.take_escapes(), scene.palette, edit totals)
+  }
+
+  if not batch.is_done() {
+    @waiting.push(batch)
+    @purposes.push(purpose)
+    return
+  }
+
+  match purpose {
+    :centers => {
+      @effort = effort_of(take batch, scene)
+      @start_smoothing(scene)
+    }
+    :samples(edges, totals) => average(edit @canvas, edges, totals, scene.grid_size)
+  }
+}
+
+fn effort_of(take centers: Batch, scene: Scene) -> Effort {
+  Effort {
+    tiles: 1,
+    resumed_tiles: Int(centers.limit > scene.min_limit),
+    unsettled_tiles: Int(not centers.is_settled()),
+    highest_limit: centers.limit,
+  }
+}
+
+fn Drawing.start_smoothing(edit self, scene: Scene) {
+  if scene.grid_size == 1 { return }
+  for edges in @canvas.find_edges().chunks(samples_per_batch / scene.grid_size.pow(2)) {
+    @run(
+      @area.samples(edges, scene),
+      :samples(edges, List.filled(edges.size, color.no_light)),
+      scene,
+    )
+  }
 }
 
 fn Tile.grown_by(self, margin: Size) -> Tile {
@@ -88,6 +145,10 @@ fn Tile.grown_by(self, margin: Size) -> Tile {
     width: @width + 2 * margin,
     height: @height + 2 * margin,
   }
+}
+
+fn Tile.centers(self, scene: Scene) -> Batch {
+  Batch(scene.rules(), @width * @height, (edit start) => @add_centers(scene.view, edit start))
 }
 
 // A center's id is its pixel's number.
@@ -107,23 +168,9 @@ simd fn paint(escapes: [Escapes], palette: Palette, edit canvas: Canvas) {
   }
 }
 
-// Replaces each of the `edges` by the average of a grid of samples.
-fn Tile.smooth(self, edit canvas: Canvas, edges: [Place], scene: Scene) {
-  tested claim every at in 0..canvas.width * canvas.height {
-    edges.any(edge => canvas.number_of(edge) == at) or canvas.get(at) == (old canvas).get(at)
-  }
-
-  per_pixel = scene.grid_size * scene.grid_size
-  batch = scene.settled_batch(
-    edges.size * per_pixel,
-    (edit start) => @add_samples(edges, scene, edit start),
-  )
-
-  var totals = List.filled(edges.size, color.no_light)
-  add_light(batch.escapes, scene.palette, edit totals)
-  for i, edge in edges {
-    canvas.set(canvas.number_of(edge), color.mean(totals[i], u32(per_pixel)))
-  }
+fn Tile.samples(self, edges: [Place], scene: Scene) -> Batch {
+  room = edges.size * scene.grid_size.pow(2)
+  Batch(scene.rules(), room, (edit start) => @add_samples(edges, scene, edit start))
 }
 
 simd fn Tile.add_samples(self, edges: [Place], scene: Scene, edit start: Start) {
@@ -149,5 +196,17 @@ simd fn add_light(escapes: [Escapes], palette: Palette, edit totals: [Light]) {
       // This can't wrap, since a pixel has at most 256 samples, of 16 bits each.
       for channel in 0..4 { total[channel] = total[channel] +% light[channel] }
     }
+  }
+}
+
+// Replaces each of the `edges` by the average of its grid of samples.
+fn average(edit canvas: Canvas, edges: [Place], totals: [Light], grid_size: GridSize) {
+  require totals.size == edges.size
+  tested claim every at in 0..canvas.width * canvas.height {
+    edges.any(edge => canvas.number_of(edge) == at) or canvas.get(at) == (old canvas).get(at)
+  }
+
+  for i, edge in edges {
+    canvas.set(canvas.number_of(edge), color.mean(totals[i], u32(grid_size * grid_size)))
   }
 }
