@@ -1,5 +1,6 @@
 // The points of one tile, under an iteration limit that rises for as long as they need it to.
 import parallel
+import ./interior { Cycle, probe_count }
 import ./lanes { Escapes, Job, Orbits, Round, Start, lane_count }
 import ./orbit { Fractal, Point }
 
@@ -19,6 +20,19 @@ const scout_count = 32
 const long_round = 2048
 const few_orbits = 3 * lane_count
 
+const very_long_round = 1 << 22
+
+// Probing for a common cycle has to cost little beside the round that follows. For each period that
+// it tries, that round has to have this many steps in all.
+const steps_per_probed_period = 12_000
+const common_enough = 3
+
+// In longer rounds, each orbit is examined for a cycle of its own, with a period that's this many
+// times shorter than the limit.
+const one_by_one_limit = 8192
+const one_by_one_size = 4
+const steps_per_period = 64
+
 // Shared lanes are cut into up to this many parts, for idle cores to take.
 const most_parts = 8
 
@@ -31,7 +45,8 @@ pub data Escape {
 }
 
 // All that decides how a batch's orbits run.
-pub data Rules { fractal: Fractal, min_limit: Limit, max_limit: Limit } where min_limit <= max_limit
+pub data Rules { fractal: Fractal, min_limit: Limit, max_limit: Limit, may_park: Bool = true }
+  where min_limit <= max_limit
 
 pub type Batch {
   pub readonly limit: Limit,
@@ -42,7 +57,16 @@ pub type Batch {
   trapped_count: Size = 0,
   has_scouted: Bool = false,
   has_given_up: Bool = false,
+  parked: List<Parked> = [],
+  parked_since: Size = 0,     // The limit when the first of those was parked.
+  periods: List<Size> = [],   // The open orbits have all been examined for these.
+  examined_to: Size = 0,      // And for every period up to this.
+  is_thinning: Bool = false,  // Most of the orbits finished in the last round.
 }
+
+// A point that's known never to escape, so its orbit is no longer followed. It may or may not have
+// been trapped by now.
+data Parked { c: Point, pace: F64 }
 
 // `add_points` adds up to `room` points, whose ids rise in the order that scouts are picked in.
 pub fn Batch.new(rules: Rules, room: Size, add_points: fn(edit Start)) -> Batch {
@@ -60,20 +84,87 @@ pub fn Batch.take_escapes(edit self) -> List<Escapes> { @escapes.take() }
 // Carries on from where the open orbits stopped.
 fn Batch.resume(edit self, limit: Limit) {
   require limit >= @limit
-  claim @limit == limit
 
   @end_round(limit, @open.advance(limit))
 }
 
 fn Batch.end_round(edit self, limit: Limit, take round: Round) {
-  claim @limit == limit
-
+  // The batch may have been settled before this round, and then these escapes stay unknown.
+  if not round.escapes.is_empty() and @settles_with_witnesses(@parked.size) { return }
   @limit = limit
   @record(round)
 }
 
+// Follows up to `most` of the parked orbits after all, to see if enough of them have been trapped.
+fn Batch.settles_with_witnesses(edit self, most: Size) -> Bool {
+  if @limit == @parked_since or not @is_quiet() or @trapped_count + @parked.size < min_trapped {
+    return false
+  }
+
+  @parked.sort_by(point => -point.pace)
+  var trapped = @trapped_count, asked: Size = 0
+  while asked < min(most, @parked.size) and trapped < min_trapped {
+    end = min(4 * asked + lane_count, @parked.size)
+    var witnesses =
+      witnesses_for(@parked[asked..end], Rules { ..@rules, max_limit: @limit }, trapped)
+    while not witnesses.is_done() {
+      witnesses.resume(witnesses.rules.limit_after(witnesses.limit))
+    }
+
+    (trapped, asked) = (witnesses.trapped_count, end)
+  }
+
+  if trapped >= min_trapped { @trapped_count = trapped }
+  trapped >= min_trapped
+}
+
+// Returns a batch that follows some parked orbits from their start.
+fn witnesses_for(points: [Parked], rules: Rules, trapped_already: Size) -> Batch {
+  var witnesses = Batch(Rules { ..rules, may_park: false }, points.size, (edit start) => {
+    start.add(points.size, id => (id, points[id].c))
+  })
+
+  witnesses.trapped_count += trapped_already
+  witnesses
+}
+
+// Stops following the orbits that can be shown never to escape.
+fn Batch.park_interior(edit self) {
+  while @common_cycle() is some(cycle) {
+    @periods.push(cycle.period)
+    jobs = @open.jobs()
+    @park(jobs, interior.paces(jobs.map(job => job.c), cycle))
+  }
+
+  if @limit < one_by_one_limit or @open.size < one_by_one_size { return }
+  (jobs, longest) = (@open.jobs(), @limit / steps_per_period)
+  found = interior.identify(jobs.map(job => job.c), @examined_to + 1, longest, @periods)
+  @examined_to = longest
+  @park(jobs, found.map(inside => inside?.pace else 0.0))
+}
+
+// Probes a few of the open orbits for a cycle that many of them may have.
+fn Batch.common_cycle(self) -> Cycle? {
+  longest = min(@limit, @open.size * min(@limit, very_long_round) / steps_per_probed_period)
+  if @open.size < probe_count or longest <= @examined_to { return none }
+  probes = List.filled_by(probe_count, k => @open.get(interior.scattered(k, @open.size)).c)
+  cycles = interior.identify(probes, @examined_to + 1, longest, @periods)
+    .filter_map(inside => inside?.cycle)
+  cycles.first_where(cycle => cycles.count(other => other.period == cycle.period) >= common_enough)
+}
+
+// Parks the open orbits whose pace is above 0.
+fn Batch.park(edit self, jobs: [Job], paces: [F64]) {
+  if @parked.is_empty() { @parked_since = @limit }
+  @open = Orbits(@limit)
+  for i, job in jobs {
+    if paces[i] > 0.0 { @parked.push(Parked { c: job.c, pace: paces[i] }) } else { @open.push(job) }
+  }
+}
+
 fn Batch.record(edit self, take round: Round) {
   @trapped_count += round.trapped.size
+  @is_thinning = round.escapes.sum(found => Int(found.size)) > 2 * @open.size
   @highest_count = max(@highest_count, highest_count(round.escapes))
   if @escapes.is_empty() {
     @escapes = take round.escapes
@@ -127,6 +218,13 @@ fn Batch.prepare_round(edit self) {
   if not @has_scouted and @is_worth_scouting() {
     @has_scouted = true
     @has_given_up = @scouts_stay_open()
+  }
+
+  if @rules.fractal is :mandelbrot and @rules.may_park and not @is_thinning { @park_interior() }
+
+  // Going on past the limit at which it was settled can't change a pixel, but mustn't take long.
+  if @open.size >= 2 * lane_count or (@open.size > 0 and @limit >= very_long_round) {
+    _ = @settles_with_witnesses(lane_count)
   }
 }
 
@@ -207,5 +305,78 @@ fn share_round(edit batches: [Batch], limit: Limit) {
 
   for i in members {
     batches[i].end_round(next_limit, replace(edit rounds[i], Round {}))
+  }
+}
+
+// What's known of the limit that a batch would have ended with, had it parked nothing.
+pub type Ending = exactly(limit: Limit, is_settled: Bool) | settled_by(Limit) | unknown
+
+// The facts about a finished batch that are needed along with its witnesses' answer.
+pub type Question {
+  limit: Limit,
+  quiet_limit: Limit?,  // The first limit from there on at which it's quiet.
+  has_open: Bool,
+  asks_all: Bool,
+}
+
+// A few more than enough, since some orbits take a very long time to repeat.
+const fast_witnesses = min_trapped + 4
+const slow_witnesses = 3
+
+pub fn Batch.ending(self) -> Ending {
+  if @parked.is_empty() { return :exactly(@limit, @is_settled()) }
+  if @trapped_count >= min_trapped and @is_quiet() { :settled_by(@limit) } else { :unknown }
+}
+
+// Picks the parked orbits that are likeliest to decide an unknown ending. A batch that becomes
+// quiet is settled by its fastest ones. Any other is left unsettled by one that's never trapped.
+pub fn Batch.witnesses(self) -> (Batch, Question) {
+  var limit = @limit
+  while @highest_count > limit / patience and limit < @rules.max_limit {
+    limit = @rules.limit_after(limit)
+  }
+
+  becomes_quiet = @highest_count <= limit / patience
+  chosen = if becomes_quiet {
+    best_of(@parked, fast_witnesses, 1.0)
+  } else {
+    best_of(@parked, if @open.size > 0 { 0 } else { slow_witnesses }, -1.0)
+  }
+
+  var witnesses = witnesses_for(chosen, @rules, @trapped_count)
+  witnesses.highest_count = @highest_count
+  question = Question {
+    limit: @limit,
+    quiet_limit: if becomes_quiet { limit } else { none },
+    has_open: @open.size > 0,
+    asks_all: chosen.size == @parked.size,
+  }
+
+  (witnesses, question)
+}
+
+// Returns the `count` points whose pace is highest, when it's multiplied by `sign`.
+fn best_of(points: [Parked], count: Size, sign: F64) -> List<Parked> {
+  var best = List<Parked>(), bar = -F64.infinity()
+  for point in points {
+    if sign * point.pace <= bar { continue }
+    best.insert(best.partition_point(other => sign * other.pace >= sign * point.pace), point)
+    best.truncate(count)
+    if best.size == count { bar = sign * (best.last()?.pace else return best) }
+  }
+
+  best
+}
+
+pub fn Question.answer(self, witnesses: Batch) -> Ending {
+  limit = max(@limit, witnesses.limit)
+  if @quiet_limit is some(quiet_limit) and witnesses.trapped_count >= min_trapped {
+    return :settled_by(max(limit, quiet_limit))
+  }
+
+  if @has_open or witnesses.open.size > 0 {
+    if @asks_all or @quiet_limit is none { :exactly(limit, false) } else { :unknown }
+  } else {
+    if @asks_all { :exactly(limit, true) } else { :unknown }
   }
 }

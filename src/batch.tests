@@ -17,9 +17,15 @@ fn grid(center: Point, zoom: F64) -> List<Point> {
 
 fn Place.points(self) -> List<Point> { grid(Point { re: @re, im: @im }, @zoom) }
 
-fn batch_of(fractal: Fractal, points: [Point], limit: Limit, max_limit: Limit = 1 << 56) -> Batch {
+fn batch_of(
+  fractal: Fractal,
+  points: [Point],
+  limit: Limit,
+  max_limit: Limit = 1 << 56,
+  may_park: Bool = false,
+) -> Batch {
   Batch(
-    Rules { fractal, min_limit: limit, max_limit },
+    Rules { fractal, min_limit: limit, max_limit, may_park },
     points.size,
     (edit start) => start.add(points.size, id => (id, points[id])),
   )
@@ -69,9 +75,13 @@ test "resuming gives the counts of a fresh start, and of a plain loop" (
   }
 }
 
-fn settled(fractal: Fractal, points: [Point], max_limit: Limit) -> Batch {
-  var batches: List<Batch> = [batch_of(fractal, points, 256, max_limit)]
-  batches[0].settle_alone()
+fn settled(fractal: Fractal, points: [Point], max_limit: Limit, may_park: Bool = false) -> Batch {
+  finished(batch_of(fractal, points, 256, max_limit, may_park))
+}
+
+fn finished(take batch: Batch) -> Batch {
+  batch.settle_alone()
+  var batches: List<Batch> = [batch]
   settle_together(edit batches)
   batches.remove(0)
 }
@@ -142,4 +152,53 @@ test "batches that share lanes end as they would alone" {
       is_settled: batches[i].is_settled(),
     } == plain.settle(:mandelbrot, place.points(), 256, 5000)
   }
+}
+
+// Returns the ending that the batch and its witnesses give, having checked it and the escapes.
+fn checked_ending(points: [Point], max_limit: Limit) -> Ending {
+  batch = settled(:mandelbrot, points, max_limit, may_park: true)
+  model = plain.settle(:mandelbrot, points, 256, max_limit)
+  expect batch.by_point(points.size) == model.escapes
+
+  var ending = batch.ending()
+  if ending is :unknown {
+    (witnesses, question) = batch.witnesses()
+    ending = question.answer(finished(witnesses))
+  }
+
+  match ending {
+    :exactly(limit, is_settled) => expect (limit, is_settled) == (model.limit, model.is_settled)
+    :settled_by(limit) => expect model.is_settled and 256 < model.limit <= limit
+    :unknown => {}
+  }
+
+  ending
+}
+
+test "parking changes no escape, and no ending that's reported" {
+  _ = checked_ending(each(Place.all).points(), each(300, 2048, 20_000))
+}
+
+test "parked points don't cost their steps" {
+  points = grid(Point { re: -0.7499, im: 0.0 }, 1e5)
+  batch = settled(:mandelbrot, points, 1 << 56, may_park: true)
+  expect batch.limit == 256 and batch.parked.size == points.size
+}
+
+// These escape after about 3,100 and 160 steps.
+const stray = Point { re: -0.75, im: 0.001 }
+const noisy = Point { re: -0.75, im: 0.02 }
+
+test "a late escape counts only if the parked points wouldn't have settled the batch by then" {
+  (fast, slow) = (Place.deep_inside.points(), grid(Point { re: -0.749, im: 0.0 }, 1e4))
+  expect checked_ending(fast + [stray], 8192) == :settled_by(2048)
+  expect settled(:mandelbrot, fast + [stray], 8192, may_park: true).escapes.is_empty()
+
+  expect checked_ending(slow + [stray], 8192) == :exactly(8192, false)
+  expect settled(:mandelbrot, slow + [stray], 8192, may_park: true).highest_count > 3000
+}
+
+test "witnesses that don't decide an ending leave it unknown" {
+  expect checked_ending(Place.deep_inside.points() + [noisy], 1024) == :unknown
+  expect checked_ending(grid(Point { re: -0.749, im: 0.0 }, 1e4), 1024) == :unknown
 }

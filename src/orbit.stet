@@ -11,6 +11,27 @@ pub data Point { re: F64, im: F64 }
 // Returns the square of the distance from 0.
 pub inline fn Point.norm(self) -> F64 { @re.mul_add(@re, @im * @im) }
 
+pub inline fn Point.plus(self, other: Point) -> Point {
+  Point { re: @re + other.re, im: @im + other.im }
+}
+
+pub inline fn Point.minus(self, other: Point) -> Point {
+  Point { re: @re - other.re, im: @im - other.im }
+}
+
+pub inline fn Point.doubled(self) -> Point { @plus(self) }
+
+pub inline fn Point.times(self, other: Point) -> Point {
+  Point { re: @re.mul_add(other.re, -@im * other.im), im: @re.mul_add(other.im, @im * other.re) }
+}
+
+pub inline fn Point.over(self, other: Point) -> Point {
+  scale = 1.0 / other.norm()
+  @times(Point { re: other.re * scale, im: -other.im * scale })
+}
+
+pub inline fn Point.length(self) -> F64 { @norm().sqrt() }
+
 // This is false for a point that has overflowed to infinity or NaN.
 pub inline fn Point.is_inside(self) -> Bool { @norm() <= escape_norm }
 

@@ -42,6 +42,7 @@ pub fn write<E>(
   }
 
   add(png.trailer(checksum))
+  total.recount_rivals(scene)
   total
 }
 
@@ -60,7 +61,7 @@ fn draw_strip(scene: Scene, top: Int, bottom: Int) -> (List<png.Band>, Effort) {
   }
 
   drawings = tile.draw_all(tiles, scene)
-  for drawing in drawings { total.add(drawing.effort) }
+  for drawing in drawings { total.add(drawing.effort(scene)) }
   bands = drawings.chunks(width.ceil_div(tile_size)).list()
   (parallel.map(bands, band => compress(band, scene)), total)
 }

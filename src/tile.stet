@@ -1,7 +1,7 @@
 // Draws tiles. No tile's result depends on another's, so they can be drawn on any core, in any
 // order and in any company.
 import parallel
-import ./batch { Batch, Limit, Rules }
+import ./batch { Batch, Ending, Limit, Question, Rules }
 import ./canvas { Canvas, Place }
 import ./color { Light }
 import ./lanes { Escapes, Start }
@@ -14,6 +14,8 @@ const samples_per_batch = 16_384
 
 // A sample's id has its pixel's place among the edges, and then this many bits for the sample.
 const sample_bits = 8
+
+const most_recounts = 64
 
 // The side of the grid of samples in a pixel on an edge. 16 by 16 has one for each 8-bit level.
 pub type GridSize = Int where 1 <= it <= 16
@@ -37,13 +39,20 @@ pub data Effort {
   resumed_tiles: Int = 0,
   unsettled_tiles: Int = 0,
   highest_limit: Int = 0,
+  rivals: List<Rival> = [],  // The tiles whose limits may have been higher still.
 }
+
+// A tile that's only known to have been settled by this limit.
+pub data Rival { area: Tile, limit: Limit }
 
 pub fn Effort.add(edit self, other: Effort) {
   @tiles += other.tiles
   @resumed_tiles += other.resumed_tiles
   @unsettled_tiles += other.unsettled_tiles
+  is_higher = other.highest_limit > @highest_limit
   @highest_limit = max(@highest_limit, other.highest_limit)
+  if is_higher { @rivals.retain(rival => rival.limit > @highest_limit) }
+  @rivals.extend(other.rivals.filter(rival => rival.limit > @highest_limit))
 }
 
 fn Scene.rules(self) -> Rules {
@@ -54,12 +63,16 @@ fn Scene.rules(self) -> Rules {
 pub fn Scene.margin(self) -> Size { Int(@grid_size > 1) }
 
 // What a batch's escapes are for.
-type Purpose = centers | samples(edges: List<Place>, totals: List<Light>)
+type Purpose =
+  | centers
+  | samples(edges: List<Place>, totals: List<Light>)
+  | witnesses(Question)  // These and a recount only serve the summary.
+  | recount              // The centers again, with none parked.
 
 pub type Drawing {
   area: Tile,  // This and the canvas include the margin.
   pub readonly canvas: Canvas,
-  pub readonly effort: Effort = Effort {},
+  ending: Ending = :unknown,     // That of the pixels' centers.
   waiting: List<Batch> = [],     // These are left for `settle_together`.
   purposes: List<Purpose> = [],  // One for each of those.
 }
@@ -101,6 +114,7 @@ fn Drawing.run(edit self, take batch: Batch, take purpose: Purpose, scene: Scene
   match edit purpose {
     :centers => paint(batch.take_escapes(), scene.palette, edit @canvas)
     :samples(_, totals) => add_light(batch.take_escapes(), scene.palette, edit totals)
+    :witnesses(_) | :recount => _ = batch.take_escapes()
   }
 
   if not batch.is_done() {
@@ -111,19 +125,59 @@ fn Drawing.run(edit self, take batch: Batch, take purpose: Purpose, scene: Scene
 
   match purpose {
     :centers => {
-      @effort = effort_of(take batch, scene)
+      @find_ending(take batch, scene)
       @start_smoothing(scene)
     }
     :samples(edges, totals) => average(edit @canvas, edges, totals, scene.grid_size)
+    :witnesses(question) => {
+      @ending = question.answer(batch)
+      if @ending is :unknown { @run(@area.centers(scene, may_park: false), :recount, scene) }
+    }
+    :recount => @ending = batch.ending()
   }
 }
 
-fn effort_of(take centers: Batch, scene: Scene) -> Effort {
-  Effort {
-    tiles: 1,
-    resumed_tiles: Int(centers.limit > scene.min_limit),
-    unsettled_tiles: Int(not centers.is_settled()),
-    highest_limit: centers.limit,
+fn Drawing.find_ending(edit self, take centers: Batch, scene: Scene) {
+  @ending = centers.ending()
+  if @ending is not :unknown { return }
+  (witnesses, question) = centers.witnesses()
+  @run(witnesses, :witnesses(question), scene)
+}
+
+pub fn Drawing.effort(self, scene: Scene) -> Effort {
+  match @ending {
+    :exactly(limit, is_settled) => Effort {
+      tiles: 1,
+      resumed_tiles: Int(limit > scene.min_limit),
+      unsettled_tiles: Int(not is_settled),
+      highest_limit: limit,
+    }
+
+    // Orbits are only parked in a batch that's about to be resumed.
+    :settled_by(limit) => Effort {
+      tiles: 1,
+      resumed_tiles: 1,
+      rivals: [Rival { area: @area, limit }],
+    }
+    :unknown => panic("a recount's ending is exact")
+  }
+}
+
+// Finds out whether any rival had the highest limit, by recounting those that could have.
+pub fn Effort.recount_rivals(edit self, scene: Scene) {
+  @rivals.sort_by(rival => rival.limit)
+  var at_once = 1
+  while not @rivals.is_empty() {
+    var batches = parallel.map(@rivals.split_off(max(@rivals.size - at_once, 0)), rival => {
+      var centers = rival.area.centers(scene, may_park: false)
+      centers.settle_alone()
+      _ = centers.take_escapes()
+      centers
+    })
+
+    batch.settle_together(edit batches)
+    for centers in batches { @add(Effort { highest_limit: centers.limit }) }
+    at_once = min(4 * at_once, most_recounts)
   }
 }
 
@@ -147,8 +201,12 @@ fn Tile.grown_by(self, margin: Size) -> Tile {
   }
 }
 
-fn Tile.centers(self, scene: Scene) -> Batch {
-  Batch(scene.rules(), @width * @height, (edit start) => @add_centers(scene.view, edit start))
+fn Tile.centers(self, scene: Scene, may_park: Bool = true) -> Batch {
+  Batch(
+    Rules { ..scene.rules(), may_park },
+    @width * @height,
+    (edit start) => @add_centers(scene.view, edit start),
+  )
 }
 
 // A center's id is its pixel's number.

@@ -1,0 +1,351 @@
+// Recognizes points that are inside the Mandelbrot set, without following their orbits to the end.
+//
+// If z² + c has an attracting cycle, that cycle draws in the orbit of 0 (Fatou). Newton's method
+// finds a cycle in a few trips around it, where the orbit itself may need thousands.
+//
+// The theorem is about exact arithmetic, so rounding has to be ruled out too. Near its point that's
+// closest to 0, one trip acts like z → az² + b. If it shrinks distances by a share δ, it takes a
+// push of about δ² / 4|a| on each trip to move an orbit out. A point only counts as inside if the
+// worst that rounding could do is well below that.
+import masks
+import ./orbit { Point, step }
+
+// In one step, rounding moves a point by less than this share of |z|² + |c|.
+const step_error = 2.3e-16
+
+// The errors have to be this many times smaller than δ² / |a|. A disk needs more, since δ varies
+// across it.
+const point_margin = 16.0
+const disk_margin = 256.0
+
+// By Koebe's theorem, the set has a disk around c with a quarter of the estimated distance to its
+// boundary. Within a fifth, δ is still at least 0.44 of the center's.
+const disk_share = 0.2
+
+const most_newton_steps = 8
+
+// These points are examined side by side.
+pub const probe_count = 16
+
+type Probes {
+  re: [F64; probe_count] = [0.0; probe_count],
+  im: [F64; probe_count] = [0.0; probe_count],
+}
+
+type Probe = Int where 0 <= it < probe_count
+
+inline fn Probes.get(self, k: Probe) -> Point { Point { re: @re[k], im: @im[k] } }
+
+inline fn Probes.set(edit self, k: Probe, point: Point) {
+  @re[k] = point.re
+  @im[k] = point.im
+}
+
+inline fn Probes.of(point_number: fn(Int) -> Point) -> Probes {
+  var probes = Probes {}
+  for k in 0..probe_count { probes.set(k, point_number(k)) }
+  probes
+}
+
+inline fn Probes.set_from(edit self, first: Probe, point_number: fn(Probe) -> Point) {
+  for k in 0..probe_count {
+    point = point_number(k)
+    @re[k] = if k >= first { point.re } else { @re[k] }
+    @im[k] = if k >= first { point.im } else { @im[k] }
+  }
+}
+
+const zero = Point { re: 0.0, im: 0.0 }
+const one = Point { re: 1.0, im: 0.0 }
+
+// A cycle that attracts, or that might.
+pub data Cycle {
+  period: Size,
+  z: Point,  // Its point that's closest to 0.
+}
+
+// Each probe has a period of its own, and they never rise. So that their trips end together, a
+// probe starts over when its period is all that's left. It then takes this many steps before the
+// next one does.
+type Periods = [Int; probe_count]
+
+inline fn steps_before_next(periods: Periods, k: Probe) -> Int {
+  periods[k] - (if k + 1 < probe_count { periods[k + 1] } else { 1 })
+}
+
+// Returns where Newton's method ends, as it looks for points that come back after their periods.
+simd fn solve(c: Probes, periods: Periods, guess: Probes) -> Probes {
+  var z = copy guess
+  for _ in 0..most_newton_steps {
+    var w = Probes {}, a = Probes {}
+    for first in 0..probe_count {
+      if first == 0 or periods[first] < periods[first - 1] {
+        w.set_from(first, k => step(z.get(k), c.get(k)))
+        a.set_from(first, _ => one)
+      }
+
+      for _ in 0..steps_before_next(periods, first) {
+        for k in 0..probe_count {
+          a.set(k, a.get(k).times(w.get(k).doubled()))
+          w.set(k, step(w.get(k), c.get(k)))
+        }
+      }
+    }
+
+    var moving: u16 = 0
+    for k in 0..probe_count {
+      multiplier = a.get(k).times(z.get(k).doubled())
+      move = w.get(k).minus(z.get(k)).over(multiplier.minus(one))
+      z.set(k, z.get(k).minus(move))
+
+      // A probe that's far from any attracting cycle isn't worth waiting for.
+      slack = 1.0 - multiplier.length()
+      is_moving = (move.times(a.get(k)).norm() > 1e-3 * slack * slack) & (slack > -1.0)
+      moving |= if is_moving { u16(1) << k } else { 0 }
+    }
+
+    if moving == 0 { break }
+  }
+
+  z
+}
+
+data Findings {
+  z: Probes,
+  pace: [F64; probe_count],    // About how fast an orbit closes in, or 0 if it may not be inside.
+  radius: [F64; probe_count],  // The points within this distance are inside too.
+}
+
+simd fn examine(c: Probes, periods: Periods, guess: Probes, wants_disks: Bool) -> Findings {
+  z = solve(c, periods, guess)
+  if wants_disks { check(c, periods, z, true) } else { check(c, periods, z, false) }
+}
+
+// Nothing here trusts z, whose error is counted along with rounding's.
+inline fn check(c: Probes, periods: Periods, z: Probes, wants_disks: Bool) -> Findings {
+  // These are where the trip has got to, and its derivatives by its start and by c.
+  var w = Probes {}, dz = Probes {}, dc = Probes {}, dz_dz = Probes {}, dz_dc = Probes {}
+  var a = [0.0; probe_count], rounding = [0.0; probe_count], closest = [0.0; probe_count]
+  var c_length = [0.0; probe_count]
+  for k in 0..probe_count { c_length[k] = c.get(k).length() }
+  for first in 0..probe_count {
+    if first == 0 or periods[first] < periods[first - 1] {
+      w.set_from(first, k => step(z.get(k), c.get(k)))
+      dz.set_from(first, k => z.get(k).doubled())
+      dc.set_from(first, _ => one)
+      dz_dz.set_from(first, _ => one.doubled())
+      dz_dc.set_from(first, _ => zero)
+      for k in 0..probe_count {
+        a[k] = if k >= first { 1.0 } else { a[k] }
+        rounding[k] = if k >= first { z.get(k).norm() + c_length[k] } else { rounding[k] }
+        closest[k] = if k >= first { F64.infinity() } else { closest[k] }
+      }
+    }
+
+    for _ in 0..steps_before_next(periods, first) {
+      for k in 0..probe_count {
+        (at, by_z, by_c) = (w.get(k), dz.get(k), dc.get(k))
+        if wants_disks {
+          dz_dz.set(k, by_z.times(by_z).plus(at.times(dz_dz.get(k))).doubled())
+          dz_dc.set(k, by_z.times(by_c).plus(at.times(dz_dc.get(k))).doubled())
+          dc.set(k, at.doubled().times(by_c).plus(one))
+        }
+
+        dz.set(k, at.doubled().times(by_z))
+        w.set(k, step(at, c.get(k)))
+
+        // A rough square root is good enough for a margin, and is several times faster.
+        stretch = F64(F32(4.0 * at.norm()).sqrt())
+        a[k] *= stretch
+        rounding[k] = rounding[k].mul_add(stretch, at.norm() + c_length[k])
+        closest[k] = if at.norm() < closest[k] { at.norm() } else { closest[k] }
+      }
+    }
+  }
+
+  var pace = [0.0; probe_count], radius = [0.0; probe_count]
+  for k in 0..probe_count {
+    slack = 1.0 - dz.get(k).length()
+    error = w.get(k).minus(z.get(k)).length() + step_error * rounding[k]
+    margin = slack * slack / (error * a[k])
+
+    // The last test also fails if the true period is shorter, which would make the disk too large.
+    is_inside = (slack > 0.0)
+      & (margin > point_margin)
+      & (closest[k].sqrt() > z.get(k).length() + 4.0 * error / slack)
+    pace[k] = if is_inside { slack / F64(periods[k]) } else { 0.0 }
+
+    bend = dz_dc.get(k).plus(dz_dz.get(k).times(dc.get(k)).over(one.minus(dz.get(k))))
+    distance = (1.0 - dz.get(k).norm()) / bend.length()
+    radius[k] = if wants_disks & is_inside & (margin > disk_margin) {
+      disk_share * distance
+    } else {
+      0.0
+    }
+  }
+
+  Findings { z, pace, radius }
+}
+
+// A point, by its position, and a guess at its cycle.
+data Suspect { at: Size, cycle: Cycle }
+
+// A guess at a multiplier is rough, so one is followed up even if it's a little above 1.
+const largest_guess = 1.15
+
+// After its cycle's period, the orbit of 0 is closer to 0 than it has ever been. The trip there
+// then gives a and b, and with them a guess at the cycle's multiplier, which is 1 - √(1 - 4ab).
+simd fn add_suspects(
+  points: [Point],
+  first: Size,
+  shortest: Size,
+  longest: Size,
+  edit suspects: List<Suspect>,
+) {
+  require first < points.size
+
+  c = Probes.of(k => points[min(first + k, points.size - 1)])
+  var z = copy c, a = Probes.of(_ => one), closest = [F64.infinity(); probe_count]
+  for period in 1..=longest {
+    var closer: u16 = 0
+    for k in 0..probe_count {
+      norm = z.get(k).norm()
+      closer |= if norm < closest[k] { u16(1) << k } else { 0 }
+      closest[k] = if norm < closest[k] { norm } else { closest[k] }
+    }
+
+    if closer != 0 and period >= shortest {
+      var likely: u16 = 0
+      for k in 0..probe_count {
+        is_likely = guess_multiplier(a.get(k), z.get(k)).norm() < largest_guess * largest_guess
+        likely |= if is_likely { u16(1) << k } else { 0 }
+      }
+
+      if closer & likely != 0 {
+        push_suspects(closer & likely, first, period, a, z, edit suspects)
+      }
+    }
+
+    for k in 0..probe_count {
+      a.set(k, a.get(k).times(z.get(k).doubled()))
+      z.set(k, step(z.get(k), c.get(k)))
+    }
+  }
+}
+
+inline fn guess_multiplier(a: Point, b: Point) -> Point {
+  square = one.minus(a.times(b).doubled().doubled())
+  root_re = (0.5 * (square.length() + square.re)).sqrt()
+  one.minus(Point { re: root_re, im: 0.5 * square.im / root_re })
+}
+
+inline fn push_suspects(
+  probes: u16,
+  first: Size,
+  period: Size,
+  a: Probes,
+  b: Probes,
+  edit suspects: List<Suspect>,
+) {
+  var guess = Probes {}, rest = u64(probes)
+  for k in 0..probe_count {
+    guess.set(k, guess_multiplier(a.get(k), b.get(k)).over(a.get(k).doubled()))
+  }
+
+  while rest != 0 {
+    k = masks.first_set_bit(rest)
+    rest = masks.clear_first_set_bit(rest)
+    suspects.push(Suspect { at: first + k, cycle: Cycle { period, z: guess.get(k) } })
+  }
+}
+
+pub data Inside { cycle: Cycle, pace: F64 }
+
+// Looks for each point's own cycle, among the periods in a range that haven't been `tried`.
+pub fn identify(points: [Point], shortest: Size, longest: Size, tried: [Size]) -> List<Inside?> {
+  var suspects = List<Suspect>(), cycles: List<Inside?> = List.filled(points.size, none)
+  for first in 0..points.size by probe_count {
+    add_suspects(points, first, shortest, longest, edit suspects)
+  }
+
+  suspects.retain(suspect => suspect.at < points.size and not tried.has(suspect.cycle.period))
+  if shortest < longest { suspects.sort_by_int(suspect => -suspect.cycle.period) }
+
+  // The shortest periods go first, since they may spare the longer ones.
+  var chosen = List<Suspect>()
+  loop {
+    chosen.clear()
+    while chosen.size < probe_count and suspects.pop() is some(suspect) {
+      if cycles[suspect.at] is none { chosen.push(suspect) }
+    }
+
+    chosen.reverse()
+    last = chosen.last() else return cycles
+    var c = Probes {}, periods = [0; probe_count], guess = Probes {}
+    for k in 0..probe_count {
+      suspect = chosen.get(k) else last
+      c.set(k, points[suspect.at])
+      guess.set(k, suspect.cycle.z)
+      periods[k] = suspect.cycle.period
+    }
+
+    found = examine(c, periods, guess, wants_disks: false)
+    for k, suspect in chosen {
+      if found.pace[k] == 0.0 { continue }
+      cycle = Cycle { period: periods[k], z: found.z.get(k) }
+      cycles[suspect.at] = Inside { cycle, pace: found.pace[k] }
+    }
+  }
+}
+
+// With fewer points than this, disks wouldn't pay for the probes that find them.
+const disk_crowd = 256
+
+// Returns each point's pace, which is 0 unless it's inside with the cycle's period.
+pub fn paces(points: [Point], cycle: Cycle) -> List<F64> {
+  var paces = List.filled(points.size, 0.0)
+  if points.size >= disk_crowd { cover_with_disks(points, cycle, edit paces) }
+
+  rest = List.filled_by(points.size, at => at).filter(at => paces[at] == 0.0)
+  for i, inside in identify(rest.map(at => points[at]), cycle.period, cycle.period, []) {
+    paces[rest[i]] = inside?.pace else 0.0
+  }
+
+  paces
+}
+
+// Probes scattered points that aren't covered yet, for as long as their disks cover many more.
+fn cover_with_disks(points: [Point], cycle: Cycle, edit paces: [F64]) {
+  (re, im) = (points.map(point => point.re), points.map(point => point.im))
+  var rest = List.filled_by(points.size, at => at)
+  while rest.size >= disk_crowd {
+    chosen = List.filled_by(probe_count, k => rest[scattered(k, rest.size)])
+    c = Probes.of(k => points[chosen[k]])
+    found = examine(c, [cycle.period; probe_count], Probes.of(_ => cycle.z), wants_disks: true)
+    for k, at in chosen {
+      if found.radius[k] > 0.0 and paces[at] == 0.0 {
+        cover(re, im, edit paces, c.get(k), found.radius[k], found.pace[k])
+      }
+    }
+
+    size_before = rest.size
+    rest.retain(at => paces[at] == 0.0)
+
+    // Each point that's covered saves a few trips, and each disk costs a pass over all of them.
+    covered = size_before - rest.size
+    if covered < 4 * probe_count or covered * cycle.period < points.size { return }
+  }
+}
+
+// Returns the position of probe k among `size` points. The gaps are uneven, so that the probes
+// don't line up in one column of a tile.
+pub fn scattered(k: Size, size: Size) -> Size { (k * 89 + 44) % 144 * size / 144 }
+
+simd fn cover(re: [F64], im: [F64], edit paces: [F64], center: Point, radius: F64, pace: F64) {
+  require re.size == paces.size, im.size == paces.size
+
+  for i in 0..paces.size {
+    is_covered = Point { re: re[i], im: im[i] }.minus(center).norm() < radius * radius
+    paces[i] = if is_covered & (paces[i] == 0.0) { pace } else { paces[i] }
+  }
+}

@@ -1,0 +1,57 @@
+import math { tau }
+import random
+import ./orbit { Fractal }
+
+fn period_at(re: F64, im: F64) -> Int? { identify([Point { re, im }], 1, 100, [])[0]?.cycle.period }
+
+test "bulbs and small copies are found with their periods, and points outside aren't" {
+  expect period_at(0.0, 0.0) == 1 and period_at(0.2499, 0.0) == 1 and period_at(-1.1, 0.1) == 2
+  expect period_at(-0.12, 0.74) == 3 and period_at(-1.755, 0.0) == 3 and period_at(-1.31, 0.0) == 4
+  expect period_at(-1.996376138, 0.0) == 6
+  expect period_at(0.2500001, 0.0) is none and period_at(-0.75, 1e-4) is none
+  expect period_at(0.0, 1.0) is none and period_at(1e200, F64.nan()) is none
+}
+
+test "a point isn't trusted if rounding could push its orbit out" {
+  expect period_at(0.25 - 1e-9, 0.0) == 1
+  expect period_at(each(0.25 - 1e-16, 0.25), 0.0) is none
+}
+
+// The cardioid's points are λ/2 - λ²/4, where λ is the multiplier.
+fn with_multiplier(length: F64, turns: F64) -> Point {
+  half = Point { re: 0.5 * length * (turns * tau).cos(), im: 0.5 * length * (turns * tau).sin() }
+  half.minus(half.times(half))
+}
+
+test "the cardioid ends where its multiplier reaches 1" {
+  turns = each(1..256)
+  points = [0.9999, 1.0, 1.0000001].map(length => with_multiplier(length, F64(turns) / 256.0))
+  expect identify(points, 1, 1, []).map(inside => inside is not none) == [true, false, false]
+}
+
+test "no point that's taken to be inside escapes" (seed: u32, turns: u8, depth: u8) {
+  var rng = random.new(seed)
+  (center, reach) = (with_multiplier(1.0, F64(turns) / 256.0), 0.3 / F64(Int(depth) + 1))
+  points = List.filled_by(20, _ => {
+    center.plus(Point { re: reach * (rng.float() - 0.5), im: reach * (rng.float() - 0.5) })
+  })
+
+  for i, inside in identify(points, 1, 60, []) {
+    if inside is not none {
+      expect not Fractal.mandelbrot.start(points[i]).advanced(1000).has_escaped()
+    }
+  }
+}
+
+test "disks cover only points that are inside by themselves" {
+  points = List.filled_by(30 * 30, i => {
+    Point { re: -0.25 + F64(i % 30) / 120.0, im: 0.62 + F64(i / 30) / 120.0 }
+  })
+
+  cycle = identify([Point { re: -0.12, im: 0.74 }], 3, 3, [])[0]?.cycle else panic("it's in a bulb")
+  var covered = List.filled(points.size, 0.0)
+  cover_with_disks(points, cycle, edit covered)
+  expect covered.count(pace => pace > 0.0) > probe_count
+  expect paces(points, cycle).map(pace => pace > 0.0)
+    == identify(points, 3, 3, []).map(inside => inside is not none)
+}
