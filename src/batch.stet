@@ -48,11 +48,17 @@ pub data Escape {
 pub data Rules { fractal: Fractal, min_limit: Limit, max_limit: Limit, may_park: Bool = true }
   where min_limit <= max_limit
 
+// Scouts are picked from among all of the open orbits, so none of those may have been skipped.
+pub fn Rules.can_skip(self, count: Int) -> Bool {
+  @fractal is :mandelbrot or count <= scouting_limit
+}
+
 pub type Batch {
   pub readonly limit: Limit,
   rules: Rules,
   open: Orbits,                 // The orbits that may still escape.
   escapes: List<Escapes> = [],  // Those that haven't been taken yet.
+  known_counts: List<u32>,      // Those of skipped points, which haven't been reached yet.
   highest_count: Size = 0,
   trapped_count: Size = 0,
   has_scouted: Bool = false,
@@ -68,12 +74,18 @@ pub type Batch {
 // been trapped by now.
 data Parked { c: Point, pace: F64 }
 
-// `add_points` adds up to `room` points, whose ids rise in the order that scouts are picked in.
-pub fn Batch.new(rules: Rules, room: Size, add_points: fn(edit Start)) -> Batch {
+// `add_points` adds up to `room` points, whose ids rise in the order that scouts are picked in. A
+// point whose count is known can be skipped, and its escape still counts toward settling.
+pub fn Batch.new(
+  rules: Rules,
+  room: Size,
+  add_points: fn(edit Start),
+  take known_counts: List<u32> = [],
+) -> Batch {
   claim result.limit == rules.min_limit
 
   (open, round) = lanes.first_round(rules.fractal, rules.min_limit, room, add_points)
-  var batch = Batch { limit: rules.min_limit, rules, open }
+  var batch = Batch { limit: rules.min_limit, rules, open, known_counts }
   batch.record(round)
   batch
 }
@@ -90,7 +102,8 @@ fn Batch.resume(edit self, limit: Limit) {
 
 fn Batch.end_round(edit self, limit: Limit, take round: Round) {
   // The batch may have been settled before this round, and then these escapes stay unknown.
-  if not round.escapes.is_empty() and @settles_with_witnesses(@parked.size) { return }
+  has_escapes = not round.escapes.is_empty() or @known_counts.any(count => count <= limit)
+  if has_escapes and @settles_with_witnesses(@parked.size) { return }
   @limit = limit
   @record(round)
 }
@@ -166,11 +179,25 @@ fn Batch.record(edit self, take round: Round) {
   @trapped_count += round.trapped.size
   @is_thinning = round.escapes.sum(found => Int(found.size)) > 2 * @open.size
   @highest_count = max(@highest_count, highest_count(round.escapes))
+  @reach_known_counts()
   if @escapes.is_empty() {
     @escapes = take round.escapes
   } else {
     @escapes.append(take round.escapes)
   }
+}
+
+fn Batch.reach_known_counts(edit self) {
+  var kept: Size = 0, highest = @highest_count
+  for i in 0..@known_counts.size {
+    count = @known_counts[i]
+    @known_counts[kept] = count
+    kept += Int(count > @limit)
+    highest = max(highest, Int(count) * Int(count <= @limit))
+  }
+
+  @known_counts.truncate(kept)
+  @highest_count = highest
 }
 
 simd fn highest_count(escapes: [Escapes]) -> Int {
@@ -190,7 +217,7 @@ fn Batch.is_quiet(self) -> Bool { @highest_count <= @limit / patience }
 // escape was long ago. A quiet spell alone isn't enough: in a deep zoom, or a Julia set that has
 // only just broken apart, whole regions escape after thousands of quiet steps.
 pub fn Batch.is_settled(self) -> Bool {
-  @open.size == 0 or (@trapped_count >= min_trapped and @is_quiet())
+  (@open.size == 0 and @known_counts.is_empty()) or (@trapped_count >= min_trapped and @is_quiet())
 }
 
 // A batch gives up at the highest limit, or if scouts find nothing on the way there.
@@ -231,7 +258,7 @@ fn Batch.prepare_round(edit self) {
 fn Rules.limit_after(self, limit: Limit) -> Limit { min(2 * limit, @max_limit) }
 
 // A few orbits would leave most lanes empty through a long round.
-fn Batch.needs_company(self) -> Bool { @limit >= long_round and @open.size < few_orbits }
+fn Batch.needs_company(self) -> Bool { @limit >= long_round and 0 < @open.size < few_orbits }
 
 // Doubles the limit until the batch is done, or is better left to `settle_together`.
 pub fn Batch.settle_alone(edit self) {

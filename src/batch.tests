@@ -202,3 +202,21 @@ test "witnesses that don't decide an ending leave it unknown" {
   expect checked_ending(Place.deep_inside.points() + [noisy], 1024) == :unknown
   expect checked_ending(grid(Point { re: -0.749, im: 0.0 }, 1e4), 1024) == :unknown
 }
+
+test "a skipped point's count settles a batch as its orbit would" {
+  inside = each(Place.deep_inside.points(), grid(Point { re: -0.749, im: 0.0 }, 1e4), [])
+  skipped = each(stray, noisy)
+  count = plain_count(:mandelbrot, skipped, 8192) else panic("both escape")
+  batch = finished(
+    Batch(
+      Rules { fractal: :mandelbrot, min_limit: 256, max_limit: 8192, may_park: each(false, true) },
+      inside.size,
+      (edit start) => start.add(inside.size, id => (id, inside[id])),
+      known_counts: [u32(count)],
+    )
+  )
+
+  model = plain.settle(:mandelbrot, inside + [skipped], 256, 8192)
+  expect (count <= batch.limit) == (model.escapes[inside.size] is not none)
+  expect batch.limit == model.limit or batch.rules.may_park
+}

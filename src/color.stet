@@ -49,10 +49,15 @@ pub type Light = [u32; 4]
 
 pub const no_light: Light = [0, 0, 0, 0]
 
-pub fn light_of(pixel: Rgb) -> Light {
+pub inline fn light_of(pixel: Rgb) -> Light {
   var light = no_light
   for channel in 0..3 { light[channel] = u32(light_of_level[pixel[channel]]) }
   light
+}
+
+// This can't wrap, since a pixel has at most 256 samples, of 16 bits each.
+pub inline fn add_light(edit total: Light, light: Light) {
+  for channel in 0..4 { total[channel] = total[channel] +% light[channel] }
 }
 
 // Gives the `average` of some samples, from the sum of their light.

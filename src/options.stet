@@ -4,7 +4,8 @@ import ./batch { Limit }
 import ./blur
 import ./orbit { Fractal, Point }
 import ./palette { Palette }
-import ./tile { GridSize, Scene }
+import ./samples { GridSize }
+import ./tile { Scene }
 import ./view { Refusal, Side, View }
 
 // Draws the Mandelbrot set, or a Julia set, as a PNG picture.

@@ -2,23 +2,17 @@
 // order and in any company.
 import parallel
 import ./batch { Batch, Ending, Limit, Question, Rules }
-import ./canvas { Canvas, Place }
-import ./color { Light }
+import ./canvas { Canvas }
 import ./lanes { Escapes, Start }
 import ./orbit { Fractal, Point }
 import ./palette { Palette }
+import ./samples { GridSize, Samples }
 import ./view { View }
 
 // Samples settle in batches of up to this many, which stay in a core's cache.
 const samples_per_batch = 16_384
 
-// A sample's id has its pixel's place among the edges, and then this many bits for the sample.
-const sample_bits = 8
-
 const most_recounts = 64
-
-// The side of the grid of samples in a pixel on an edge. 16 by 16 has one for each 8-bit level.
-pub type GridSize = Int where 1 <= it <= 16
 
 // All that decides what a picture looks like.
 pub data Scene {
@@ -64,8 +58,8 @@ pub fn Scene.margin(self) -> Size { Int(@grid_size > 1) }
 
 // What a batch's escapes are for.
 type Purpose =
-  | centers
-  | samples(edges: List<Place>, totals: List<Light>)
+  | centers(counts: List<u32>)  // Each pixel's count or 0, if its samples can use that.
+  | samples(Samples)
   | witnesses(Question)  // These and a recount only serve the summary.
   | recount              // The centers again, with none parked.
 
@@ -97,7 +91,8 @@ pub fn draw_all(tiles: [Tile], scene: Scene) -> List<Drawing> {
 fn Drawing.new(tile: Tile, scene: Scene) -> Drawing {
   area = tile.grown_by(scene.margin())
   var drawing = Drawing { area, canvas: Canvas(area.width, area.height) }
-  drawing.run(area.centers(scene), :centers, scene)
+  room = if samples.can_reuse_centers(scene.grid_size) { area.width * area.height } else { 0 }
+  drawing.run(area.centers(scene), :centers(List.filled(room, u32(0))), scene)
   drawing
 }
 
@@ -112,8 +107,8 @@ fn Drawing.carry_on(edit self, scene: Scene) {
 fn Drawing.run(edit self, take batch: Batch, take purpose: Purpose, scene: Scene) {
   batch.settle_alone()
   match edit purpose {
-    :centers => paint(batch.take_escapes(), scene.palette, edit @canvas)
-    :samples(_, totals) => add_light(batch.take_escapes(), scene.palette, edit totals)
+    :centers(counts) => paint(batch.take_escapes(), scene.palette, edit @canvas, edit counts)
+    :samples(grids) => grids.add_light(batch.take_escapes(), scene.palette)
     :witnesses(_) | :recount => _ = batch.take_escapes()
   }
 
@@ -124,11 +119,11 @@ fn Drawing.run(edit self, take batch: Batch, take purpose: Purpose, scene: Scene
   }
 
   match purpose {
-    :centers => {
+    :centers(counts) => {
       @find_ending(take batch, scene)
-      @start_smoothing(scene)
+      @start_smoothing(counts, scene)
     }
-    :samples(edges, totals) => average(edit @canvas, edges, totals, scene.grid_size)
+    :samples(grids) => grids.average(batch.limit, edit @canvas)
     :witnesses(question) => {
       @ending = question.answer(batch)
       if @ending is :unknown { @run(@area.centers(scene, may_park: false), :recount, scene) }
@@ -181,14 +176,16 @@ pub fn Effort.recount_rivals(edit self, scene: Scene) {
   }
 }
 
-fn Drawing.start_smoothing(edit self, scene: Scene) {
+fn Drawing.start_smoothing(edit self, counts: [u32], scene: Scene) {
   if scene.grid_size == 1 { return }
+  (rules, width) = (scene.rules(), @area.width)
   for edges in @canvas.find_edges().chunks(samples_per_batch / scene.grid_size.pow(2)) {
-    @run(
-      @area.samples(edges, scene),
-      :samples(edges, List.filled(edges.size, color.no_light)),
-      scene,
-    )
+    grids = Samples(scene.grid_size, edges, edge => {
+      count = counts.get(Int(edge.y) * width + Int(edge.x)) else 0
+      if rules.can_skip(count) { count } else { 0 }
+    })
+
+    @run(grids.start(rules, scene.view, @area.left, @area.top), :samples(grids), scene)
   }
 }
 
@@ -219,52 +216,12 @@ simd fn Tile.add_centers(self, view: View, edit start: Start) {
   }
 }
 
-simd fn paint(escapes: [Escapes], palette: Palette, edit canvas: Canvas) {
+// Records the escapes' counts as well, unless there's no room for them.
+simd fn paint(escapes: [Escapes], palette: Palette, edit canvas: Canvas, edit counts: [u32]) {
   for found in escapes {
     shades = palette.shades_of(found)
     for k in 0..found.size { canvas.set(found.id[k], palette.shades[shades[k]]) }
-  }
-}
-
-fn Tile.samples(self, edges: [Place], scene: Scene) -> Batch {
-  room = edges.size * scene.grid_size.pow(2)
-  Batch(scene.rules(), room, (edit start) => @add_samples(edges, scene, edit start))
-}
-
-simd fn Tile.add_samples(self, edges: [Place], scene: Scene, edit start: Start) {
-  (view, n) = (scene.view, scene.grid_size)
-  xs = edges.map(edge => F64(@left + Int(edge.x)))
-  ys = edges.map(edge => F64(@top + Int(edge.y)))
-  for sample in 0..n * n {
-    (across, down) = ((F64(sample % n) + 0.5) / F64(n), (F64(sample / n) + 0.5) / F64(n))
-    start.add(
-      edges.size,
-      i => ((i <<% sample_bits) | sample, view.point_at(xs[i] + across, ys[i] + down)),
-    )
-  }
-}
-
-simd fn add_light(escapes: [Escapes], palette: Palette, edit totals: [Light]) {
-  for found in escapes {
-    shades = palette.shades_of(found)
-    for k in 0..found.size {
-      light = palette.lights[shades[k]]
-      edit total = totals[found.id[k] >> sample_bits]
-
-      // This can't wrap, since a pixel has at most 256 samples, of 16 bits each.
-      for channel in 0..4 { total[channel] = total[channel] +% light[channel] }
-    }
-  }
-}
-
-// Replaces each of the `edges` by the average of its grid of samples.
-fn average(edit canvas: Canvas, edges: [Place], totals: [Light], grid_size: GridSize) {
-  require totals.size == edges.size
-  tested claim every at in 0..canvas.width * canvas.height {
-    edges.any(edge => canvas.number_of(edge) == at) or canvas.get(at) == (old canvas).get(at)
-  }
-
-  for i, edge in edges {
-    canvas.set(canvas.number_of(edge), color.mean(totals[i], u32(grid_size * grid_size)))
+    if counts.is_empty() { continue }
+    for k in 0..found.size { counts[found.id[k]] = u32.of(found.count[k]) else 0 }
   }
 }

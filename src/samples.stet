@@ -1,0 +1,106 @@
+// The grids of samples that smooth some of a tile's edges.
+import ./batch { Batch, Rules }
+import ./canvas { Canvas, Place }
+import ./color { Light }
+import ./lanes { Escapes, Start }
+import ./orbit { Point }
+import ./palette { Palette }
+import ./view { View }
+
+// The side of the grid of samples in a pixel on an edge. 16 by 16 has one for each 8-bit level.
+pub type GridSize = Int where 1 <= it <= 16
+
+// A sample's id has its pixel's position among the edges, and then this many bits for the sample.
+const sample_bits = 8
+
+pub type Samples {
+  grid_size: GridSize,
+  edges: List<Place>,
+  totals: List<Light>,  // One for each edge.
+
+  // An odd grid has a sample at its pixel's center, which needn't run again. This has each edge's
+  // count for it, or 0 if it does have to run.
+  center_counts: List<u32>,
+} where totals.size == edges.size and center_counts.size == edges.size
+
+pub fn can_reuse_centers(grid_size: GridSize) -> Bool { grid_size > 1 and grid_size % 2 == 1 }
+
+pub fn Samples.new(grid_size: GridSize, edges: [Place], center_count: fn(Place) -> u32) -> Samples {
+  Samples {
+    grid_size,
+    edges,
+    totals: List.filled(edges.size, color.no_light),
+    center_counts: edges.map(center_count),
+  }
+}
+
+// The edges' places count from the pixel at `left` and `top`.
+pub fn Samples.start(self, rules: Rules, view: View, left: Int, top: Int) -> Batch {
+  Batch(
+    rules,
+    @edges.size * @grid_size * @grid_size,
+    (edit start) => @add_points(view, left, top, edit start),
+    known_counts: @center_counts.filter(count => count > 0),
+  )
+}
+
+simd fn Samples.add_points(self, view: View, left: Int, top: Int, edit start: Start) {
+  var ids = List.filled_by(@edges.size, i => i <<% sample_bits)
+  var xs = @edges.map(edge => F64(left + Int(edge.x)))
+  var ys = @edges.map(edge => F64(top + Int(edge.y)))
+  middle = @grid_size * @grid_size / 2
+  for sample in 0..@grid_size * @grid_size {
+    if sample != middle { @add_sample(sample, ids, xs, ys, view, edit start) }
+  }
+
+  var unknown: Size = 0
+  for i, count in @center_counts {
+    (ids[unknown], xs[unknown], ys[unknown]) = (ids[i], xs[i], ys[i])
+    unknown += Int(count == 0)
+  }
+
+  @add_sample(middle, ids[..unknown], xs[..unknown], ys[..unknown], view, edit start)
+}
+
+// Adds the same one of each pixel's samples.
+inline fn Samples.add_sample(
+  self,
+  sample: Size,
+  ids: [Int],
+  xs: [F64],
+  ys: [F64],
+  view: View,
+  edit start: Start,
+) {
+  require xs.size == ids.size, ys.size == ids.size
+
+  across = (F64(sample % @grid_size) + 0.5) / F64(@grid_size)
+  down = (F64(sample / @grid_size) + 0.5) / F64(@grid_size)
+  start.add(ids.size, i => (ids[i] | sample, view.point_at(xs[i] + across, ys[i] + down)))
+}
+
+pub simd fn Samples.add_light(edit self, escapes: [Escapes], palette: Palette) {
+  for found in escapes {
+    shades = palette.shades_of(found)
+    for k in 0..found.size {
+      color.add_light(edit @totals[found.id[k] >> sample_bits], palette.lights[shades[k]])
+    }
+  }
+}
+
+// Replaces each edge by the average of its samples, whose batch ended at this limit.
+pub fn Samples.average(self, limit: Size, edit canvas: Canvas) {
+  tested claim every at in 0..canvas.width * canvas.height {
+    @edges.any(edge => canvas.number_of(edge) == at) or canvas.get(at) == (old canvas).get(at)
+  }
+
+  for i, edge in @edges {
+    at = canvas.number_of(edge)
+    var total = copy @totals[i]
+    if 0 < @center_counts[i] <= limit {
+      color.add_light(edit total, color.light_of(canvas.get(at)))
+    }
+
+    canvas.set(at, color.mean(total, u32(@grid_size * @grid_size)))
+  }
+}
