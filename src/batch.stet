@@ -57,7 +57,7 @@ pub type Batch {
   pub readonly limit: Limit,
   rules: Rules,
   open: Orbits,                 // The orbits that may still escape.
-  escapes: List<Escapes> = [],  // Those that haven't been taken yet.
+  escapes: List<Escapes> = [],  // Those that haven't been passed on yet.
   known_counts: List<u32>,      // Those of skipped points, which haven't been reached yet.
   highest_count: Size = 0,
   trapped_count: Size = 0,
@@ -89,9 +89,6 @@ pub fn Batch.new(
   batch.record(round)
   batch
 }
-
-// Returns the escapes that were found since the last call.
-pub fn Batch.take_escapes(edit self) -> List<Escapes> { @escapes.take() }
 
 // Carries on from where the open orbits stopped.
 fn Batch.resume(edit self, limit: Limit) {
@@ -134,7 +131,7 @@ fn Batch.settles_with_witnesses(edit self, most: Size) -> Bool {
 // Returns a batch that follows some parked orbits from their start.
 fn witnesses_for(points: [Parked], rules: Rules, trapped_already: Size) -> Batch {
   var witnesses = Batch(Rules { ..rules, may_park: false }, points.size, (edit start) => {
-    start.add(points.size, id => (id, points[id].c))
+    start.add(points.size, id => (u32(id), points[id].c))
   })
 
   witnesses.trapped_count += trapped_already
@@ -260,13 +257,16 @@ fn Rules.limit_after(self, limit: Limit) -> Limit { min(2 * limit, @max_limit) }
 // A few orbits would leave most lanes empty through a long round.
 fn Batch.needs_company(self) -> Bool { @limit >= long_round and 0 < @open.size < few_orbits }
 
-// Doubles the limit until the batch is done, or is better left to `settle_together`.
-pub fn Batch.settle_alone(edit self) {
+// Doubles the limit until the batch is done, or is better left to `settle_together`. Each escape
+// that's been found is passed on, once.
+pub fn Batch.settle_alone(edit self, pass_on: fn([Escapes])) {
   tested claim old @limit <= @limit <= max(old @limit, @rules.max_limit)
   tested claim @is_done() or @needs_company()
-  tested claim if (old self).is_settled() { identical(self, old self) }
+  tested claim if (old self).is_settled() { @limit == old @limit and identical(@open, old @open) }
 
-  while not @is_done() {
+  loop {
+    pass_on(@escapes.take())
+    if @is_done() { return }
     if @needs_company() {
       @open.shrink_to_fit()
       return
@@ -293,7 +293,7 @@ fn Batch.running_limit(self) -> Limit? {
 }
 
 // Where an orbit in shared lanes came from.
-data Origin { batch: Size, id: Int }
+data Origin { batch: Size, id: u32 }
 
 fn share_round(edit batches: [Batch], limit: Limit) {
   members = List.filled_by(batches.size, i => i).filter(i => batches[i].running_limit() == limit)
@@ -302,7 +302,7 @@ fn share_round(edit batches: [Batch], limit: Limit) {
   var jobs = List<Job>(), origins = List<Origin>()
   for i in members {
     for job in replace(edit batches[i].open, Orbits(next_limit)).jobs() {
-      jobs.push(Job { ..job, id: origins.size })
+      jobs.push(Job { ..job, id: u32(origins.size) })
       origins.push(Origin { batch: i, id: job.id })
     }
   }

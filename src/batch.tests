@@ -27,7 +27,7 @@ fn batch_of(
   Batch(
     Rules { fractal, min_limit: limit, max_limit, may_park },
     points.size,
-    (edit start) => start.add(points.size, id => (id, points[id])),
+    (edit start) => start.add(points.size, id => (u32(id), points[id])),
   )
 }
 
@@ -79,8 +79,14 @@ fn settled(fractal: Fractal, points: [Point], max_limit: Limit, may_park: Bool =
   finished(batch_of(fractal, points, 256, max_limit, may_park))
 }
 
+fn Batch.settle_and_keep_escapes(edit self) {
+  var escapes = List<Escapes>()
+  @settle_alone(found => escapes.extend(found))
+  @escapes = escapes
+}
+
 fn finished(take batch: Batch) -> Batch {
-  batch.settle_alone()
+  batch.settle_and_keep_escapes()
   var batches: List<Batch> = [batch]
   settle_together(edit batches)
   batches.remove(0)
@@ -143,7 +149,7 @@ expect settled(:mandelbrot, [], 1000).limit == 256
 
 test "batches that share lanes end as they would alone" {
   var batches = Place.all.map(place => batch_of(:mandelbrot, place.points(), 256, 5000))
-  batches[4].settle_alone()
+  batches[4].settle_and_keep_escapes()
   settle_together(edit batches)
   for i, place in Place.all {
     expect plain.Outcome {
@@ -211,7 +217,7 @@ test "a skipped point's count settles a batch as its orbit would" {
     Batch(
       Rules { fractal: :mandelbrot, min_limit: 256, max_limit: 8192, may_park: each(false, true) },
       inside.size,
-      (edit start) => start.add(inside.size, id => (id, inside[id])),
+      (edit start) => start.add(inside.size, id => (u32(id), inside[id])),
       known_counts: [u32(count)],
     )
   )

@@ -25,7 +25,7 @@ pub inline fn Canvas.get(self, at: Int) -> Rgb {
   [bytes[0], bytes[1], bytes[2]]
 }
 
-pub inline fn Canvas.set(edit self, at: Int, pixel: Rgb) {
+pub inline fn Canvas.set(edit self, at: Size, pixel: Rgb) {
   @bytes[at * pixel_size..(at + 1) * pixel_size].copy_from(pixel)
 }
 

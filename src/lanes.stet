@@ -8,6 +8,7 @@
 // That relies on an escaped orbit never coming back, which holds when c is inside the circle, since
 // |z² + c| >= |z|² - 256 > |z|, and an overflow stays infinite or NaN. It also holds for any orbit
 // that starts at 0.
+import masks
 import ./orbit { Fractal, Orbit, Point, escape_norm, step }
 
 // Six of AVX-512's vectors keep its multipliers busy, and leave just enough registers for c.
@@ -53,7 +54,8 @@ inline fn Rows.set(edit self, row: Row, k: Column, point: Point) {
 inline fn Rows.of(points: Points) -> Rows {
   var rows = Rows {}
   for row in 0..row_count {
-    for k in 0..row_size { rows.set(row, k, points.get(row * row_size + k)) }
+    for k in 0..row_size { rows.re[row][k] = points.re[row * row_size + k] }
+    for k in 0..row_size { rows.im[row][k] = points.im[row * row_size + k] }
   }
 
   rows
@@ -139,7 +141,7 @@ type Group {
   z: Points = Points {},
   c: Points = Points {},
   first_z: Points = Points {},  // An orbit that gets back here is trapped.
-  id: [Int; lane_count] = [0; lane_count],
+  id: [u32; lane_count] = [0; lane_count],
 }
 
 inline fn Group.begin_round(edit self, used: LaneCount) {
@@ -179,7 +181,7 @@ simd fn take_stride(edit group: Group, stride: Size, halves: Bool) -> Finished {
 // Up to a group's worth of orbits that have escaped. The rest of each array means nothing.
 pub data Escapes {
   size: LaneCount = 0,
-  id: [Int; lane_count] = [0; lane_count],
+  id: [u32; lane_count] = [0; lane_count],
   count: [Int; lane_count] = [0; lane_count],
   norm: [F64; lane_count] = [0.0; lane_count],  // The square of how far out the orbit landed.
 }
@@ -231,10 +233,10 @@ fn Leavers.pass_on(edit self, halves: Bool, edit round: Round) {
 // The orbits that finished on the way to a limit.
 pub data Round {
   escapes: List<Escapes> = [],
-  trapped: List<Int> = [],  // These have repeated themselves exactly, so they can never escape.
+  trapped: List<u32> = [],  // These have repeated themselves exactly, so they can never escape.
 }
 
-pub fn Round.add_escape(edit self, id: Int, count: Int, norm: F64) {
+pub fn Round.add_escape(edit self, id: u32, count: Int, norm: F64) {
   if (@escapes.last()?.size else lane_count) == lane_count { @escapes.push(Escapes {}) }
   edit last = @escapes[@escapes.size - 1]
   (last.id[last.size], last.count[last.size], last.norm[last.size]) = (id, count, norm)
@@ -242,7 +244,7 @@ pub fn Round.add_escape(edit self, id: Int, count: Int, norm: F64) {
 }
 
 // An orbit that hasn't finished, with the number that its owner knows it by.
-pub data Job { id: Int, z: Point, c: Point }
+pub data Job { id: u32, z: Point, c: Point }
 
 inline fn Group.job(self, lane: Lane) -> Job {
   Job { id: @id[lane], z: @z.get(lane), c: @c.get(lane) }
@@ -338,15 +340,24 @@ spec fn ends_plainly(job: Job, count: Size, after: Orbits, round: Round) -> Bool
 fn next_stride(stride: Size, count: Size, size: Size, finished: Size) -> Size {
   steps_left = min(stride * size / (finished + 1), 2 * count)
   var next: Size = lap
-  while next < longest_stride and next <= stride and 4 * next * next <= 5 * steps_left { next *= 2 }
+  while next < longest_stride and next <= stride and 4 * next * next <= 12 * steps_left {
+    next *= 2
+  }
+
   next
 }
 
-fn Orbits.sweep(edit self, stride: Size, edit leavers: Leavers, edit round: Round) {
+// A group is retired while the next one's steps are still under way.
+simd fn Orbits.sweep(edit self, stride: Size, edit leavers: Leavers, edit round: Round) {
+  var finished = Finished { escaped: 0, trapped: 0 }
   for i in reverse 0..@groups.size {
-    @retire(i, take_stride(edit @groups[i], stride, @halves), stride, edit leavers, edit round)
+    @groups[i].prefetch_ids()
+    next = take_stride(edit @groups[i], stride, @halves)
+    @retire(i + 1, finished, stride, edit leavers, edit round)
+    finished = next
   }
 
+  @retire(0, finished, stride, edit leavers, edit round)
   @end_sweep(stride)
 }
 
@@ -365,41 +376,52 @@ inline fn Orbits.retire(
   edit leavers: Leavers,
   edit round: Round,
 ) {
+  if finished.escaped | finished.trapped == 0 { return }
   used = (u64(1) << min(@size - i * lane_count, lane_count)) - 1
-  var lanes = (finished.escaped | finished.trapped) & used
+  var lanes = (finished.escaped | finished.trapped) & used, trapped = finished.trapped & used
+  while trapped != 0 {
+    round.trapped.push(@groups[i].id[masks.first_set_bit(trapped)])
+    trapped = masks.clear_first_set_bit(trapped)
+  }
+
+  // Within a run, the new orbits all come from one group, and the leavers have room.
+  count = @count
   while lanes != 0 {
-    lane = Lane(lanes.bit_width() - 1)
-    lanes ^= u64(1) << lane
-    if (finished.trapped >> lane) & 1 == 1 {
-      round.trapped.push(@groups[i].id[lane])
-    } else {
-      leavers.add(@groups[i], lane, @count, stride)
-      if leavers.escapes.size == lane_count { leavers.pass_on(@halves, edit round) }
+    last = (@size - 1) / lane_count
+    var from = @size - last * lane_count, to: Int = leavers.escapes.size
+    run = min(lanes.count_ones(), min(from, lane_count - to))
+    for _ in 0..run {
+      lane = Lane(63 - lanes.leading_zeros())
+      lanes ^= u64(1) << lane
+      leavers.set(to, @groups[i].job(lane), count)
+      to += Int((finished.escaped >> lane) & 1)
+      from -= 1
+      @groups[i].set(lane, @groups[last].job(from), @groups[last].first_z.get(from))
     }
 
-    @refill(i, lane)
+    @size -= run
+    leavers.escapes.size = to
+    leavers.reach = max(leavers.reach, stride)
+    if to == lane_count { leavers.pass_on(@halves, edit round) }
   }
 }
 
-inline fn Leavers.add(edit self, group: Group, lane: Lane, count: Size, stride: Size) {
-  at = Lane(@escapes.size)
-  @z.set(at, group.z.get(lane))
-  @c.set(at, group.c.get(lane))
-  @escapes.id[at] = group.id[lane]
-  @escapes.count[at] = count
-  @escapes.size = at + 1
-  @reach = max(@reach, stride)
+inline fn Leavers.set(edit self, lane: Lane, job: Job, count: Size) {
+  @z.set(lane, job.z)
+  @c.set(lane, job.c)
+  @escapes.id[lane] = job.id
+  @escapes.count[lane] = count
 }
 
-inline fn Orbits.refill(edit self, i: Size, lane: Lane) {
-  @size -= 1
-  (last, last_lane) = (@size / lane_count, @size % lane_count)
-  (job, first_z) = (@groups[last].job(last_lane), @groups[last].first_z.get(last_lane))
-  edit group = @groups[i]
-  group.z.set(lane, job.z)
-  group.c.set(lane, job.c)
-  group.first_z.set(lane, first_z)
-  group.id[lane] = job.id
+inline fn Group.prefetch_ids(self) {
+  for lane in 0..lane_count by 16 { @id.prefetch(lane) }
+}
+
+inline fn Group.set(edit self, lane: Lane, job: Job, first_z: Point) {
+  @z.set(lane, job.z)
+  @c.set(lane, job.c)
+  @first_z.set(lane, first_z)
+  @id[lane] = job.id
 }
 
 // Collects the points of a first round. Each group takes its first stride as soon as it's full, so
@@ -408,7 +430,7 @@ pub type Start {
   fractal: Fractal,
   stride: Size,
   points: Points = Points {},
-  id: [Int; lane_count] = [0; lane_count],
+  id: [u32; lane_count] = [0; lane_count],
   size: LaneCount = 0,
   orbits: Orbits,
   finished: List<Finished> = [],  // One for each group in `orbits`.
@@ -444,7 +466,7 @@ pub fn first_round(
 }
 
 // Adds `count` points, each with its id.
-pub inline fn Start.add(edit self, count: Size, point_number: fn(Size) -> (Int, Point)) {
+pub inline fn Start.add(edit self, count: Size, point_number: fn(Size) -> (u32, Point)) {
   var added: Size = 0
   while added < count {
     run = min(count - added, lane_count - @size)

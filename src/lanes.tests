@@ -3,12 +3,12 @@ import random
 // The orbits have to have the same count.
 fn in_lanes(orbits: [Orbit]) -> Orbits {
   var lanes = Orbits(orbits.first()?.count else 0)
-  for id, orbit in orbits { lanes.push(Job { id, z: orbit.z, c: orbit.c }) }
+  for id, orbit in orbits { lanes.push(Job { id: u32(id), z: orbit.z, c: orbit.c }) }
   lanes
 }
 
 fn expect_plain_results(orbits: [Orbit], limit: Size) {
-  var lanes = in_lanes(orbits), seen = List<Int>()
+  var lanes = in_lanes(orbits), seen = List<u32>()
   round = lanes.advance(limit)
   for escapes in round.escapes {
     for k in 0..escapes.size {
@@ -27,7 +27,7 @@ fn expect_plain_results(orbits: [Orbit], limit: Size) {
     seen.push(job.id)
   }
 
-  expect (seen + round.trapped).sorted() == List.filled_by(orbits.size, id => id)
+  expect (seen + round.trapped).sorted() == List.filled_by(orbits.size, id => u32(id))
 }
 
 test "scattered orbits end where the plain loop's do" (seed: u32, size: u8, limit: u8) {

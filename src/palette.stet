@@ -84,11 +84,24 @@ inline fn Palette.shade_at(self, smooth_count: F64) -> Int {
 }
 
 // Returns where each escape's color is in `shades`.
-pub inline fn Palette.shades_of(self, escapes: Escapes) -> [Int; lane_count] {
-  var past = [0.0; lane_count], shades = [0; lane_count]
-  for k in 0..escapes.size { past[k] = overshoot(escapes.norm[k]) }
+pub inline fn Palette.shades_of(self, escapes: Escapes) -> [u32; lane_count] {
+  var entries = [u32(0); lane_count], all_bits: u32 = 0
   for k in 0..lane_count {
-    shades[k] = @shade_at(count_before(escapes.count[k], past[k]))
+    // A norm below the table wraps around to an entry far above it.
+    entries[k] = u32.wrap(escapes.norm[k].bits() >> dropped_bits) -% u32(first_entry)
+  }
+
+  for k in 0..lane_count { all_bits |= entries[k] }
+
+  var past = [0.0; lane_count], shades = [u32(0); lane_count]
+  if all_bits < entry_count {
+    for k in 0..lane_count { past[k] = overshoots[entries[k] % entry_count] }
+  } else {
+    for k in 0..escapes.size { past[k] = overshoot(escapes.norm[k]) }
+  }
+
+  for k in 0..lane_count {
+    shades[k] = u32(@shade_at(count_before(escapes.count[k], past[k])))
   }
 
   shades
@@ -114,8 +127,12 @@ fn exact_overshoot(norm: F64) -> F64 { (norm.log2() / escape_norm.log2()).log2()
 const dropped_bits = 52 - 8
 const first_entry = Int(escape_norm.bits() >> dropped_bits)
 
-const overshoots: List<F64> =
-  List.filled_by(16 << 8, i => exact_overshoot(F64.from_bits(u64(first_entry + i) << dropped_bits)))
+const entry_count = 16 << 8
+
+const overshoots: List<F64> = List.filled_by(
+  entry_count,
+  i => exact_overshoot(F64.from_bits(u64(first_entry + i) << dropped_bits)),
+)
 
 inline fn overshoot(norm: F64) -> F64 {
   overshoots.get(Int(norm.bits() >> dropped_bits) - first_entry) else exact_overshoot(norm)

@@ -44,3 +44,21 @@ test "the smooth count has no jumps" {
   expect counts[0] - counts[999] > 4.0
   for i in 1..1000 { expect 0.0 < counts[i - 1] - counts[i] < 0.05 }
 }
+
+test "a group of escapes gets the colors that each would alone" (
+  escapes: List<Escape>,
+  is_usual: Bool,
+) {
+  palette = red_and_blue(1.7, 0.3)
+  var group = Escapes { size: min(escapes.size, lane_count), norm: [70_000.0; lane_count] }
+  for k, escape in escapes.first_items(lane_count) {
+    group.count[k] = escape.count
+    group.norm[k] = if is_usual { 65_537.0 + F64(escape.count % 1_000_000) } else { escape.norm }
+  }
+
+  shades = palette.shades_of(group)
+  for k in 0..group.size {
+    alone = palette.color_of(Escape { count: group.count[k], norm: group.norm[k] })
+    expect palette.shades[shades[k]] == alone
+  }
+}

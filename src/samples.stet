@@ -45,7 +45,7 @@ pub fn Samples.start(self, rules: Rules, view: View, left: Int, top: Int) -> Bat
 }
 
 simd fn Samples.add_points(self, view: View, left: Int, top: Int, edit start: Start) {
-  var ids = List.filled_by(@edges.size, i => i <<% sample_bits)
+  var ids = List.filled_by(@edges.size, i => u32(i << sample_bits))
   var xs = @edges.map(edge => F64(left + Int(edge.x)))
   var ys = @edges.map(edge => F64(top + Int(edge.y)))
   middle = @grid_size * @grid_size / 2
@@ -66,7 +66,7 @@ simd fn Samples.add_points(self, view: View, left: Int, top: Int, edit start: St
 inline fn Samples.add_sample(
   self,
   sample: Size,
-  ids: [Int],
+  ids: [u32],
   xs: [F64],
   ys: [F64],
   view: View,
@@ -76,7 +76,8 @@ inline fn Samples.add_sample(
 
   across = (F64(sample % @grid_size) + 0.5) / F64(@grid_size)
   down = (F64(sample / @grid_size) + 0.5) / F64(@grid_size)
-  start.add(ids.size, i => (ids[i] | sample, view.point_at(xs[i] + across, ys[i] + down)))
+  number = u32(sample)
+  start.add(ids.size, i => (ids[i] | number, view.point_at(xs[i] + across, ys[i] + down)))
 }
 
 pub simd fn Samples.add_light(edit self, escapes: [Escapes], palette: Palette) {

@@ -105,12 +105,11 @@ fn Drawing.carry_on(edit self, scene: Scene) {
 
 // Takes a batch as far as it can go alone. If it's then done, this goes on to what comes next.
 fn Drawing.run(edit self, take batch: Batch, take purpose: Purpose, scene: Scene) {
-  batch.settle_alone()
-  match edit purpose {
-    :centers(counts) => paint(batch.take_escapes(), scene.palette, edit @canvas, edit counts)
-    :samples(grids) => grids.add_light(batch.take_escapes(), scene.palette)
-    :witnesses(_) | :recount => _ = batch.take_escapes()
-  }
+  batch.settle_alone(escapes => match edit purpose {
+    :centers(counts) => paint(escapes, scene.palette, edit @canvas, edit counts)
+    :samples(grids) => grids.add_light(escapes, scene.palette)
+    :witnesses(_) | :recount => {}
+  })
 
   if not batch.is_done() {
     @waiting.push(batch)
@@ -165,8 +164,7 @@ pub fn Effort.recount_rivals(edit self, scene: Scene) {
   while not @rivals.is_empty() {
     var batches = parallel.map(@rivals.split_off(max(@rivals.size - at_once, 0)), rival => {
       var centers = rival.area.centers(scene, may_park: false)
-      centers.settle_alone()
-      _ = centers.take_escapes()
+      centers.settle_alone(_ => {})
       centers
     })
 
@@ -209,7 +207,7 @@ fn Tile.centers(self, scene: Scene, may_park: Bool = true) -> Batch {
 // A center's id is its pixel's number.
 simd fn Tile.add_centers(self, view: View, edit start: Start) {
   columns = List.filled_by(@width, x => view.pixel_center(@left + x, @top).re)
-  ids = List.filled_by(@width * @height, id => id)
+  ids = List.filled_by(@width * @height, id => u32(id))
   for y in 0..@height {
     (im, row_ids) = (view.pixel_center(@left, @top + y).im, ids.chunk(y, @width))
     start.add(@width, x => (row_ids[x], Point { re: columns[x], im }))
