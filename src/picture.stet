@@ -1,5 +1,6 @@
 // Draws a whole picture on all cores, and passes it on as a PNG file.
 import parallel
+import ./canvas
 import ./png
 import ./tile { Drawing, Effort, Scene, Tile }
 import ./zlib { Checksum }
@@ -67,10 +68,11 @@ fn draw_strip(scene: Scene, top: Int, bottom: Int) -> (List<png.Band>, Effort) {
 }
 
 fn compress(band: [Drawing], scene: Scene) -> png.Band {
-  var rows = List<u8>()
-  for y in scene.margin()..band[0].canvas.height - scene.margin() {
-    for drawing in band { rows.extend(drawing.canvas.row(y, scene.margin())) }
-  }
-
-  png.Band(rows, scene.view.width)
+  margin = scene.margin()
+  png.Band(scene.view.width, band[0].canvas.height - 2 * margin, (y, edit row) => {
+    for i, drawing in band {
+      row.chunk_up_to(i, tile_size * canvas.pixel_size)
+        .copy_from(drawing.canvas.row(y + margin, margin))
+    }
+  })
 }

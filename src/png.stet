@@ -7,6 +7,7 @@ import ./zlib { Checksum }
 
 const signature: [u8] = [0x89, 'P', 'N', 'G', '\r', '\n', 0x1a, '\n']
 const max_chunk_size = 1 << 20
+const chunk_overhead = 12
 const sub_filter: u8 = 1
 const paeth_filter: u8 = 4
 
@@ -20,16 +21,28 @@ pub fn header(width: Side, height: Side) -> List<u8> {
 
 pub data Band { chunks: List<u8>, checksum: Checksum }
 
-pub fn Band.new(pixels: [u8], width: Side) -> Band {
-  require pixels.size % (width * pixel_size) == 0
+// `fill_row` writes the pixels of the row with that number.
+pub fn Band.new(width: Side, height: Size, fill_row: fn(Size, edit [u8])) -> Band {
+  // These begin with the black pixel that PNG imagines to the left of each row.
+  var row = List.filled((1 + width) * pixel_size, u8(0)), above = List.filled(row.size, u8(0))
+  var piece = zlib.Piece()
+  for y in 0..height {
+    fill_row(y, edit row[pixel_size..])
+    piece.add(1 + width * pixel_size, (edit filtered) => {
+      // The first row can't refer to the band above. Under a row of zeros, Paeth's guess is always
+      // the pixel to the left, which is the Sub filter's.
+      filtered[0] = if y == 0 { sub_filter } else { paeth_filter }
+      subtract_guesses(row, above, edit filtered[1..])
+    })
 
-  filtered = filter_rows(pixels, width)
-  var chunks = List<u8>()
-  for part in zlib.compress_piece(filtered).chunks(max_chunk_size) {
-    chunks.append(chunk("IDAT", part))
+    swap(edit row, edit above)
   }
 
-  Band { chunks, checksum: Checksum(filtered) }
+  (compressed, checksum) = piece.finish()
+  var chunks = List<u8>()
+  chunks.reserve_exact(compressed.size + chunk_overhead * compressed.size.ceil_div(max_chunk_size))
+  for part in compressed.chunks(max_chunk_size) { put_chunk(edit chunks, "IDAT", part) }
+  Band { chunks, checksum }
 }
 
 // `checksum` is that of all the bands, in order.
@@ -39,34 +52,19 @@ pub fn trailer(checksum: Checksum) -> List<u8> {
 
 fn chunk(name: Str, contents: [u8]) -> List<u8> {
   var bytes = List<u8>()
-  bytes.put_be32(u32(contents.size))
-  bytes.extend(name)
-  bytes.extend(contents)
-  bytes.put_be32(crc.crc32(0, bytes[4..]))
+  put_chunk(edit bytes, name, contents)
   bytes
 }
 
-// Replaces each byte by its difference from a guess that's made from the pixels before it.
-fn filter_rows(pixels: [u8], width: Side) -> List<u8> {
-  row_size = width * pixel_size
-  var filtered = List.filled(pixels.size / row_size * (1 + row_size), u8(0))
-
-  // These begin with the black pixel that PNG imagines to the left of each row.
-  var row = List.filled(pixel_size + row_size, u8(0)), above = List.filled(row.size, u8(0))
-  for y in 0..pixels.size / row_size {
-    row[pixel_size..].copy_from(pixels.chunk(y, row_size))
-
-    // The first row can't refer to the band above. Under a row of zeros, Paeth's guess is always
-    // the pixel to the left, which is the Sub filter's.
-    start = y * (1 + row_size)
-    filtered[start] = if y == 0 { sub_filter } else { paeth_filter }
-    subtract_guesses(row, above, edit filtered[start + 1..start + 1 + row_size])
-    swap(edit row, edit above)
-  }
-
-  filtered
+fn put_chunk(edit bytes: List<u8>, name: Str, contents: [u8]) {
+  bytes.put_be32(u32(contents.size))
+  start = bytes.size
+  bytes.extend(name)
+  bytes.extend(contents)
+  bytes.put_be32(crc.crc32(0, bytes[start..]))
 }
 
+// Replaces each byte by its difference from a guess that's made from the pixels before it.
 simd fn subtract_guesses(row: [u8], above: [u8], edit out: [u8]) {
   require row.size == out.size + pixel_size, above.size == row.size
 

@@ -19,7 +19,10 @@ test "any pixels read back, however they're cut into bands" (
 
   var file = header(width, height), checksum = Checksum([])
   for rows in pixels.chunks(width * band_height) {
-    band = Band(rows.flat_map(pixel => pixel.list()), width)
+    band = Band(width, rows.size / width, (y, edit row) => {
+      row.copy_from(rows.chunk(y, width).flat_map(pixel => pixel.list()))
+    })
+
     file.extend(band.chunks)
     checksum = checksum.followed_by(band.checksum)
   }
