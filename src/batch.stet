@@ -16,9 +16,11 @@ const min_trapped = 8
 const scouting_limit = 16_384
 const scout_count = 32
 
-// From this limit on, a batch with fewer than this many open orbits shares its lanes with others.
-const long_round = 2048
-const few_orbits = 3 * lane_count
+// From this limit on, a batch shares its lanes with others if its rounds are long enough to repay
+// moving its orbits, and they're too few to fill nearly all of its own lanes.
+const long_round = 4096
+const steps_to_repay_moving = 32
+const few_orbits = 12 * lane_count
 
 const very_long_round = 1 << 22
 
@@ -33,8 +35,11 @@ const one_by_one_limit = 8192
 const one_by_one_size = 4
 const steps_per_period = 64
 
-// Shared lanes are cut into up to this many parts, for idle cores to take.
-const most_parts = 8
+// Orbits that share lanes are cut into parts, for idle cores to take. Each part leaves a few lanes
+// empty, so it has at least this many orbits. The upper limit only saves memory.
+const fewest_parts = 4
+const smallest_part = 2 * lane_count
+const largest_part = 32 * lane_count
 
 // The upper end is the largest Size, which no run could reach.
 pub type Limit = Int where 1 <= it <= 1 << 56
@@ -142,15 +147,14 @@ fn witnesses_for(points: [Parked], rules: Rules, trapped_already: Size) -> Batch
 fn Batch.park_interior(edit self) {
   while @common_cycle() is some(cycle) {
     @periods.push(cycle.period)
-    jobs = @open.jobs()
-    @park(jobs, interior.paces(jobs.map(job => job.c), cycle))
+    @park(interior.paces(@open.constants(), cycle))
   }
 
   if @limit < one_by_one_limit or @open.size < one_by_one_size { return }
-  (jobs, longest) = (@open.jobs(), @limit / steps_per_period)
-  found = interior.identify(jobs.map(job => job.c), @examined_to + 1, longest, @periods)
+  longest = @limit / steps_per_period
+  found = interior.identify(@open.constants(), @examined_to + 1, longest, @periods)
   @examined_to = longest
-  @park(jobs, found.map(inside => inside?.pace else 0.0))
+  @park(found.map(inside => inside?.pace else 0.0))
 }
 
 // Probes a few of the open orbits for a cycle that many of them may have.
@@ -164,11 +168,13 @@ fn Batch.common_cycle(self) -> Cycle? {
 }
 
 // Parks the open orbits whose pace is above 0.
-fn Batch.park(edit self, jobs: [Job], paces: [F64]) {
+fn Batch.park(edit self, paces: [F64]) {
   if @parked.is_empty() { @parked_since = @limit }
-  @open = Orbits(@limit)
-  for i, job in jobs {
-    if paces[i] > 0.0 { @parked.push(Parked { c: job.c, pace: paces[i] }) } else { @open.push(job) }
+  @parked.reserve(paces.count(pace => pace > 0.0))
+  for at, pace in reverse paces {
+    if pace == 0.0 { continue }
+    @parked.push(Parked { c: @open.get(at).c, pace })
+    @open.swap_remove(at)
   }
 }
 
@@ -255,7 +261,9 @@ fn Batch.prepare_round(edit self) {
 fn Rules.limit_after(self, limit: Limit) -> Limit { min(2 * limit, @max_limit) }
 
 // A few orbits would leave most lanes empty through a long round.
-fn Batch.needs_company(self) -> Bool { @limit >= long_round and 0 < @open.size < few_orbits }
+fn Batch.needs_company(self) -> Bool {
+  @limit >= long_round and 0 < @open.size < min(few_orbits, @limit / steps_to_repay_moving)
+}
 
 // Doubles the limit until the batch is done, or is better left to `settle_together`. Each escape
 // that's been found is passed on, once.
@@ -268,7 +276,9 @@ pub fn Batch.settle_alone(edit self, pass_on: fn([Escapes])) {
     pass_on(@escapes.take())
     if @is_done() { return }
     if @needs_company() {
-      @open.shrink_to_fit()
+      @renumber(id => id)  // This gives back the room of the orbits that have finished.
+      @parked.shrink_to_fit()
+      @known_counts.shrink_to_fit()
       return
     }
 
@@ -277,6 +287,15 @@ pub fn Batch.settle_alone(edit self, pass_on: fn([Escapes])) {
   }
 }
 
+// Gives each open orbit a new id. Their order has to stay the same.
+pub fn Batch.renumber(edit self, new_id: fn(u32) -> u32) {
+  for job in replace(edit @open, Orbits(@open.count)).jobs() {
+    @open.push(Job { ..job, id: new_id(job.id) })
+  }
+}
+
+pub fn Batch.open_ids(self) -> List<u32> { @open.jobs().map(job => job.id) }
+
 // Doubles the limits until each batch is done. Those with the same limit share their lanes.
 pub fn settle_together(edit batches: [Batch]) {
   while batches.filter_map(batch => batch.running_limit()).min() is some(limit) {
@@ -284,8 +303,29 @@ pub fn settle_together(edit batches: [Batch]) {
       if batch.running_limit() == limit { batch.prepare_round() }
     })
 
-    share_round(edit batches, limit)
+    bounds = part_bounds(batches.map(batch => batch.orbits_running_at(limit)))
+    parallel.parts(edit batches, bounds, (_, edit part) => share_round(edit part, limit))
   }
+}
+
+fn Batch.orbits_running_at(self, limit: Limit) -> Size {
+  if @running_limit() == limit { @open.size } else { 0 }
+}
+
+// Returns where to cut a list of batches that have these numbers of orbits.
+fn part_bounds(sizes: [Size]) -> List<Int> {
+  part_size = (sizes.sum(size => Int(size)) / fewest_parts).clamp(smallest_part, largest_part)
+  var bounds: List<Int> = [0], filled = 0
+  for i, size in sizes {
+    if filled >= part_size and size > 0 {
+      bounds.push(i)
+      filled = 0
+    }
+
+    filled += size
+  }
+
+  bounds + [sizes.size]
 }
 
 fn Batch.running_limit(self) -> Limit? {
@@ -299,34 +339,26 @@ fn share_round(edit batches: [Batch], limit: Limit) {
   members = List.filled_by(batches.size, i => i).filter(i => batches[i].running_limit() == limit)
   next_limit = batches[members.first() else return].rules.limit_after(limit)
 
-  var jobs = List<Job>(), origins = List<Origin>()
+  var orbits = Orbits(limit), origins = List<Origin>()
   for i in members {
     for job in replace(edit batches[i].open, Orbits(next_limit)).jobs() {
-      jobs.push(Job { ..job, id: u32(origins.size) })
+      orbits.push(Job { ..job, id: u32(origins.size) })
       origins.push(Origin { batch: i, id: job.id })
     }
   }
 
-  part_size = max(jobs.size.ceil_div(most_parts).round_up(lane_count), 2 * lane_count)
-  parts = parallel.map(jobs.chunks(part_size).list(), part => {
-    var orbits = Orbits(limit)
-    for job in part { orbits.push(job) }
-    round = orbits.advance(next_limit)
-    (orbits.jobs(), round)
-  })
+  round = orbits.advance(next_limit)
+  for at in 0..orbits.size {
+    job = orbits.get(at)
+    batches[origins[job.id].batch].open.push(Job { ..job, id: origins[job.id].id })
+  }
 
   var rounds = List.filled(batches.size, Round {})
-  for (open, round) in parts {
-    for job in open {
-      batches[origins[job.id].batch].open.push(Job { ..job, id: origins[job.id].id })
-    }
-
-    for id in round.trapped { rounds[origins[id].batch].trapped.push(origins[id].id) }
-    for found in round.escapes {
-      for k in 0..found.size {
-        origin = origins[found.id[k]]
-        rounds[origin.batch].add_escape(origin.id, found.count[k], found.norm[k])
-      }
+  for id in round.trapped { rounds[origins[id].batch].trapped.push(origins[id].id) }
+  for found in round.escapes {
+    for k in 0..found.size {
+      origin = origins[found.id[k]]
+      rounds[origin.batch].add_escape(origin.id, found.count[k], found.norm[k])
     }
   }
 

@@ -64,27 +64,33 @@ pub data Cycle {
   z: Point,  // Its point that's closest to 0.
 }
 
-// Each probe has a period of its own, and they never rise. So that their trips end together, a
-// probe starts over when its period is all that's left. It then takes this many steps before the
-// next one does.
+// Each probe has a period of its own, and they never rise.
 type Periods = [Int; probe_count]
 
-inline fn steps_before_next(periods: Periods, k: Probe) -> Int {
-  periods[k] - (if k + 1 < probe_count { periods[k + 1] } else { 1 })
+// So that all of the trips end together, the probes from `first` on start over when its period is
+// all that's left. This many more steps then come before the next start.
+data Start { first: Probe, steps: Int }
+
+fn starts_for(periods: Periods) -> List<Start> {
+  var starts = List<Start>(), next_period = 1
+  for first in reverse 0..probe_count {
+    if first > 0 and periods[first - 1] == periods[first] { continue }
+    starts.push(Start { first, steps: periods[first] - next_period })
+    next_period = periods[first]
+  }
+
+  starts.reversed()
 }
 
 // Returns where Newton's method ends, as it looks for points that come back after their periods.
-simd fn solve(c: Probes, periods: Periods, guess: Probes) -> Probes {
+simd fn solve(c: Probes, starts: [Start], guess: Probes) -> Probes {
   var z = copy guess
   for _ in 0..most_newton_steps {
     var w = Probes {}, a = Probes {}
-    for first in 0..probe_count {
-      if first == 0 or periods[first] < periods[first - 1] {
-        w.set_from(first, k => step(z.get(k), c.get(k)))
-        a.set_from(first, _ => one)
-      }
-
-      for _ in 0..steps_before_next(periods, first) {
+    for start in starts {
+      w.set_from(start.first, k => step(z.get(k), c.get(k)))
+      a.set_from(start.first, _ => one)
+      for _ in 0..start.steps {
         for k in 0..probe_count {
           a.set(k, a.get(k).times(w.get(k).doubled()))
           w.set(k, step(w.get(k), c.get(k)))
@@ -117,32 +123,38 @@ data Findings {
 }
 
 simd fn examine(c: Probes, periods: Periods, guess: Probes, wants_disks: Bool) -> Findings {
-  z = solve(c, periods, guess)
-  if wants_disks { check(c, periods, z, true) } else { check(c, periods, z, false) }
+  starts = starts_for(periods)
+  z = solve(c, starts, guess)
+  if wants_disks { check(c, periods, starts, z, true) } else { check(c, periods, starts, z, false) }
 }
 
 // Nothing here trusts z, whose error is counted along with rounding's.
-inline fn check(c: Probes, periods: Periods, z: Probes, wants_disks: Bool) -> Findings {
+inline fn check(
+  c: Probes,
+  periods: Periods,
+  starts: [Start],
+  z: Probes,
+  wants_disks: Bool,
+) -> Findings {
   // These are where the trip has got to, and its derivatives by its start and by c.
   var w = Probes {}, dz = Probes {}, dc = Probes {}, dz_dz = Probes {}, dz_dc = Probes {}
   var a = [0.0; probe_count], rounding = [0.0; probe_count], closest = [0.0; probe_count]
   var c_length = [0.0; probe_count]
   for k in 0..probe_count { c_length[k] = c.get(k).length() }
-  for first in 0..probe_count {
-    if first == 0 or periods[first] < periods[first - 1] {
-      w.set_from(first, k => step(z.get(k), c.get(k)))
-      dz.set_from(first, k => z.get(k).doubled())
-      dc.set_from(first, _ => one)
-      dz_dz.set_from(first, _ => one.doubled())
-      dz_dc.set_from(first, _ => zero)
-      for k in 0..probe_count {
-        a[k] = if k >= first { 1.0 } else { a[k] }
-        rounding[k] = if k >= first { z.get(k).norm() + c_length[k] } else { rounding[k] }
-        closest[k] = if k >= first { F64.infinity() } else { closest[k] }
-      }
+  for start in starts {
+    first = start.first
+    w.set_from(first, k => step(z.get(k), c.get(k)))
+    dz.set_from(first, k => z.get(k).doubled())
+    dc.set_from(first, _ => one)
+    dz_dz.set_from(first, _ => one.doubled())
+    dz_dc.set_from(first, _ => zero)
+    for k in 0..probe_count {
+      a[k] = if k >= first { 1.0 } else { a[k] }
+      rounding[k] = if k >= first { z.get(k).norm() + c_length[k] } else { rounding[k] }
+      closest[k] = if k >= first { F64.infinity() } else { closest[k] }
     }
 
-    for _ in 0..steps_before_next(periods, first) {
+    for _ in 0..start.steps {
       for k in 0..probe_count {
         (at, by_z, by_c) = (w.get(k), dz.get(k), dc.get(k))
         if wants_disks {
@@ -301,14 +313,23 @@ pub fn identify(points: [Point], shortest: Size, longest: Size, tried: [Size]) -
 // With fewer points than this, disks wouldn't pay for the probes that find them.
 const disk_crowd = 256
 
+// Identifying more points at a time would only take more memory.
+const points_at_once = 512
+
 // Returns each point's pace, which is 0 unless it's inside with the cycle's period.
 pub fn paces(points: [Point], cycle: Cycle) -> List<F64> {
   var paces = List.filled(points.size, 0.0)
   if points.size >= disk_crowd { cover_with_disks(points, cycle, edit paces) }
 
-  rest = List.filled_by(points.size, at => at).filter(at => paces[at] == 0.0)
-  for i, inside in identify(rest.map(at => points[at]), cycle.period, cycle.period, []) {
-    paces[rest[i]] = inside?.pace else 0.0
+  var rest = List<Size>()
+  for at in 0..points.size {
+    if paces[at] == 0.0 { rest.push(at) }
+    if rest.size < points_at_once and at + 1 < points.size { continue }
+    for i, inside in identify(rest.map(i => points[i]), cycle.period, cycle.period, []) {
+      paces[rest[i]] = inside?.pace else 0.0
+    }
+
+    rest.clear()
   }
 
   paces

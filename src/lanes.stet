@@ -267,7 +267,7 @@ spec fn Orbits.is_sound(self) -> Bool {
 
 pub fn Orbits.new(count: Size) -> Orbits { Orbits { count } }
 
-pub fn Orbits.get(self, at: Size) -> Job {
+pub inline fn Orbits.get(self, at: Size) -> Job {
   require at < @size
 
   @groups[at / lane_count].job(at % lane_count)
@@ -275,7 +275,15 @@ pub fn Orbits.get(self, at: Size) -> Job {
 
 pub fn Orbits.jobs(self) -> List<Job> { List.filled_by(@size, at => @get(at)) }
 
-pub fn Orbits.shrink_to_fit(edit self) { @groups.shrink_to_fit() }
+pub fn Orbits.constants(self) -> List<Point> { List.filled_by(@size, at => @get(at).c) }
+
+// The last orbit takes this one's place.
+pub inline fn Orbits.swap_remove(edit self, at: Size) {
+  last = @get(@size - 1)
+  @groups[at / lane_count].set(at % lane_count, last, last.z)
+  @size -= 1
+  if @size % lane_count == 0 { @groups.pop() }
+}
 
 pub fn Orbits.push(edit self, job: Job) {
   lane = @size % lane_count
@@ -297,7 +305,7 @@ pub fn Orbits.advance(edit self, limit: Size) -> Round {
   }
 
   var round = Round {}, leavers = Leavers {}
-  round.escapes.reserve(@groups.size)
+  round.escapes.reserve_exact(@groups.size)
   for i, edit group in @groups { group.begin_round(min(@size - i * lane_count, lane_count)) }
 
   // An orbit may start outside the circle, which the first stride usually shows.

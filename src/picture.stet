@@ -9,7 +9,7 @@ const tile_size = 64
 
 // Bands of tiles are drawn in strips, whose slowest orbits share lanes. A larger strip would use
 // more memory, and a smaller one would leave more lanes empty.
-const tiles_per_strip = 256
+const tiles_per_strip = 100
 
 // Strips are drawn in waves, and kept compressed until their wave is written. A smaller wave would
 // leave cores idle more often, while they wait for its slowest strip.
@@ -23,7 +23,7 @@ pub fn write<E>(
   wave_size: Size = strips_per_wave,
 ) -> Effort {
   height = scene.view.height
-  strip_height = strip_size.ceil_div(scene.view.width.ceil_div(tile_size)) * tile_size
+  strip_height = max(strip_size / scene.view.width.ceil_div(tile_size), 1) * tile_size
   var checksum = Checksum([]), total = Effort {}
 
   add(png.header(scene.view.width, height))

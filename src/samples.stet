@@ -95,13 +95,35 @@ pub fn Samples.average(self, limit: Size, edit canvas: Canvas) {
     @edges.any(edge => canvas.number_of(edge) == at) or canvas.get(at) == (old canvas).get(at)
   }
 
-  for i, edge in @edges {
-    at = canvas.number_of(edge)
-    var total = copy @totals[i]
-    if 0 < @center_counts[i] <= limit {
-      color.add_light(edit total, color.light_of(canvas.get(at)))
-    }
+  for i in 0..@edges.size { @average_one(i, limit, edit canvas) }
+}
 
-    canvas.set(at, color.mean(total, u32(@grid_size * @grid_size)))
+inline fn Samples.average_one(self, i: Size, limit: Size, edit canvas: Canvas) {
+  at = canvas.number_of(@edges[i])
+  var total = copy @totals[i]
+  if 0 < @center_counts[i] <= limit { color.add_light(edit total, color.light_of(canvas.get(at))) }
+  canvas.set(at, color.mean(total, u32(@grid_size * @grid_size)))
+}
+
+// Averages the edges whose samples are all in, and returns the few that wait for the batch.
+pub fn Samples.average_finished(self, edit batch: Batch, edit canvas: Canvas) -> Samples {
+  var is_waiting = @center_counts.map(count => count > batch.limit)
+  for id in batch.open_ids() { is_waiting[id >> sample_bits] = true }
+
+  var waiting = List<u32>()
+  for i, waits in is_waiting {
+    if waits { waiting.push(u32(i)) } else { @average_one(i, batch.limit, edit canvas) }
+  }
+
+  batch.renumber(id => {
+    position = u32(waiting.partition_point(i => i < id >> sample_bits))
+    (position << sample_bits) | (id % (1 << sample_bits))
+  })
+
+  Samples {
+    grid_size: @grid_size,
+    edges: waiting.map(i => @edges[i]),
+    totals: waiting.map(i => @totals[i]),
+    center_counts: waiting.map(i => @center_counts[i]),
   }
 }

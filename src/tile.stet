@@ -112,6 +112,7 @@ fn Drawing.run(edit self, take batch: Batch, take purpose: Purpose, scene: Scene
   })
 
   if not batch.is_done() {
+    if edit purpose is :samples(grids) { grids = grids.average_finished(edit batch, edit @canvas) }
     @waiting.push(batch)
     @purposes.push(purpose)
     return
