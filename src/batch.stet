@@ -26,14 +26,14 @@ const very_long_round = 1 << 22
 
 // Probing for a common cycle has to cost little beside the round that follows. For each period that
 // it tries, that round has to have this many steps in all.
-const steps_per_probed_period = 12_000
+const steps_per_probed_period = 24_000
 const common_enough = 3
 
 // In longer rounds, each orbit is examined for a cycle of its own, with a period that's this many
 // times shorter than the limit.
 const one_by_one_limit = 8192
 const one_by_one_size = 4
-const steps_per_period = 64
+const steps_per_period = 32
 
 // Orbits that share lanes are cut into parts, for idle cores to take. Each part leaves a few lanes
 // empty, so it has at least this many orbits. The upper limit only saves memory.

@@ -181,12 +181,15 @@ fn checked_ending(points: [Point], max_limit: Limit) -> Ending {
   ending
 }
 
+// A batch needs this many points to be probed for cycles at its first limit.
+fn crowd(points: [Point]) -> List<Point> { points.repeat(2) }
+
 test "parking changes no escape, and no ending that's reported" {
-  _ = checked_ending(each(Place.all).points(), each(300, 2048, 20_000))
+  _ = checked_ending(crowd(each(Place.all).points()), each(300, 2048, 20_000))
 }
 
 test "parked points don't cost their steps" {
-  points = grid(Point { re: -0.7499, im: 0.0 }, 1e5)
+  points = crowd(grid(Point { re: -0.7499, im: 0.0 }, 1e5))
   batch = settled(:mandelbrot, points, 1 << 56, may_park: true)
   expect batch.limit == 256 and batch.parked.size == points.size
 }
@@ -196,7 +199,8 @@ const stray = Point { re: -0.75, im: 0.001 }
 const noisy = Point { re: -0.75, im: 0.02 }
 
 test "a late escape counts only if the parked points wouldn't have settled the batch by then" {
-  (fast, slow) = (Place.deep_inside.points(), grid(Point { re: -0.749, im: 0.0 }, 1e4))
+  (fast, slow) =
+    (crowd(Place.deep_inside.points()), crowd(grid(Point { re: -0.749, im: 0.0 }, 1e4)))
   expect checked_ending(fast + [stray], 8192) == :settled_by(2048)
   expect settled(:mandelbrot, fast + [stray], 8192, may_park: true).escapes.is_empty()
 
@@ -205,12 +209,13 @@ test "a late escape counts only if the parked points wouldn't have settled the b
 }
 
 test "witnesses that don't decide an ending leave it unknown" {
-  expect checked_ending(Place.deep_inside.points() + [noisy], 1024) == :unknown
-  expect checked_ending(grid(Point { re: -0.749, im: 0.0 }, 1e4), 1024) == :unknown
+  expect checked_ending(crowd(Place.deep_inside.points()) + [noisy], 1024) == :unknown
+  expect checked_ending(crowd(grid(Point { re: -0.749, im: 0.0 }, 1e4)), 1024) == :unknown
 }
 
 test "a skipped point's count settles a batch as its orbit would" {
-  inside = each(Place.deep_inside.points(), grid(Point { re: -0.749, im: 0.0 }, 1e4), [])
+  inside =
+    each(crowd(Place.deep_inside.points()), crowd(grid(Point { re: -0.749, im: 0.0 }, 1e4)), [])
   skipped = each(stray, noisy)
   count = plain_count(:mandelbrot, skipped, 8192) else panic("both escape")
   batch = finished(

@@ -77,8 +77,9 @@ inline fn can_halve(z: Point, c: Point) -> Bool {
   (c.im.abs() >= 1e-200) | ((c.im == 0.0) & (z.im == 0.0))
 }
 
-inline fn Rows.take_two_steps(edit self, c: Points, halves: Bool) {
+inline fn Rows.take_two_steps(edit self, c: Points, halves: Bool, rows: Size = row_count) {
   for row in 0..row_count {
+    if row >= rows { continue }
     for k in 0..row_size {
       (z, its_c) = (@get(row, k), c.get(row * row_size + k))
       @set(row, k, if halves { two_steps(z, its_c) } else { step(step(z, its_c), its_c) })
@@ -110,15 +111,15 @@ inline fn lanes_where(passes: fn(Row, Column) -> Bool) -> u64 {
 }
 
 // This is spelled out so that it compiles to one instruction for each row.
-inline fn Rows.has_any_re_of(self, points: Points) -> Bool {
+inline fn Rows.has_any_re_of(self, points: Points, rows: Size) -> Bool {
   var columns: u8 = 0
   for k in 0..row_size {
     is_found = (@re[0][k] == points.re[k])
       | (@re[1][k] == points.re[k + row_size])
       | (@re[2][k] == points.re[k + 2 * row_size])
       | (@re[3][k] == points.re[k + 3 * row_size])
-      | (@re[4][k] == points.re[k + 4 * row_size])
-      | (@re[5][k] == points.re[k + 5 * row_size])
+      | (rows > 4 and @re[4][k] == points.re[k + 4 * row_size])
+      | (rows > 5 and @re[5][k] == points.re[k + 5 * row_size])
     columns |= if is_found { u8(1) << k } else { 0 }
   }
 
@@ -155,11 +156,12 @@ inline fn Group.begin_round(edit self, used: LaneCount) {
 // A bit for each lane that has finished in either way.
 data Finished { escaped: u64, trapped: u64 }
 
-inline fn Group.take_stride(edit self, stride: Size, halves: Bool) -> Finished {
+// The lanes after the first `rows` rows have to be empty.
+inline fn Group.take_stride(edit self, stride: Size, halves: Bool, rows: Size) -> Finished {
   var z = Rows.of(@z), trapped: u64 = 0
   for _ in 0..stride / lap {
-    for _ in 0..lap / 2 { z.take_two_steps(@c, halves) }
-    if z.has_any_re_of(@first_z) {
+    for _ in 0..lap / 2 { z.take_two_steps(@c, halves, rows) }
+    if z.has_any_re_of(@first_z, rows) {
       // Testing with == would make the compiler keep the comparisons above, on every lap.
       trapped |= lanes_where((row, k) => {
         lane = row * row_size + k
@@ -174,8 +176,13 @@ inline fn Group.take_stride(edit self, stride: Size, halves: Bool) -> Finished {
   Finished { escaped, trapped: trapped & ~escaped }
 }
 
-simd fn take_stride(edit group: Group, stride: Size, halves: Bool) -> Finished {
-  if halves { group.take_stride(stride, true) } else { group.take_stride(stride, false) }
+// Up to this many rows take no longer than one does, since each step waits for the last.
+const short_rows = 4
+
+simd fn take_stride(edit group: Group, used: Size, stride: Size, halves: Bool) -> Finished {
+  if used <= short_rows * row_size { return group.take_stride(stride, false, short_rows) }
+  if halves { return group.take_stride(stride, true, row_count) }
+  group.take_stride(stride, false, row_count)
 }
 
 // Up to a group's worth of orbits that have escaped. The rest of each array means nothing.
@@ -343,14 +350,12 @@ spec fn ends_plainly(job: Job, count: Size, after: Orbits, round: Round) -> Bool
   })
 }
 
-// A longer stride has fewer tests, but wastes more steps at each escape. The best is near twice the
-// square root of the steps that an orbit has left, which is guessed from the last sweep.
+// A longer stride has fewer tests, but wastes more steps at each escape. The best is a little above
+// the square root of the steps that an orbit has left, which is guessed from the last sweep.
 fn next_stride(stride: Size, count: Size, size: Size, finished: Size) -> Size {
   steps_left = min(stride * size / (finished + 1), 2 * count)
   var next: Size = lap
-  while next < longest_stride and next <= stride and 4 * next * next <= 12 * steps_left {
-    next *= 2
-  }
+  while next < longest_stride and next <= stride and next * next <= 2 * steps_left { next *= 2 }
 
   next
 }
@@ -360,7 +365,7 @@ simd fn Orbits.sweep(edit self, stride: Size, edit leavers: Leavers, edit round:
   var finished = Finished { escaped: 0, trapped: 0 }
   for i in reverse 0..@groups.size {
     @groups[i].prefetch_ids()
-    next = take_stride(edit @groups[i], stride, @halves)
+    next = take_stride(edit @groups[i], @size - i * lane_count, stride, @halves)
     @retire(i + 1, finished, stride, edit leavers, edit round)
     finished = next
   }
@@ -519,7 +524,7 @@ simd fn launch(edit start: Start) {
 
   start.orbits.halves = start.orbits.halves and halves
   group.begin_round(size)
-  finished = take_stride(edit group, start.stride, start.orbits.halves)
+  finished = take_stride(edit group, size, start.stride, start.orbits.halves)
   is_gone = finished.escaped.count_ones() == lane_count and not start.orbits.may_return
   start.quick_reach = if is_gone { start.stride } else { 0 }
   if is_gone and start.pass_on_if_gone(size) { return }

@@ -23,7 +23,11 @@ pub fn write<E>(
   wave_size: Size = strips_per_wave,
 ) -> Effort {
   height = scene.view.height
-  strip_height = max(strip_size / scene.view.width.ceil_div(tile_size), 1) * tile_size
+
+  // A tile with a fine grid has many batches, which fill shared lanes and memory as more tiles
+  // would.
+  band_size = scene.view.width.ceil_div(tile_size) * scene.grid_size.pow(2).ceil_div(16)
+  strip_height = max(strip_size / band_size, 1) * tile_size
   var checksum = Checksum([]), total = Effort {}
 
   add(png.header(scene.view.width, height))
