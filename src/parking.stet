@@ -1,0 +1,167 @@
+// Sets aside the orbits that are known to be inside the Mandelbrot set, without changing any
+// result.
+//
+// Their pixels are black either way. But the rule for settling counts the orbits that have been
+// trapped, so a batch that has parked some may run past the limit at which it was settled. That
+// only matters if something then escapes, or for the summary. In those cases some parked orbits are
+// followed after all, as witnesses.
+part of batch
+
+// Before a round this long, even a single orbit is worth a look at the witnesses.
+const very_long_round = 1 << 22
+
+// Probing for a common cycle has to cost little beside the round that follows. For each period that
+// it tries, that round has to have this many steps in all.
+const steps_per_probed_period = 24_000
+const common_enough = 3
+
+// In longer rounds, each orbit is examined for a cycle of its own, with a period that's this many
+// times shorter than the limit.
+const one_by_one_limit = 8192
+const one_by_one_size = 4
+const steps_per_period = 32
+
+// A point that's known never to escape, so its orbit is no longer followed. It may or may not have
+// been trapped by now.
+data Parked { c: Point, pace: F64 }
+
+// Stops following the orbits that can be shown never to escape.
+fn Batch.park_interior(edit self) {
+  while @common_cycle() is some(cycle) {
+    @periods.push(cycle.period)
+    @park(interior.paces(@open.constants(), cycle))
+  }
+
+  if @limit < one_by_one_limit or @open.size < one_by_one_size { return }
+  longest = @limit / steps_per_period
+  found = interior.identify(@open.constants(), @examined_to + 1, longest, @periods)
+  @examined_to = longest
+  @park(found.map(inside => inside?.pace else 0.0))
+}
+
+// Probes a few of the open orbits for a cycle that many of them may have.
+fn Batch.common_cycle(self) -> Cycle? {
+  longest = min(@limit, @open.size * min(@limit, very_long_round) / steps_per_probed_period)
+  if @open.size < probe_count or longest <= @examined_to { return none }
+  probes = List.filled_by(probe_count, k => @open.get(interior.scattered(k, @open.size)).c)
+  cycles = interior.identify(probes, @examined_to + 1, longest, @periods)
+    .filter_map(inside => inside?.cycle)
+  cycles.first_where(cycle => cycles.count(other => other.period == cycle.period) >= common_enough)
+}
+
+// Parks the open orbits whose pace is above 0.
+fn Batch.park(edit self, paces: [F64]) {
+  if @parked.is_empty() { @parked_since = @limit }
+  @parked.reserve(paces.count(pace => pace > 0.0))
+  for at, pace in reverse paces {
+    if pace == 0.0 { continue }
+    @parked.push(Parked { c: @open.get(at).c, pace })
+    @open.swap_remove(at)
+  }
+}
+
+// Follows up to `most` of the parked orbits after all, to see if enough of them have been trapped.
+fn Batch.settles_with_witnesses(edit self, most: Size) -> Bool {
+  if @limit == @parked_since or not @is_quiet() or @trapped_count + @parked.size < min_trapped {
+    return false
+  }
+
+  @parked.sort_by(point => -point.pace)
+  var trapped = @trapped_count, asked: Size = 0
+  while asked < min(most, @parked.size) and trapped < min_trapped {
+    end = min(4 * asked + lane_count, @parked.size)
+    var witnesses =
+      witnesses_for(@parked[asked..end], Rules { ..@rules, max_limit: @limit }, trapped)
+    while not witnesses.is_done() {
+      witnesses.resume(witnesses.rules.limit_after(witnesses.limit))
+    }
+
+    (trapped, asked) = (witnesses.trapped_count, end)
+  }
+
+  if trapped >= min_trapped { @trapped_count = trapped }
+  trapped >= min_trapped
+}
+
+// Returns a batch that follows some parked orbits from their start.
+fn witnesses_for(points: [Parked], rules: Rules, trapped_already: Size) -> Batch {
+  var witnesses = Batch(Rules { ..rules, may_park: false }, points.size, (edit start) => {
+    start.add(points.size, id => (u32(id), points[id].c))
+  })
+
+  witnesses.trapped_count += trapped_already
+  witnesses
+}
+
+// What's known of the limit that a batch would have ended with, had it parked nothing.
+pub type Ending = exactly(limit: Limit, is_settled: Bool) | settled_by(Limit) | unknown
+
+// The facts about a finished batch that are needed along with its witnesses' answer.
+pub type Question {
+  limit: Limit,
+  quiet_limit: Limit?,  // The first limit from there on at which it's quiet.
+  has_open: Bool,
+  asks_all: Bool,
+}
+
+// A few more than enough, since some orbits take a very long time to repeat.
+const fast_witnesses = min_trapped + 4
+const slow_witnesses = 3
+
+pub fn Batch.ending(self) -> Ending {
+  if @parked.is_empty() { return :exactly(@limit, @is_settled()) }
+  if @trapped_count >= min_trapped and @is_quiet() { :settled_by(@limit) } else { :unknown }
+}
+
+// Picks the parked orbits that are likeliest to decide an unknown ending. A batch that becomes
+// quiet is settled by its fastest ones. Any other is left unsettled by one that's never trapped.
+pub fn Batch.witnesses(self) -> (Batch, Question) {
+  var limit = @limit
+  while @highest_count > limit / patience and limit < @rules.max_limit {
+    limit = @rules.limit_after(limit)
+  }
+
+  becomes_quiet = @highest_count <= limit / patience
+  chosen = if becomes_quiet {
+    best_of(@parked, fast_witnesses, 1.0)
+  } else {
+    best_of(@parked, if @open.size > 0 { 0 } else { slow_witnesses }, -1.0)
+  }
+
+  var witnesses = witnesses_for(chosen, @rules, @trapped_count)
+  witnesses.highest_count = @highest_count
+  question = Question {
+    limit: @limit,
+    quiet_limit: if becomes_quiet { limit } else { none },
+    has_open: @open.size > 0,
+    asks_all: chosen.size == @parked.size,
+  }
+
+  (witnesses, question)
+}
+
+// Returns the `count` points whose pace is highest, when it's multiplied by `sign`.
+fn best_of(points: [Parked], count: Size, sign: F64) -> List<Parked> {
+  var best = List<Parked>(), bar = -F64.infinity()
+  for point in points {
+    if sign * point.pace <= bar { continue }
+    best.insert(best.partition_point(other => sign * other.pace >= sign * point.pace), point)
+    best.truncate(count)
+    if best.size == count { bar = sign * (best.last()?.pace else return best) }
+  }
+
+  best
+}
+
+pub fn Question.answer(self, witnesses: Batch) -> Ending {
+  limit = max(@limit, witnesses.limit)
+  if @quiet_limit is some(quiet_limit) and witnesses.trapped_count >= min_trapped {
+    return :settled_by(max(limit, quiet_limit))
+  }
+
+  if @has_open or witnesses.open.size > 0 {
+    if @asks_all or @quiet_limit is none { :exactly(limit, false) } else { :unknown }
+  } else {
+    if @asks_all { :exactly(limit, true) } else { :unknown }
+  }
+}
