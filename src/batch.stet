@@ -51,6 +51,7 @@ pub type Batch {
   examined_to: Size = 0,      // And for every period up to this.
   is_thinning: Bool = false,  // Most of the orbits finished in the last round.
 }
+  claim @rules.min_limit <= @limit <= @rules.max_limit
 
 // `add_points` adds up to `room` points, whose ids rise in the order that scouts are picked in. A
 // point whose count is known can be skipped, and its escape still counts toward settling.
@@ -70,12 +71,15 @@ pub fn Batch.new(
 
 // Carries on from where the open orbits stopped.
 fn Batch.resume(edit self, limit: Limit) {
-  require limit >= @limit
+  require @limit <= limit <= @rules.max_limit
 
   @end_round(limit, @open.advance(limit))
 }
 
 fn Batch.end_round(edit self, limit: Limit, take round: Round) {
+  require @limit <= limit <= @rules.max_limit
+  claim @limit == limit or (@limit == old @limit and @is_settled())
+
   // The batch may have been settled before this round, and then these escapes stay unknown.
   has_escapes = not round.escapes.is_empty() or @known_counts.any(count => count <= limit)
   if has_escapes and @settles_with_witnesses(@parked.size) { return }
@@ -168,9 +172,9 @@ fn Rules.limit_after(self, limit: Limit) -> Limit { min(2 * limit, @max_limit) }
 // Doubles the limit until the batch is done, or is better left to `settle_together`. Each escape
 // that's been found is passed on, once.
 pub fn Batch.settle_alone(edit self, pass_on: fn([Escapes])) {
-  tested claim old @limit <= @limit <= max(old @limit, @rules.max_limit)
-  tested claim @is_done() or @needs_company()
-  tested claim if (old self).is_settled() { @limit == old @limit and identical(@open, old @open) }
+  claim old @limit <= @limit <= old @rules.max_limit
+  claim @is_done() or @needs_company()
+  claim if (old self).is_settled() { @limit == old @limit and identical(@open, old @open) }
 
   loop {
     pass_on(@escapes.take())

@@ -13,6 +13,9 @@ const pixels_per_vector = vector_size / pixel_size
 const first_channels: u64 = 0x1249_2492_4924_9249
 
 pub type Canvas { pub readonly width: Size, pub readonly height: Size, bytes: List<u8> }
+  where width < 1 << 16
+    and height < 1 << 16
+    and bytes.size == width * height * pixel_size + vector_size
 
 // Returns a canvas that's all black.
 pub fn Canvas.new(width: Size, height: Size) -> Canvas {

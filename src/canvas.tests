@@ -1,4 +1,3 @@
-import arrays
 import random
 import ./color
 
@@ -13,7 +12,9 @@ test "the edges are the inner pixels that differ from a neighbor by more than 8"
   var rng = random.new(seed), canvas = Canvas(width, height), edges = List<Place>()
   darkest = rng.below(247)
   for at in 0..width * height {
-    canvas.set(at, arrays.map(color.black, _ => u8(darkest + rng.below(10))))
+    var pixel = color.black
+    for edit channel in pixel { channel = u8(darkest + rng.below(10)) }
+    canvas.set(at, pixel)
   }
 
   for y in 1..height - 1 {

@@ -91,7 +91,7 @@ pub simd fn Samples.add_light(edit self, escapes: [Escapes], palette: Palette) {
 
 // Replaces each edge by the average of its samples, whose batch ended at this limit.
 pub fn Samples.average(self, limit: Size, edit canvas: Canvas) {
-  tested claim every at in 0..canvas.width * canvas.height {
+  claim every at in 0..canvas.width * canvas.height {
     @edges.any(edge => canvas.number_of(edge) == at) or canvas.get(at) == (old canvas).get(at)
   }
 
@@ -107,6 +107,10 @@ inline fn Samples.average_one(self, i: Size, limit: Size, edit canvas: Canvas) {
 
 // Averages the edges whose samples are all in, and returns the few that wait for the batch.
 pub fn Samples.average_finished(self, edit batch: Batch, edit canvas: Canvas) -> Samples {
+  claim every at in 0..canvas.width * canvas.height {
+    @edges.any(edge => canvas.number_of(edge) == at) or canvas.get(at) == (old canvas).get(at)
+  }
+
   var is_waiting = @center_counts.map(count => count > batch.limit)
   for id in batch.open_ids() { is_waiting[id >> sample_bits] = true }
 
