@@ -181,7 +181,6 @@ pub fn Batch.settle_alone(edit self, pass_on: fn([Escapes])) {
     if @is_done() { return }
     if @needs_company() {
       @renumber(id => id)  // This gives back the room of the orbits that have finished.
-      @parked.shrink_to_fit()
       @known_counts.shrink_to_fit()
       return
     }

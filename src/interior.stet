@@ -314,7 +314,7 @@ pub fn identify(points: [Point], shortest: Size, longest: Size, tried: [Size]) -
 const disk_crowd = 256
 
 // Identifying more points at a time would only take more memory.
-const points_at_once = 512
+pub const points_at_once = 512
 
 // Returns each point's pace, which is 0 unless it's inside with the cycle's period.
 pub fn paces(points: [Point], cycle: Cycle) -> List<F64> {

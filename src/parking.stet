@@ -34,9 +34,13 @@ fn Batch.park_interior(edit self) {
 
   if @limit < one_by_one_limit or @open.size < one_by_one_size { return }
   longest = @limit / steps_per_period
-  found = interior.identify(@open.constants(), @examined_to + 1, longest, @periods)
+  paces = @open.constants().chunks(interior.points_at_once).list().flat_map(points => {
+    interior.identify(points, @examined_to + 1, longest, @periods)
+      .map(inside => inside?.pace else 0.0)
+  })
+
   @examined_to = longest
-  @park(found.map(inside => inside?.pace else 0.0))
+  @park(paces)
 }
 
 // Probes a few of the open orbits for a cycle that many of them may have.
@@ -52,7 +56,7 @@ fn Batch.common_cycle(self) -> Cycle? {
 // Parks the open orbits whose pace is above 0.
 fn Batch.park(edit self, paces: [F64]) {
   if @parked.is_empty() { @parked_since = @limit }
-  @parked.reserve(paces.count(pace => pace > 0.0))
+  @parked.reserve_exact(paces.count(pace => pace > 0.0))
   for at, pace in reverse paces {
     if pace == 0.0 { continue }
     @parked.push(Parked { c: @open.get(at).c, pace })
