@@ -52,6 +52,8 @@ pub type Batch {
   is_thinning: Bool = false,  // Most of the orbits finished in the last round.
 }
   claim @rules.min_limit <= @limit <= @rules.max_limit
+  claim if @has_given_up { @rules.fractal is :julia(_) and @limit >= scouting_limit }
+  claim every method { identical(@rules, old @rules) and @limit >= old @limit }
 
 // `add_points` adds up to `room` points, whose ids rise in the order that scouts are picked in. A
 // point whose count is known can be skipped, and its escape still counts toward settling.
@@ -72,6 +74,8 @@ pub fn Batch.new(
 // Carries on from where the open orbits stopped.
 fn Batch.resume(edit self, limit: Limit) {
   require @limit <= limit <= @rules.max_limit
+  proved require not @is_done()  // The limit only rises where it's needed.
+  claim @limit == limit or (@limit == old @limit and @is_settled())
 
   @end_round(limit, @open.advance(limit))
 }
@@ -154,6 +158,9 @@ fn Batch.scouts_stay_open(self) -> Bool {
 
 // Looks ahead before a round, after which the batch may be done without it.
 fn Batch.prepare_round(edit self) {
+  claim @limit == old @limit
+  claim if @has_given_up and not old @has_given_up { (old self).scouts_stay_open() }
+
   if not @has_scouted and @is_worth_scouting() {
     @has_scouted = true
     @has_given_up = @scouts_stay_open()
@@ -172,9 +179,8 @@ fn Rules.limit_after(self, limit: Limit) -> Limit { min(2 * limit, @max_limit) }
 // Doubles the limit until the batch is done, or is better left to `settle_together`. Each escape
 // that's been found is passed on, once.
 pub fn Batch.settle_alone(edit self, pass_on: fn([Escapes])) {
-  claim old @limit <= @limit <= old @rules.max_limit
   claim @is_done() or @needs_company()
-  claim if (old self).is_settled() { @limit == old @limit and identical(@open, old @open) }
+  claim if (old self).is_done() { identical(self, Batch { ..old self, escapes: [] }) }
 
   loop {
     pass_on(@escapes.take())

@@ -67,6 +67,7 @@ fn Batch.park(edit self, paces: [F64]) {
 // Follows up to `most` of the parked orbits after all, to see if enough of them have been trapped.
 fn Batch.settles_with_witnesses(edit self, most: Size) -> Bool {
   claim if result { @is_settled() }
+  claim identical(self, Batch { ..old self, parked: @parked, trapped_count: @trapped_count })
 
   if @limit == @parked_since or not @is_quiet() or @trapped_count + @parked.size < min_trapped {
     return false

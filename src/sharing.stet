@@ -20,6 +20,9 @@ fn Batch.needs_company(self) -> Bool {
 
 // Doubles the limits until each batch is done. Those with the same limit share their lanes.
 pub fn settle_together(edit batches: [Batch]) {
+  claim every batch in batches { batch.is_done() }
+  claim every i in 0..batches.size { batches[i].follows((old batches)[i]) }
+
   while batches.filter_map(batch => batch.running_limit()).min() is some(limit) {
     batches.parallel_each((_, edit batch) => {
       if batch.running_limit() == limit { batch.prepare_round() }
@@ -28,6 +31,13 @@ pub fn settle_together(edit batches: [Batch]) {
     bounds = part_bounds(batches.map(batch => batch.orbits_running_at(limit)))
     parallel.parts(edit batches, bounds, (_, edit part) => share_round(edit part, limit))
   }
+}
+
+// A batch that's done is left alone, and no limit falls.
+spec fn Batch.follows(self, before: Batch) -> Bool {
+  identical(@rules, before.rules)
+    and @limit >= before.limit
+    and (not before.is_done() or identical(self, before))
 }
 
 fn Batch.running_limit(self) -> Limit? {
@@ -58,12 +68,18 @@ fn part_bounds(sizes: [Size]) -> List<Int> {
 data Origin { batch: Size, id: u32 }
 
 fn share_round(edit batches: [Batch], limit: Limit) {
+  claim every i in 0..batches.size { batches[i].follows((old batches)[i]) }
+
   members = List.filled_by(batches.size, i => i).filter(i => batches[i].running_limit() == limit)
   next_limit = batches[members.first() else return].rules.limit_after(limit)
 
   var orbits = Orbits(limit), origins = List<Origin>()
   for i in members {
+    invariant every k in 0..batches.size { batches[k].follows((old batches)[k]) }
+
     for job in replace(edit batches[i].open, Orbits(next_limit)).jobs() {
+      invariant every origin in origins { members.has(origin.batch) }
+
       orbits.push(Job { ..job, id: u32(origins.size) })
       origins.push(Origin { batch: i, id: job.id })
     }
@@ -71,6 +87,8 @@ fn share_round(edit batches: [Batch], limit: Limit) {
 
   round = orbits.advance(next_limit)
   for at in 0..orbits.size {
+    invariant every k in 0..batches.size { batches[k].follows((old batches)[k]) }
+
     job = orbits.get(at)
     batches[origins[job.id].batch].open.push(Job { ..job, id: origins[job.id].id })
   }
@@ -85,6 +103,8 @@ fn share_round(edit batches: [Batch], limit: Limit) {
   }
 
   for i in members {
+    invariant every k in 0..batches.size { batches[k].follows((old batches)[k]) }
+
     batches[i].end_round(next_limit, replace(edit rounds[i], Round {}))
   }
 }
