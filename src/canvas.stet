@@ -41,26 +41,106 @@ pub data Place { x: u16, y: u16 }
 
 pub fn Canvas.number_of(self, place: Place) -> Int { Int(place.y) * @width + Int(place.x) }
 
-// Returns the pixels that are on an edge, among those that have eight neighbors, row by row.
+// The rule from NOTES.md. Only a pixel that has all eight neighbors can be on an edge.
+pub spec fn Canvas.is_edge(self, x: Int, y: Int) -> Bool {
+  opaque
+
+  0 < x < @width - 1
+    and 0 < y < @height - 1
+    and (@stands_out(x, y, 0) or @stands_out(x, y, 1) or @stands_out(x, y, 2))
+}
+
+spec fn Canvas.stands_out(self, x: Int, y: Int, channel: Int) -> Bool {
+  level = @level(x, y, channel)
+  any down in -1..=1 {
+    any across in -1..=1 { (@level(x + across, y + down, channel) - level).abs() > 8 }
+  }
+}
+
+spec fn Canvas.level(self, x: Int, y: Int, channel: Int) -> Int {
+  @bytes.get((y * @width + x) * pixel_size + channel) else 0
+}
+
+// Returns the pixels that are on an edge, row by row.
 pub simd fn Canvas.find_edges(self) -> List<Place> {
+  claim every place: Place { result.count_of(place) == Int(@is_edge(place.x, place.y)) }
+
   var edges = List<Place>()
   for y in 1..@height - 1 {
-    for x in 1..@width - 1 by pixels_per_vector {
-      corner = ((y - 1) * @width + x - 1) * pixel_size
-      stride = @width * pixel_size
-      channels =
-        contrasts(@bytes[corner..], @bytes[corner + stride..], @bytes[corner + 2 * stride..])
+    invariant @lists_edges_before(edges, 0, y)
 
-      inner = (u64(1) << (min(pixels_per_vector, @width - 1 - x) * pixel_size)) - 1
-      var found = (channels | (channels >> 1) | (channels >> 2)) & first_channels & inner
-      while found != 0 {
-        edges.push(Place { x: u16(x + masks.first_set_bit(found) / pixel_size), y: u16(y) })
-        found = masks.clear_first_set_bit(found)
-      }
+    for x in 1..@width - 1 by pixels_per_vector {
+      invariant @lists_edges_before(edges, x, y)
+
+      add_places(edit edges, @edges_from(x, y), x, y)
     }
   }
 
   edges
+}
+
+spec fn Canvas.lists_edges_before(self, edges: [Place], x: Int, y: Int) -> Bool {
+  every place: Place {
+    edges.count_of(place)
+      == Int(@is_edge(place.x, place.y) and (place.y < y or (place.y == y and place.x < x)))
+  }
+}
+
+// Returns a bit for the first channel of each edge, among a vector's worth of pixels.
+inline fn Canvas.edges_from(self, x: Size, y: Size) -> u64 {
+  proved require 0 < x < @width - 1, 0 < y < @height - 1
+  claim result & ~first_channels == 0
+  claim every k in 0..pixels_per_vector { has_bit(result, k * pixel_size) == @is_edge(x + k, y) }
+
+  corner = ((y - 1) * @width + x - 1) * pixel_size
+  stride = @width * pixel_size
+  channels = contrasts(@bytes[corner..], @bytes[corner + stride..], @bytes[corner + 2 * stride..])
+  prove every k in 0..pixels_per_vector {
+    every channel in 0..pixel_size {
+      has_bit(channels, k * pixel_size + channel) == @stands_out(x + k, y, channel)
+    }
+  }
+
+  any_channel(channels, min(pixels_per_vector, @width - 1 - x))
+}
+
+// Merges the bits of each of the first few pixels into its first channel's.
+inline fn any_channel(channels: u64, pixels: Size) -> u64 {
+  proved require pixels <= pixels_per_vector
+  claim result & ~first_channels == 0
+  claim every k in 0..pixels_per_vector {
+    has_bit(result, 3 * k)
+      == (k < pixels
+        and (has_bit(channels, 3 * k)
+          or has_bit(channels, 3 * k + 1)
+          or has_bit(channels, 3 * k + 2)))
+  }
+
+  inner = (u64(1) << (pixels * pixel_size)) - 1
+  (channels | (channels >> 1) | (channels >> 2)) & first_channels & inner
+}
+
+inline fn add_places(edit edges: List<Place>, pixels: u64, x: Size, y: Size) {
+  proved require pixels & ~first_channels == 0
+  claim every place: Place {
+    edges.count_of(place)
+      == (old edges).count_of(place)
+        + Int(place.y == y and has_bit(pixels, (place.x - x) * pixel_size))
+  }
+
+  var found = pixels
+  while found != 0 {
+    invariant found & ~first_channels == 0
+    invariant every place: Place {
+      edges.count_of(place) + Int(place.y == y and has_bit(found, (place.x - x) * pixel_size))
+        == (old edges).count_of(place)
+          + Int(place.y == y and has_bit(pixels, (place.x - x) * pixel_size))
+    }
+
+    prove masks.first_set_bit(found) % pixel_size == 0
+    edges.push(Place { x: u16(x + masks.first_set_bit(found) / pixel_size), y: u16(y) })
+    found = masks.clear_first_set_bit(found)
+  }
 }
 
 // Returns a bit for each byte after the first pixel of `row`, which is set if it stands out.
