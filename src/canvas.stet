@@ -50,6 +50,24 @@ pub spec fn Canvas.is_edge(self, x: Int, y: Int) -> Bool {
     and (@stands_out(x, y, 0) or @stands_out(x, y, 1) or @stands_out(x, y, 2))
 }
 
+// Pixels are numbered as in `get`.
+pub spec fn Canvas.is_edge_at(self, at: Int) -> Bool {
+  opaque
+
+  @width > 0 and @is_edge(at % @width, at / @width)
+}
+
+pub proof fn edges_are_numbered(canvas: Canvas, place: Place) {
+  require canvas.is_edge(place.x, place.y)
+  claim canvas.is_edge_at(canvas.number_of(place))
+}
+
+pub spec fn Canvas.differs_only_on_edges_of(self, before: Canvas) -> Bool {
+  @width == before.width
+    and @height == before.height
+    and every at in 0..@width * @height { before.is_edge_at(at) or @get(at) == before.get(at) }
+}
+
 spec fn Canvas.stands_out(self, x: Int, y: Int, channel: Int) -> Bool {
   level = @level(x, y, channel)
   any down in -1..=1 {

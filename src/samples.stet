@@ -15,7 +15,7 @@ const sample_bits = 8
 
 pub type Samples {
   grid_size: GridSize,
-  edges: List<Place>,
+  pub readonly edges: List<Place>,
   totals: List<Light>,  // One for each edge.
 
   // An odd grid has a sample at its pixel's center, which needn't run again. This has each edge's
@@ -26,6 +26,8 @@ pub type Samples {
 pub fn can_reuse_centers(grid_size: GridSize) -> Bool { grid_size > 1 and grid_size % 2 == 1 }
 
 pub fn Samples.new(grid_size: GridSize, edges: [Place], center_count: fn(Place) -> u32) -> Samples {
+  claim result.edges == edges
+
   Samples {
     grid_size,
     edges,
@@ -81,6 +83,8 @@ inline fn Samples.add_sample(
 }
 
 pub simd fn Samples.add_light(edit self, escapes: [Escapes], palette: Palette) {
+  claim @edges == old @edges
+
   for found in escapes {
     shades = palette.shades_of(found)
     for k in 0..found.size {
@@ -110,6 +114,8 @@ pub fn Samples.average_finished(self, edit batch: Batch, edit canvas: Canvas) ->
   claim every at in 0..canvas.width * canvas.height {
     @edges.any(edge => canvas.number_of(edge) == at) or canvas.get(at) == (old canvas).get(at)
   }
+
+  claim every edge in result.edges { @edges.has(edge) }
 
   var is_waiting = @center_counts.map(count => count > batch.limit)
   for id in batch.open_ids() { is_waiting[id >> sample_bits] = true }

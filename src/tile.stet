@@ -69,46 +69,110 @@ pub type Drawing {
   ending: Ending = :unknown,     // That of the pixels' centers.
   waiting: List<Batch> = [],     // These are left for `settle_together`.
   purposes: List<Purpose> = [],  // One for each of those.
+
+  // The canvas as it was once the pixels' centers had all been painted.
+  unsmoothed: ProofOnly<Canvas?> = proof_only(none),
+}
+
+// Once the centers are painted, only pixels on an edge change, and only those wait for samples.
+spec fn Drawing.is_sound(self) -> Bool {
+  @waiting.size == @purposes.size and match @unsmoothed {
+    none => @purposes.size == 1 and @purposes[0] is :centers(_)
+    some(before) => @canvas.differs_only_on_edges_of(before)
+      and every purpose in @purposes { purpose.keeps_to_edges_of(before) }
+  }
+}
+
+spec fn Purpose.keeps_to_edges_of(self, canvas: Canvas) -> Bool {
+  match self {
+    :centers(_) => false
+    :samples(grids) => every edge in grids.edges { canvas.is_edge_at(canvas.number_of(edge)) }
+    :witnesses(_) | :recount => true
+  }
+}
+
+spec fn Drawing.is_ready_for(self, purpose: Purpose) -> Bool {
+  match @unsmoothed {
+    none => purpose is :centers(_) and @purposes.is_empty() and @waiting.is_empty()
+    some(before) => @is_sound() and purpose.keeps_to_edges_of(before)
+  }
 }
 
 // Each tile goes as far as it can alone, and then the tiles' slowest orbits finish together.
 pub fn draw_all(tiles: [Tile], scene: Scene) -> List<Drawing> {
-  var drawings = parallel.map(tiles, tile => Drawing(tile, scene))
-  while drawings.any(drawing => not drawing.waiting.is_empty()) {
-    var batches = List<Batch>()
-    for edit drawing in drawings { batches.append(drawing.waiting.take()) }
-    batch.settle_together(edit batches)
-    for edit drawing in reverse drawings {
-      drawing.waiting = batches.split_off(batches.size - drawing.purposes.size)
-    }
+  claim every drawing in result {
+    drawing.unsmoothed is some(before) and drawing.canvas.differs_only_on_edges_of(before)
+  }
 
+  var drawings = tiles.map(tile => Drawing(tile.grown_by(scene.margin())))
+  drawings.parallel_each((_, edit drawing) => drawing.begin(scene))
+  while drawings.any(drawing => not drawing.waiting.is_empty()) {
+    invariant every drawing in drawings { drawing.is_sound() }
+
+    settle_waiting(edit drawings)
     drawings.parallel_each((_, edit drawing) => drawing.carry_on(scene))
   }
 
   drawings
 }
 
-fn Drawing.new(tile: Tile, scene: Scene) -> Drawing {
-  area = tile.grown_by(scene.margin())
-  var drawing = Drawing { area, canvas: Canvas(area.width, area.height) }
-  room = if samples.can_reuse_centers(scene.grid_size) { area.width * area.height } else { 0 }
-  drawing.run(area.centers(scene), :centers(List.filled(room, u32(0))), scene)
-  drawing
+fn settle_waiting(edit drawings: [Drawing]) {
+  claim every i, drawing in drawings {
+    identical(drawing, Drawing { ..(old drawings)[i], waiting: drawing.waiting })
+      and drawing.waiting.size == drawing.purposes.size
+  }
+
+  var batches = List<Batch>()
+  for edit drawing in drawings { batches.append(drawing.waiting.take()) }
+  batch.settle_together(edit batches)
+  for edit drawing in reverse drawings {
+    drawing.waiting = batches.split_off(batches.size - drawing.purposes.size)
+  }
+}
+
+fn Drawing.new(area: Tile) -> Drawing { Drawing { area, canvas: Canvas(area.width, area.height) } }
+
+fn Drawing.begin(edit self, scene: Scene) {
+  proved require @unsmoothed is none and @purposes.is_empty() and @waiting.is_empty()
+  claim @is_sound()
+
+  room = if samples.can_reuse_centers(scene.grid_size) { @area.width * @area.height } else { 0 }
+  @run(@area.centers(scene), :centers(List.filled(room, u32(0))), scene)
 }
 
 fn Drawing.carry_on(edit self, scene: Scene) {
+  proved require @is_sound()
+  claim @is_sound()
+
   var batches = @waiting.take(), purposes = @purposes.take()
   while batches.pop() is some(batch) and purposes.pop() is some(purpose) {
+    invariant batches.size == purposes.size
+    invariant every next in purposes { @is_ready_for(next) }
+    invariant if purposes.is_empty() { @is_sound() }
+    invariant purposes.size <= 1 or @unsmoothed is not none
+
     @run(batch, purpose, scene)
   }
 }
 
 // Takes a batch as far as it can go alone. If it's then done, this goes on to what comes next.
 fn Drawing.run(edit self, take batch: Batch, take purpose: Purpose, scene: Scene) {
-  batch.settle_alone(escapes => match edit purpose {
-    :centers(counts) => paint(escapes, scene.palette, edit @canvas, edit counts)
-    :samples(grids) => grids.add_light(escapes, scene.palette)
-    :witnesses(_) | :recount => {}
+  proved require @is_ready_for(purpose)
+  claim @is_sound()
+  claim old @unsmoothed is none or identical(@unsmoothed, old @unsmoothed)
+  claim purpose is :centers(_) | :samples(_) or @canvas == old @canvas
+
+  batch.settle_alone(escapes => {
+    invariant @is_ready_for(purpose)
+    invariant (purpose is :centers(_)) == (old purpose is :centers(_))
+    invariant (purpose is :samples(_)) == (old purpose is :samples(_))
+    invariant purpose is :centers(_) or identical(@canvas, old @canvas)
+
+    match edit purpose {
+      :centers(counts) => paint(escapes, scene.palette, edit @canvas, edit counts)
+      :samples(grids) => grids.add_light(escapes, scene.palette)
+      :witnesses(_) | :recount => {}
+    }
   })
 
   if not batch.is_done() {
@@ -120,6 +184,7 @@ fn Drawing.run(edit self, take batch: Batch, take purpose: Purpose, scene: Scene
 
   match purpose {
     :centers(counts) => {
+      @unsmoothed = proof_only(@canvas)
       @find_ending(take batch, scene)
       @start_smoothing(counts, scene)
     }
@@ -133,6 +198,9 @@ fn Drawing.run(edit self, take batch: Batch, take purpose: Purpose, scene: Scene
 }
 
 fn Drawing.find_ending(edit self, take centers: Batch, scene: Scene) {
+  proved require @is_sound() and @unsmoothed is not none
+  claim @is_sound() and identical(@unsmoothed, old @unsmoothed) and @canvas == old @canvas
+
   @ending = centers.ending()
   if @ending is not :unknown { return }
   (witnesses, question) = centers.witnesses()
@@ -176,6 +244,9 @@ pub fn Effort.recount_rivals(edit self, scene: Scene) {
 }
 
 fn Drawing.start_smoothing(edit self, counts: [u32], scene: Scene) {
+  proved require @is_sound() and @unsmoothed == @canvas
+  claim @is_sound() and identical(@unsmoothed, old @unsmoothed)
+
   if scene.grid_size == 1 { return }
   (rules, width) = (scene.rules(), @area.width)
   for edges in @canvas.find_edges().chunks(samples_per_batch / scene.grid_size.pow(2)) {
