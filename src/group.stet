@@ -49,28 +49,11 @@ inline fn Rows.of(points: Points) -> Rows {
   rows
 }
 
-// Two steps in seven operations, where `step` would take eight. The first finds half of the
-// imaginary part, which needs no doubling. Scaling by 2 is exact, so this rounds just as `step`
-// does, provided that `can_halve`.
-inline fn two_steps(z: Point, c: Point) -> Point {
-  re = z.re.mul_add(z.re, (-z.im).mul_add(z.im, c.re))
-  half_im = z.re.mul_add(z.im, 0.5 * c.im)
-  twice_im = 4.0 * half_im
-  Point { re: re.mul_add(re, (-half_im).mul_add(twice_im, c.re)), im: re.mul_add(twice_im, c.im) }
-}
-
-// Halving loses a bit if the imaginary part is subnormal. It can't get that small, other than 0,
-// while each step adds a c.im of ordinary size.
-inline fn can_halve(z: Point, c: Point) -> Bool {
-  (c.im.abs() >= 1e-200) | ((c.im == 0.0) & (z.im == 0.0))
-}
-
 inline fn Rows.take_two_steps(edit self, c: Points, halves: Bool, rows: Size = row_count) {
   for row in 0..row_count {
     if row >= rows { continue }
     for k in 0..row_size {
-      (z, its_c) = (@get(row, k), c.get(row * row_size + k))
-      @set(row, k, if halves { two_steps(z, its_c) } else { step(step(z, its_c), its_c) })
+      @set(row, k, pair_of_steps(@get(row, k), c.get(row * row_size + k), halves))
     }
   }
 }

@@ -12,6 +12,7 @@ part group, start
 
 import masks
 import ./orbit { Fractal, Orbit, Point, escape_norm, step }
+import ./shortcuts { can_halve, pair_of_steps }
 
 const longest_stride = 1024
 

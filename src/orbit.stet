@@ -57,7 +57,7 @@ pub fn Fractal.start(self, point: Point) -> Orbit {
   }
 }
 
-spec fn orbit_at_limit(orbit: Orbit, limit: Size) -> Orbit {
+pub spec fn orbit_at_limit(orbit: Orbit, limit: Size) -> Orbit {
   decreases limit - orbit.count
 
   if orbit.count >= limit or orbit.has_escaped() { return orbit }

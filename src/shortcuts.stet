@@ -1,0 +1,179 @@
+// The shortcuts that the lanes take with one orbit, and why they give the plain loop's answers.
+//
+// The prover can't follow exact roundings, overflows or the sign of zero. So what the shortcuts
+// need of floats is gathered in `arithmetic_holds_at`, which is only tested. Every claim that rests
+// on it begins with `if arithmetic_holds()`.
+import ./fate { iterate, stays_inside, steps_add_up }
+import ./orbit { Point, step }
+
+// Two steps in seven operations, where `step` would take eight. The first finds half of the
+// imaginary part, which needs no doubling. Scaling by 2 is exact, so this rounds just as `step`
+// does, provided that `can_halve`.
+pub inline fn two_steps(z: Point, c: Point) -> Point {
+  re = z.re.mul_add(z.re, (-z.im).mul_add(z.im, c.re))
+  half_im = z.re.mul_add(z.im, 0.5 * c.im)
+  twice_im = 4.0 * half_im
+  Point { re: re.mul_add(re, (-half_im).mul_add(twice_im, c.re)), im: re.mul_add(twice_im, c.im) }
+}
+
+// Halving loses a bit if the imaginary part is subnormal. It can't get that small, other than 0,
+// while each step adds a c.im of ordinary size.
+pub inline fn can_halve(z: Point, c: Point) -> Bool {
+  (c.im.abs() >= 1e-200) | ((c.im == 0.0) & (z.im == 0.0))
+}
+
+// An orbit that's outside the circle for good. If c is inside it or is no larger than z, then
+// squaring gains far more than adding c can take back, and an overflow stays infinite or NaN.
+fn is_gone(z: Point, c: Point) -> Bool {
+  is_smaller = max(z.re.abs(), z.im.abs()) < max(c.re.abs(), c.im.abs())
+  not z.is_inside() and (c.is_inside() or not is_smaller)
+}
+
+pub const origin = Point { re: 0.0, im: 0.0 }
+
+// Once this orbit has escaped, it's gone.
+pub spec fn cannot_return(z: Point, c: Point) -> Bool { c.is_inside() or z == origin }
+
+fn bits_of(point: Point) -> (u64, u64) { (point.re.bits(), point.im.bits()) }
+
+// All that the proofs assume of floats. It's meant to be true of any three points.
+pub fn arithmetic_holds_at(z: Point, twin: Point, c: Point) -> Bool {
+  next = step(z, c)
+
+  // Halving changes no bit inside the circle.
+  halving_is_exact = not (can_halve(z, c) and z.is_inside() and next.is_inside())
+    or (bits_of(two_steps(z, c)) == bits_of(step(next, c)) and can_halve(next, c))
+
+  // An orbit that's gone stays gone, and so is one that starts at 0 and escapes at once.
+  gone_stays_gone = (is_gone(next, c) or not (is_gone(z, c) or (z == origin and not c.is_inside())))
+    and (is_gone(two_steps(z, c), c) or not is_gone(next, c))
+
+  // Equal points can differ in the sign of a zero, but that changes nothing else.
+  twins_agree = z != twin
+    or (z.is_inside() == twin.is_inside() and (next == step(twin, c) or not next.is_inside()))
+
+  halving_is_exact and gone_stays_gone and twins_agree
+}
+
+pub spec fn arithmetic_holds() -> Bool {
+  opaque
+
+  every z: Point {
+    every twin: Point {
+      every c: Point { arithmetic_holds_at(z, twin, c) }
+    }
+  }
+}
+
+proof fn use_arithmetic(z: Point, twin: Point, c: Point) {
+  require arithmetic_holds()
+  claim arithmetic_holds_at(z, twin, c)
+
+  unfold arithmetic_holds()
+}
+
+pub inline fn pair_of_steps(z: Point, c: Point, halves: Bool) -> Point {
+  if halves { two_steps(z, c) } else { step(step(z, c), c) }
+}
+
+// Where a lane is after some pairs of steps, with no test for an escape between them.
+pub spec fn after_pairs(z: Point, c: Point, pairs: Int, halves: Bool) -> Point {
+  if pairs <= 0 {
+    z
+  } else {
+    pair_of_steps(after_pairs(z, c, pairs - 1, halves), c, halves)
+  }
+}
+
+pub spec fn after_stride(z: Point, c: Point, steps: Int, halves: Bool) -> Point {
+  even = after_pairs(z, c, steps / 2, halves)
+  if steps % 2 == 0 { even } else { step(even, c) }
+}
+
+pub proof fn pairs_add_up(z: Point, c: Point, first: Int, more: Int, halves: Bool) {
+  require first >= 0, more >= 0
+  claim identical(
+    after_pairs(after_pairs(z, c, first, halves), c, more, halves),
+    after_pairs(z, c, first + more, halves),
+  )
+}
+
+// Whether an orbit can take this many steps before it's tested for an escape.
+pub spec fn can_stride(z: Point, c: Point, steps: Int, halves: Bool) -> Bool {
+  (can_halve(z, c) or not halves) and (cannot_return(z, c) or steps <= Int(z.is_inside()))
+}
+
+// A stride ends inside the circle only if the plain loop stays there, and then at the same point.
+pub proof fn strides_are_exact(z: Point, c: Point, steps: Int, halves: Bool) {
+  require arithmetic_holds(), steps >= 0, can_stride(z, c, steps, halves)
+
+  spec lane = after_stride(z, c, steps, halves)
+  claim lane.is_inside() == stays_inside(z, c, steps)
+  claim if lane.is_inside() { identical(lane, iterate(z, c, steps)) }
+  claim if lane.is_inside() and halves { can_halve(lane, c) }
+  claim if lane.is_inside() and cannot_return(z, c) { cannot_return(lane, c) }
+
+  use_arithmetic(z, z, c)
+  if cannot_return(z, c) {
+    pairs_keep_up(z, c, steps / 2, halves)
+    a_step_keeps_up(after_pairs(z, c, steps / 2, halves), z, c, steps / 2 * 2, halves)
+  }
+}
+
+// An orbit that gets back to an equal point, without escaping on the way, never escapes.
+pub proof fn cycles_stay_inside(z: Point, c: Point, period: Int, steps: Int) {
+  require arithmetic_holds(), period > 0, stays_inside(z, c, period), iterate(z, c, period) == z
+  claim stays_inside(z, c, steps)
+  decreases steps
+
+  if steps > period {
+    cycles_stay_inside(z, c, period, steps - period)
+    twins_stay_equal(z, iterate(z, c, period), c, steps - period)
+    steps_add_up(z, c, period, steps - period)
+  }
+}
+
+proof fn twins_stay_equal(z: Point, twin: Point, c: Point, steps: Int) {
+  require arithmetic_holds(), steps >= 0, z == twin, stays_inside(z, c, steps)
+  claim iterate(z, c, steps) == iterate(twin, c, steps) and stays_inside(twin, c, steps)
+  decreases steps
+
+  if steps > 0 {
+    twins_stay_equal(z, twin, c, steps - 1)
+    use_arithmetic(iterate(z, c, steps - 1), iterate(twin, c, steps - 1), c)
+  }
+
+  use_arithmetic(iterate(z, c, steps), iterate(twin, c, steps), c)
+}
+
+// The lane is where the plain loop would be, or else the orbit has escaped and the lane shows it.
+spec fn keeps_up(lane: Point, z: Point, c: Point, steps: Int, halves: Bool) -> Bool {
+  if stays_inside(z, c, steps) {
+    identical(lane, iterate(z, c, steps))
+      and cannot_return(lane, c)
+      and (can_halve(lane, c) or not halves)
+  } else {
+    is_gone(lane, c)
+  }
+}
+
+proof fn a_step_keeps_up(lane: Point, z: Point, c: Point, steps: Int, halves: Bool) {
+  require arithmetic_holds(), steps >= 0, keeps_up(lane, z, c, steps, halves)
+  claim keeps_up(step(lane, c), z, c, steps + 1, halves)
+
+  use_arithmetic(lane, lane, c)
+}
+
+proof fn pairs_keep_up(z: Point, c: Point, pairs: Int, halves: Bool) {
+  require arithmetic_holds(), pairs >= 0, keeps_up(z, z, c, 0, halves)
+  claim keeps_up(after_pairs(z, c, pairs, halves), z, c, 2 * pairs, halves)
+  decreases pairs
+
+  if pairs > 0 {
+    lane = after_pairs(z, c, pairs - 1, halves)
+    pairs_keep_up(z, c, pairs - 1, halves)
+    a_step_keeps_up(lane, z, c, 2 * pairs - 2, halves)
+    a_step_keeps_up(step(lane, c), z, c, 2 * pairs - 1, halves)
+    use_arithmetic(lane, lane, c)
+  }
+}
