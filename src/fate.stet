@@ -60,6 +60,10 @@ pub spec fn stays_inside(z: Point, c: Point, steps: Int) -> Bool {
   steps < 0 or (stays_inside(z, c, steps - 1) and iterate(z, c, steps).is_inside())
 }
 
+pub spec fn visits(goal: Point, z: Point, c: Point, most_steps: Int) -> Bool {
+  any steps in 1..=most_steps { iterate(z, c, steps) == goal }
+}
+
 pub proof fn steps_add_up(z: Point, c: Point, first: Int, more: Int) {
   require first >= 0, more >= 0
 

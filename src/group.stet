@@ -34,12 +34,16 @@ inline fn Rows.get(self, row: Row, k: Column) -> Point {
   Point { re: @re[row][k], im: @im[row][k] }
 }
 
+spec fn Rows.at(self, lane: Lane) -> Point { @get(lane / row_size, lane % row_size) }
+
 inline fn Rows.set(edit self, row: Row, k: Column, point: Point) {
   @re[row][k] = point.re
   @im[row][k] = point.im
 }
 
 inline fn Rows.of(points: Points) -> Rows {
+  claim every lane in 0..lane_count { identical(result.at(lane), points.get(lane)) }
+
   var rows = Rows {}
   for row in 0..row_count {
     for k in 0..row_size { rows.re[row][k] = points.re[row * row_size + k] }
@@ -49,18 +53,55 @@ inline fn Rows.of(points: Points) -> Rows {
   rows
 }
 
+// The first few lanes have taken a pair of steps, and the rest haven't moved.
+spec fn Rows.has_paired(self, before: Rows, c: Points, halves: Bool, lanes: Int) -> Bool {
+  every lane in 0..lane_count {
+    z = before.at(lane)
+    identical(@at(lane), if lane < lanes { pair_of_steps(z, c.get(lane), halves) } else { z })
+  }
+}
+
 inline fn Rows.take_two_steps(edit self, c: Points, halves: Bool, rows: Size = row_count) {
+  claim @has_paired(old self, c, halves, rows * row_size)
+
   for row in 0..row_count {
+    invariant @has_paired(old self, c, halves, min(row, rows) * row_size)
+
     if row >= rows { continue }
     for k in 0..row_size {
+      invariant @has_paired(old self, c, halves, row * row_size + k)
+
       @set(row, k, pair_of_steps(@get(row, k), c.get(row * row_size + k), halves))
     }
   }
 }
 
 inline fn Rows.take_steps(edit self, c: Points, steps: Size, halves: Bool) {
-  for _ in 0..steps / 2 { @take_two_steps(c, halves) }
-  if steps % 2 == 0 { return }
+  claim every lane in 0..lane_count {
+    identical(@at(lane), after_stride((old self).at(lane), c.get(lane), steps, halves))
+  }
+
+  @take_pairs(c, steps / 2, halves, row_count)
+  if steps % 2 == 1 { @take_one_step(c) }
+}
+
+inline fn Rows.take_pairs(edit self, c: Points, pairs: Size, halves: Bool, rows: Size) {
+  claim every lane in 0..min(rows * row_size, lane_count) {
+    identical(@at(lane), after_pairs((old self).at(lane), c.get(lane), pairs, halves))
+  }
+
+  for _taken in 0..pairs {
+    invariant every lane in 0..min(rows * row_size, lane_count) {
+      identical(@at(lane), after_pairs((old self).at(lane), c.get(lane), _taken, halves))
+    }
+
+    @take_two_steps(c, halves, rows)
+  }
+}
+
+inline fn Rows.take_one_step(edit self, c: Points) {
+  claim every lane in 0..lane_count { identical(@at(lane), step((old self).at(lane), c.get(lane))) }
+
   for row in 0..row_count {
     for k in 0..row_size { @set(row, k, step(@get(row, k), c.get(row * row_size + k))) }
   }
@@ -68,6 +109,10 @@ inline fn Rows.take_steps(edit self, c: Points, steps: Size, halves: Bool) {
 
 // Returns a bit for each lane that passes the test.
 inline fn lanes_where(passes: fn(Row, Column) -> Bool) -> u64 {
+  claim every lane in 0..64 {
+    has_bit(result, lane) == (lane < lane_count and passes(lane / row_size, lane % row_size))
+  }
+
   var lanes: u64 = 0
   for row in 0..row_count {
     var in_row: u8 = 0
@@ -97,8 +142,25 @@ inline fn Rows.has_any_re_of(self, points: Points, rows: Size) -> Bool {
   columns != 0
 }
 
+// Testing with == would make the compiler keep `has_any_re_of`'s comparisons, on every lap.
+inline fn Rows.lanes_at(self, points: Points) -> u64 {
+  claim every lane in 0..lane_count { not has_bit(result, lane) or @at(lane) == points.get(lane) }
+
+  lanes_where((row, k) => has_no_gap(@get(row, k), points.get(row * row_size + k)))
+}
+
+inline fn has_no_gap(a: Point, b: Point) -> Bool {
+  claim not result or a == b
+
+  (a.re - b.re).abs() + (a.im - b.im).abs() == 0.0
+}
+
 // Moves each point to where its lane has got to, unless that's outside the circle.
 inline fn Points.move_if_inside(edit self, z: Rows) {
+  claim every lane in 0..lane_count {
+    identical(@get(lane), if z.at(lane).is_inside() { z.at(lane) } else { (old self).get(lane) })
+  }
+
   for row in 0..row_count {
     for k in 0..row_size {
       lane = row * row_size + k
@@ -132,6 +194,10 @@ inline fn Group.prefetch_ids(self) {
 }
 
 inline fn Group.begin_round(edit self, used: LaneCount) {
+  claim every lane in 0..used {
+    identical(@job(lane), (old self).job(lane)) and identical(@first_z.get(lane), @z.get(lane))
+  }
+
   for lane in 0..lane_count {
     // Without this, an empty lane could sit at 0, and look trapped after every lap.
     @z.re[lane] = if lane < used { @z.re[lane] } else { F64.nan() }
@@ -142,21 +208,81 @@ inline fn Group.begin_round(edit self, used: LaneCount) {
 // A bit for each lane that has finished in either way.
 data Finished { escaped: u64, trapped: u64 }
 
+// Each lane in use has moved to where the plain loop would be, unless that escapes on the way.
+spec fn Group.has_strided(
+  self,
+  before: Group,
+  finished: Finished,
+  used: Int,
+  stride: Int,
+  halves: Bool,
+) -> Bool {
+  identical(self, Group { ..before, z: @z })
+    and finished.escaped & finished.trapped == 0
+    and every lane in 0..min(used, lane_count) {
+      (z, c) = (before.z.get(lane), before.c.get(lane))
+      if arithmetic_holds() and can_stride(z, c, stride, halves) {
+        stays = stays_inside(z, c, stride)
+        has_bit(finished.escaped, lane) == not stays
+          and identical(@z.get(lane), if stays { iterate(z, c, stride) } else { z })
+          and (not has_bit(finished.trapped, lane) or visits(@first_z.get(lane), z, c, stride))
+      }
+    }
+}
+
 // The lanes after the first `rows` rows have to be empty.
 inline fn Group.take_stride(edit self, stride: Size, halves: Bool, rows: Size) -> Finished {
+  claim @has_strided(old self, result, rows * row_size, stride, halves)
+
   var z = Rows.of(@z), trapped: u64 = 0
-  for _ in 0..stride / lap {
-    for _ in 0..lap / 2 { z.take_two_steps(@c, halves, rows) }
-    if z.has_any_re_of(@first_z, rows) {
-      // Testing with == would make the compiler keep the comparisons above, on every lap.
-      trapped |= lanes_where((row, k) => {
-        lane = row * row_size + k
-        (z.re[row][k] - @first_z.re[lane]).abs() + (z.im[row][k] - @first_z.im[lane]).abs() == 0.0
-      })
+  for _laps in 0..stride / lap {
+    invariant every lane in 0..min(rows * row_size, lane_count) {
+      identical(z.at(lane), after_pairs(@z.get(lane), @c.get(lane), _laps * 8, halves))
     }
+
+    invariant every lane in 0..min(rows * row_size, lane_count) {
+      not has_bit(trapped, lane)
+        or comes_to(@first_z.get(lane), @z.get(lane), @c.get(lane), stride / 2, halves)
+    }
+
+    z.take_pairs(@c, lap / 2, halves, rows)
+    prove every lane in 0..min(rows * row_size, lane_count) {
+      identical(z.at(lane), after_pairs(@z.get(lane), @c.get(lane), _laps * 8 + 8, halves))
+    } by {
+      shortcuts.pairs_add_up(@z.get(lane), @c.get(lane), _laps * 8, 8, halves)
+    }
+
+    if z.has_any_re_of(@first_z, rows) { trapped |= z.lanes_at(@first_z) }
   }
 
   z.take_steps(@c, stride % lap, halves)
+  prove every lane in 0..min(rows * row_size, lane_count) {
+    identical(z.at(lane), after_stride(@z.get(lane), @c.get(lane), stride, halves))
+  } by {
+    shortcuts.pairs_add_up(@z.get(lane), @c.get(lane), stride / lap * 8, stride % lap / 2, halves)
+  }
+
+  prove every lane in 0..min(rows * row_size, lane_count) {
+    if arithmetic_holds() and can_stride(@z.get(lane), @c.get(lane), stride, halves) {
+      z.at(lane).is_inside() == stays_inside(@z.get(lane), @c.get(lane), stride)
+        and (not z.at(lane).is_inside()
+          or identical(z.at(lane), iterate(@z.get(lane), @c.get(lane), stride)))
+    }
+  } by {
+    shortcuts.strides_are_exact(@z.get(lane), @c.get(lane), stride, halves)
+  }
+
+  prove every lane in 0..min(rows * row_size, lane_count) {
+    if arithmetic_holds()
+        and can_stride(@z.get(lane), @c.get(lane), stride, halves)
+        and z.at(lane).is_inside()
+        and has_bit(trapped, lane) {
+      visits(@first_z.get(lane), @z.get(lane), @c.get(lane), stride)
+    }
+  } by {
+    shortcuts.visits_are_real(@first_z.get(lane), @z.get(lane), @c.get(lane), stride, halves)
+  }
+
   @z.move_if_inside(z)
   escaped = lanes_where((row, k) => not z.get(row, k).is_inside())
   Finished { escaped, trapped: trapped & ~escaped }
@@ -166,6 +292,8 @@ inline fn Group.take_stride(edit self, stride: Size, halves: Bool, rows: Size) -
 const short_rows = 4
 
 simd fn take_stride(edit group: Group, used: Size, stride: Size, halves: Bool) -> Finished {
+  claim group.has_strided(old group, result, used, stride, halves)
+
   if used <= short_rows * row_size { return group.take_stride(stride, false, short_rows) }
   if halves { return group.take_stride(stride, true, row_count) }
   group.take_stride(stride, false, row_count)

@@ -12,7 +12,11 @@ part group, start
 
 import masks
 import ./orbit { Fractal, Orbit, Point, escape_norm, step }
-import ./shortcuts { can_halve, pair_of_steps }
+import ./fate { Fate, fate_of, iterate, stays_inside, visits }
+import ./shortcuts {
+  after_pairs, after_stride, arithmetic_holds, can_halve, can_stride, cannot_return, comes_to,
+  pair_of_steps,
+}
 
 const longest_stride = 1024
 

@@ -3,7 +3,7 @@
 // The prover can't follow exact roundings, overflows or the sign of zero. So what the shortcuts
 // need of floats is gathered in `arithmetic_holds_at`, which is only tested. Every claim that rests
 // on it begins with `if arithmetic_holds()`.
-import ./fate { iterate, stays_inside, steps_add_up }
+import ./fate { iterate, stays_inside, steps_add_up, visits }
 import ./orbit { Point, step }
 
 // Two steps in seven operations, where `step` would take eight. The first finds half of the
@@ -90,6 +90,10 @@ pub spec fn after_stride(z: Point, c: Point, steps: Int, halves: Bool) -> Point 
   if steps % 2 == 0 { even } else { step(even, c) }
 }
 
+pub spec fn comes_to(goal: Point, z: Point, c: Point, most_pairs: Int, halves: Bool) -> Bool {
+  any pairs in 1..=most_pairs { after_pairs(z, c, pairs, halves) == goal }
+}
+
 pub proof fn pairs_add_up(z: Point, c: Point, first: Int, more: Int, halves: Bool) {
   require first >= 0, more >= 0
   claim identical(
@@ -117,6 +121,18 @@ pub proof fn strides_are_exact(z: Point, c: Point, steps: Int, halves: Bool) {
   if cannot_return(z, c) {
     pairs_keep_up(z, c, steps / 2, halves)
     a_step_keeps_up(after_pairs(z, c, steps / 2, halves), z, c, steps / 2 * 2, halves)
+  }
+}
+
+pub proof fn visits_are_real(goal: Point, z: Point, c: Point, steps: Int, halves: Bool) {
+  require arithmetic_holds(), steps >= 0, can_stride(z, c, steps, halves)
+  require stays_inside(z, c, steps), comes_to(goal, z, c, steps / 2, halves)
+  claim visits(goal, z, c, steps)
+
+  prove every pairs in 1..=steps / 2 {
+    identical(after_pairs(z, c, pairs, halves), iterate(z, c, 2 * pairs))
+  } by {
+    pairs_keep_up(z, c, pairs, halves)
   }
 }
 
