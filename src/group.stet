@@ -298,62 +298,3 @@ simd fn take_stride(edit group: Group, used: Size, stride: Size, halves: Bool) -
   if halves { return group.take_stride(stride, true, row_count) }
   group.take_stride(stride, false, row_count)
 }
-
-// Up to a group's worth of orbits that have escaped. The rest of each array means nothing.
-pub data Escapes {
-  size: LaneCount = 0,
-  id: [u32; lane_count] = [0; lane_count],
-  count: [Int; lane_count] = [0; lane_count],
-  norm: [F64; lane_count] = [0.0; lane_count],  // The square of how far out the orbit landed.
-}
-
-// Orbits that are outside the circle already, or will be within `reach` steps.
-type Leavers {
-  z: Points = Points {},
-  c: Points = Points {},
-  escapes: Escapes = Escapes {},
-  reach: Size = 0,
-}
-
-inline fn Leavers.set(edit self, lane: Lane, job: Job, count: Size) {
-  @z.set(lane, job.z)
-  @c.set(lane, job.c)
-  @escapes.id[lane] = job.id
-  @escapes.count[lane] = count
-}
-
-// Takes each orbit to its last point inside the circle, and then one step more.
-inline fn Leavers.find_escapes(edit self, halves: Bool) {
-  var steps_left = @reach
-  while steps_left > 1 {
-    steps = steps_left / 2
-    steps_left -= steps
-    var z = Rows.of(@z)
-    z.take_steps(@c, steps, halves)
-    for row in 0..row_count {
-      for k in 0..row_size {
-        // A count can't wrap, since it stops at the limit. A guard would cost more than the sum.
-        edit count = @escapes.count[row * row_size + k]
-        count = if z.get(row, k).is_inside() { count +% steps } else { count }
-      }
-    }
-
-    @z.move_if_inside(z)
-  }
-
-  for lane in 0..lane_count {
-    z = @z.get(lane)
-    @escapes.norm[lane] = if z.is_inside() { step(z, @c.get(lane)).norm() } else { z.norm() }
-    @escapes.count[lane] = @escapes.count[lane] +% Int(z.is_inside())
-  }
-}
-
-simd fn find_escapes(edit leavers: Leavers, halves: Bool) {
-  if halves { leavers.find_escapes(true) } else { leavers.find_escapes(false) }
-}
-
-fn Leavers.pass_on(edit self, halves: Bool, edit round: Round) {
-  find_escapes(edit self, halves)
-  round.escapes.push(@escapes)
-  (@escapes.size, @reach) = (0, 0)
-}

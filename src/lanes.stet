@@ -8,7 +8,7 @@
 // That relies on an escaped orbit never coming back, which holds when c is inside the circle, since
 // |z² + c| >= |z|² - 256 > |z|, and an overflow stays infinite or NaN. It also holds for any orbit
 // that starts at 0.
-part group, start
+part group, leavers, start
 
 import masks
 import ./orbit { Fractal, Orbit, Point, escape_norm, step }

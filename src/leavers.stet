@@ -1,0 +1,150 @@
+// Finds the exact step at which each orbit escaped, a group at a time.
+part of lanes
+
+// Up to a group's worth of orbits that have escaped. The rest of each array means nothing.
+pub data Escapes {
+  size: LaneCount = 0,
+  id: [u32; lane_count] = [0; lane_count],
+  count: [Int; lane_count] = [0; lane_count],
+  norm: [F64; lane_count] = [0.0; lane_count],  // The square of how far out the orbit landed.
+}
+
+// Orbits that are outside the circle already, or will be within `reach` steps.
+type Leavers {
+  z: Points = Points {},
+  c: Points = Points {},
+  escapes: Escapes = Escapes {},
+  reach: Size = 0,
+}
+
+inline fn Leavers.set(edit self, lane: Lane, job: Job, count: Size) {
+  @z.set(lane, job.z)
+  @c.set(lane, job.c)
+  @escapes.id[lane] = job.id
+  @escapes.count[lane] = count
+}
+
+spec fn Leavers.fate_at(self, lane: Lane) -> Fate {
+  fate_of(@z.get(lane), @c.get(lane), @escapes.count[lane])
+}
+
+spec fn Leavers.can_search(self, lane: Lane, halves: Bool) -> Bool {
+  arithmetic_holds()
+    and 0 <= @escapes.count[lane] <= 1 << 56
+    and (@reach <= 1 or can_stride(@z.get(lane), @c.get(lane), @reach, halves))
+}
+
+// Every escape within reach has been found, and every one that was found is the plain loop's.
+spec fn Escapes.are_those_of(self, leavers: Leavers, halves: Bool) -> Bool {
+  @size == leavers.escapes.size and @id == leavers.escapes.id and every lane in 0..lane_count {
+    (fate, count) = (leavers.fate_at(lane), leavers.escapes.count[lane])
+    if leavers.can_search(lane, halves) {
+      if @norm[lane] <= escape_norm {
+        not fate.escapes_by(count + leavers.reach)
+      } else {
+        identical(fate, :escapes(@count[lane], @norm[lane]))
+          and @count[lane] <= count + max(leavers.reach, 1)
+      }
+    }
+  }
+}
+
+// Takes each orbit to its last point inside the circle, and then one step more.
+inline fn Leavers.find_escapes(edit self, halves: Bool) {
+  claim @escapes.are_those_of(old self, halves)
+
+  var steps_left = @reach
+  while steps_left > 1 {
+    invariant 0 <= steps_left <= @reach and @reach == old @reach and (steps_left > 0 or @reach == 0)
+    invariant @escapes.size == old @escapes.size and @escapes.id == old @escapes.id
+    invariant every lane in 0..lane_count { @is_closing_in(old self, lane, steps_left, halves) }
+
+    steps = steps_left / 2
+    spec before = self
+    steps_left -= steps
+    @try_steps(steps, halves)
+    prove every lane in 0..lane_count { @is_closing_in(old self, lane, steps_left, halves) } by {
+      prove before.is_closing_in(old self, lane, steps_left + steps, halves)
+      if (old self).can_search(lane, halves) {
+        (z, c) = (before.z.get(lane), before.c.get(lane))
+        fate.steps_keep_fates(z, c, before.escapes.count[lane], steps)
+        shortcuts.strides_are_exact(z, c, steps, halves)
+      }
+    }
+  }
+
+  @take_last_step()
+}
+
+// The binary search's invariant: an escape that was within reach is within the steps that are left.
+spec fn Leavers.is_closing_in(
+  self,
+  first: Leavers,
+  lane: Lane,
+  steps_left: Int,
+  halves: Bool,
+) -> Bool {
+  (count, end) = (@escapes.count[lane], first.escapes.count[lane] + first.reach)
+  if first.can_search(lane, halves) {
+    identical(@fate_at(lane), first.fate_at(lane))
+      and 0 <= count <= end - steps_left
+      and (steps_left <= 1 or can_stride(@z.get(lane), @c.get(lane), steps_left, halves))
+      and (@fate_at(lane).escapes_by(count + steps_left) or not @fate_at(lane).escapes_by(end))
+  }
+}
+
+// Each lane takes the steps, unless they'd leave it outside the circle.
+inline fn Leavers.try_steps(edit self, steps: Size, halves: Bool) {
+  claim identical(self, Leavers {
+    ..old self,
+    z: @z,
+    escapes: Escapes { ..old @escapes, count: @escapes.count },
+  })
+
+  claim every lane in 0..lane_count {
+    (from, count) = ((old @z).get(lane), (old @escapes).count[lane])
+    to = after_stride(from, @c.get(lane), steps, halves)
+    identical(@z.get(lane), if to.is_inside() { to } else { from })
+      and @escapes.count[lane] == if to.is_inside() { count +% steps } else { count }
+  }
+
+  var z = Rows.of(@z)
+  z.take_steps(@c, steps, halves)
+  for row in 0..row_count {
+    for k in 0..row_size {
+      // A count can't wrap, since it stops at the limit. A guard would cost more than the sum.
+      edit count = @escapes.count[row * row_size + k]
+      count = if z.get(row, k).is_inside() { count +% steps } else { count }
+    }
+  }
+
+  @z.move_if_inside(z)
+}
+
+inline fn Leavers.take_last_step(edit self) {
+  claim @escapes.size == old @escapes.size and @escapes.id == old @escapes.id
+  claim every lane in 0..lane_count {
+    z = (old @z).get(lane)
+    last = if z.is_inside() { step(z, (old @c).get(lane)) } else { z }
+    identical(@escapes.norm[lane], last.norm())
+      and @escapes.count[lane] == (old @escapes).count[lane] +% Int(z.is_inside())
+  }
+
+  for lane in 0..lane_count {
+    z = @z.get(lane)
+    @escapes.norm[lane] = if z.is_inside() { step(z, @c.get(lane)).norm() } else { z.norm() }
+    @escapes.count[lane] = @escapes.count[lane] +% Int(z.is_inside())
+  }
+}
+
+simd fn find_escapes(edit leavers: Leavers, halves: Bool) {
+  claim leavers.escapes.are_those_of(old leavers, halves)
+
+  if halves { leavers.find_escapes(true) } else { leavers.find_escapes(false) }
+}
+
+fn Leavers.pass_on(edit self, halves: Bool, edit round: Round) {
+  find_escapes(edit self, halves)
+  round.escapes.push(@escapes)
+  (@escapes.size, @reach) = (0, 0)
+}
