@@ -52,20 +52,20 @@ pub type Batch {
   is_thinning: Bool = false,  // Most of the orbits finished in the last round.
 }
   claim @rules.min_limit <= @limit <= @rules.max_limit
+  claim @open.is_sound()
   claim if @has_given_up { @rules.fractal is :julia(_) and @limit >= scouting_limit }
   claim every method { identical(@rules, old @rules) and @limit >= old @limit }
 
-// `add_points` adds up to `room` points, whose ids rise in the order that scouts are picked in. A
-// point whose count is known can be skipped, and its escape still counts toward settling.
-pub fn Batch.new(
-  rules: Rules,
-  room: Size,
-  add_points: fn(edit Start),
-  take known_counts: List<u32> = [],
-) -> Batch {
+// Begins a batch of up to `room` points. Their ids have to rise in the order that scouts are picked
+// in.
+pub fn Rules.start(self, room: Size) -> Start { Start(@fractal, @min_limit, room) }
+
+// A point whose count is known can be skipped, and its escape still counts toward settling.
+pub fn Batch.new(rules: Rules, take start: Start, take known_counts: List<u32> = []) -> Batch {
+  proved require start.limit == rules.min_limit and identical(start.fractal(), rules.fractal)
   claim result.limit == rules.min_limit
 
-  (open, round) = lanes.first_round(rules.fractal, rules.min_limit, room, add_points)
+  (open, round) = start.finish()
   var batch = Batch { limit: rules.min_limit, rules, open, known_counts }
   batch.record(round)
   batch

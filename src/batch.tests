@@ -24,11 +24,13 @@ fn batch_of(
   max_limit: Limit = 1 << 56,
   may_park: Bool = false,
 ) -> Batch {
-  Batch(
-    Rules { fractal, min_limit: limit, max_limit, may_park },
-    points.size,
-    (edit start) => start.add(points.size, id => (u32(id), points[id])),
-  )
+  Rules { fractal, min_limit: limit, max_limit, may_park }.batch_of(points)
+}
+
+fn Rules.batch_of(self, points: [Point], known_counts: [u32] = []) -> Batch {
+  var start = @start(points.size)
+  start.add(points.size, id => (u32(id), points[id]))
+  Batch(self, start, known_counts)
 }
 
 // Returns an item for each point, which is none if it hasn't escaped.
@@ -218,15 +220,14 @@ test "a skipped point's count settles a batch as its orbit would" {
     each(crowd(Place.deep_inside.points()), crowd(grid(Point { re: -0.749, im: 0.0 }, 1e4)), [])
   skipped = each(stray, noisy)
   count = plain_count(:mandelbrot, skipped, 8192) else panic("both escape")
-  batch = finished(
-    Batch(
-      Rules { fractal: :mandelbrot, min_limit: 256, max_limit: 8192, may_park: each(false, true) },
-      inside.size,
-      (edit start) => start.add(inside.size, id => (u32(id), inside[id])),
-      known_counts: [u32(count)],
-    )
-  )
+  rules = Rules {
+    fractal: :mandelbrot,
+    min_limit: 256,
+    max_limit: 8192,
+    may_park: each(false, true),
+  }
 
+  batch = finished(rules.batch_of(inside, known_counts: [u32(count)]))
   model = plain.settle(:mandelbrot, inside + [skipped], 256, 8192)
   expect (count <= batch.limit) == (model.escapes[inside.size] is not none)
   expect batch.limit == model.limit or batch.rules.may_park

@@ -13,7 +13,7 @@ pub spec fn fate_of(z: Point, c: Point, count: Int) -> Fate {
   opaque
 
   decreases horizon - count
-  claim if result is :escapes(at, _) { at >= count + Int(z.is_inside()) }
+  claim if result is :escapes(at, _) { count + Int(z.is_inside()) <= at <= max(count, horizon) }
 
   if not z.is_inside() { return :escapes(count, z.norm()) }
   if count >= horizon { :stays } else { fate_of(step(z, c), c, count + 1) }
@@ -87,4 +87,29 @@ pub proof fn steps_keep_fates(z: Point, c: Point, count: Int, steps: Int) {
   decreases steps
 
   if steps > 0 { steps_keep_fates(z, c, count, steps - 1) }
+}
+
+// The orbit of `first` gets to `z` without escaping before that.
+pub spec fn leads_to(first: Point, z: Point, c: Point, most_steps: Int) -> Bool {
+  opaque
+
+  claim if most_steps >= 0 and identical(first, z) { result }
+
+  any steps in 0..=most_steps {
+    stays_inside(first, c, steps - 1) and identical(iterate(first, c, steps), z)
+  }
+}
+
+pub proof fn paths_grow(first: Point, z: Point, c: Point, most_steps: Int, more: Int) {
+  require leads_to(first, z, c, most_steps), more >= 0, stays_inside(z, c, more)
+  claim leads_to(first, iterate(z, c, more), c, most_steps + more)
+
+  unfold leads_to(first, z, c, most_steps)
+  prove every steps in 0..=most_steps {
+    if stays_inside(first, c, steps - 1) and identical(iterate(first, c, steps), z) {
+      leads_to(first, iterate(z, c, more), c, most_steps + more)
+    }
+  } by {
+    steps_add_up(first, c, steps, more)
+  }
 }

@@ -18,10 +18,23 @@ type Leavers {
 }
 
 inline fn Leavers.set(edit self, lane: Lane, job: Job, count: Size) {
+  claim @reach == old @reach and @escapes.size == old @escapes.size
+  claim identical(@job(lane), job) and @escapes.count[lane] == count
+  claim every k in 0..lane {
+    identical(@job(k), (old self).job(k)) and @escapes.count[k] == (old @escapes).count[k]
+  }
+
+  claim identical(@outcomes(lane), (old self).outcomes(lane))
+  claim identical(@outcomes(lane + 1), (old self).outcomes(lane) + [job.outcome(count)])
+
   @z.set(lane, job.z)
   @c.set(lane, job.c)
   @escapes.id[lane] = job.id
   @escapes.count[lane] = count
+}
+
+spec fn Leavers.job(self, lane: Lane) -> Job {
+  Job { id: @escapes.id[lane], z: @z.get(lane), c: @c.get(lane) }
 }
 
 spec fn Leavers.fate_at(self, lane: Lane) -> Fate {
@@ -143,8 +156,20 @@ simd fn find_escapes(edit leavers: Leavers, halves: Bool) {
   if halves { leavers.find_escapes(true) } else { leavers.find_escapes(false) }
 }
 
-fn Leavers.pass_on(edit self, halves: Bool, edit round: Round) {
+fn Leavers.pass_on(edit self, halves: Bool, count: ProofOnly<Int>, edit round: Round) {
+  proved require @is_sound(@escapes.size, Mode { halves, may_return: @reach <= 1 }, count)
+  claim @escapes.size == 0 and @reach == 0 and round.trapped == old round.trapped
+  claim same_outcomes(
+    round.outcomes(),
+    (old round).outcomes() + (old self).outcomes(old @escapes.size),
+  )
+  claim if all_escape_by(old round.escapes, count) { all_escape_by(round.escapes, count) }
+
   find_escapes(edit self, halves)
+  prove if arithmetic_holds() {
+    identical(@escapes.outcomes(), (old self).outcomes(@escapes.size))
+  }
+
   round.escapes.push(@escapes)
   (@escapes.size, @reach) = (0, 0)
 }

@@ -92,10 +92,9 @@ fn Batch.settles_with_witnesses(edit self, most: Size) -> Bool {
 
 // Returns a batch that follows some parked orbits from their start.
 fn witnesses_for(points: [Parked], rules: Rules, trapped_already: Size) -> Batch {
-  var witnesses = Batch(Rules { ..rules, may_park: false }, points.size, (edit start) => {
-    start.add(points.size, id => (u32(id), points[id].c))
-  })
-
+  var start = rules.start(points.size)
+  start.add(points.size, id => (u32(id), points[id].c))
+  var witnesses = Batch(Rules { ..rules, may_park: false }, start)
   witnesses.trapped_count += trapped_already
   witnesses
 }

@@ -38,12 +38,9 @@ pub fn Samples.new(grid_size: GridSize, edges: [Place], center_count: fn(Place) 
 
 // The edges' places count from the pixel at `left` and `top`.
 pub fn Samples.start(self, rules: Rules, view: View, left: Int, top: Int) -> Batch {
-  Batch(
-    rules,
-    @edges.size * @grid_size * @grid_size,
-    (edit start) => @add_points(view, left, top, edit start),
-    known_counts: @center_counts.filter(count => count > 0),
-  )
+  var start = rules.start(@edges.size * @grid_size * @grid_size)
+  @add_points(view, left, top, edit start)
+  Batch(rules, start, known_counts: @center_counts.filter(count => count > 0))
 }
 
 simd fn Samples.add_points(self, view: View, left: Int, top: Int, edit start: Start) {

@@ -3,7 +3,9 @@
 // The prover can't follow exact roundings, overflows or the sign of zero. So what the shortcuts
 // need of floats is gathered in `arithmetic_holds_at`, which is only tested. Every claim that rests
 // on it begins with `if arithmetic_holds()`.
-import ./fate { iterate, stays_inside, steps_add_up, visits }
+import ./fate {
+  fate_of, horizon, iterate, leads_to, stays_inside, steps_add_up, steps_keep_fates, visits,
+}
 import ./orbit { Point, step }
 
 // Two steps in seven operations, where `step` would take eight. The first finds half of the
@@ -137,7 +139,43 @@ pub proof fn visits_are_real(goal: Point, z: Point, c: Point, steps: Int, halves
 }
 
 // An orbit that gets back to an equal point, without escaping on the way, never escapes.
-pub proof fn cycles_stay_inside(z: Point, c: Point, period: Int, steps: Int) {
+pub proof fn trapped_orbits_stay(first: Point, z: Point, c: Point, count: Int, stride: Int) {
+  require arithmetic_holds(), count <= horizon, leads_to(first, z, c, count)
+  require stays_inside(z, c, stride), visits(first, z, c, stride)
+  claim fate_of(z, c, count) is :stays
+
+  unfold leads_to(first, z, c, count)
+  prove every before in 0..=count {
+    if stays_inside(first, c, before - 1) and identical(iterate(first, c, before), z) {
+      stays_inside(z, c, horizon - count)
+    }
+  } by {
+    prove every after in 1..=stride {
+      if iterate(z, c, after) == first { stays_inside(z, c, horizon - count) }
+    } by {
+      loops_stay_inside(first, c, before, after, horizon - count)
+    }
+  }
+
+  steps_keep_fates(z, c, count, horizon - count)
+}
+
+proof fn loops_stay_inside(first: Point, c: Point, before: Int, after: Int, steps: Int) {
+  spec z = iterate(first, c, before)
+
+  require arithmetic_holds(), before >= 0, after > 0, steps >= 0
+  require stays_inside(first, c, before - 1),
+    stays_inside(z, c, after),
+    iterate(z, c, after) == first
+
+  claim stays_inside(z, c, steps)
+
+  steps_add_up(first, c, before, after)
+  cycles_stay_inside(first, c, before + after, before + steps)
+  steps_add_up(first, c, before, steps)
+}
+
+proof fn cycles_stay_inside(z: Point, c: Point, period: Int, steps: Int) {
   require arithmetic_holds(), period > 0, stays_inside(z, c, period), iterate(z, c, period) == z
   claim stays_inside(z, c, steps)
   decreases steps

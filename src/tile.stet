@@ -269,11 +269,10 @@ fn Tile.grown_by(self, margin: Size) -> Tile {
 }
 
 fn Tile.centers(self, scene: Scene, may_park: Bool = true) -> Batch {
-  Batch(
-    Rules { ..scene.rules(), may_park },
-    @width * @height,
-    (edit start) => @add_centers(scene.view, edit start),
-  )
+  rules = Rules { ..scene.rules(), may_park }
+  var start = rules.start(@width * @height)
+  @add_centers(scene.view, edit start)
+  Batch(rules, start)
 }
 
 // A center's id is its pixel's number.
