@@ -1,10 +1,14 @@
 // The points of one tile, under an iteration limit that rises for as long as they need it to.
-part parking, sharing
+part accounts, parking, sharing
 
 import parallel
 import ./interior { Cycle, probe_count }
-import ./lanes { Escapes, Job, Orbits, Round, Start, lane_count }
+import ./lanes {
+  Escapes, Job, Orbits, Outcome, Round, Start, all_escape_by, lane_count, none_escape_by,
+  outcomes_of, same_outcomes,
+}
 import ./orbit { Fractal, Point }
+import ./shortcuts { arithmetic_holds }
 
 // Near the set, the limit rises to this many times the highest escape count. With 2 or 4, a picture
 // has a few stray black pixels.
@@ -50,9 +54,16 @@ pub type Batch {
   periods: List<Size> = [],   // The open orbits have all been examined for these.
   examined_to: Size = 0,      // And for every period up to this.
   is_thinning: Bool = false,  // Most of the orbits finished in the last round.
+
+  // These are the outcomes of all of its points, of the escapes that have been passed on, and of
+  // the points that were parked.
+  pub readonly points: ProofOnly<List<Outcome>>,
+  passed_on: ProofOnly<List<Outcome>> = proof_only([]),
+  set_aside: ProofOnly<List<Outcome>> = proof_only([]),
 }
   claim @rules.min_limit <= @limit <= @rules.max_limit
   claim @open.is_sound()
+  claim @set_aside.is_empty() or (@rules.fractal is :mandelbrot and @rules.may_park)
   claim if @has_given_up { @rules.fractal is :julia(_) and @limit >= scouting_limit }
   claim every method { identical(@rules, old @rules) and @limit >= old @limit }
 
@@ -63,10 +74,13 @@ pub fn Rules.start(self, room: Size) -> Start { Start(@fractal, @min_limit, room
 // A point whose count is known can be skipped, and its escape still counts toward settling.
 pub fn Batch.new(rules: Rules, take start: Start, take known_counts: List<u32> = []) -> Batch {
   proved require start.limit == rules.min_limit and identical(start.fractal(), rules.fractal)
-  claim result.limit == rules.min_limit
+  claim result.limit == rules.min_limit and identical(result.rules, rules)
+  claim result.is_exact() and result.can_carry_on() and identical(result.points, start.given)
 
+  points = start.given
   (open, round) = start.finish()
-  var batch = Batch { limit: rules.min_limit, rules, open, known_counts }
+  proof rounds_split_outcomes(open, round, points, rules.min_limit)
+  var batch = Batch { limit: rules.min_limit, rules, open, known_counts, points }
   batch.record(round)
   batch
 }
@@ -74,24 +88,46 @@ pub fn Batch.new(rules: Rules, take start: Start, take known_counts: List<u32> =
 // Carries on from where the open orbits stopped.
 fn Batch.resume(edit self, limit: Limit) {
   require @limit <= limit <= @rules.max_limit
+  proved require @is_exact() and limit > @limit
   proved require not @is_done()  // The limit only rises where it's needed.
-  claim @limit == limit or (@limit == old @limit and @is_settled())
+  claim @has_resumed(old self, limit)
 
-  @end_round(limit, @open.advance(limit))
+  before: ProofOnly<Batch> = proof_only(self)
+  @end_round(limit, @open.advance(limit), before)
 }
 
-fn Batch.end_round(edit self, limit: Limit, take round: Round) {
+// It has reached the limit, unless it turned out to have been settled at its old one.
+spec fn Batch.has_resumed(self, before: Batch, limit: Limit) -> Bool {
+  @continues(before)
+    and identical(@passed_on, before.passed_on)
+    and (@limit == limit
+      or (@limit == before.limit and @is_calm() and identical(@escapes, before.escapes)))
+}
+
+// `before` is the batch as it was before its open orbits had this round.
+fn Batch.end_round(edit self, limit: Limit, take round: Round, before: ProofOnly<Batch>) {
   require @limit <= limit <= @rules.max_limit
-  claim @limit == limit or (@limit == old @limit and @is_settled())
+  proved require before.is_exact() and not before.is_done() and limit > @limit
+  proved require identical(self, Batch { ..before, open: @open })
+  proved require @open.has_run(before.open.outcomes, round, limit)
+  claim @has_resumed(before, limit)
 
   // The batch may have been settled before this round, and then these escapes stay unknown.
   has_escapes = not round.escapes.is_empty() or @known_counts.any(count => count <= limit)
   if has_escapes and @settles_with_witnesses(@parked.size) { return }
+  proof rounds_split_outcomes(@open, round, before.open.outcomes, limit)
+  proof if arithmetic_holds() { none_are_counted(before.open.outcomes, before.limit) }
   @limit = limit
   @record(round)
 }
 
 fn Batch.record(edit self, take round: Round) {
+  claim identical(@open, old @open) and @limit == old @limit and identical(@points, old @points)
+  claim identical(@passed_on, old @passed_on) and identical(@set_aside, old @set_aside)
+  claim identical(@found(), (old self).found() + outcomes_of(round.escapes))
+  claim @highest_count >= old @highest_count
+  claim every outcome in outcomes_of(round.escapes) { outcome.fate.escapes_by(@highest_count) }
+
   @trapped_count += round.trapped.size
   @is_thinning = round.escapes.sum(found => Int(found.size)) > 2 * @open.size
   @highest_count = max(@highest_count, highest_count(round.escapes))
@@ -104,6 +140,8 @@ fn Batch.record(edit self, take round: Round) {
 }
 
 fn Batch.reach_known_counts(edit self) {
+  claim @highest_count >= old @highest_count
+
   var kept: Size = 0, highest = @highest_count
   for i in 0..@known_counts.size {
     count = @known_counts[i]
@@ -117,9 +155,21 @@ fn Batch.reach_known_counts(edit self) {
 }
 
 simd fn highest_count(escapes: [Escapes]) -> Int {
+  claim every found in escapes {
+    every k in 0..found.size { found.count[k] <= result }
+  }
+
   var highest = [0; lane_count]
-  for found in escapes {
+  for _n, found in escapes {
+    invariant every earlier in escapes[.._n] {
+      every k in 0..earlier.size { earlier.count[k] <= highest[k] }
+    }
+
+    spec before = highest
     for k in 0..lane_count {
+      invariant every lane in 0..lane_count { highest[lane] >= before[lane] }
+      invariant every lane in 0..min(k, found.size) { highest[lane] >= found.count[lane] }
+
       highest[k] = max(highest[k], if k < found.size { found.count[k] } else { 0 })
     }
   }
@@ -129,11 +179,13 @@ simd fn highest_count(escapes: [Escapes]) -> Int {
 
 fn Batch.is_quiet(self) -> Bool { @highest_count <= @limit / patience }
 
+fn Batch.is_calm(self) -> Bool { @trapped_count >= min_trapped and @is_quiet() }
+
 // A batch is settled when no orbit is open, or when it's known to reach into the set and its last
 // escape was long ago. A quiet spell alone isn't enough: in a deep zoom, or a Julia set that has
 // only just broken apart, whole regions escape after thousands of quiet steps.
 pub fn Batch.is_settled(self) -> Bool {
-  (@open.size == 0 and @known_counts.is_empty()) or (@trapped_count >= min_trapped and @is_quiet())
+  (@open.size == 0 and @known_counts.is_empty()) or @is_calm()
 }
 
 // A batch gives up at the highest limit, or if scouts find nothing on the way there.
@@ -158,7 +210,8 @@ fn Batch.scouts_stay_open(self) -> Bool {
 
 // Looks ahead before a round, after which the batch may be done without it.
 fn Batch.prepare_round(edit self) {
-  claim @limit == old @limit
+  proved require @is_exact() and not @is_done()
+  claim @continues(old self) and @limit == old @limit and identical(@passed_on, old @passed_on)
   claim if @has_given_up and not old @has_given_up { (old self).scouts_stay_open() }
 
   if not @has_scouted and @is_worth_scouting() {
@@ -179,14 +232,21 @@ fn Rules.limit_after(self, limit: Limit) -> Limit { min(2 * limit, @max_limit) }
 // Doubles the limit until the batch is done, or is better left to `settle_together`. Each escape
 // that's been found is passed on, once.
 pub fn Batch.settle_alone(edit self, pass_on: fn([Escapes])) {
+  proved require @is_exact()
+  claim @continues(old self) and @escapes.is_empty()
   claim @is_done() or @needs_company()
-  claim if (old self).is_done() { identical(self, Batch { ..old self, escapes: [] }) }
+  claim if (old self).is_done() {
+    identical(self, Batch { ..old self, escapes: [], passed_on: (old self).found() })
+  }
 
   loop {
-    pass_on(@escapes.take())
+    invariant @continues(old self)
+    invariant not (old self).is_done() or identical(self, old self)
+
+    pass_on(@take_escapes())
     if @is_done() { return }
     if @needs_company() {
-      @renumber(id => id)  // This gives back the room of the orbits that have finished.
+      @open.renumber(id => id)  // This gives back the room of the orbits that have finished.
       @known_counts.shrink_to_fit()
       return
     }
@@ -196,11 +256,30 @@ pub fn Batch.settle_alone(edit self, pass_on: fn([Escapes])) {
   }
 }
 
+fn Batch.take_escapes(edit self) -> List<Escapes> {
+  claim identical(result, old @escapes)
+  claim identical(self, Batch { ..old self, escapes: [], passed_on: (old self).found() })
+
+  @passed_on = proof_only(@found())
+  @escapes.take()
+}
+
 // Gives each open orbit a new id. Their order has to stay the same.
 pub fn Batch.renumber(edit self, new_id: fn(u32) -> u32) {
-  for job in replace(edit @open, Orbits(@open.count)).jobs() {
-    @open.push(Job { ..job, id: new_id(job.id) })
+  proved require @is_exact() and not @is_done()
+  claim @is_exact()
+    and @limit == old @limit
+    and @open_outcomes().size == (old self).open_outcomes().size
+  claim every at, outcome in (old self).open_outcomes() {
+    if arithmetic_holds() {
+      identical(@open_outcomes()[at], Outcome { ..outcome, id: new_id(outcome.id) })
+    }
   }
+
+  @open.renumber(new_id)
+  @points = proof_only(@found() + @set_aside + @open.outcomes)
 }
+
+pub spec fn Batch.open_outcomes(self) -> [Outcome] { @open.outcomes }
 
 pub fn Batch.open_ids(self) -> List<u32> { @open.jobs().map(job => job.id) }

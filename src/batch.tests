@@ -162,6 +162,28 @@ test "batches that share lanes end as they would alone" {
   }
 }
 
+type Doublings = Int where 0 <= it <= 2
+type Company = List<(Place, Bool, Doublings)> where it.size <= 4
+
+test "so do batches of either fractal, which join at different limits" (company: Company) {
+  fractals: [Fractal; 2] = [:mandelbrot, :julia(Point { re: -0.123, im: 0.745 })]
+  var batches = List<Batch>(), models = List<plain.Outcome>()
+  for (place, is_julia, doublings) in company {
+    (fractal, points, min_limit) = (fractals[Int(is_julia)], place.points(), 64 << doublings)
+    batches.push(batch_of(fractal, points, min_limit, 600))
+    models.push(plain.settle(fractal, points, min_limit, 600))
+  }
+
+  settle_together(edit batches)
+  for i, batch in batches {
+    expect plain.Outcome {
+      escapes: batch.by_point(),
+      limit: batch.limit,
+      is_settled: batch.is_settled(),
+    } == models[i]
+  }
+}
+
 // Returns the ending that the batch and its witnesses give, having checked it and the escapes.
 fn checked_ending(points: [Point], max_limit: Limit) -> Ending {
   batch = settled(:mandelbrot, points, max_limit, may_park: true)

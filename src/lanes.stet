@@ -27,6 +27,12 @@ pub data Round {
 }
 
 pub fn Round.add_escape(edit self, id: u32, count: Int, norm: F64) {
+  claim identical(
+    outcomes_of(@escapes),
+    outcomes_of(old @escapes) + [Outcome { id, fate: :escapes(count, norm) }],
+  )
+  claim @trapped == old @trapped
+
   if (@escapes.last()?.size else lane_count) == lane_count { @escapes.push(Escapes {}) }
   edit last = @escapes[@escapes.size - 1]
   (last.id[last.size], last.count[last.size], last.norm[last.size]) = (id, count, norm)
@@ -84,6 +90,30 @@ pub fn Orbits.push(edit self, job: Job) {
   @outcomes = proof_only(@outcomes + [job.outcome(@count)])
   @halves = @halves and can_halve(job.z, job.c)
   @may_return = @may_return or not job.c.is_inside()
+}
+
+pub fn Orbits.renumber(edit self, new_id: fn(u32) -> u32) {
+  proved require @is_sound()
+  claim @is_sound() and @count == old @count and @size == old @size
+  claim every at, outcome in old @outcomes {
+    if arithmetic_holds() {
+      identical(@outcomes[at], Outcome { ..outcome, id: new_id(outcome.id) })
+    }
+  }
+
+  before = replace(edit self, Orbits(@count))
+  for at in 0..before.size {
+    invariant @is_sound() and @count == before.count and @size == at
+    invariant every k in 0..at {
+      outcome = before.outcomes[k]
+      if arithmetic_holds() {
+        identical(@outcomes[k], Outcome { ..outcome, id: new_id(outcome.id) })
+      }
+    }
+
+    job = before.get(at)
+    @push(Job { ..job, id: new_id(job.id) })
+  }
 }
 
 // Advances each orbit until it escapes, reaches the limit or is found to be trapped.

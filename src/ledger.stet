@@ -29,9 +29,7 @@ pub spec fn Round.outcomes(self) -> [Outcome] {
 }
 
 pub spec fn all_escape_by(escapes: [Escapes], limit: Int) -> Bool {
-  not arithmetic_holds() or every found in escapes {
-    every lane in 0..found.size { found.count[lane] <= limit }
-  }
+  not arithmetic_holds() or every outcome in outcomes_of(escapes) { outcome.fate.escapes_by(limit) }
 }
 
 // Which shortcuts the lanes are taking.

@@ -27,7 +27,15 @@ data Parked { c: Point, pace: F64 }
 
 // Stops following the orbits that can be shown never to escape.
 fn Batch.park_interior(edit self) {
+  proved require @is_exact()
+    and @can_carry_on()
+    and @rules.fractal is :mandelbrot
+    and @rules.may_park
+  claim @continues(old self) and @can_carry_on()
+
   while @common_cycle() is some(cycle) {
+    invariant @continues(old self) and @can_carry_on()
+
     @periods.push(cycle.period)
     @park(interior.paces(@open.constants(), cycle))
   }
@@ -55,10 +63,36 @@ fn Batch.common_cycle(self) -> Cycle? {
 
 // Parks the open orbits whose pace is above 0.
 fn Batch.park(edit self, paces: [F64]) {
+  proved require @is_exact()
+    and @can_carry_on()
+    and @rules.fractal is :mandelbrot
+    and @rules.may_park
+  require paces.size == @open.size
+  claim @continues(old self) and @can_carry_on()
+  claim every k in old @set_aside.size..@set_aside.size {
+    any at, pace in paces {
+      pace > 0.0 and identical(@set_aside[k], (old @open).outcomes[at])
+    }
+  }
+
   if @parked.is_empty() { @parked_since = @limit }
   @parked.reserve_exact(paces.count(pace => pace > 0.0))
   for at, pace in reverse paces {
-    if pace == 0.0 { continue }
+    invariant @open.is_sound() and @open.count == @limit and none_escape_by(@open.outcomes, @limit)
+    invariant at <= @open.size and identical(@open.outcomes[..at], (old @open).outcomes[..at])
+    invariant every outcome: Outcome {
+      @open.outcomes.count_of(outcome) + @set_aside.count_of(outcome)
+        == (old @open).outcomes.count_of(outcome) + (old @set_aside).count_of(outcome)
+    }
+
+    invariant every k in old @set_aside.size..@set_aside.size {
+      any i in 0..paces.size {
+        paces[i] > 0.0 and identical(@set_aside[k], (old @open).outcomes[i])
+      }
+    }
+
+    if not (pace > 0.0) { continue }
+    @set_aside = proof_only(@set_aside + [@open.outcomes[at]])
     @parked.push(Parked { c: @open.get(at).c, pace })
     @open.swap_remove(at)
   }
@@ -66,7 +100,7 @@ fn Batch.park(edit self, paces: [F64]) {
 
 // Follows up to `most` of the parked orbits after all, to see if enough of them have been trapped.
 fn Batch.settles_with_witnesses(edit self, most: Size) -> Bool {
-  claim if result { @is_settled() }
+  claim if result { @is_calm() } else { @trapped_count == old @trapped_count }
   claim identical(self, Batch { ..old self, parked: @parked, trapped_count: @trapped_count })
 
   if @limit == @parked_since or not @is_quiet() or @trapped_count + @parked.size < min_trapped {
@@ -80,6 +114,8 @@ fn Batch.settles_with_witnesses(edit self, most: Size) -> Bool {
     var witnesses =
       witnesses_for(@parked[asked..end], Rules { ..@rules, max_limit: @limit }, trapped)
     while not witnesses.is_done() {
+      invariant witnesses.is_exact()
+
       witnesses.resume(witnesses.rules.limit_after(witnesses.limit))
     }
 
@@ -92,6 +128,8 @@ fn Batch.settles_with_witnesses(edit self, most: Size) -> Bool {
 
 // Returns a batch that follows some parked orbits from their start.
 fn witnesses_for(points: [Parked], rules: Rules, trapped_already: Size) -> Batch {
+  claim result.is_exact() and result.can_carry_on()
+
   var start = rules.start(points.size)
   start.add(points.size, id => (u32(id), points[id].c))
   var witnesses = Batch(Rules { ..rules, may_park: false }, start)
@@ -116,12 +154,14 @@ const slow_witnesses = 3
 
 pub fn Batch.ending(self) -> Ending {
   if @parked.is_empty() { return :exactly(@limit, @is_settled()) }
-  if @trapped_count >= min_trapped and @is_quiet() { :settled_by(@limit) } else { :unknown }
+  if @is_calm() { :settled_by(@limit) } else { :unknown }
 }
 
 // Picks the parked orbits that are likeliest to decide an unknown ending. A batch that becomes
 // quiet is settled by its fastest ones. Any other is left unsettled by one that's never trapped.
 pub fn Batch.witnesses(self) -> (Batch, Question) {
+  claim result.0.is_exact()
+
   var limit = @limit
   while @highest_count > limit / patience and limit < @rules.max_limit {
     limit = @rules.limit_after(limit)
@@ -135,7 +175,7 @@ pub fn Batch.witnesses(self) -> (Batch, Question) {
   }
 
   var witnesses = witnesses_for(chosen, @rules, @trapped_count)
-  witnesses.highest_count = @highest_count
+  witnesses.highest_count = max(witnesses.highest_count, @highest_count)
   question = Question {
     limit: @limit,
     quiet_limit: if becomes_quiet { limit } else { none },

@@ -38,6 +38,8 @@ pub fn Samples.new(grid_size: GridSize, edges: [Place], center_count: fn(Place) 
 
 // The edges' places count from the pixel at `left` and `top`.
 pub fn Samples.start(self, rules: Rules, view: View, left: Int, top: Int) -> Batch {
+  claim result.is_exact()
+
   var start = rules.start(@edges.size * @grid_size * @grid_size)
   @add_points(view, left, top, edit start)
   Batch(rules, start, known_counts: @center_counts.filter(count => count > 0))
@@ -108,6 +110,8 @@ inline fn Samples.average_one(self, i: Size, limit: Size, edit canvas: Canvas) {
 
 // Averages the edges whose samples are all in, and returns the few that wait for the batch.
 pub fn Samples.average_finished(self, edit batch: Batch, edit canvas: Canvas) -> Samples {
+  proved require batch.is_exact() and not batch.is_done()
+  claim batch.is_exact()
   claim every at in 0..canvas.width * canvas.height {
     @edges.any(edge => canvas.number_of(edge) == at) or canvas.get(at) == (old canvas).get(at)
   }

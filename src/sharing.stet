@@ -20,6 +20,7 @@ fn Batch.needs_company(self) -> Bool {
 
 // Doubles the limits until each batch is done. Those with the same limit share their lanes.
 pub fn settle_together(edit batches: [Batch]) {
+  proved require every batch in batches { batch.is_exact() }
   claim every batch in batches { batch.is_done() }
   claim every i in 0..batches.size { batches[i].follows((old batches)[i]) }
 
@@ -35,9 +36,7 @@ pub fn settle_together(edit batches: [Batch]) {
 
 // A batch that's done is left alone, and no limit falls.
 spec fn Batch.follows(self, before: Batch) -> Bool {
-  identical(@rules, before.rules)
-    and @limit >= before.limit
-    and (not before.is_done() or identical(self, before))
+  @continues(before) and (not before.is_done() or identical(self, before))
 }
 
 fn Batch.running_limit(self) -> Limit? {
@@ -67,44 +66,190 @@ fn part_bounds(sizes: [Size]) -> List<Int> {
 // Where an orbit in shared lanes came from.
 data Origin { batch: Size, id: u32 }
 
+// An outcome as its own batch knows it.
+spec data Owned { batch: Int, outcome: Outcome }
+
+spec fn owned(outcomes: [Outcome], origins: [Origin]) -> [Owned] {
+  outcomes.map(outcome => with_owner(outcome, origins))
+}
+
+spec fn with_owner(outcome: Outcome, origins: [Origin]) -> Owned {
+  origin = origins.get(outcome.id) else return Owned { batch: -1, outcome }
+  Owned { batch: origin.batch, outcome: Outcome { ..outcome, id: origin.id } }
+}
+
+// These are just the shared outcomes that belong to that batch, under their own ids.
+spec fn is_share(outcomes: [Outcome], batch: Int, shared: [Owned]) -> Bool {
+  not arithmetic_holds() or every outcome: Outcome {
+    outcomes.count_of(outcome) == shared.count_of(Owned { batch, outcome })
+  }
+}
+
 fn share_round(edit batches: [Batch], limit: Limit) {
+  proved require every batch in batches { batch.is_exact() }
   claim every i in 0..batches.size { batches[i].follows((old batches)[i]) }
 
-  members = List.filled_by(batches.size, i => i).filter(i => batches[i].running_limit() == limit)
-  next_limit = batches[members.first() else return].rules.limit_after(limit)
-
-  var orbits = Orbits(limit), origins = List<Origin>()
-  for i in members {
-    invariant every k in 0..batches.size { batches[k].follows((old batches)[k]) }
-
-    for job in replace(edit batches[i].open, Orbits(next_limit)).jobs() {
-      invariant every origin in origins { members.has(origin.batch) }
-
-      orbits.push(Job { ..job, id: u32(origins.size) })
-      origins.push(Origin { batch: i, id: job.id })
+  first = batches.find_where(batch => batch.running_limit() == limit) else return
+  next_limit = batches[first].rules.limit_after(limit)
+  var origins = List<Origin>()
+  var orbits = gather(batches, limit, edit origins)
+  spec gathered = orbits
+  round = orbits.advance(next_limit)
+  var opens = deal_orbits(orbits, origins, batches.size)
+  var rounds = deal_round(round, origins, batches.size, proof_only(next_limit))
+  proof owners_keep_outcomes(orbits.outcomes, round.outcomes(), gathered.outcomes, origins)
+  for i, edit batch in batches {
+    invariant every k in 0..i { batches[k].follows((old batches)[k]) }
+    invariant opens.size == batches.size and rounds.size == batches.size
+    invariant every k in i..batches.size {
+      identical(batches[k], (old batches)[k])
+        and (batches[k].running_limit() != limit
+          or opens[k].has_run(batches[k].open.outcomes, rounds[k], next_limit))
     }
+
+    if batch.running_limit() != limit { continue }
+    before: ProofOnly<Batch> = proof_only(batch)
+    swap(edit batch.open, edit opens[i])
+    batch.end_round(next_limit, replace(edit rounds[i], Round {}), before)
+  }
+}
+
+proof fn owners_keep_outcomes(
+  open: [Outcome],
+  finished: [Outcome],
+  before: [Outcome],
+  origins: [Origin],
+) {
+  require same_outcomes(open + finished, before)
+  claim not arithmetic_holds() or every x: Owned {
+    owned(open, origins).count_of(x) + owned(finished, origins).count_of(x)
+      == owned(before, origins).count_of(x)
   }
 
-  round = orbits.advance(next_limit)
+  permutation_map(open + finished, before, outcome => with_owner(outcome, origins))
+}
+
+// Puts the orbits of the batches that are running at this limit in one set of lanes.
+fn gather(batches: [Batch], limit: Limit, edit origins: List<Origin>) -> Orbits {
+  proved require every batch in batches { batch.is_exact() }
+  claim result.is_sound() and result.count == limit
+  claim every i, batch in batches {
+    batch.running_limit() != limit
+      or is_share(batch.open.outcomes, i, owned(result.outcomes, origins))
+  }
+
+  var orbits = Orbits(limit)
+  for i, batch in batches {
+    invariant orbits.is_sound() and orbits.count == limit
+    invariant every outcome in orbits.outcomes { outcome.id < origins.size }
+    invariant not arithmetic_holds() or every x in owned(orbits.outcomes, origins) { x.batch < i }
+    invariant every k in 0..i {
+      batches[k].running_limit() != limit
+        or is_share(batches[k].open.outcomes, k, owned(orbits.outcomes, origins))
+    }
+
+    if batch.running_limit() == limit { join(batch.open, i, edit orbits, edit origins) }
+  }
+
+  orbits
+}
+
+fn join(open: Orbits, batch: Size, edit orbits: Orbits, edit origins: List<Origin>) {
+  proved require open.is_sound() and orbits.is_sound() and orbits.count == open.count
+  proved require every outcome in orbits.outcomes { outcome.id < origins.size }
+  claim orbits.is_sound() and orbits.count == open.count
+  claim every outcome in orbits.outcomes { outcome.id < origins.size }
+  claim not arithmetic_holds()
+    or identical(
+      owned(orbits.outcomes, origins),
+      owned(old orbits.outcomes, old origins)
+        + open.outcomes.map(outcome => Owned { batch, outcome }),
+    )
+
+  for at in 0..open.size {
+    invariant orbits.is_sound() and orbits.count == open.count
+    invariant every outcome in orbits.outcomes { outcome.id < origins.size }
+    invariant not arithmetic_holds()
+      or identical(
+        owned(orbits.outcomes, origins),
+        owned(old orbits.outcomes, old origins)
+          + open.outcomes[..at].map(outcome => Owned { batch, outcome }),
+      )
+
+    job = open.get(at)
+    orbits.push(Job { ..job, id: u32(origins.size) })
+    origins.push(Origin { batch, id: job.id })
+  }
+}
+
+// Returns each batch's orbits that are still open.
+fn deal_orbits(orbits: Orbits, origins: [Origin], batch_count: Size) -> List<Orbits> {
+  proved require orbits.is_sound() and none_escape_by(orbits.outcomes, orbits.count)
+  claim result.size == batch_count
+  claim every i, open in result {
+    open.is_sound()
+      and open.count == orbits.count
+      and none_escape_by(open.outcomes, orbits.count)
+      and is_share(open.outcomes, i, owned(orbits.outcomes, origins))
+  }
+
+  var opens = List.filled(batch_count, Orbits(orbits.count))
   for at in 0..orbits.size {
-    invariant every k in 0..batches.size { batches[k].follows((old batches)[k]) }
+    invariant opens.size == batch_count
+    invariant every open in opens {
+      open.is_sound() and open.count == orbits.count and none_escape_by(open.outcomes, orbits.count)
+    }
+
+    invariant every i, open in opens {
+      is_share(open.outcomes, i, owned(orbits.outcomes, origins)[..at])
+    }
 
     job = orbits.get(at)
-    batches[origins[job.id].batch].open.push(Job { ..job, id: origins[job.id].id })
+    origin = origins[job.id]
+    opens[origin.batch].push(Job { ..job, id: origin.id })
   }
 
-  var rounds = List.filled(batches.size, Round {})
-  for id in round.trapped { rounds[origins[id].batch].trapped.push(origins[id].id) }
-  for found in round.escapes {
+  opens
+}
+
+// Returns each batch's part of a round.
+fn deal_round(
+  round: Round,
+  origins: [Origin],
+  batch_count: Size,
+  limit: ProofOnly<Int>,
+) -> List<Round> {
+  proved require all_escape_by(round.escapes, limit)
+  claim result.size == batch_count and are_shares(result, owned(round.outcomes(), origins), limit)
+
+  var rounds = List.filled(batch_count, Round {})
+  for n, found in round.escapes {
+    invariant rounds.size == batch_count
+    invariant are_shares(rounds, owned(outcomes_of(round.escapes[..n]), origins), limit)
+
+    spec dealt = owned(outcomes_of(round.escapes[..n]), origins)
     for k in 0..found.size {
+      invariant rounds.size == batch_count
+      invariant are_shares(rounds, dealt + owned(found.outcomes(), origins)[..k], limit)
+
       origin = origins[found.id[k]]
       rounds[origin.batch].add_escape(origin.id, found.count[k], found.norm[k])
     }
   }
 
-  for i in members {
-    invariant every k in 0..batches.size { batches[k].follows((old batches)[k]) }
+  spec dealt = owned(outcomes_of(round.escapes), origins)
+  spec trapped = owned(round.trapped.map(id => Outcome { id, fate: :stays }), origins)
+  for n, id in round.trapped {
+    invariant rounds.size == batch_count and are_shares(rounds, dealt + trapped[..n], limit)
 
-    batches[i].end_round(next_limit, replace(edit rounds[i], Round {}))
+    rounds[origins[id].batch].trapped.push(origins[id].id)
+  }
+
+  rounds
+}
+
+spec fn are_shares(rounds: [Round], shared: [Owned], limit: Int) -> Bool {
+  every i, round in rounds {
+    all_escape_by(round.escapes, limit) and is_share(round.outcomes(), i, shared)
   }
 }

@@ -76,11 +76,13 @@ pub type Drawing {
 
 // Once the centers are painted, only pixels on an edge change, and only those wait for samples.
 spec fn Drawing.is_sound(self) -> Bool {
-  @waiting.size == @purposes.size and match @unsmoothed {
-    none => @purposes.size == 1 and @purposes[0] is :centers(_)
-    some(before) => @canvas.differs_only_on_edges_of(before)
-      and every purpose in @purposes { purpose.keeps_to_edges_of(before) }
-  }
+  @waiting.size == @purposes.size
+    and (every batch in @waiting { batch.is_exact() })
+    and match @unsmoothed {
+      none => @purposes.size == 1 and @purposes[0] is :centers(_)
+      some(before) => @canvas.differs_only_on_edges_of(before)
+        and every purpose in @purposes { purpose.keeps_to_edges_of(before) }
+    }
 }
 
 spec fn Purpose.keeps_to_edges_of(self, canvas: Canvas) -> Bool {
@@ -117,9 +119,11 @@ pub fn draw_all(tiles: [Tile], scene: Scene) -> List<Drawing> {
 }
 
 fn settle_waiting(edit drawings: [Drawing]) {
+  proved require every drawing in drawings { drawing.is_sound() }
   claim every i, drawing in drawings {
     identical(drawing, Drawing { ..(old drawings)[i], waiting: drawing.waiting })
       and drawing.waiting.size == drawing.purposes.size
+      and every batch in drawing.waiting { batch.is_exact() }
   }
 
   var batches = List<Batch>()
@@ -146,7 +150,7 @@ fn Drawing.carry_on(edit self, scene: Scene) {
 
   var batches = @waiting.take(), purposes = @purposes.take()
   while batches.pop() is some(batch) and purposes.pop() is some(purpose) {
-    invariant batches.size == purposes.size
+    invariant batches.size == purposes.size and every next in batches { next.is_exact() }
     invariant every next in purposes { @is_ready_for(next) }
     invariant if purposes.is_empty() { @is_sound() }
     invariant purposes.size <= 1 or @unsmoothed is not none
@@ -157,7 +161,7 @@ fn Drawing.carry_on(edit self, scene: Scene) {
 
 // Takes a batch as far as it can go alone. If it's then done, this goes on to what comes next.
 fn Drawing.run(edit self, take batch: Batch, take purpose: Purpose, scene: Scene) {
-  proved require @is_ready_for(purpose)
+  proved require @is_ready_for(purpose) and batch.is_exact()
   claim @is_sound()
   claim old @unsmoothed is none or identical(@unsmoothed, old @unsmoothed)
   claim purpose is :centers(_) | :samples(_) or @canvas == old @canvas
@@ -269,6 +273,8 @@ fn Tile.grown_by(self, margin: Size) -> Tile {
 }
 
 fn Tile.centers(self, scene: Scene, may_park: Bool = true) -> Batch {
+  claim result.is_exact()
+
   rules = Rules { ..scene.rules(), may_park }
   var start = rules.start(@width * @height)
   @add_centers(scene.view, edit start)

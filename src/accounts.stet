@@ -1,0 +1,103 @@
+// What the proofs say of a batch: that it finds just the plain loop's escapes, however it has run.
+part of batch
+
+// Every escape that the batch has found, whether or not it has been passed on yet.
+pub spec fn Batch.found(self) -> [Outcome] { @passed_on + outcomes_of(@escapes) }
+
+// The batch has found each escape that the plain loop gives under its limit, once, and nothing
+// else. The only exception is a point that was parked.
+pub spec fn Batch.has_found_just_the_escapes(self) -> Bool {
+  not arithmetic_holds() or every outcome: Outcome {
+    if outcome.fate.escapes_by(@limit) {
+      @found().count_of(outcome) + @set_aside.count_of(outcome) == @points.count_of(outcome)
+    } else {
+      @found().count_of(outcome) == 0
+    }
+  }
+}
+
+// The escapes that are still to come are those of the open orbits, which are all at the limit.
+spec fn Batch.can_carry_on(self) -> Bool {
+  @open.count == @limit
+    and none_escape_by(@open.outcomes, @limit)
+    and (not arithmetic_holds() or every outcome: Outcome {
+      outcome.fate is :stays
+        or outcome.fate.escapes_by(@limit)
+        or @open.outcomes.count_of(outcome) + @set_aside.count_of(outcome)
+          == @points.count_of(outcome)
+    })
+}
+
+// This holds between rounds. A batch that has dropped a round can't carry on, and needn't.
+pub spec fn Batch.is_exact(self) -> Bool {
+  @has_found_just_the_escapes()
+    and (@can_carry_on() or (@open.count != @limit and @is_calm()))
+    and (not arithmetic_holds()
+      or every outcome in @found() { outcome.fate.escapes_by(@highest_count) })
+}
+
+// It's the same batch, later on.
+pub spec fn Batch.continues(self, before: Batch) -> Bool {
+  @is_exact()
+    and identical(@points, before.points)
+    and identical(@rules, before.rules)
+    and @limit >= before.limit
+}
+
+// That a parked point never escapes is only tested, so the rules below take it as given.
+spec fn Batch.has_parked_safely(self) -> Bool {
+  every outcome: Outcome { outcome.fate is :stays or @set_aside.count_of(outcome) == 0 }
+}
+
+// Two batches of the same points that have the same limit have found the same escapes, however
+// often each was resumed, and in whatever company.
+pub proof fn resuming_equals_starting_over(resumed: Batch, fresh: Batch) {
+  require arithmetic_holds(), resumed.is_exact(), fresh.is_exact()
+  require resumed.has_parked_safely(), fresh.has_parked_safely()
+  require identical(resumed.points, fresh.points), resumed.limit == fresh.limit
+  claim is_permutation(resumed.found(), fresh.found())
+}
+
+// A finished batch only misses an escape that the highest limit allows in the two ways that
+// NOTES.md gives: it has been quiet for long, or it's a Julia set's and its scouts found nothing.
+pub proof fn black_pixels_have_a_reason(batch: Batch, missed: Outcome) {
+  require arithmetic_holds(), batch.is_exact(), batch.is_done(), batch.has_parked_safely()
+  require batch.points.count_of(missed) > 0, batch.found().count_of(missed) == 0
+  require missed.fate.escapes_by(batch.rules.max_limit)
+  claim not missed.fate.escapes_by(batch.limit)
+  claim (batch.has_given_up and batch.rules.fractal is :julia(_) and batch.limit >= 16_384)
+    or (batch.trapped_count >= 8
+      and every outcome in batch.found() { outcome.fate.escapes_by(batch.limit / 8) })
+}
+
+// A round has just the escapes that come by its limit, and the later ones are still open.
+proof fn rounds_split_outcomes(open: Orbits, round: Round, outcomes: [Outcome], limit: Int) {
+  require open.has_run(outcomes, round, limit)
+  claim not arithmetic_holds() or every outcome: Outcome {
+    (escaped, total) = (outcomes_of(round.escapes).count_of(outcome), outcomes.count_of(outcome))
+    if outcome.fate.escapes_by(limit) {
+      escaped == total
+    } else {
+      escaped == 0 and (outcome.fate is :stays or open.outcomes.count_of(outcome) == total)
+    }
+  }
+
+  if arithmetic_holds() {
+    none_are_counted(open.outcomes, limit)
+    prove every outcome: Outcome {
+      outcome.fate.escapes_by(limit) or outcomes_of(round.escapes).count_of(outcome) == 0
+    }
+
+    prove every outcome: Outcome {
+      outcome.fate is :stays
+        or round.trapped.map(id => Outcome { id, fate: :stays }).count_of(outcome) == 0
+    }
+  }
+}
+
+proof fn none_are_counted(outcomes: [Outcome], limit: Int) {
+  require arithmetic_holds(), none_escape_by(outcomes, limit)
+  claim every outcome: Outcome {
+    not outcome.fate.escapes_by(limit) or outcomes.count_of(outcome) == 0
+  }
+}
