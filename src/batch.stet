@@ -282,4 +282,8 @@ pub fn Batch.renumber(edit self, new_id: fn(u32) -> u32) {
 
 pub spec fn Batch.open_outcomes(self) -> [Outcome] { @open.outcomes }
 
-pub fn Batch.open_ids(self) -> List<u32> { @open.jobs().map(job => job.id) }
+pub fn Batch.open_ids(self) -> List<u32> {
+  claim not arithmetic_holds() or result == @open_outcomes().map(outcome => outcome.id)
+
+  List.filled_by(@open.size, at => @open.get(at).id)
+}

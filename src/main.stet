@@ -43,6 +43,7 @@ fn report(exit_code: u8, message: Str) -> u8 {
 fn main() -> u8 {
   // A zoom that's refused writes nothing.
   claim before io.save_or_print(_, _) { View.new returned _ and blur.merges_pixels returned false }
+  claim never uses files except [io.save_or_print]
 
   options = cli.read<Options>("fractal") catch e { return cli.report(e) }
   scene = options.scene() catch refusal { return report(2, explain(refusal)) }

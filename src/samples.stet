@@ -5,6 +5,7 @@ import ./color { Light }
 import ./lanes { Escapes, Start }
 import ./orbit { Point }
 import ./palette { Palette }
+import ./shortcuts { arithmetic_holds }
 import ./view { View }
 
 // The side of the grid of samples in a pixel on an edge. 16 by 16 has one for each 8-bit level.
@@ -118,23 +119,56 @@ pub fn Samples.average_finished(self, edit batch: Batch, edit canvas: Canvas) ->
 
   claim every edge in result.edges { @edges.has(edge) }
 
+  // Each sample that's still open keeps its fate and its pixel, which keeps its light.
+  claim batch.open_outcomes().size == (old batch).open_outcomes().size
+  claim not arithmetic_holds() or every at, was in (old batch).open_outcomes() {
+    now = batch.open_outcomes()[at]
+    identical(now.fate, was.fate) and result.pixel_of(now.id) == @pixel_of(was.id)
+  }
+
   var is_waiting = @center_counts.map(count => count > batch.limit)
-  for id in batch.open_ids() { is_waiting[id >> sample_bits] = true }
+  ids = batch.open_ids()
+  for _n, id in ids {
+    invariant is_waiting.size == @edges.size
+    invariant every earlier in ids[.._n] { is_waiting.get(earlier >> sample_bits) == true }
+
+    is_waiting[id >> sample_bits] = true
+  }
 
   var waiting = List<u32>()
   for i, waits in is_waiting {
+    invariant every k, edge in waiting {
+      edge < i and k <= edge and (k == 0 or waiting[k - 1] < edge)
+    }
+
+    invariant every earlier in 0..i { not is_waiting[earlier] or waiting.has(u32(earlier)) }
+
     if waits { waiting.push(u32(i)) } else { @average_one(i, batch.limit, edit canvas) }
   }
 
-  batch.renumber(id => {
-    position = u32(waiting.partition_point(i => i < id >> sample_bits))
-    (position << sample_bits) | (id % (1 << sample_bits))
-  })
-
+  batch.renumber(id => id_among(waiting, id))
   Samples {
     grid_size: @grid_size,
     edges: waiting.map(i => @edges[i]),
     totals: waiting.map(i => @totals[i]),
     center_counts: waiting.map(i => @center_counts[i]),
   }
+}
+
+// All that's kept for the pixel that a sample belongs to.
+spec fn Samples.pixel_of(self, id: u32) -> (Place, Light, u32)? {
+  i = Int(id >> sample_bits)
+  if i < @edges.size { (@edges[i], @totals[i], @center_counts[i]) } else { none }
+}
+
+// Returns a sample's id once only these edges are left, which are in order.
+fn id_among(edges: [u32], id: u32) -> u32 {
+  claim if edges.is_sorted()
+      and edges.has(id >> sample_bits)
+      and every k, edge in edges { k <= edge } {
+    edges.get(result >> sample_bits) == id >> sample_bits
+  }
+
+  position = u32(edges.partition_point(i => i < id >> sample_bits))
+  (position << sample_bits) | (id % (1 << sample_bits))
 }

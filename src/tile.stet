@@ -1,9 +1,8 @@
 // Draws tiles. No tile's result depends on another's, so they can be drawn on any core, in any
 // order and in any company.
-import parallel
 import ./batch { Batch, Ending, Limit, Question, Rules }
 import ./canvas { Canvas }
-import ./lanes { Escapes, Start }
+import ./lanes { Escapes, Outcome, Start, first_outcome }
 import ./orbit { Fractal, Point }
 import ./palette { Palette }
 import ./samples { GridSize, Samples }
@@ -235,12 +234,14 @@ pub fn Effort.recount_rivals(edit self, scene: Scene) {
   @rivals.sort_by(rival => rival.limit)
   var at_once = 1
   while not @rivals.is_empty() {
-    var batches = parallel.map(@rivals.split_off(max(@rivals.size - at_once, 0)), rival => {
-      var centers = rival.area.centers(scene, may_park: false)
-      centers.settle_alone(_ => {})
-      centers
-    })
+    var batches = List<Batch>()
+    for rival in @rivals.split_off(max(@rivals.size - at_once, 0)) {
+      invariant every centers in batches { centers.is_exact() }
 
+      batches.push(rival.area.centers(scene, may_park: false))
+    }
+
+    batches.parallel_each((_, edit centers) => centers.settle_alone(_ => {}))
     batch.settle_together(edit batches)
     for centers in batches { @add(Effort { highest_limit: centers.limit }) }
     at_once = min(4 * at_once, most_recounts)
@@ -273,7 +274,7 @@ fn Tile.grown_by(self, margin: Size) -> Tile {
 }
 
 fn Tile.centers(self, scene: Scene, may_park: Bool = true) -> Batch {
-  claim result.is_exact()
+  claim result.is_exact() and @has_centers(result.points, scene.fractal, scene.view, @height)
 
   rules = Rules { ..scene.rules(), may_park }
   var start = rules.start(@width * @height)
@@ -281,11 +282,39 @@ fn Tile.centers(self, scene: Scene, may_park: Bool = true) -> Batch {
   Batch(rules, start)
 }
 
-// A center's id is its pixel's number.
+// These are the outcomes of the centers in the first few rows. A center's id is its pixel's number.
+spec fn Tile.has_centers(
+  self,
+  outcomes: [Outcome],
+  fractal: Fractal,
+  view: View,
+  rows: Int,
+) -> Bool {
+  outcomes.size == rows * @width
+    and every at, outcome in outcomes { @is_center(outcome, at, fractal, view) }
+}
+
+spec fn Tile.is_center(self, outcome: Outcome, at: Int, fractal: Fractal, view: View) -> Bool {
+  @width > 0 and outcome.id == at and {
+    (x, y) = (@left + at % @width, @top + at / @width)
+    identical(
+      outcome,
+      first_outcome(fractal, outcome.id, view.point_at(F64(x) + 0.5, F64(y) + 0.5)),
+    )
+  }
+}
+
 simd fn Tile.add_centers(self, view: View, edit start: Start) {
+  proved require start.given.is_empty()
+  claim @has_centers(start.given, start.fractal(), view, @height)
+  claim identical(start.fractal(), (old start).fractal()) and start.limit == old start.limit
+
   columns = List.filled_by(@width, x => view.pixel_center(@left + x, @top).re)
   ids = List.filled_by(@width * @height, id => u32(id))
   for y in 0..@height {
+    invariant @has_centers(start.given, start.fractal(), view, y)
+    invariant identical(start.fractal(), (old start).fractal()) and start.limit == old start.limit
+
     (im, row_ids) = (view.pixel_center(@left, @top + y).im, ids.chunk(y, @width))
     start.add(@width, x => (row_ids[x], Point { re: columns[x], im }))
   }
