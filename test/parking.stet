@@ -1,0 +1,140 @@
+// That a parked point never escapes isn't proved, so this looks hard for one that does. It finds
+// bulbs and copies of the set of every size, down to where rounding matters, and zooms in on their
+// boundaries. There it follows each point that would be parked, and settles each crowd of points
+// both with parking and without.
+import random { Rng }
+import /src/batch { Batch, Rules }
+import /src/interior { Cycle }
+import /src/lanes { Start }
+import /src/orbit { Point, step }
+
+const component_count = 300
+const crowd_size = 400
+const longest_period = 64
+const steps_to_follow = 200_000
+const max_limit = 40_000
+
+const zero = Point { re: 0.0, im: 0.0 }
+const one = Point { re: 1.0, im: 0.0 }
+
+data Component { center: Point, period: Size, size: F64 }
+
+// Newton's method looks for a c whose orbit is back at 0 after the period.
+fn component_near(guess: Point, period: Size) -> Component? {
+  var c = guess
+  for _ in 0..200 {
+    var z = zero, by_c = zero
+    for _ in 0..period { (z, by_c) = (step(z, c), z.doubled().times(by_c).plus(one)) }
+    c = c.minus(z.over(by_c))
+  }
+
+  var z = c, stretch = one, sum = one
+  for _ in 1..period {
+    stretch = stretch.times(z.doubled())
+    (z, sum) = (step(z, c), sum.plus(one.over(stretch)))
+  }
+
+  size = 1.0 / (sum.length() * stretch.norm())
+  if 1e-16 < size <= 1.0 and z.length() < 1e-3 {
+    Component { center: c, period, size }
+  } else {
+    none
+  }
+}
+
+fn scattered(center: Point, reach: F64, edit rng: Rng) -> Point {
+  center.plus(Point {
+    re: reach * (2.0 * rng.float() - 1.0),
+    im: reach * (2.0 * rng.float() - 1.0),
+  })
+}
+
+fn Component.cycle_at(self, c: Point) -> Cycle? {
+  interior.identify([c], @period, @period, [])[0]?.cycle
+}
+
+// Returns the last point in some direction that's still taken to be inside.
+fn Component.rim(self, edit rng: Rng) -> Point {
+  var inside = @center, outside = scattered(@center, 8.0 * @size, edit rng)
+  for _ in 0..60 {
+    middle = Point { re: (inside.re + outside.re) / 2.0, im: (inside.im + outside.im) / 2.0 }
+    if @cycle_at(middle) is none { outside = middle } else { inside = middle }
+  }
+
+  inside
+}
+
+fn start_of(points: [Point], limit: Size) -> Start {
+  var start = Start(:mandelbrot, limit, points.size)
+  start.add(points.size, id => (u32(id), points[id]))
+  start
+}
+
+// Returns how many of the points would be parked.
+fn follow_the_parked(points: [Point], cycle: Cycle?, edit rng: Rng) -> Int {
+  alone = interior.identify(points, 1, 4 * longest_period, [])
+  paces = if cycle is some(common) {
+    interior.paces(points, common)
+  } else {
+    List.filled(points.size, 0.0)
+  }
+
+  var parked = List<Point>()
+  for i, point in points {
+    if alone[i] is not none or paces[i] > 0.0 { parked.push(point) }
+  }
+
+  // Moving c pushes each step the same way, which is the worst that rounding could do. The margin
+  // is meant to allow for more than this.
+  pushed = parked.map(c => scattered(c, 1.5 * F64.epsilon() * c.length(), edit rng))
+  expect_no_escape(parked + pushed)
+  parked.size
+}
+
+fn expect_no_escape(points: [Point]) {
+  (_, round) = start_of(points, steps_to_follow).finish()
+  found = round.escapes.first() else return
+  c = points[found.id[0]]
+  panic("{c.re},{c.im} is at or beside a parked point, but escapes after {found.count[0]} steps")
+}
+
+// Returns each point's escape count, or 0.
+fn settled_counts(points: [Point], may_park: Bool) -> List<Int> {
+  rules = Rules { fractal: :mandelbrot, min_limit: 256, max_limit, may_park }
+  var counts = List.filled(points.size, 0)
+  var batches: List<Batch> = [Batch(rules, start_of(points, rules.min_limit))]
+  for _ in 0..2 {
+    batches[0].settle_alone(
+      escapes => for found in escapes {
+        for k in 0..found.size { counts[found.id[k]] = found.count[k] }
+      }
+    )
+
+    batch.settle_together(edit batches)
+  }
+
+  counts
+}
+
+fn main() {
+  var rng = random.new(1), components = 0, parked = 0
+  while components < component_count {
+    guess = scattered(Point { re: -0.75, im: 0.0 }, 1.25, edit rng)
+    component = component_near(guess, rng.between(1, longest_period)) else continue
+    components += 1
+
+    cycle = component.cycle_at(component.center)
+    for zoom in [0.5, 30.0, 3000.0, 1e7] {
+      center = component.rim(edit rng)
+      points = List.filled_by(crowd_size, _ => scattered(center, component.size / zoom, edit rng))
+      parked += follow_the_parked(points, cycle, edit rng)
+      if settled_counts(points, may_park: true) != settled_counts(points, may_park: false) {
+        panic("parking changes the counts around {center.re},{center.im}")
+      }
+    }
+  }
+
+  // Code that parked nothing would pass all of that.
+  if parked < component_count * crowd_size / 2 { panic("only {parked} points would be parked") }
+  Console.print("followed {parked} parked points")
+}
