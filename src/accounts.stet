@@ -83,11 +83,6 @@ proof fn rounds_split_outcomes(open: Orbits, round: Round, outcomes: [Outcome], 
   }
 
   if arithmetic_holds() {
-    none_are_counted(open.outcomes, limit)
-    prove every outcome: Outcome {
-      outcome.fate.escapes_by(limit) or outcomes_of(round.escapes).count_of(outcome) == 0
-    }
-
     prove every outcome: Outcome {
       outcome.fate is :stays
         or round.trapped.map(id => Outcome { id, fate: :stays }).count_of(outcome) == 0

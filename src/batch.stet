@@ -165,11 +165,7 @@ simd fn highest_count(escapes: [Escapes]) -> Int {
       every k in 0..earlier.size { earlier.count[k] <= highest[k] }
     }
 
-    spec before = highest
     for k in 0..lane_count {
-      invariant every lane in 0..lane_count { highest[lane] >= before[lane] }
-      invariant every lane in 0..min(k, found.size) { highest[lane] >= found.count[lane] }
-
       highest[k] = max(highest[k], if k < found.size { found.count[k] } else { 0 })
     }
   }

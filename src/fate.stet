@@ -104,7 +104,6 @@ pub proof fn paths_grow(first: Point, z: Point, c: Point, most_steps: Int, more:
   require leads_to(first, z, c, most_steps), more >= 0, stays_inside(z, c, more)
   claim leads_to(first, iterate(z, c, more), c, most_steps + more)
 
-  unfold leads_to(first, z, c, most_steps)
   prove every steps in 0..=most_steps {
     if stays_inside(first, c, steps - 1) and identical(iterate(first, c, steps), z) {
       leads_to(first, iterate(z, c, more), c, most_steps + more)

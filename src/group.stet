@@ -90,13 +90,7 @@ inline fn Rows.take_pairs(edit self, c: Points, pairs: Size, halves: Bool, rows:
     identical(@at(lane), after_pairs((old self).at(lane), c.get(lane), pairs, halves))
   }
 
-  for _taken in 0..pairs {
-    invariant every lane in 0..min(rows * row_size, lane_count) {
-      identical(@at(lane), after_pairs((old self).at(lane), c.get(lane), _taken, halves))
-    }
-
-    @take_two_steps(c, halves, rows)
-  }
+  for _ in 0..pairs { @take_two_steps(c, halves, rows) }
 }
 
 inline fn Rows.take_one_step(edit self, c: Points) {
@@ -236,10 +230,6 @@ inline fn Group.take_stride(edit self, stride: Size, halves: Bool, rows: Size) -
 
   var z = Rows.of(@z), trapped: u64 = 0
   for _laps in 0..stride / lap {
-    invariant every lane in 0..min(rows * row_size, lane_count) {
-      identical(z.at(lane), after_pairs(@z.get(lane), @c.get(lane), _laps * 8, halves))
-    }
-
     invariant every lane in 0..min(rows * row_size, lane_count) {
       not has_bit(trapped, lane)
         or comes_to(@first_z.get(lane), @z.get(lane), @c.get(lane), stride / 2, halves)

@@ -139,7 +139,6 @@ fn Orbits.begin_round(edit self) {
     and identical(self, Orbits { ..old self, groups: @groups })
 
   for i, edit group in @groups {
-    invariant every k in i..@groups.size { identical(@groups[k], (old @groups)[k]) }
     invariant every at in 0..min(i * lane_count, @slot_count()) {
       slot = (old self).slot(at)
       identical(@slot(at), Slot { ..slot, first_z: slot.job.z })

@@ -69,7 +69,6 @@ inline fn Leavers.find_escapes(edit self, halves: Bool) {
   var steps_left = @reach
   while steps_left > 1 {
     invariant 0 <= steps_left <= @reach and @reach == old @reach and (steps_left > 0 or @reach == 0)
-    invariant @escapes.size == old @escapes.size and @escapes.id == old @escapes.id
     invariant every lane in 0..lane_count { @is_closing_in(old self, lane, steps_left, halves) }
 
     steps = steps_left / 2
@@ -77,7 +76,6 @@ inline fn Leavers.find_escapes(edit self, halves: Bool) {
     steps_left -= steps
     @try_steps(steps, halves)
     prove every lane in 0..lane_count { @is_closing_in(old self, lane, steps_left, halves) } by {
-      prove before.is_closing_in(old self, lane, steps_left + steps, halves)
       if (old self).can_search(lane, halves) {
         (z, c) = (before.z.get(lane), before.c.get(lane))
         fate.steps_keep_fates(z, c, before.escapes.count[lane], steps)

@@ -234,8 +234,6 @@ proof fn strides_keep_outcomes(
 
   claim moved.has_taken(sweep, has_escaped, is_trapped)
 
-  unfold slot.can_take(sweep)
-  unfold moved.has_taken(sweep, has_escaped, is_trapped)
   fate.steps_keep_fates(z, c, sweep.count, stride)
   if not has_escaped {
     shortcuts.strides_are_exact(z, c, stride, sweep.mode.halves)
@@ -278,13 +276,5 @@ proof fn one_fewer_trapped(
     trapped_outcomes(ids, lanes, outcome)
       == trapped_outcomes(new_ids, rest, outcome)
         + Int(has_bit(lanes, lane) and identical(outcome, Outcome { id: ids[lane], fate: :stays }))
-  }
-
-  prove every id: u32 {
-    every end in 0..=lane_count {
-      lanes_with_id(ids, lanes, id, end)
-        == lanes_with_id(new_ids, rest, id, end)
-          + Int(lane < end and has_bit(lanes, lane) and ids[lane] == id)
-    }
   }
 }

@@ -34,8 +34,6 @@ fn Batch.park_interior(edit self) {
   claim @continues(old self) and @can_carry_on()
 
   while @common_cycle() is some(cycle) {
-    invariant @continues(old self) and @can_carry_on()
-
     @periods.push(cycle.period)
     @park(interior.paces(@open.constants(), cycle))
   }
@@ -78,17 +76,12 @@ fn Batch.park(edit self, paces: [F64]) {
   if @parked.is_empty() { @parked_since = @limit }
   @parked.reserve_exact(paces.count(pace => pace > 0.0))
   for at, pace in reverse paces {
-    invariant @open.is_sound() and @open.count == @limit and none_escape_by(@open.outcomes, @limit)
     invariant at <= @open.size and identical(@open.outcomes[..at], (old @open).outcomes[..at])
+
+    // Each orbit is either still open or set aside, so none is lost.
     invariant every outcome: Outcome {
       @open.outcomes.count_of(outcome) + @set_aside.count_of(outcome)
         == (old @open).outcomes.count_of(outcome) + (old @set_aside).count_of(outcome)
-    }
-
-    invariant every k in old @set_aside.size..@set_aside.size {
-      any i in 0..paces.size {
-        paces[i] > 0.0 and identical(@set_aside[k], (old @open).outcomes[i])
-      }
     }
 
     if not (pace > 0.0) { continue }
@@ -114,8 +107,6 @@ fn Batch.settles_with_witnesses(edit self, most: Size) -> Bool {
     var witnesses =
       witnesses_for(@parked[asked..end], Rules { ..@rules, max_limit: @limit }, trapped)
     while not witnesses.is_done() {
-      invariant witnesses.is_exact()
-
       witnesses.resume(witnesses.rules.limit_after(witnesses.limit))
     }
 

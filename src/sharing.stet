@@ -99,7 +99,7 @@ fn share_round(edit batches: [Batch], limit: Limit) {
   var rounds = deal_round(round, origins, batches.size, proof_only(next_limit))
   proof owners_keep_outcomes(orbits.outcomes, round.outcomes(), gathered.outcomes, origins)
   for i, edit batch in batches {
-    invariant every k in 0..i { batches[k].follows((old batches)[k]) }
+    // To each batch that's still to come, the shared round looks like one that it had alone.
     invariant opens.size == batches.size and rounds.size == batches.size
     invariant every k in i..batches.size {
       identical(batches[k], (old batches)[k])
@@ -167,8 +167,6 @@ fn join(open: Orbits, batch: Size, edit orbits: Orbits, edit origins: List<Origi
     )
 
   for at in 0..open.size {
-    invariant orbits.is_sound() and orbits.count == open.count
-    invariant every outcome in orbits.outcomes { outcome.id < origins.size }
     invariant not arithmetic_holds()
       or identical(
         owned(orbits.outcomes, origins),
@@ -195,7 +193,6 @@ fn deal_orbits(orbits: Orbits, origins: [Origin], batch_count: Size) -> List<Orb
 
   var opens = List.filled(batch_count, Orbits(orbits.count))
   for at in 0..orbits.size {
-    invariant opens.size == batch_count
     invariant every open in opens {
       open.is_sound() and open.count == orbits.count and none_escape_by(open.outcomes, orbits.count)
     }

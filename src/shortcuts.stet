@@ -70,8 +70,6 @@ pub spec fn arithmetic_holds() -> Bool {
 proof fn use_arithmetic(z: Point, twin: Point, c: Point) {
   require arithmetic_holds()
   claim arithmetic_holds_at(z, twin, c)
-
-  unfold arithmetic_holds()
 }
 
 pub inline fn pair_of_steps(z: Point, c: Point, halves: Bool) -> Point {
@@ -144,7 +142,6 @@ pub proof fn trapped_orbits_stay(first: Point, z: Point, c: Point, count: Int, s
   require stays_inside(z, c, stride), visits(first, z, c, stride)
   claim fate_of(z, c, count) is :stays
 
-  unfold leads_to(first, z, c, count)
   prove every before in 0..=count {
     if stays_inside(first, c, before - 1) and identical(iterate(first, c, before), z) {
       stays_inside(z, c, horizon - count)

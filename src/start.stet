@@ -122,9 +122,7 @@ pub fn Start.finish(take self) -> (Orbits, Round) {
   all_finished = take launched.finished
   var orbits = take launched.orbits, round = take launched.round, leavers = Leavers {}
   for i, finished in reverse all_finished {
-    invariant orbits.has_room() and orbits.allows(stride) and orbits.count == 0
     invariant every k in 0..i { orbits.group_has_taken(stride, k, all_finished[k]) }
-    invariant orbits.are_retired(stride, i) and has_left_by(leavers, round, orbits.mode(), stride)
     invariant same_outcomes(orbits.all_outcomes(leavers, round), outcomes)
 
     orbits.retire(i, finished, stride, edit leavers, edit round)

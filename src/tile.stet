@@ -108,8 +108,6 @@ pub fn draw_all(tiles: [Tile], scene: Scene) -> List<Drawing> {
   var drawings = tiles.map(tile => Drawing(tile.grown_by(scene.margin())))
   drawings.parallel_each((_, edit drawing) => drawing.begin(scene))
   while drawings.any(drawing => not drawing.waiting.is_empty()) {
-    invariant every drawing in drawings { drawing.is_sound() }
-
     settle_waiting(edit drawings)
     drawings.parallel_each((_, edit drawing) => drawing.carry_on(scene))
   }
@@ -151,7 +149,6 @@ fn Drawing.carry_on(edit self, scene: Scene) {
   while batches.pop() is some(batch) and purposes.pop() is some(purpose) {
     invariant batches.size == purposes.size and every next in batches { next.is_exact() }
     invariant every next in purposes { @is_ready_for(next) }
-    invariant if purposes.is_empty() { @is_sound() }
     invariant purposes.size <= 1 or @unsmoothed is not none
 
     @run(batch, purpose, scene)
@@ -313,7 +310,6 @@ simd fn Tile.add_centers(self, view: View, edit start: Start) {
   ids = List.filled_by(@width * @height, id => u32(id))
   for y in 0..@height {
     invariant @has_centers(start.given, start.fractal(), view, y)
-    invariant identical(start.fractal(), (old start).fractal()) and start.limit == old start.limit
 
     (im, row_ids) = (view.pixel_center(@left, @top + y).im, ids.chunk(y, @width))
     start.add(@width, x => (row_ids[x], Point { re: columns[x], im }))
