@@ -175,11 +175,12 @@ simd fn highest_count(escapes: [Escapes]) -> Int {
 
 fn Batch.is_quiet(self) -> Bool { @highest_count <= @limit / patience }
 
+// The batch is known to reach into the set, and its last escape was long ago.
 fn Batch.is_calm(self) -> Bool { @trapped_count >= min_trapped and @is_quiet() }
 
-// A batch is settled when no orbit is open, or when it's known to reach into the set and its last
-// escape was long ago. A quiet spell alone isn't enough: in a deep zoom, or a Julia set that has
-// only just broken apart, whole regions escape after thousands of quiet steps.
+// A batch is settled when no orbit is open, or when it's calm. A quiet spell alone isn't enough: in
+// a deep zoom, or a Julia set that has only just broken apart, whole regions escape after thousands
+// of quiet steps.
 pub fn Batch.is_settled(self) -> Bool {
   (@open.size == 0 and @known_counts.is_empty()) or @is_calm()
 }
@@ -260,7 +261,7 @@ fn Batch.take_escapes(edit self) -> List<Escapes> {
   @escapes.take()
 }
 
-// Gives each open orbit a new id. Their order has to stay the same.
+// Gives each open orbit a new id, in `points` too. Their order has to stay the same.
 pub fn Batch.renumber(edit self, new_id: fn(u32) -> u32) {
   proved require @is_exact() and not @is_done()
   claim @is_exact()

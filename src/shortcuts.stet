@@ -2,7 +2,7 @@
 //
 // The prover can't follow exact roundings, overflows or the sign of zero. So what the shortcuts
 // need of floats is gathered in `arithmetic_holds_at`, which is only tested. Every claim that rests
-// on it begins with `if arithmetic_holds()`.
+// on it has `arithmetic_holds()` as a condition.
 import ./fate {
   fate_of, horizon, iterate, leads_to, stays_inside, steps_add_up, steps_keep_fates, visits,
 }
