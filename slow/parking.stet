@@ -1,7 +1,7 @@
 // That a parked point never escapes isn't proved, so this looks hard for one that does. It finds
 // bulbs and copies of the set of every size, down to where rounding matters, and zooms in on their
 // boundaries. There it follows each point that would be parked, and settles each crowd of points
-// both with parking and without.
+// both with parking and without. test/parking.sh builds it with optimizations, and runs it.
 import random { Rng }
 import /src/batch { Batch, Rules }
 import /src/interior { Cycle }
