@@ -60,6 +60,13 @@ test "the summary says when the highest limit wasn't enough" with scenarios {
   })
 }
 
+test "a view that's known to be inside the set isn't resumed" with scenarios {
+  with_tool(() => {
+    expect run_command("-o new.png -s 16x16 -c -0.74999,0 -z 1e6 --max-limit 4096").stderr
+      == "fractal: drew 1 tile, and resumed 0. The highest limit was 256\n"
+  })
+}
+
 test "a zoom that's too deep is refused, and the one that's suggested isn't" with scenarios {
   with_tool(() => {
     expect run_command("-o old.png -s 8x8 -c 0,1 -z 1e15") == CommandResult {
