@@ -1,3 +1,4 @@
+import math { tau }
 import ./batch { Escape }
 import ./color { Rgb }
 import ./decoding { Image, decode_png }
@@ -115,4 +116,25 @@ test "so do they under any limits" (place: Place, size: [Few; 3], limits: [LowLi
   }
 
   expect rendered(scene) == plain.draw(scene)
+}
+
+type Digits = Int where 1 <= it <= 5
+
+// The cardioid's points are λ/2 - λ²/4, and the largest bulb's are λ/4 - 1, where |λ| < 1.
+test "no limit rises inside the set, however near its rim" (
+  turn: u8,
+  nines: Digits,
+  is_bulb: Bool,
+) {
+  (length, angle) = (0.5 - 0.5 * 0.1.powi(nines), F64(turn) / 256.0 * tau)
+  half = Point { re: length * angle.cos(), im: length * angle.sin() }
+  in_bulb = Point { re: half.re / 2.0 - 1.0, im: half.im / 2.0 }
+  scene = Scene {
+    ..scene_of(:mandelbrot, 16, 16),
+    view: View(if is_bulb { in_bulb } else { half.minus(half.times(half)) }, 1e12, 16, 16),
+    min_limit: 256,
+    max_limit: 1024,
+  }
+
+  expect write(scene, _ => {}) == Effort { tiles: 1, highest_limit: 256 }
 }
