@@ -21,8 +21,7 @@
 - A pixel that hasn't escaped by its tile's last limit is black.
 - A tile is settled when each orbit has escaped or repeated itself exactly, or when at least 8 have
   repeated and the limit is at least 8 times the highest escape count.
-- An orbit that's known to be inside the set isn't followed any further, but the pixels and the
-  summary are what they would be if it were.
+- An orbit that's known to be inside the set isn't followed any further, and leaves no tile unsettled.
 - A Julia tile that's that quiet at a limit of 16,384 or more runs 32 of its orbits to `--max-limit`.
   If none escapes or repeats, the tile stops there, and counts as unsettled.
 - Pixels have to be at least 4.5e-16 apart, times the center's larger part if that's above 1. They

@@ -184,32 +184,17 @@ test "so do batches of either fractal, which join at different limits" (company:
   }
 }
 
-// Returns the ending that the batch and its witnesses give, having checked it and the escapes.
-fn checked_ending(points: [Point], max_limit: Limit) -> Ending {
+fn checked_with_parking(points: [Point], max_limit: Limit) -> Batch {
   batch = settled(:mandelbrot, points, max_limit, may_park: true)
-  model = plain.settle(:mandelbrot, points, 256, max_limit)
-  expect batch.by_point(points.size) == model.escapes
-
-  var ending = batch.ending()
-  if ending is :unknown {
-    (witnesses, question) = batch.witnesses()
-    ending = question.answer(finished(witnesses))
-  }
-
-  match ending {
-    :exactly(limit, is_settled) => expect (limit, is_settled) == (model.limit, model.is_settled)
-    :settled_by(limit) => expect model.is_settled and 256 < model.limit <= limit
-    :unknown => {}
-  }
-
-  ending
+  expect batch.by_point(points.size) == plain.settle(:mandelbrot, points, 256, max_limit).escapes
+  batch
 }
 
 // A batch needs this many points to be probed for cycles at its first limit.
 fn crowd(points: [Point]) -> List<Point> { points.repeat(2) }
 
-test "parking changes no escape, and no ending that's reported" {
-  _ = checked_ending(crowd(each(Place.all).points()), each(300, 2048, 20_000))
+test "parking changes no escape" {
+  _ = checked_with_parking(crowd(each(Place.all).points()), each(300, 2048, 20_000))
 }
 
 test "parked points don't cost their steps" {
@@ -225,16 +210,8 @@ const noisy = Point { re: -0.75, im: 0.02 }
 test "a late escape counts only if the parked points wouldn't have settled the batch by then" {
   (fast, slow) =
     (crowd(Place.deep_inside.points()), crowd(grid(Point { re: -0.749, im: 0.0 }, 1e4)))
-  expect checked_ending(fast + [stray], 8192) == :settled_by(2048)
-  expect settled(:mandelbrot, fast + [stray], 8192, may_park: true).escapes.is_empty()
-
-  expect checked_ending(slow + [stray], 8192) == :exactly(8192, false)
-  expect settled(:mandelbrot, slow + [stray], 8192, may_park: true).highest_count > 3000
-}
-
-test "witnesses that don't decide an ending leave it unknown" {
-  expect checked_ending(crowd(Place.deep_inside.points()) + [noisy], 1024) == :unknown
-  expect checked_ending(crowd(grid(Point { re: -0.749, im: 0.0 }, 1e4)), 1024) == :unknown
+  expect checked_with_parking(fast + [stray], 8192).escapes.is_empty()
+  expect checked_with_parking(slow + [stray], 8192).highest_count > 3000
 }
 
 test "a skipped point's count settles a batch as its orbit would" {

@@ -271,6 +271,16 @@ inline fn push_suspects(
   }
 }
 
+// That guess fails near the largest bulb's neck. But its cycle is known to solve z² + z + c + 1
+// = 0.
+fn add_bulb_suspects(points: [Point], edit suspects: List<Suspect>) {
+  for at, c in points {
+    if not (c.plus(one).length() < 0.25) { continue }
+    z = guess_multiplier(one, c.plus(one)).times(Point { re: -0.5, im: 0.0 })
+    suspects.push(Suspect { at, cycle: Cycle { period: 2, z } })
+  }
+}
+
 pub data Inside { cycle: Cycle, pace: F64 }
 
 // Looks for each point's own cycle, among the periods in a range that haven't been `tried`.
@@ -280,6 +290,7 @@ pub fn identify(points: [Point], shortest: Size, longest: Size, tried: [Size]) -
     add_suspects(points, first, shortest, longest, edit suspects)
   }
 
+  if shortest <= 2 <= longest { add_bulb_suspects(points, edit suspects) }
   suspects.retain(suspect => suspect.at < points.size and not tried.has(suspect.cycle.period))
   if shortest < longest { suspects.sort_by_int(suspect => -suspect.cycle.period) }
 

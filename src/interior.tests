@@ -17,6 +17,11 @@ test "a point isn't trusted if rounding could push its orbit out" {
   expect period_at(each(0.25 - 1e-16, 0.25), 0.0) is none
 }
 
+test "the largest bulb is found right up to its neck" {
+  expect period_at(each(-0.775, -0.75001, -0.7500001), 0.0) == 2
+  expect period_at(-0.75, 0.0) is none and period_at(-0.75001, 0.003) is none
+}
+
 // The cardioid's points are λ/2 - λ²/4, where λ is the multiplier.
 fn with_multiplier(length: F64, turns: F64) -> Point {
   half = Point { re: 0.5 * length * (turns * tau).cos(), im: 0.5 * length * (turns * tau).sin() }

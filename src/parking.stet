@@ -3,7 +3,7 @@
 //
 // Their pixels are black either way. But the rule for settling counts the orbits that have been
 // trapped, so a batch that has parked some may run past the limit at which it was settled. That
-// only matters if something then escapes, or for the summary. In those cases some parked orbits are
+// only matters if something then escapes. In that case some parked orbits are
 // followed after all, as witnesses.
 part of batch
 
@@ -126,79 +126,4 @@ fn witnesses_for(points: [Parked], rules: Rules, trapped_already: Size) -> Batch
   var witnesses = Batch(Rules { ..rules, may_park: false }, start)
   witnesses.trapped_count += trapped_already
   witnesses
-}
-
-// What's known of the limit that a batch would have ended with, had it parked nothing.
-pub type Ending = exactly(limit: Limit, is_settled: Bool) | settled_by(Limit) | unknown
-
-// The facts about a finished batch that are needed along with its witnesses' answer.
-pub type Question {
-  limit: Limit,
-  quiet_limit: Limit?,  // The first limit from there on at which it's quiet.
-  has_open: Bool,
-  asks_all: Bool,
-}
-
-// A few more than enough, since some orbits take a very long time to repeat.
-const fast_witnesses = min_trapped + 4
-const slow_witnesses = 3
-
-pub fn Batch.ending(self) -> Ending {
-  if @parked.is_empty() { return :exactly(@limit, @is_settled()) }
-  if @is_calm() { :settled_by(@limit) } else { :unknown }
-}
-
-// Picks the parked orbits that are likeliest to decide an unknown ending. A batch that becomes
-// quiet is settled by its fastest ones. Any other is left unsettled by one that's never trapped.
-pub fn Batch.witnesses(self) -> (Batch, Question) {
-  claim result.0.is_exact()
-
-  var limit = @limit
-  while @highest_count > limit / patience and limit < @rules.max_limit {
-    limit = @rules.limit_after(limit)
-  }
-
-  becomes_quiet = @highest_count <= limit / patience
-  chosen = if becomes_quiet {
-    best_of(@parked, fast_witnesses, 1.0)
-  } else {
-    best_of(@parked, if @open.size > 0 { 0 } else { slow_witnesses }, -1.0)
-  }
-
-  var witnesses = witnesses_for(chosen, @rules, @trapped_count)
-  witnesses.highest_count = max(witnesses.highest_count, @highest_count)
-  question = Question {
-    limit: @limit,
-    quiet_limit: if becomes_quiet { limit } else { none },
-    has_open: @open.size > 0,
-    asks_all: chosen.size == @parked.size,
-  }
-
-  (witnesses, question)
-}
-
-// Returns the `count` points whose pace is highest, when it's multiplied by `sign`.
-fn best_of(points: [Parked], count: Size, sign: F64) -> List<Parked> {
-  var best = List<Parked>(), bar = -F64.infinity()
-  for point in points {
-    if sign * point.pace <= bar { continue }
-    best.insert(best.partition_point(other => sign * other.pace >= sign * point.pace), point)
-    best.truncate(count)
-    if best.size == count { bar = sign * (best.last()?.pace else return best) }
-  }
-
-  best
-}
-
-pub fn Question.answer(self, witnesses: Batch) -> Ending {
-  limit = max(@limit, witnesses.limit)
-  if @quiet_limit is some(quiet_limit) and witnesses.trapped_count >= min_trapped {
-    return :settled_by(max(limit, quiet_limit))
-  }
-
-  if @has_open or witnesses.open.size > 0 {
-    if @asks_all or @quiet_limit is none { :exactly(limit, false) } else { :unknown }
-  } else {
-    if @asks_all { :exactly(limit, true) } else { :unknown }
-  }
 }

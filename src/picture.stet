@@ -47,7 +47,6 @@ pub fn write<E>(
   }
 
   add(png.trailer(checksum))
-  total.recount_rivals(scene)
   total
 }
 
@@ -66,7 +65,7 @@ fn draw_strip(scene: Scene, top: Int, bottom: Int) -> (List<png.Band>, Effort) {
   }
 
   drawings = tile.draw_all(tiles, scene)
-  for drawing in drawings { total.add(drawing.effort(scene)) }
+  for drawing in drawings { total.add(drawing.effort) }
   bands = drawings.chunks(width.ceil_div(tile_size)).list()
   (parallel.map(bands, band => compress(band, scene)), total)
 }

@@ -97,11 +97,18 @@ fn Place.scene(self, width: Side, height: Side) -> Scene {
   }
 }
 
+// The model parks nothing, so its limits are those of a scene that may not.
+fn expect_to_match_model(scene: Scene) {
+  model = plain.draw(scene)
+  expect rendered(Scene { ..scene, may_park: false }) == model
+  expect rendered(scene).0 == model.0
+}
+
 test "pixels and the summary match the plain model, as the limit rises" {
   set_time_limit(120s)
   place = each(Place.all)
   scene = Scene { ..place.scene(13, 9), min_limit: 256, max_limit: 9000, grid_size: each(1, 3) }
-  expect rendered(scene) == plain.draw(scene)
+  expect_to_match_model(scene)
 }
 
 type Few = Int where 1 <= it <= 7
@@ -115,7 +122,7 @@ test "so do they under any limits" (place: Place, size: [Few; 3], limits: [LowLi
     grid_size: size[2].ceil_div(2),
   }
 
-  expect rendered(scene) == plain.draw(scene)
+  expect_to_match_model(scene)
 }
 
 type Digits = Int where 1 <= it <= 5

@@ -1,6 +1,6 @@
 // Draws tiles. No tile's result depends on another's, so they can be drawn on any core, in any
 // order and in any company.
-import ./batch { Batch, Ending, Limit, Question, Rules }
+import ./batch { Batch, Limit, Rules }
 import ./canvas { Canvas }
 import ./lanes { Escapes, Outcome, Start, first_outcome }
 import ./orbit { Fractal, Point }
@@ -11,8 +11,6 @@ import ./view { View }
 // Samples settle in batches of up to this many, which stay in a core's cache.
 const samples_per_batch = 16_384
 
-const most_recounts = 64
-
 // All that decides what a picture looks like.
 pub data Scene {
   fractal: Fractal,
@@ -21,6 +19,7 @@ pub data Scene {
   min_limit: Limit,
   max_limit: Limit,
   grid_size: GridSize,
+  may_park: Bool = true,  // This changes no pixel, only the limits that tiles need.
 } where min_limit <= max_limit
 
 // A rectangle of pixels.
@@ -32,24 +31,17 @@ pub data Effort {
   resumed_tiles: Int = 0,
   unsettled_tiles: Int = 0,
   highest_limit: Int = 0,
-  rivals: List<Rival> = [],  // The tiles whose limits may have been higher still.
 }
-
-// A tile that's only known to have been settled by this limit.
-pub data Rival { area: Tile, limit: Limit }
 
 pub fn Effort.add(edit self, other: Effort) {
   @tiles += other.tiles
   @resumed_tiles += other.resumed_tiles
   @unsettled_tiles += other.unsettled_tiles
-  is_higher = other.highest_limit > @highest_limit
   @highest_limit = max(@highest_limit, other.highest_limit)
-  if is_higher { @rivals.retain(rival => rival.limit > @highest_limit) }
-  @rivals.extend(other.rivals.filter(rival => rival.limit > @highest_limit))
 }
 
 fn Scene.rules(self) -> Rules {
-  Rules { fractal: @fractal, min_limit: @min_limit, max_limit: @max_limit }
+  Rules { fractal: @fractal, min_limit: @min_limit, max_limit: @max_limit, may_park: @may_park }
 }
 
 // A margin gives a tile's outermost pixels their neighbors, so that smoothing leaves no seams.
@@ -59,15 +51,13 @@ pub fn Scene.margin(self) -> Size { Int(@grid_size > 1) }
 type Purpose =
   | centers(counts: List<u32>)  // Each pixel's count or 0, if its samples can use that.
   | samples(Samples)
-  | witnesses(Question)  // These and a recount only serve the summary.
-  | recount              // The centers again, with none parked.
 
 pub type Drawing {
   area: Tile,  // This and the canvas include the margin.
   pub readonly canvas: Canvas,
-  ending: Ending = :unknown,     // That of the pixels' centers.
-  waiting: List<Batch> = [],     // These are left for `settle_together`.
-  purposes: List<Purpose> = [],  // One for each of those.
+  pub readonly effort: Effort = Effort {},  // That of the pixels' centers.
+  waiting: List<Batch> = [],                // These are left for `settle_together`.
+  purposes: List<Purpose> = [],             // One for each of those.
 
   // The canvas as it was once the pixels' centers had all been painted.
   unsmoothed: ProofOnly<Canvas?> = proof_only(none),
@@ -88,7 +78,6 @@ spec fn Purpose.keeps_to_edges_of(self, canvas: Canvas) -> Bool {
   match self {
     :centers(_) => false
     :samples(grids) => every edge in grids.edges { canvas.is_edge_at(canvas.number_of(edge)) }
-    :witnesses(_) | :recount => true
   }
 }
 
@@ -160,18 +149,15 @@ fn Drawing.run(edit self, take batch: Batch, take purpose: Purpose, scene: Scene
   proved require @is_ready_for(purpose) and batch.is_exact()
   claim @is_sound()
   claim old @unsmoothed is none or identical(@unsmoothed, old @unsmoothed)
-  claim purpose is :centers(_) | :samples(_) or @canvas == old @canvas
 
   batch.settle_alone(escapes => {
     invariant @is_ready_for(purpose)
     invariant (purpose is :centers(_)) == (old purpose is :centers(_))
-    invariant (purpose is :samples(_)) == (old purpose is :samples(_))
     invariant purpose is :centers(_) or identical(@canvas, old @canvas)
 
     match edit purpose {
       :centers(counts) => paint(escapes, scene.palette, edit @canvas, edit counts)
       :samples(grids) => grids.add_light(escapes, scene.palette)
-      :witnesses(_) | :recount => {}
     }
   })
 
@@ -185,63 +171,19 @@ fn Drawing.run(edit self, take batch: Batch, take purpose: Purpose, scene: Scene
   match purpose {
     :centers(counts) => {
       @unsmoothed = proof_only(@canvas)
-      @find_ending(take batch, scene)
+      @effort = effort_of(batch, scene)
       @start_smoothing(counts, scene)
     }
     :samples(grids) => grids.average(batch.limit, edit @canvas)
-    :witnesses(question) => {
-      @ending = question.answer(batch)
-      if @ending is :unknown { @run(@area.centers(scene, may_park: false), :recount, scene) }
-    }
-    :recount => @ending = batch.ending()
   }
 }
 
-fn Drawing.find_ending(edit self, take centers: Batch, scene: Scene) {
-  proved require @is_sound() and @unsmoothed is not none
-  claim @is_sound() and identical(@unsmoothed, old @unsmoothed) and @canvas == old @canvas
-
-  @ending = centers.ending()
-  if @ending is not :unknown { return }
-  (witnesses, question) = centers.witnesses()
-  @run(witnesses, :witnesses(question), scene)
-}
-
-pub fn Drawing.effort(self, scene: Scene) -> Effort {
-  match @ending {
-    :exactly(limit, is_settled) => Effort {
-      tiles: 1,
-      resumed_tiles: Int(limit > scene.min_limit),
-      unsettled_tiles: Int(not is_settled),
-      highest_limit: limit,
-    }
-
-    // Orbits are only parked in a batch that's about to be resumed.
-    :settled_by(limit) => Effort {
-      tiles: 1,
-      resumed_tiles: 1,
-      rivals: [Rival { area: @area, limit }],
-    }
-    :unknown => panic("a recount's ending is exact")
-  }
-}
-
-// Finds out whether any rival had the highest limit, by recounting those that could have.
-pub fn Effort.recount_rivals(edit self, scene: Scene) {
-  @rivals.sort_by(rival => rival.limit)
-  var at_once = 1
-  while not @rivals.is_empty() {
-    var batches = List<Batch>()
-    for rival in @rivals.split_off(max(@rivals.size - at_once, 0)) {
-      invariant every centers in batches { centers.is_exact() }
-
-      batches.push(rival.area.centers(scene, may_park: false))
-    }
-
-    batches.parallel_each((_, edit centers) => centers.settle_alone(_ => {}))
-    batch.settle_together(edit batches)
-    for centers in batches { @add(Effort { highest_limit: centers.limit }) }
-    at_once = min(4 * at_once, most_recounts)
+fn effort_of(centers: Batch, scene: Scene) -> Effort {
+  Effort {
+    tiles: 1,
+    resumed_tiles: Int(centers.limit > scene.min_limit),
+    unsettled_tiles: Int(not centers.is_settled()),
+    highest_limit: centers.limit,
   }
 }
 
@@ -270,10 +212,10 @@ fn Tile.grown_by(self, margin: Size) -> Tile {
   }
 }
 
-fn Tile.centers(self, scene: Scene, may_park: Bool = true) -> Batch {
+fn Tile.centers(self, scene: Scene) -> Batch {
   claim result.is_exact() and @has_centers(result.points, scene.fractal, scene.view, @height)
 
-  rules = Rules { ..scene.rules(), may_park }
+  rules = scene.rules()
   var start = rules.start(@width * @height)
   @add_centers(scene.view, edit start)
   Batch(rules, start)

@@ -1,8 +1,8 @@
 #!/usr/bin/env python3
-"""Checks that ordinary and odd views give the files and summaries that they did before tuning.
+"""Checks that ordinary and odd views give the files and summaries that were recorded for them.
 
-The digests came from a program that took every step of every orbit. If the compression changes on
-purpose, compare the pixels with the previous build's before you record new ones.
+If the compression changes on purpose, compare the pixels with the previous build's before you record
+new digests.
 """
 import hashlib
 import os
@@ -10,21 +10,21 @@ import subprocess
 
 VIEWS = [
     ("141598d376c7", "-s 1x1"),
-    ("de688b74a470", "-s 601x401 -c -0.6,0"),
-    ("0184848c59aa", "-s 500x300 --smooth 2 -p ember --density 3 --shift 0.4"),
-    ("6fcadc630c42", "-s 130x70 --smooth 16"),
+    ("1e06734423db", "-s 601x401 -c -0.6,0"),
+    ("27ebf907b32a", "-s 500x300 --smooth 2 -p ember --density 3 --shift 0.4"),
+    ("446ce2306490", "-s 130x70 --smooth 16"),
     ("65b4966f219d", "-s 400x300 --min-limit 100 --max-limit 7777"),
     ("e6c94853dd8b", "-s 400x300 --min-limit 1 --max-limit 300"),
     ("55488c880515", "-s 200x150 --min-limit 5000 --max-limit 5000"),
-    ("54c43f53e8eb", "-s 300x200 --max-limit 1000000000 -c -0.5,0.3 -z 3"),
-    ("85825e346017", "-s 300x200 -c -0.1,0.1 -z 30"),
-    ("85825e346017", "-s 300x200 -c -0.12,0.74 -z 40"),
-    ("460da6df8f90", "-s 301x201 -c 0.25,0 -z 3000"),
-    ("cf36dbcec41a", "-s 300x200 -c -0.75,0.03 -z 40"),
-    ("b99a5a788765", "-s 301x201 -c -1.5,1e-310 -z 20"),
-    ("f7bdb206e8e6", "-s 301x201 -c -1.401155,0 -z 3000"),
-    ("5b7b1358d70b", "-s 300x200 -c -0.7453,0.1127 -z 400"),
-    ("465728dea2b0", "-s 300x200 -c -0.743643887037151,0.13182590420533 -z 1e7"),
+    ("27bb5c0dbd57", "-s 300x200 --max-limit 1000000000 -c -0.5,0.3 -z 3"),
+    ("792e95f9d462", "-s 300x200 -c -0.1,0.1 -z 30"),
+    ("792e95f9d462", "-s 300x200 -c -0.12,0.74 -z 40"),
+    ("7bb4cf95e014", "-s 301x201 -c 0.25,0 -z 3000"),
+    ("de625b5a67dc", "-s 300x200 -c -0.75,0.03 -z 40"),
+    ("ecb6f7fbeaff", "-s 301x201 -c -1.5,1e-310 -z 20"),
+    ("c3b9ad3d0b5e", "-s 301x201 -c -1.401155,0 -z 3000"),
+    ("a6f3aa30fc1d", "-s 300x200 -c -0.7453,0.1127 -z 400"),
+    ("6360fb613461", "-s 300x200 -c -0.743643887037151,0.13182590420533 -z 1e7"),
     ("d40c5980d7bb", "-s 300x200 -c -1.9999991175872,0 -z 1e11"),
     ("a63ec6f4e0dc", "-s 300x200 -z 0.001"),
     ("a63ec6f4e0dc", "-s 300x200 -z 1e-28"),
@@ -39,8 +39,8 @@ VIEWS = [
     ("75d30d97a9d9", "-s 65x65 -j -992,0 -c 32,0 -z 1e4"),
     ("e10e961c1d20", "-s 301x201 -j -1.9,1e-310"),
     ("a63ec6f4e0dc", "-s 300x200 -j 0,1 -z 0.004"),
-    ("5841172d8d82", "-s 100000x3 -z 30000"),
-    ("552d8ac605c9", "-s 3x100000 -z 30000"),
+    ("dd2d3e85fd11", "-s 100000x3 -z 30000"),
+    ("acff285cbba7", "-s 3x100000 -z 30000"),
 ]
 
 for digest, arguments in VIEWS:
