@@ -60,6 +60,11 @@ test "the summary says when the highest limit wasn't enough" with scenarios {
   })
 }
 
+test "a pixel that escapes long after its neighbors isn't left black" with scenarios {
+  // The middle one takes about 3,100 steps.
+  with_tool(() => expect draw("-s 9x9 -c -0.75,0.001 --max-limit 4000").pixels[40] != black)
+}
+
 test "a view that's known to be inside the set isn't resumed" with scenarios {
   with_tool(() => {
     expect run_command("-o new.png -s 16x16 -c -0.74999,0 -z 1e6 --max-limit 4096").stderr
