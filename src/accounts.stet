@@ -58,16 +58,15 @@ pub proof fn resuming_equals_starting_over(resumed: Batch, fresh: Batch) {
   claim is_permutation(resumed.found(), fresh.found())
 }
 
-// A finished batch only misses an escape that the highest limit allows in the two ways that
-// NOTES.md gives: it has been quiet for long, or it's a Julia set's and its scouts found nothing.
+// A finished batch misses no escape that the highest limit allows, unless it's a Julia set's whose
+// scouts found nothing. Then it doesn't pass for settled.
 pub proof fn black_pixels_have_a_reason(batch: Batch, missed: Outcome) {
   require arithmetic_holds(), batch.is_exact(), batch.is_done(), batch.has_parked_safely()
   require batch.points.count_of(missed) > 0, batch.found().count_of(missed) == 0
   require missed.fate.escapes_by(batch.rules.max_limit)
   claim not missed.fate.escapes_by(batch.limit)
-  claim (batch.has_given_up and batch.rules.fractal is :julia(_) and batch.limit >= 16_384)
-    or (batch.trapped_count >= 8
-      and every outcome in batch.found() { outcome.fate.escapes_by(batch.limit / 8) })
+  claim batch.has_given_up and batch.rules.fractal is :julia(_) and batch.limit >= 16_384
+  claim not batch.is_settled()
 }
 
 // A round has just the escapes that come by its limit, and the later ones are still open.

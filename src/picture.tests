@@ -125,6 +125,19 @@ test "so do they under any limits" (place: Place, size: [Few; 3], limits: [LowLi
   expect_to_match_model(scene)
 }
 
+// The middle pixel takes about π / im steps. `plain_image` has no rule for settling.
+test "no late escape is lost, whatever the first limit" (size: Few, lateness: Few, first: Few) {
+  side = 2 * size + 1
+  scene = Scene {
+    ..scene_of(:mandelbrot, side, side),
+    view: View(Point { re: -0.75, im: 0.02 / F64(lateness) }, 1.0, side, side),
+    min_limit: first * first,
+    max_limit: 1200,
+  }
+
+  expect rendered(scene).0 == plain_image(scene)
+}
+
 type Digits = Int where 1 <= it <= 5
 
 // The cardioid's points are λ/2 - λ²/4, and the largest bulb's are λ/4 - 1, where |λ| < 1.
