@@ -19,11 +19,10 @@
 ## Other rules
 - The arithmetic is 64-bit floats with fused multiply-adds, and the circle has a radius of 256.
 - A pixel that hasn't escaped by its tile's last limit is black.
-- A tile is settled when each orbit has escaped or repeated itself exactly, or when at least 8 have
-  repeated and the limit is at least 8 times the highest escape count.
-- An orbit that's known to be inside the set isn't followed any further, and leaves no tile unsettled.
-- A Julia tile that's that quiet at a limit of 16,384 or more runs 32 of its orbits to `--max-limit`.
-  If none escapes or repeats, the tile stops there, and counts as unsettled.
+- A tile is settled when each orbit has escaped, has repeated itself exactly, or is known to be
+  inside the set. Until then, its limit doubles.
+- A Julia tile whose limit is at least 16,384, and 8 times its highest escape count, runs 32 of its
+  orbits to `--max-limit`. If none escapes or repeats, the tile stops there, and counts as unsettled.
 - Pixels have to be at least 4.5e-16 apart, times the center's larger part if that's above 1. They
   can't be more than 1e30 apart.
 - A pixel is on an edge if a channel differs by more than 8 from one of its eight neighbors'. Its

@@ -12,20 +12,20 @@ import time
 
 # A view's digests with --smooth 1 and with the default smoothing.
 PREVIEWS = [
-    ("b5a99ad637ce", "54aef7b34365", "-z 1"),
-    ("4df8ba453d71", "195afa383faf", "-c -0.75,0.1 -z 10"),
-    ("ad727b887012", "e31f6c3b8794", "-c -0.16,1.0405 -z 60"),
-    ("9d536ce3b9dc", "92efbaf6b6a8", "-c -0.7453,0.1127 -z 400"),
-    ("872bce13e2da", "79ddc68c1da0", "-c -1.7685,0.001 -z 60"),
-    ("ffca1950accb", "bb9cfda9d285", "-c 0.2925,0.0149 -z 300"),
+    ("534c4c24d369", "216aa103b455", "-z 1"),
+    ("b52b1593b137", "4b97eae26afa", "-c -0.75,0.1 -z 10"),
+    ("ad727b887012", "f910b962f365", "-c -0.16,1.0405 -z 60"),
+    ("a57c1d066726", "432ca49a3028", "-c -0.7453,0.1127 -z 400"),
+    ("f11e705092d7", "be881c301957", "-c -1.7685,0.001 -z 60"),
+    ("59b8c1cc95b8", "af19021cf1a7", "-c 0.2925,0.0149 -z 300"),
     ("2997629a4aac", "d68f998795f0", "-c -1.25066,0.02012 -z 5000"),
     ("d2ccba0becea", "fbcfcc727c71", "-c -0.77568377,0.13646737 -z 1e5"),
     ("11487cca078d", "7b590b3af724", "-c -0.10109636384562,0.95628651080914 -z 1e6"),
     ("0267f56eedf5", "7c0f60d72b23", "-c -0.743643887037151,0.13182590420533 -z 1e7"),
-    ("ba202c23d50f", "15e952ba5a4b", "-c -1.9963761377111938,0 -z 3e5"),
+    ("6bf9ac6c0213", "e8cbe67331c1", "-c -1.9963761377111938,0 -z 3e5"),
     ("5c61ab681f09", "ce6956b285ce", "-c 0.001643721971153,-0.822467633298876 -z 1e9"),
     ("ea6ec0a999c0", "b2222a8b4866", "-c -0.743643887037151,0.13182590420533 -z 1e11"),
-    ("c4925400b5e8", "e45d0db50f84", "-c -0.7436447860,0.1318252536 -z 4e5"),
+    ("3b70f0313182", "e08330e222de", "-c -0.7436447860,0.1318252536 -z 4e5"),
     ("740d61e7b5d9", "372170a8bc8c", "-j -0.123,0.745"),
     ("eb935ac94111", "cd6c146c8f2f", "-j -1,0"),
     ("5e6ae1edc368", "101e104afa44", "-j -0.8,0.156 -z 1.3"),
@@ -35,8 +35,8 @@ PREVIEWS = [
 ]
 
 PRINTS = [
-    ("643cee9f6d95", "-s 9000x6000"),
-    ("8bb333dcbf73", "-c -0.7453,0.1127 -z 400 -s 5400x3600"),
+    ("fe10b6efa95b", "-s 9000x6000"),
+    ("7803af814bfc", "-c -0.7453,0.1127 -z 400 -s 5400x3600"),
     ("b9cca7f373d0", "-c -0.743643887037151,0.13182590420533 -z 1e10 -s 3840x2160"),
     ("0c67cb45617c", "-j -0.8,0.156 -z 1.3 -s 7200x4800 --smooth 4"),
 ]

@@ -28,10 +28,10 @@ spec fn Batch.can_carry_on(self) -> Bool {
     })
 }
 
-// This holds between rounds. A batch that has dropped a round can't carry on, and needn't.
+// This holds between rounds.
 pub spec fn Batch.is_exact(self) -> Bool {
   @has_found_just_the_escapes()
-    and (@can_carry_on() or (@open.count != @limit and @is_calm()))
+    and @can_carry_on()
     and (not arithmetic_holds()
       or every outcome in @found() { outcome.fate.escapes_by(@highest_count) })
 }

@@ -10,13 +10,8 @@ import ./lanes {
 import ./orbit { Fractal, Point }
 import ./shortcuts { arithmetic_holds }
 
-// Near the set, the limit rises to this many times the highest escape count. With 2 or 4, a picture
-// has a few stray black pixels.
+// A batch is quiet once its limit is this many times its highest escape count.
 const patience = 8
-
-// This many trapped orbits show that a batch reaches into the set. A few could be points with round
-// coordinates that land exactly on a cycle at its boundary.
-const min_trapped = 8
 
 // A Julia set's batch that's still quiet at this limit sends this many orbits ahead.
 const scouting_limit = 16_384
@@ -46,11 +41,8 @@ pub type Batch {
   escapes: List<Escapes> = [],  // Those that haven't been passed on yet.
   known_counts: List<u32>,      // Those of skipped points, which haven't been reached yet.
   highest_count: Size = 0,
-  trapped_count: Size = 0,
   has_scouted: Bool = false,
   has_given_up: Bool = false,
-  parked: List<Parked> = [],
-  parked_since: Size = 0,     // The limit when the first of those was parked.
   periods: List<Size> = [],   // The open orbits have all been examined for these.
   examined_to: Size = 0,      // And for every period up to this.
   is_thinning: Bool = false,  // Most of the orbits finished in the last round.
@@ -75,7 +67,7 @@ pub fn Rules.start(self, room: Size) -> Start { Start(@fractal, @min_limit, room
 pub fn Batch.new(rules: Rules, take start: Start, take known_counts: List<u32> = []) -> Batch {
   proved require start.limit == rules.min_limit and identical(start.fractal(), rules.fractal)
   claim result.limit == rules.min_limit and identical(result.rules, rules)
-  claim result.is_exact() and result.can_carry_on() and identical(result.points, start.given)
+  claim result.is_exact() and identical(result.points, start.given)
 
   points = start.given
   (open, round) = start.finish()
@@ -96,12 +88,8 @@ fn Batch.resume(edit self, limit: Limit) {
   @end_round(limit, @open.advance(limit), before)
 }
 
-// It has reached the limit, unless it turned out to have been settled at its old one.
 spec fn Batch.has_resumed(self, before: Batch, limit: Limit) -> Bool {
-  @continues(before)
-    and identical(@passed_on, before.passed_on)
-    and (@limit == limit
-      or (@limit == before.limit and @is_calm() and identical(@escapes, before.escapes)))
+  @continues(before) and identical(@passed_on, before.passed_on) and @limit == limit
 }
 
 // `before` is the batch as it was before its open orbits had this round.
@@ -112,9 +100,6 @@ fn Batch.end_round(edit self, limit: Limit, take round: Round, before: ProofOnly
   proved require @open.has_run(before.open.outcomes, round, limit)
   claim @has_resumed(before, limit)
 
-  // The batch may have been settled before this round, and then these escapes stay unknown.
-  has_escapes = not round.escapes.is_empty() or @known_counts.any(count => count <= limit)
-  if has_escapes and @settles_with_witnesses(@parked.size) { return }
   proof rounds_split_outcomes(@open, round, before.open.outcomes, limit)
   proof if arithmetic_holds() { none_are_counted(before.open.outcomes, before.limit) }
   @limit = limit
@@ -128,7 +113,6 @@ fn Batch.record(edit self, take round: Round) {
   claim @highest_count >= old @highest_count
   claim every outcome in outcomes_of(round.escapes) { outcome.fate.escapes_by(@highest_count) }
 
-  @trapped_count += round.trapped.size
   @is_thinning = round.escapes.sum(found => Int(found.size)) > 2 * @open.size
   @highest_count = max(@highest_count, highest_count(round.escapes))
   @reach_known_counts()
@@ -175,15 +159,9 @@ simd fn highest_count(escapes: [Escapes]) -> Int {
 
 fn Batch.is_quiet(self) -> Bool { @highest_count <= @limit / patience }
 
-// The batch is known to reach into the set, and its last escape was long ago.
-fn Batch.is_calm(self) -> Bool { @trapped_count >= min_trapped and @is_quiet() }
-
-// A batch is settled when no orbit is open, or when it's calm. A quiet spell alone isn't enough: in
-// a deep zoom, or a Julia set that has only just broken apart, whole regions escape after thousands
-// of quiet steps.
-pub fn Batch.is_settled(self) -> Bool {
-  (@open.size == 0 and @known_counts.is_empty()) or @is_calm()
-}
+// A batch is settled when none of its points can still escape. A quiet spell doesn't show that,
+// however long it is.
+pub fn Batch.is_settled(self) -> Bool { @open.size == 0 and @known_counts.is_empty() }
 
 // A batch gives up at the highest limit, or if scouts find nothing on the way there.
 pub fn Batch.is_done(self) -> Bool { @is_settled() or @limit >= @rules.max_limit or @has_given_up }
@@ -209,7 +187,11 @@ fn Batch.scouts_stay_open(self) -> Bool {
 fn Batch.prepare_round(edit self) {
   proved require @is_exact() and not @is_done()
   claim @continues(old self) and @limit == old @limit and identical(@passed_on, old @passed_on)
-  claim if @has_given_up and not old @has_given_up { (old self).scouts_stay_open() }
+  claim if @has_given_up and not old @has_given_up {
+    (old self).scouts_stay_open()
+      and (not arithmetic_holds()
+        or every outcome in (old self).found() { outcome.fate.escapes_by(@limit / 8) })
+  }
 
   if not @has_scouted and @is_worth_scouting() {
     @has_scouted = true
@@ -217,11 +199,6 @@ fn Batch.prepare_round(edit self) {
   }
 
   if @rules.fractal is :mandelbrot and @rules.may_park and not @is_thinning { @park_interior() }
-
-  // Going on past the limit at which it was settled can't change a pixel, but mustn't take long.
-  if @open.size >= 2 * lane_count or (@open.size > 0 and @limit >= very_long_round) {
-    _ = @settles_with_witnesses(lane_count)
-  }
 }
 
 fn Rules.limit_after(self, limit: Limit) -> Limit { min(2 * limit, @max_limit) }

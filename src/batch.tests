@@ -101,12 +101,12 @@ test "the limit stays low far outside the set, and deep inside it" {
 
 test "settling stops early, and finds what a much higher limit would" {
   points = each(Place.all).points()
-  batch = settled(:mandelbrot, points, 50_000)
+  batch = settled(:mandelbrot, points, 50_000, may_park: true)
   expect batch.is_settled() and batch.limit < 50_000
   expect batch.counts() == points.map(point => plain_count(:mandelbrot, point, 50_000))
 }
 
-test "a long quiet spell doesn't settle a batch that has no trapped point" {
+test "a long quiet spell doesn't settle a batch" {
   // Some of these points escape at once, and the rest take thousands of steps.
   barely_broken = Fractal.julia(Point { re: 0.250001, im: 0.0 })
   points = grid(Point { re: 0.0, im: 0.0 }, 1.5)
@@ -125,7 +125,7 @@ test "a straggler that escapes four times later than the rest is found" {
 test "one pixel that sits exactly on a fixed point doesn't settle a batch" {
   cauliflower = Fractal.julia(Point { re: 0.25, im: 0.0 })
   points = grid(Point { re: 0.5, im: 0.0 }, 1000.0)
-  expect batch_of(cauliflower, points, 256).trapped_count == 1
+  expect not batch_of(cauliflower, points, 256).open_ids().has(40)
   expect settled(cauliflower, points, 4000).counts()
     == points.map(point => plain_count(cauliflower, point, 4000))
 }
@@ -200,17 +200,17 @@ test "parking changes no escape" {
 test "parked points don't cost their steps" {
   points = crowd(grid(Point { re: -0.7499, im: 0.0 }, 1e5))
   batch = settled(:mandelbrot, points, 1 << 56, may_park: true)
-  expect batch.limit == 256 and batch.parked.size == points.size
+  expect batch.limit == 256 and batch.is_settled() and batch.escapes.is_empty()
 }
 
 // These escape after about 3,100 and 160 steps.
 const stray = Point { re: -0.75, im: 0.001 }
 const noisy = Point { re: -0.75, im: 0.02 }
 
-test "a late escape counts only if the parked points wouldn't have settled the batch by then" {
+test "a late escape counts, however soon the parked points would have repeated" {
   (fast, slow) =
     (crowd(Place.deep_inside.points()), crowd(grid(Point { re: -0.749, im: 0.0 }, 1e4)))
-  expect checked_with_parking(fast + [stray], 8192).escapes.is_empty()
+  expect checked_with_parking(fast + [stray], 8192).highest_count > 3000
   expect checked_with_parking(slow + [stray], 8192).highest_count > 3000
 }
 

@@ -58,6 +58,10 @@ inline fn Probes.set_from(edit self, first: Probe, point_number: fn(Probe) -> Po
 const zero = Point { re: 0.0, im: 0.0 }
 const one = Point { re: 1.0, im: 0.0 }
 
+// The orbits of real points from -2 to 0 may wander forever, but never past ±c: from there, z² + c
+// is between c and c² + c, which is at most -c. Rounding can't cross a bound that's a float.
+pub fn is_on_spike(c: Point) -> Bool { c.im == 0.0 and -2.0 <= c.re <= 0.0 }
+
 // A cycle that attracts, or that might.
 pub data Cycle {
   period: Size,

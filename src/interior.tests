@@ -22,6 +22,16 @@ test "the largest bulb is found right up to its neck" {
   expect period_at(-0.75, 0.0) is none and period_at(-0.75001, 0.003) is none
 }
 
+test "no step leaves the spike's bounds" (seed: u32) {
+  var rng = random.new(seed)
+  gap = rng.float().ldexp(-rng.below(60))
+  for re in [-2.0, -2.0 - gap, -2.0 + gap, -gap, gap] {
+    c = Point { re, im: 0.0 }
+    stays = [0.0, re * rng.float(), re].all(z => step(Point { re: z, im: 0.0 }, c).re.abs() <= -re)
+    expect is_on_spike(c) == stays and not is_on_spike(Point { re, im: 5e-324 })
+  }
+}
+
 // The cardioid's points are λ/2 - λ²/4, where λ is the multiplier.
 fn with_multiplier(length: F64, turns: F64) -> Point {
   half = Point { re: 0.5 * length * (turns * tau).cos(), im: 0.5 * length * (turns * tau).sin() }

@@ -101,7 +101,12 @@ fn Place.scene(self, width: Side, height: Side) -> Scene {
 fn expect_to_match_model(scene: Scene) {
   model = plain.draw(scene)
   expect rendered(Scene { ..scene, may_park: false }) == model
-  expect rendered(scene).0 == model.0
+
+  (image, effort) = rendered(scene)
+  expect image == model.0 and effort.tiles == model.1.tiles
+  expect effort.highest_limit <= model.1.highest_limit
+  expect effort.resumed_tiles <= model.1.resumed_tiles
+  expect effort.unsettled_tiles <= model.1.unsettled_tiles
 }
 
 test "pixels and the summary match the plain model, as the limit rises" {

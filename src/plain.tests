@@ -45,7 +45,7 @@ pub fn settle(fractal: Fractal, points: [Point], min_limit: Int, max_limit: Int)
     escapes = runners.map(runner => runner.escape())
     open = runners.filter(runner => runner.is_open())
     is_quiet = escapes.all(escape => 8 * (escape?.count else 0) <= limit)
-    is_settled = open.is_empty() or (is_quiet and runners.count(runner => runner.has_repeated) >= 8)
+    is_settled = open.is_empty()
     outcome = Outcome { escapes, limit, is_settled }
     if is_settled or limit == max_limit { return outcome }
 
