@@ -85,6 +85,15 @@ test "a zoom that's too deep is refused, and the one that's suggested isn't" wit
   })
 }
 
+test "a zoom at which orbits would merge isn't suggested" with scenarios {
+  with_tool(() => {
+    expect run_command("-o old.png --julia 0,1 -z 1e15") == CommandResult {
+      exit_code: 2,
+      stderr: "fractal: this zoom is too deep to tell neighboring pixels apart\n",
+    }
+  })
+}
+
 test "a zoom at which a Julia set's orbits merge is refused" with scenarios {
   with_tool(() => {
     expect run_command("-o old.png --julia 0,1 -z 1e8") == CommandResult {
