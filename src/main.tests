@@ -94,6 +94,15 @@ test "a zoom at which orbits would merge isn't suggested" with scenarios {
   })
 }
 
+test "any zoom that's suggested can be drawn" with scenarios {
+  view = "-s 3x2 --max-limit 200 -c {each("0,0", "0,1", "1e300,0")}{each("", " -j 0,1")}"
+  with_tool(() => {
+    refusal = run_command("-o new.png {view} -z 1e17")
+    expect refusal.exit_code == 2
+    if refusal.stderr.cut_text("about ").1 is some(zoom) { _ = draw("{view} -z {zoom.trim()}") }
+  })
+}
+
 test "a zoom at which a Julia set's orbits merge is refused" with scenarios {
   with_tool(() => {
     expect run_command("-o old.png --julia 0,1 -z 1e8") == CommandResult {
