@@ -14,11 +14,18 @@ fn two_digits(number: F64) -> Text {
   "{(number / 10.0.pow(exponent - 1.0)).floor() / 10.0}e{exponent}"
 }
 
-fn explain(refusal: Refusal) -> Text {
+// The deepest zoom that the coordinates allow is only named if nothing else refuses it.
+fn suggestion(options: Options, deepest_zoom: F64) -> Text {
+  digits = two_digits(deepest_zoom * 0.999)
+  zoom = digits.to_float() else panic("two_digits writes a number")
+  _ = Options { ..options, zoom }.scene() catch _ { return "" }
+  ". At this center and size, 64-bit floats reach a zoom of about {digits}"
+}
+
+fn explain(refusal: Refusal, options: Options) -> Text {
   match refusal {
     :too_deep(deepest_zoom) =>
-      "this zoom is too deep to tell neighboring pixels apart. At this center and size, "
-        + "64-bit floats reach a zoom of about {two_digits(deepest_zoom * 0.999)}"
+      "this zoom is too deep to tell neighboring pixels apart{suggestion(options, deepest_zoom)}"
     :orbits_merge =>
       "this zoom is too deep to tell neighboring pixels apart. In this part of the Julia set, "
         + "rounding merges their orbits"
@@ -46,7 +53,7 @@ fn main() -> u8 {
   claim never uses files except [io.save_or_print]
 
   options = cli.read<Options>("fractal") catch e { return cli.report(e) }
-  scene = options.scene() catch refusal { return report(2, explain(refusal)) }
+  scene = options.scene() catch refusal { return report(2, explain(refusal, options)) }
 
   var effort = Effort {}
   io.save_or_print(options.out.path(), add => { effort = picture.write(scene, add) }) catch e {
