@@ -49,9 +49,7 @@ fn scattered(center: Point, reach: F64, edit rng: Rng) -> Point {
   })
 }
 
-fn Component.cycle_at(self, c: Point) -> Cycle? {
-  interior.identify([c], @period, @period, [])[0]?.cycle
-}
+fn Component.cycle_at(self, c: Point) -> Cycle? { interior.identify([c], @period, @period, [])[0] }
 
 // Returns the last point in some direction that's still taken to be inside.
 fn Component.rim(self, edit rng: Rng) -> Point {
@@ -73,15 +71,15 @@ fn start_of(points: [Point], limit: Size) -> Start {
 // Returns how many of the points would be parked.
 fn follow_the_parked(points: [Point], cycle: Cycle?, edit rng: Rng) -> Int {
   alone = interior.identify(points, 1, 4 * longest_period, [])
-  paces = if cycle is some(common) {
-    interior.paces(points, common)
+  together = if cycle is some(common) {
+    interior.are_inside(points, common)
   } else {
-    List.filled(points.size, 0.0)
+    List.filled(points.size, false)
   }
 
   var parked = List<Point>()
   for i, point in points {
-    if alone[i] is not none or paces[i] > 0.0 { parked.push(point) }
+    if alone[i] is not none or together[i] { parked.push(point) }
   }
 
   // Moving c pushes each step the same way, which is the worst that rounding could do. The margin

@@ -122,24 +122,18 @@ simd fn solve(c: Probes, starts: [Start], guess: Probes) -> Probes {
 
 data Findings {
   z: Probes,
-  pace: [F64; probe_count],    // About how fast an orbit closes in, or 0 if it may not be inside.
+  is_inside: [Bool; probe_count],
   radius: [F64; probe_count],  // The points within this distance are inside too.
 }
 
 simd fn examine(c: Probes, periods: Periods, guess: Probes, wants_disks: Bool) -> Findings {
   starts = starts_for(periods)
   z = solve(c, starts, guess)
-  if wants_disks { check(c, periods, starts, z, true) } else { check(c, periods, starts, z, false) }
+  if wants_disks { check(c, starts, z, true) } else { check(c, starts, z, false) }
 }
 
 // Nothing here trusts z, whose error is counted along with rounding's.
-inline fn check(
-  c: Probes,
-  periods: Periods,
-  starts: [Start],
-  z: Probes,
-  wants_disks: Bool,
-) -> Findings {
+inline fn check(c: Probes, starts: [Start], z: Probes, wants_disks: Bool) -> Findings {
   // These are where the trip has got to, and its derivatives by its start and by c.
   var w = Probes {}, dz = Probes {}, dc = Probes {}, dz_dz = Probes {}, dz_dc = Probes {}
   var a = [0.0; probe_count], rounding = [0.0; probe_count], closest = [0.0; probe_count]
@@ -179,7 +173,7 @@ inline fn check(
     }
   }
 
-  var pace = [0.0; probe_count], radius = [0.0; probe_count]
+  var inside = [false; probe_count], radius = [0.0; probe_count]
   for k in 0..probe_count {
     slack = 1.0 - dz.get(k).length()
     error = w.get(k).minus(z.get(k)).length() + step_error * rounding[k]
@@ -189,7 +183,7 @@ inline fn check(
     is_inside = (slack > 0.0)
       & (margin > point_margin)
       & (closest[k].sqrt() > z.get(k).length() + 4.0 * error / slack)
-    pace[k] = if is_inside { slack / F64(periods[k]) } else { 0.0 }
+    inside[k] = is_inside
 
     bend = dz_dc.get(k).plus(dz_dz.get(k).times(dc.get(k)).over(one.minus(dz.get(k))))
     distance = (1.0 - dz.get(k).norm()) / bend.length()
@@ -200,7 +194,7 @@ inline fn check(
     }
   }
 
-  Findings { z, pace, radius }
+  Findings { z, is_inside: inside, radius }
 }
 
 // A point, by its position, and a guess at its cycle.
@@ -285,11 +279,9 @@ fn add_bulb_suspects(points: [Point], edit suspects: List<Suspect>) {
   }
 }
 
-pub data Inside { cycle: Cycle, pace: F64 }
-
 // Looks for each point's own cycle, among the periods in a range that haven't been `tried`.
-pub fn identify(points: [Point], shortest: Size, longest: Size, tried: [Size]) -> List<Inside?> {
-  var suspects = List<Suspect>(), cycles: List<Inside?> = List.filled(points.size, none)
+pub fn identify(points: [Point], shortest: Size, longest: Size, tried: [Size]) -> List<Cycle?> {
+  var suspects = List<Suspect>(), cycles: List<Cycle?> = List.filled(points.size, none)
   for first in 0..points.size by probe_count {
     add_suspects(points, first, shortest, longest, edit suspects)
   }
@@ -318,9 +310,9 @@ pub fn identify(points: [Point], shortest: Size, longest: Size, tried: [Size]) -
 
     found = examine(c, periods, guess, wants_disks: false)
     for k, suspect in chosen {
-      if found.pace[k] == 0.0 { continue }
-      cycle = Cycle { period: periods[k], z: found.z.get(k) }
-      cycles[suspect.at] = Inside { cycle, pace: found.pace[k] }
+      if found.is_inside[k] {
+        cycles[suspect.at] = Cycle { period: periods[k], z: found.z.get(k) }
+      }
     }
   }
 }
@@ -331,27 +323,27 @@ const disk_crowd = 256
 // Identifying more points at a time would only take more memory.
 pub const points_at_once = 512
 
-// Returns each point's pace, which is 0 unless it's inside with the cycle's period.
-pub fn paces(points: [Point], cycle: Cycle) -> List<F64> {
-  var paces = List.filled(points.size, 0.0)
-  if points.size >= disk_crowd { cover_with_disks(points, cycle, edit paces) }
+// Returns whether each point is known to be inside, with the cycle's period.
+pub fn are_inside(points: [Point], cycle: Cycle) -> List<Bool> {
+  var inside = List.filled(points.size, false)
+  if points.size >= disk_crowd { cover_with_disks(points, cycle, edit inside) }
 
   var rest = List<Size>()
   for at in 0..points.size {
-    if paces[at] == 0.0 { rest.push(at) }
+    if not inside[at] { rest.push(at) }
     if rest.size < points_at_once and at + 1 < points.size { continue }
-    for i, inside in identify(rest.map(i => points[i]), cycle.period, cycle.period, []) {
-      paces[rest[i]] = inside?.pace else 0.0
+    for i, found in identify(rest.map(i => points[i]), cycle.period, cycle.period, []) {
+      inside[rest[i]] = found is not none
     }
 
     rest.clear()
   }
 
-  paces
+  inside
 }
 
 // Probes scattered points that aren't covered yet, for as long as their disks cover many more.
-fn cover_with_disks(points: [Point], cycle: Cycle, edit paces: [F64]) {
+fn cover_with_disks(points: [Point], cycle: Cycle, edit inside: [Bool]) {
   (re, im) = (points.map(point => point.re), points.map(point => point.im))
   var rest = List.filled_by(points.size, at => at)
   while rest.size >= disk_crowd {
@@ -359,13 +351,13 @@ fn cover_with_disks(points: [Point], cycle: Cycle, edit paces: [F64]) {
     c = Probes.of(k => points[chosen[k]])
     found = examine(c, [cycle.period; probe_count], Probes.of(_ => cycle.z), wants_disks: true)
     for k, at in chosen {
-      if found.radius[k] > 0.0 and paces[at] == 0.0 {
-        cover(re, im, edit paces, c.get(k), found.radius[k], found.pace[k])
+      if found.radius[k] > 0.0 and not inside[at] {
+        cover(re, im, edit inside, c.get(k), found.radius[k])
       }
     }
 
     size_before = rest.size
-    rest.retain(at => paces[at] == 0.0)
+    rest.retain(at => not inside[at])
 
     // Each point that's covered saves a few trips, and each disk costs a pass over all of them.
     covered = size_before - rest.size
@@ -377,11 +369,11 @@ fn cover_with_disks(points: [Point], cycle: Cycle, edit paces: [F64]) {
 // don't line up in one column of a tile.
 pub fn scattered(k: Size, size: Size) -> Size { (k * 89 + 44) % 144 * size / 144 }
 
-simd fn cover(re: [F64], im: [F64], edit paces: [F64], center: Point, radius: F64, pace: F64) {
-  require re.size == paces.size, im.size == paces.size
+simd fn cover(re: [F64], im: [F64], edit inside: [Bool], center: Point, radius: F64) {
+  require re.size == inside.size, im.size == inside.size
 
-  for i in 0..paces.size {
+  for i in 0..inside.size {
     is_covered = Point { re: re[i], im: im[i] }.minus(center).norm() < radius * radius
-    paces[i] = if is_covered & (paces[i] == 0.0) { pace } else { paces[i] }
+    inside[i] = inside[i] | is_covered
   }
 }

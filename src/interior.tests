@@ -2,7 +2,7 @@ import math { tau }
 import random
 import ./orbit { Fractal }
 
-fn period_at(re: F64, im: F64) -> Int? { identify([Point { re, im }], 1, 100, [])[0]?.cycle.period }
+fn period_at(re: F64, im: F64) -> Int? { identify([Point { re, im }], 1, 100, [])[0]?.period }
 
 test "bulbs and small copies are found with their periods, and points outside aren't" {
   expect period_at(0.0, 0.0) == 1 and period_at(0.2499, 0.0) == 1 and period_at(-1.1, 0.1) == 2
@@ -63,10 +63,9 @@ test "disks cover only points that are inside by themselves" {
     Point { re: -0.25 + F64(i % 30) / 120.0, im: 0.62 + F64(i / 30) / 120.0 }
   })
 
-  cycle = identify([Point { re: -0.12, im: 0.74 }], 3, 3, [])[0]?.cycle else panic("it's in a bulb")
-  var covered = List.filled(points.size, 0.0)
+  cycle = identify([Point { re: -0.12, im: 0.74 }], 3, 3, [])[0] else panic("it's in a bulb")
+  var covered = List.filled(points.size, false)
   cover_with_disks(points, cycle, edit covered)
-  expect covered.count(pace => pace > 0.0) > probe_count
-  expect paces(points, cycle).map(pace => pace > 0.0)
-    == identify(points, 3, 3, []).map(inside => inside is not none)
+  expect covered.count(is_covered => is_covered) > probe_count
+  expect are_inside(points, cycle) == identify(points, 3, 3, []).map(inside => inside is not none)
 }

@@ -21,21 +21,20 @@ fn Batch.park_interior(edit self) {
   proved require @is_exact() and @rules.fractal is :mandelbrot and @rules.may_park
   claim @continues(old self)
 
-  @park(@open.constants().map(c => if interior.is_on_spike(c) { 1.0 } else { 0.0 }))
+  @park(@open.constants().map(c => interior.is_on_spike(c)))
   while @common_cycle() is some(cycle) {
     @periods.push(cycle.period)
-    @park(interior.paces(@open.constants(), cycle))
+    @park(interior.are_inside(@open.constants(), cycle))
   }
 
   if @limit < one_by_one_limit or @open.size < one_by_one_size { return }
   longest = @limit / steps_per_period
-  paces = @open.constants().chunks(interior.points_at_once).list().flat_map(points => {
-    interior.identify(points, @examined_to + 1, longest, @periods)
-      .map(inside => inside?.pace else 0.0)
+  inside = @open.constants().chunks(interior.points_at_once).list().flat_map(points => {
+    interior.identify(points, @examined_to + 1, longest, @periods).map(cycle => cycle is not none)
   })
 
   @examined_to = longest
-  @park(paces)
+  @park(inside)
 }
 
 // Probes a few of the open orbits for a cycle that many of them may have.
@@ -43,23 +42,22 @@ fn Batch.common_cycle(self) -> Cycle? {
   longest = min(@limit, @open.size * min(@limit, very_long_round) / steps_per_probed_period)
   if @open.size < probe_count or longest <= @examined_to { return none }
   probes = List.filled_by(probe_count, k => @open.get(interior.scattered(k, @open.size)).c)
-  cycles = interior.identify(probes, @examined_to + 1, longest, @periods)
-    .filter_map(inside => inside?.cycle)
+  cycles = interior.identify(probes, @examined_to + 1, longest, @periods).filter_map(cycle => cycle)
   cycles.first_where(cycle => cycles.count(other => other.period == cycle.period) >= common_enough)
 }
 
-// Parks the open orbits whose pace is above 0.
-fn Batch.park(edit self, paces: [F64]) {
+// Parks the open orbits that are marked as inside.
+fn Batch.park(edit self, inside: [Bool]) {
   proved require @is_exact() and @rules.fractal is :mandelbrot and @rules.may_park
-  require paces.size == @open.size
+  require inside.size == @open.size
   claim @continues(old self)
   claim every k in old @set_aside.size..@set_aside.size {
-    any at, pace in paces {
-      pace > 0.0 and identical(@set_aside[k], (old @open).outcomes[at])
+    any at, is_inside in inside {
+      is_inside and identical(@set_aside[k], (old @open).outcomes[at])
     }
   }
 
-  for at, pace in reverse paces {
+  for at, is_inside in reverse inside {
     invariant at <= @open.size and identical(@open.outcomes[..at], (old @open).outcomes[..at])
 
     // Each orbit is either still open or set aside, so none is lost.
@@ -68,7 +66,7 @@ fn Batch.park(edit self, paces: [F64]) {
         == (old @open).outcomes.count_of(outcome) + (old @set_aside).count_of(outcome)
     }
 
-    if not (pace > 0.0) { continue }
+    if not is_inside { continue }
     @set_aside = proof_only(@set_aside + [@open.outcomes[at]])
     @open.swap_remove(at)
   }
