@@ -1,12 +1,15 @@
 # Notes
 
 ## Open questions about the spec
-- The spec doesn't say when a tile is "unsettled". No finite limit can show that every dark pixel
-  stays dark, so any rule for stopping is a judgment. The one below can leave a pixel black that
-  would have escaped before `--max-limit`. Setting `--min-limit` to the same number rules that out.
-- The spec doesn't say how many pixels have to merge before a zoom is "too deep". Right beside 0, a
-  Julia set's orbits merge well before the rest do. A picture is refused once that affects about
-  1/64 of it, so just short of that, a spot some ten pixels wide can look wrong.
+- May a Julia tile stop short of `--max-limit`? Today it does if 32 scouts find nothing (see below),
+  which can leave pixels black that would have escaped. `-j 0.258162831968,0.001506214525 -z 100
+  -s 600x400 --max-limit 300000` has 129, with 63 in one tile. Setting `--min-limit` to the same
+  number rules that out. So would dropping the scouts, but `-j -0.75,0` would take 8 s and not 0.3.
+- How many pixels have to merge before a zoom is "too deep"? Right beside 0, a Julia set's orbits
+  merge well before the rest do. A picture is refused once that affects about 1/64 of it, and just
+  short of that, it has a false spot. `-j 0,1 -z 3.2e6` has a black one 16 pixels wide, and with
+  `-z 1.15e6 -s 9000x6000` it's 44. Refusing any merged pair would also refuse the first of those at
+  a zoom of 1e6, where just 14 pixels merge.
 
 ## Rules that must always hold
 1. Every pixel's escape count is the one that a plain loop gives, doing the same arithmetic.
@@ -25,6 +28,7 @@
   orbits to `--max-limit`. If none escapes or repeats, the tile stops there, and counts as unsettled.
 - Pixels have to be at least 4.5e-16 apart, times the center's larger part if that's above 1. They
   can't be more than 1e30 apart.
+- A refusal names the deepest zoom that the coordinates allow, if that zoom would be accepted.
 - A pixel is on an edge if a channel differs by more than 8 from one of its eight neighbors'. Its
   samples settle under limits of their own, and are averaged as light.
 - A summary goes to standard error. It counts tiles by their pixels' centers, and not their samples.
