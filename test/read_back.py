@@ -1,42 +1,6 @@
 #!/usr/bin/env python3
 """Runs the built program, and checks its files with Python's zlib and Python's own arithmetic."""
-import os
-import struct
-import subprocess
-import zlib
-
-
-def draw(arguments):
-    """Returns the width, the height and the filtered rows of the picture that's printed."""
-    command = [os.environ["PROGRAM"], "-o", "-", *arguments.split()]
-    file = subprocess.run(command, check=True, stdout=subprocess.PIPE).stdout
-    assert file[:8] == b"\x89PNG\r\n\x1a\n" and file[-8:-4] == b"IEND"
-
-    at, stream = 8, bytearray()
-    while at < len(file):
-        size, name = struct.unpack_from(">I4s", file, at)
-        end = at + 8 + size
-        assert struct.unpack_from(">I", file, end)[0] == zlib.crc32(file[at + 4:end])
-        if name == b"IDAT":
-            stream += file[at + 8:end]
-        at = end + 4
-
-    width, height = struct.unpack_from(">II", file, 16)
-    rows = zlib.decompress(stream)
-    assert len(rows) == height * (1 + 3 * width)
-    return width, height, rows
-
-
-def unfilter(width, rows):
-    above = bytes(3 + 3 * width)
-    for start in range(0, len(rows), 1 + 3 * width):
-        row = bytearray(3)
-        for i, byte in enumerate(rows[start + 1:start + 1 + 3 * width]):
-            a, b, c = row[i], above[i + 3], above[i]
-            paeth = min((a, b, c), key=lambda guess: abs(a + b - c - guess))
-            row.append((byte + {1: a, 4: paeth}[rows[start]]) % 256)
-        yield row[3:]
-        above = row
+from pictures import draw, unfilter
 
 
 def escapes(z, c, limit):

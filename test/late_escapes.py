@@ -1,0 +1,31 @@
+#!/usr/bin/env python3
+"""Checks that points which escape long after their neighbors are still colored."""
+from pictures import draw, run, unfilter
+
+
+def color_at(x, y, arguments):
+    width, _, rows = draw(arguments)
+    return list(unfilter(width, rows))[y][3 * x:3 * x + 3]
+
+
+def check_counts(view, max_limit, counts):
+    """Each pixel has to get its color just when the limit reaches the plain loop's count."""
+    up_to = f"{view} --smooth 1 --max-limit"
+    for (x, y), count in counts.items():
+        color = color_at(x, y, f"{up_to} {max_limit}")
+        assert any(color), f"{x},{y} is black in {view}"
+        assert color_at(x, y, f"{up_to} {count}") == color, (view, x, y)
+        assert not any(color_at(x, y, f"{up_to} {count - 1}")), (view, x, y)
+    assert f"The highest limit was {max_limit}" in run(f"{up_to} {max_limit}")[1], view
+
+
+check_counts("-j -0.2986,0.62331 -c -0.330346,0.375332 -z 100 -s 16x16", 1_000_000,
+             {(14, 6): 771_098, (4, 8): 923_033})
+check_counts("-j 0.20312,-0.54113 -c -0.043156,-0.498135 -z 5 -s 16x16", 100_000,
+             {(15, 5): 26_100, (14, 7): 97_357})
+check_counts("-j 0.20312,-0.54113 -s 24x24", 40_000, {(16, 8): 37_729, (7, 15): 37_729})
+check_counts("-j 0.258162831968,0.001506214525 -z 200 -s 16x16", 22_560,
+             {(1, 6): 22_560, (14, 9): 22_560})
+
+# Where nothing is late, the limit stays low.
+assert run("-j -0.8,0.156 -s 300x200 --smooth 1")[1].endswith("The highest limit was 2048\n")
