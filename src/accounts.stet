@@ -58,15 +58,28 @@ pub proof fn resuming_equals_starting_over(resumed: Batch, fresh: Batch) {
   claim is_permutation(resumed.found(), fresh.found())
 }
 
-// A finished batch misses no escape that the highest limit allows, unless it's a Julia set's whose
-// scouts found nothing. Then it doesn't pass for settled.
-pub proof fn black_pixels_have_a_reason(batch: Batch, missed: Outcome) {
+// A finished batch has found each escape that the highest limit allows, once, and nothing else.
+pub proof fn no_escape_is_missed(batch: Batch, outcome: Outcome) {
   require arithmetic_holds(), batch.is_exact(), batch.is_done(), batch.has_parked_safely()
-  require batch.points.count_of(missed) > 0, batch.found().count_of(missed) == 0
-  require missed.fate.escapes_by(batch.rules.max_limit)
-  claim not missed.fate.escapes_by(batch.limit)
-  claim batch.has_given_up and batch.rules.fractal is :julia(_) and batch.limit >= 16_384
-  claim not batch.is_settled()
+  claim batch.found().count_of(outcome)
+    == if outcome.fate.escapes_by(batch.rules.max_limit) {
+      batch.points.count_of(outcome)
+    } else {
+      0
+    }
+}
+
+// Two finished batches of the same points have the same escapes, whatever limits they began with.
+pub proof fn the_first_limit_changes_nothing(one: Batch, other: Batch) {
+  require arithmetic_holds(), one.is_exact(), other.is_exact(), one.is_done(), other.is_done()
+  require one.has_parked_safely(), other.has_parked_safely()
+  require identical(one.points, other.points), one.rules.max_limit == other.rules.max_limit
+  claim is_permutation(one.found(), other.found())
+}
+
+pub proof fn only_the_highest_limit_leaves_a_batch_unsettled(batch: Batch) {
+  require batch.is_done(), not batch.is_settled()
+  claim batch.limit == batch.rules.max_limit
 }
 
 // A round has just the escapes that come by its limit, and the later ones are still open.

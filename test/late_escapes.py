@@ -1,5 +1,8 @@
 #!/usr/bin/env python3
 """Checks that points which escape long after their neighbors are still colored."""
+import cmath
+import random
+
 from pictures import draw, run, unfilter
 
 
@@ -29,3 +32,27 @@ check_counts("-j 0.258162831968,0.001506214525 -z 200 -s 16x16", 22_560,
 
 # Where nothing is late, the limit stays low.
 assert run("-j -0.8,0.156 -s 300x200 --smooth 1")[1].endswith("The highest limit was 2048\n")
+
+
+def check_limits(view, min_limit, max_limit):
+    """A tile that starts at the highest limit has no chance to stop early, or to park a point."""
+    arguments = f"{view} --max-limit {max_limit} --min-limit"
+    file, summary = run(f"{arguments} {min_limit}")
+    assert file == run(f"{arguments} {max_limit}")[0], f"{arguments} {min_limit} changes a pixel"
+    assert "unsettled" not in summary or f"was {max_limit}," in summary, (arguments, min_limit)
+
+
+def near_a_rim(rng):
+    """Orbits are slowest where a cycle's multiplier is near the unit circle, on either side."""
+    length = 1 + rng.choice([-1, 1]) * 10 ** rng.uniform(-6, -3)
+    multiplier = cmath.rect(length, rng.uniform(0, cmath.tau))
+    c = rng.choice([multiplier / 2 - multiplier ** 2 / 4, multiplier / 4 - 1])
+    return f"{c.real:.9f},{c.imag:.9f}"
+
+
+rng = random.Random(1)
+for _ in range(200):
+    c = near_a_rim(rng)
+    place = rng.choice([f"-j {c}", f"-j {c} -z {rng.randint(2, 200)}", f"-c {c} -z 1000"])
+    shape = f"-s {rng.randint(1, 80)}x{rng.randint(1, 80)} --smooth {rng.randint(1, 4)}"
+    check_limits(f"{place} {shape}", round(10 ** rng.uniform(0, 4)), rng.randint(20_000, 100_000))
