@@ -1,10 +1,6 @@
 # Notes
 
 ## Open questions about the spec
-- May a Julia tile stop short of `--max-limit`? Today it does if 32 scouts find nothing (see below),
-  which can leave pixels black that would have escaped. `-j 0.258162831968,0.001506214525 -z 100
-  -s 600x400 --max-limit 300000` has 129, with 63 in one tile. Setting `--min-limit` to the same
-  number rules that out. So would dropping the scouts, but `-j -0.75,0` would take 8 s and not 0.3.
 - How many pixels have to merge before a zoom is "too deep"? Right beside 0, a Julia set's orbits
   merge well before the rest do. A picture is refused once that affects about 1/64 of it, and just
   short of that, it has a false spot. `-j 0,1 -z 3.2e6` has a black one 16 pixels wide, and with
@@ -18,14 +14,16 @@
 4. The limit rises only where the picture needs it, and never past the highest that I allow.
 5. Smoothing changes only the pixels on an edge.
 6. The file holds exactly the picture that was drawn, and a failed run leaves my old file alone.
+7. In either fractal, a point that the plain loop takes out of the circle within `--max-limit` is
+   colored by that count.
+8. `--min-limit` never changes a pixel.
 
 ## Other rules
 - The arithmetic is 64-bit floats with fused multiply-adds, and the circle has a radius of 256.
-- A pixel that hasn't escaped by its tile's last limit is black.
+- A pixel that hasn't escaped by `--max-limit` is black.
 - A tile is settled when each orbit has escaped, has repeated itself exactly, or is known to be
-  inside the set. Until then, its limit doubles.
-- A Julia tile whose limit is at least 16,384, and 8 times its highest escape count, runs 32 of its
-  orbits to `--max-limit`. If none escapes or repeats, the tile stops there, and counts as unsettled.
+  inside the set. Until then, its limit doubles, and only `--max-limit` leaves it unsettled. The
+  same goes for the samples that smooth its edges.
 - Pixels have to be at least 4.5e-16 apart, times the center's larger part if that's above 1. They
   can't be more than 1e30 apart.
 - A refusal names the deepest zoom that the coordinates allow, if that zoom would be accepted.

@@ -29,12 +29,7 @@ spec fn Batch.can_carry_on(self) -> Bool {
 }
 
 // This holds between rounds.
-pub spec fn Batch.is_exact(self) -> Bool {
-  @has_found_just_the_escapes()
-    and @can_carry_on()
-    and (not arithmetic_holds()
-      or every outcome in @found() { outcome.fate.escapes_by(@highest_count) })
-}
+pub spec fn Batch.is_exact(self) -> Bool { @has_found_just_the_escapes() and @can_carry_on() }
 
 // It's the same batch, later on.
 pub spec fn Batch.continues(self, before: Batch) -> Bool {

@@ -10,13 +10,6 @@ import ./lanes {
 import ./orbit { Fractal, Point }
 import ./shortcuts { arithmetic_holds }
 
-// A batch is quiet once its limit is this many times its highest escape count.
-const patience = 8
-
-// A Julia set's batch that's still quiet at this limit sends this many orbits ahead.
-const scouting_limit = 16_384
-const scout_count = 32
-
 // The upper end is the largest Size, which no run could reach.
 pub type Limit = Int where 1 <= it <= 1 << 56
 
@@ -29,23 +22,15 @@ pub data Escape {
 pub data Rules { fractal: Fractal, min_limit: Limit, max_limit: Limit, may_park: Bool = true }
   where min_limit <= max_limit
 
-// Scouts are picked from among all of the open orbits, so none of those may have been skipped.
-pub fn Rules.can_skip(self, count: Int) -> Bool {
-  @fractal is :mandelbrot or count <= scouting_limit
-}
-
 pub type Batch {
   pub readonly limit: Limit,
   rules: Rules,
   open: Orbits,                 // The orbits that may still escape.
   escapes: List<Escapes> = [],  // Those that haven't been passed on yet.
   known_counts: List<u32>,      // Those of skipped points, which haven't been reached yet.
-  highest_count: Size = 0,
-  has_scouted: Bool = false,
-  has_given_up: Bool = false,
-  periods: List<Size> = [],   // The open orbits have all been examined for these.
-  examined_to: Size = 0,      // And for every period up to this.
-  is_thinning: Bool = false,  // Most of the orbits finished in the last round.
+  periods: List<Size> = [],     // The open orbits have all been examined for these.
+  examined_to: Size = 0,        // And for every period up to this.
+  is_thinning: Bool = false,    // Most of the orbits finished in the last round.
 
   // These are the outcomes of all of its points, of the escapes that have been passed on, and of
   // the points that were parked.
@@ -56,11 +41,9 @@ pub type Batch {
   claim @rules.min_limit <= @limit <= @rules.max_limit
   claim @open.is_sound()
   claim @set_aside.is_empty() or (@rules.fractal is :mandelbrot and @rules.may_park)
-  claim if @has_given_up { @rules.fractal is :julia(_) and @limit >= scouting_limit }
   claim every method { identical(@rules, old @rules) and @limit >= old @limit }
 
-// Begins a batch of up to `room` points. Their ids have to rise in the order that scouts are picked
-// in.
+// Begins a batch of up to `room` points.
 pub fn Rules.start(self, room: Size) -> Start { Start(@fractal, @min_limit, room) }
 
 // A point whose count is known can be skipped, and its escape still counts toward settling.
@@ -110,12 +93,9 @@ fn Batch.record(edit self, take round: Round) {
   claim identical(@open, old @open) and @limit == old @limit and identical(@points, old @points)
   claim identical(@passed_on, old @passed_on) and identical(@set_aside, old @set_aside)
   claim identical(@found(), (old self).found() + outcomes_of(round.escapes))
-  claim @highest_count >= old @highest_count
-  claim every outcome in outcomes_of(round.escapes) { outcome.fate.escapes_by(@highest_count) }
 
   @is_thinning = round.escapes.sum(found => Int(found.size)) > 2 * @open.size
-  @highest_count = max(@highest_count, highest_count(round.escapes))
-  @reach_known_counts()
+  @known_counts.retain(count => count > @limit)
   if @escapes.is_empty() {
     @escapes = take round.escapes
   } else {
@@ -123,80 +103,17 @@ fn Batch.record(edit self, take round: Round) {
   }
 }
 
-fn Batch.reach_known_counts(edit self) {
-  claim @highest_count >= old @highest_count
-
-  var kept: Size = 0, highest = @highest_count
-  for i in 0..@known_counts.size {
-    count = @known_counts[i]
-    @known_counts[kept] = count
-    kept += Int(count > @limit)
-    highest = max(highest, Int(count) * Int(count <= @limit))
-  }
-
-  @known_counts.truncate(kept)
-  @highest_count = highest
-}
-
-simd fn highest_count(escapes: [Escapes]) -> Int {
-  claim every found in escapes {
-    every k in 0..found.size { found.count[k] <= result }
-  }
-
-  var highest = [0; lane_count]
-  for _n, found in escapes {
-    invariant every earlier in escapes[.._n] {
-      every k in 0..earlier.size { earlier.count[k] <= highest[k] }
-    }
-
-    for k in 0..lane_count {
-      highest[k] = max(highest[k], if k < found.size { found.count[k] } else { 0 })
-    }
-  }
-
-  highest.max() else 0
-}
-
-fn Batch.is_quiet(self) -> Bool { @highest_count <= @limit / patience }
-
 // A batch is settled when none of its points can still escape. A quiet spell doesn't show that,
 // however long it is.
 pub fn Batch.is_settled(self) -> Bool { @open.size == 0 and @known_counts.is_empty() }
 
-// A batch gives up at the highest limit, or if scouts find nothing on the way there.
-pub fn Batch.is_done(self) -> Bool { @is_settled() or @limit >= @rules.max_limit or @has_given_up }
-
-// Inside some Julia sets, such as that of -0.75, orbits neither escape nor repeat, so every black
-// pixel would run to the highest limit. A few scouts can find that out for the whole batch.
-fn Batch.is_worth_scouting(self) -> Bool {
-  @rules.fractal is :julia(_)
-    and @limit >= scouting_limit
-    and @is_quiet()
-    and @open.size > scout_count
-}
-
-fn Batch.scouts_stay_open(self) -> Bool {
-  open = @open.jobs().sorted_by(job => job.id)
-  var scouts = Orbits(@limit)
-  for i in 0..scout_count { scouts.push(open[i * (open.size - 1) / (scout_count - 1)]) }
-  _ = scouts.advance(@rules.max_limit)
-  scouts.size == scout_count
-}
+// Only the highest limit can stop a batch that isn't settled.
+pub fn Batch.is_done(self) -> Bool { @is_settled() or @limit >= @rules.max_limit }
 
 // Looks ahead before a round, after which the batch may be done without it.
 fn Batch.prepare_round(edit self) {
   proved require @is_exact() and not @is_done()
   claim @continues(old self) and @limit == old @limit and identical(@passed_on, old @passed_on)
-  claim if @has_given_up and not old @has_given_up {
-    (old self).scouts_stay_open()
-      and (not arithmetic_holds()
-        or every outcome in (old self).found() { outcome.fate.escapes_by(@limit / 8) })
-  }
-
-  if not @has_scouted and @is_worth_scouting() {
-    @has_scouted = true
-    @has_given_up = @scouts_stay_open()
-  }
 
   if @rules.fractal is :mandelbrot and @rules.may_park and not @is_thinning { @park_interior() }
 }
@@ -238,7 +155,7 @@ fn Batch.take_escapes(edit self) -> List<Escapes> {
   @escapes.take()
 }
 
-// Gives each open orbit a new id, in `points` too. Their order has to stay the same.
+// Gives each open orbit a new id, in `points` too.
 pub fn Batch.renumber(edit self, new_id: fn(u32) -> u32) {
   proved require @is_exact() and not @is_done()
   claim @is_exact()

@@ -47,6 +47,10 @@ fn Batch.by_point(self, size: Size = 81) -> List<Escape?> {
 
 fn Batch.counts(self) -> List<Int?> { @by_point().map(escape => escape?.count) }
 
+fn Batch.highest_count(self) -> Int {
+  @escapes.flat_map(found => copy found.count[..found.size]).max() else 0
+}
+
 // The model. It shares no code with the program.
 fn plain_count(fractal: Fractal, point: Point, limit: Int) -> Int? {
   var x = 0.0, y = 0.0, a = point.re, b = point.im
@@ -118,8 +122,8 @@ test "a long quiet spell doesn't settle a batch" {
 test "a straggler that escapes four times later than the rest is found" {
   view = View(Point { re: -0.4, im: 0.3 }, 1.2, 64, 16)
   points = List.filled_by(64 * 16, i => view.pixel_center(i % 64, i / 64))
-  expect batch_of(:mandelbrot, points, 512).highest_count <= 128
-  expect settled(:mandelbrot, points, 100_000).highest_count == 535
+  expect batch_of(:mandelbrot, points, 512).highest_count() <= 128
+  expect settled(:mandelbrot, points, 100_000).highest_count() == 535
 }
 
 test "one pixel that sits exactly on a fixed point doesn't settle a batch" {
@@ -130,16 +134,16 @@ test "one pixel that sits exactly on a fixed point doesn't settle a batch" {
     == points.map(point => plain_count(cauliflower, point, 4000))
 }
 
-test "scouts stop a batch whose orbits neither escape nor repeat" {
+test "a batch whose orbits neither escape nor repeat runs to the highest limit" {
   cauliflower = Fractal.julia(Point { re: 0.25, im: 0.0 })
   batch = settled(cauliflower, grid(Point { re: 0.0, im: 0.0 }, 2.0), 50_000)
-  expect batch.limit == scouting_limit and not batch.is_settled()
+  expect batch.limit == 50_000 and not batch.is_settled()
 }
 
-test "scouts don't stop a batch whose orbits escape late" {
+test "a batch whose orbits all escape late is followed to the end" {
   barely_broken = Fractal.julia(Point { re: 0.25000001, im: 0.0 })
   batch = settled(barely_broken, grid(Point { re: 0.0, im: 0.0 }, 2.0), 70_000)
-  expect batch.highest_count > scouting_limit and batch.by_point().all(escape => escape is not none)
+  expect batch.highest_count() > 16_384 and batch.by_point().all(escape => escape is not none)
 }
 
 test "a batch that needs more than the highest limit stops there, unsettled" {
@@ -210,8 +214,8 @@ const noisy = Point { re: -0.75, im: 0.02 }
 test "a late escape counts, however soon the parked points would have repeated" {
   (fast, slow) =
     (crowd(Place.deep_inside.points()), crowd(grid(Point { re: -0.749, im: 0.0 }, 1e4)))
-  expect checked_with_parking(fast + [stray], 8192).highest_count > 3000
-  expect checked_with_parking(slow + [stray], 8192).highest_count > 3000
+  expect checked_with_parking(fast + [stray], 8192).highest_count() > 3000
+  expect checked_with_parking(slow + [stray], 8192).highest_count() > 3000
 }
 
 test "a skipped point's count settles a batch as its orbit would" {

@@ -39,25 +39,12 @@ pub data Outcome { escapes: List<Escape?>, limit: Int, is_settled: Bool }
 
 pub fn settle(fractal: Fractal, points: [Point], min_limit: Int, max_limit: Int) -> Outcome {
   var runners = points.map(point => runner_at(fractal, point))
-  var limit = min_limit, has_scouted = false
+  var limit = min_limit
   loop {
     for edit runner in runners { runner.run(limit) }
-    escapes = runners.map(runner => runner.escape())
-    open = runners.filter(runner => runner.is_open())
-    is_quiet = escapes.all(escape => 8 * (escape?.count else 0) <= limit)
-    is_settled = open.is_empty()
-    outcome = Outcome { escapes, limit, is_settled }
-    if is_settled or limit == max_limit { return outcome }
-
-    if fractal is :julia(_)
-        and not has_scouted
-        and is_quiet
-        and limit >= 16_384
-        and open.size > 32 {
-      var scouts = List.filled_by(32, i => open[i * (open.size - 1) / 31])
-      for edit scout in scouts { scout.run(max_limit) }
-      if scouts.all(scout => scout.is_open()) { return outcome }
-      has_scouted = true
+    is_settled = not runners.any(runner => runner.is_open())
+    if is_settled or limit == max_limit {
+      return Outcome { escapes: runners.map(runner => runner.escape()), limit, is_settled }
     }
 
     limit = min(2 * limit, max_limit)

@@ -195,8 +195,7 @@ fn Drawing.start_smoothing(edit self, counts: [u32], scene: Scene) {
   (rules, width) = (scene.rules(), @area.width)
   for edges in @canvas.find_edges().chunks(samples_per_batch / scene.grid_size.pow(2)) {
     grids = Samples(scene.grid_size, edges, edge => {
-      count = counts.get(Int(edge.y) * width + Int(edge.x)) else 0
-      if rules.can_skip(count) { count } else { 0 }
+      counts.get(Int(edge.y) * width + Int(edge.x)) else 0
     })
 
     @run(grids.start(rules, scene.view, @area.left, @area.top), :samples(grids), scene)
