@@ -24,6 +24,7 @@
 - A tile is settled when each orbit has escaped, has repeated itself exactly, or is known to be
   inside the set. Until then, its limit doubles, and only `--max-limit` leaves it unsettled. The
   same goes for the samples that smooth its edges.
+- A Julia set's orbit is known to be inside once it has reached a trap that it can never leave.
 - Pixels have to be at least 4.5e-16 apart, times the center's larger part if that's above 1. They
   can't be more than 1e30 apart.
 - A refusal names the deepest zoom that the coordinates allow, if that zoom would be accepted.

@@ -1,12 +1,14 @@
 // That a parked point never escapes isn't proved, so this looks hard for one that does. It finds
 // bulbs and copies of the set of every size, down to where rounding matters, and zooms in on their
 // boundaries. There it follows each point that would be parked, and settles each crowd of points
-// both with parking and without. test/parking.sh builds it with optimizations, and runs it.
+// both with parking and without. It also follows the rims of the Julia sets' traps there.
+// test/parking.sh builds it with optimizations, and runs it.
 import random { Rng }
 import /src/batch { Batch, Rules }
 import /src/interior { Cycle }
-import /src/lanes { Start }
-import /src/orbit { Point, step }
+import /src/lanes { Start, lane_count }
+import /src/orbit { Fractal, Point, step }
+import /src/trap { Trap }
 
 const component_count = 300
 const crowd_size = 400
@@ -51,19 +53,34 @@ fn scattered(center: Point, reach: F64, edit rng: Rng) -> Point {
 
 fn Component.cycle_at(self, c: Point) -> Cycle? { interior.identify([c], @period, @period, [])[0] }
 
-// Returns the last point in some direction that's still taken to be inside.
-fn Component.rim(self, edit rng: Rng) -> Point {
-  var inside = @center, outside = scattered(@center, 8.0 * @size, edit rng)
+// Searches the line from a point that passes a test to one that doesn't.
+fn last_where(first: Point, last: Point, passes: fn(Point) -> Bool) -> Point {
+  var inside = first, outside = last
   for _ in 0..60 {
     middle = Point { re: (inside.re + outside.re) / 2.0, im: (inside.im + outside.im) / 2.0 }
-    if @cycle_at(middle) is none { outside = middle } else { inside = middle }
+    if passes(middle) { inside = middle } else { outside = middle }
   }
 
   inside
 }
 
-fn start_of(points: [Point], limit: Size) -> Start {
-  var start = Start(:mandelbrot, limit, points.size)
+// Returns the last point in some direction that's still taken to be inside.
+fn Component.rim(self, edit rng: Rng) -> Point {
+  last_where(@center, scattered(@center, 8.0 * @size, edit rng), c => @cycle_at(c) is not none)
+}
+
+// Returns whether it found a trap, as near to the component's rim as one can be found.
+fn Component.try_last_trap(self, edit rng: Rng) -> Bool {
+  c = last_where(@center, @rim(edit rng), c => trap.find(:julia(c), max_limit) is not none)
+  found = trap.find(:julia(c), max_limit) else return false
+  inside = Fractal.mandelbrot.start(c).advanced(steps_to_follow).z
+  if not found.catches(inside) { panic("the trap of {c.re},{c.im} misses the orbit of 0") }
+  follow_the_caught(found, inside, edit rng)
+  true
+}
+
+fn start_of(fractal: Fractal, points: [Point], limit: Size) -> Start {
+  var start = Start(fractal, limit, points.size)
   start.add(points.size, id => (u32(id), points[id]))
   start
 }
@@ -82,25 +99,37 @@ fn follow_the_parked(points: [Point], cycle: Cycle?, edit rng: Rng) -> Int {
     if alone[i] is not none or together[i] { parked.push(point) }
   }
 
-  // Moving c pushes each step the same way, which is the worst that rounding could do. The margin
-  // is meant to allow for more than this.
-  pushed = parked.map(c => scattered(c, 1.5 * F64.epsilon() * c.length(), edit rng))
-  expect_no_escape(parked + pushed)
+  expect_no_escape(:mandelbrot, parked + parked.map(c => pushed(c, edit rng)))
   parked.size
 }
 
-fn expect_no_escape(points: [Point]) {
-  (_, round) = start_of(points, steps_to_follow).finish()
+// Moving c pushes each step the same way, which is the worst that rounding could do. The margins
+// are meant to allow for more than this.
+fn pushed(c: Point, edit rng: Rng) -> Point {
+  scattered(c, 1.5 * F64.epsilon() * c.length(), edit rng)
+}
+
+// Follows the last points that a trap catches, in all directions from one that's inside it.
+fn follow_the_caught(found: Trap, inside: Point, edit rng: Rng) {
+  rim = List.filled_by(lane_count, _ => {
+    last_where(inside, scattered(inside, 2.0, edit rng), z => found.catches(z))
+  })
+
+  for c in [found.c, pushed(found.c, edit rng)] { expect_no_escape(:julia(c), rim) }
+}
+
+fn expect_no_escape(fractal: Fractal, points: [Point]) {
+  (_, round) = start_of(fractal, points, steps_to_follow).finish()
   found = round.escapes.first() else return
-  c = points[found.id[0]]
-  panic("{c.re},{c.im} is at or beside a parked point, but escapes after {found.count[0]} steps")
+  orbit = fractal.start(points[found.id[0]])
+  panic("{orbit} is at or beside a parked point, but escapes after {found.count[0]} steps")
 }
 
 // Returns each point's escape count, or 0.
 fn settled_counts(points: [Point], may_park: Bool) -> List<Int> {
   rules = Rules { fractal: :mandelbrot, min_limit: 256, max_limit, may_park }
   var counts = List.filled(points.size, 0)
-  var batches: List<Batch> = [Batch(rules, start_of(points, rules.min_limit))]
+  var batches: List<Batch> = [Batch(rules, start_of(:mandelbrot, points, rules.min_limit))]
   for _ in 0..2 {
     batches[0].settle_alone(
       escapes => for found in escapes {
@@ -115,11 +144,12 @@ fn settled_counts(points: [Point], may_park: Bool) -> List<Int> {
 }
 
 fn main() {
-  var rng = random.new(1), components = 0, parked = 0
+  var rng = random.new(1), components = 0, parked = 0, traps = 0
   while components < component_count {
     guess = scattered(Point { re: -0.75, im: 0.0 }, 1.25, edit rng)
     component = component_near(guess, rng.between(1, longest_period)) else continue
     components += 1
+    traps += Int(component.try_last_trap(edit rng))
 
     cycle = component.cycle_at(component.center)
     for zoom in [0.5, 30.0, 3000.0, 1e7] {
@@ -134,5 +164,6 @@ fn main() {
 
   // Code that parked nothing would pass all of that.
   if parked < component_count * crowd_size / 2 { panic("only {parked} points would be parked") }
-  Console.print("followed {parked} parked points")
+  if traps < component_count / 4 { panic("only {traps} traps were found") }
+  Console.print("followed {parked} parked points, and the rims of {traps} traps")
 }

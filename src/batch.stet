@@ -9,6 +9,7 @@ import ./lanes {
 }
 import ./orbit { Fractal, Point }
 import ./shortcuts { arithmetic_holds }
+import ./trap { Trap }
 
 // The upper end is the largest Size, which no run could reach.
 pub type Limit = Int where 1 <= it <= 1 << 56
@@ -19,8 +20,16 @@ pub data Escape {
 }
 
 // All that decides how a batch's orbits run.
-pub data Rules { fractal: Fractal, min_limit: Limit, max_limit: Limit, may_park: Bool = true }
-  where min_limit <= max_limit
+pub data Rules {
+  fractal: Fractal,
+  min_limit: Limit,
+  max_limit: Limit,
+  trap: Trap? = none,
+  may_park: Bool = true,
+} where min_limit <= max_limit, if trap is some(known) { fractal == :julia(known.c) }
+
+// A Julia set's points can only be parked in a trap.
+fn Rules.can_park(self) -> Bool { @may_park and (@fractal is :mandelbrot or @trap is not none) }
 
 pub type Batch {
   pub readonly limit: Limit,
@@ -40,7 +49,7 @@ pub type Batch {
 }
   claim @rules.min_limit <= @limit <= @rules.max_limit
   claim @open.is_sound()
-  claim @set_aside.is_empty() or (@rules.fractal is :mandelbrot and @rules.may_park)
+  claim @set_aside.is_empty() or @rules.can_park()
   claim every method { identical(@rules, old @rules) and @limit >= old @limit }
 
 // Begins a batch of up to `room` points.
@@ -115,7 +124,8 @@ fn Batch.prepare_round(edit self) {
   proved require @is_exact() and not @is_done()
   claim @continues(old self) and @limit == old @limit and identical(@passed_on, old @passed_on)
 
-  if @rules.fractal is :mandelbrot and @rules.may_park and not @is_thinning { @park_interior() }
+  if not @rules.can_park() or @is_thinning { return }
+  if @rules.trap is some(trap) { @park_caught(trap) } else { @park_interior() }
 }
 
 fn Rules.limit_after(self, limit: Limit) -> Limit { min(2 * limit, @max_limit) }

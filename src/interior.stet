@@ -8,7 +8,7 @@
 // push of about δ² / 4|a| on each trip to move an orbit out. A point only counts as inside if the
 // worst that rounding could do is well below that.
 import masks
-import ./orbit { Point, step }
+import ./orbit { Fractal, Point, step }
 
 // In one step, rounding moves a point by less than this share of |z|² + |c|.
 const step_error = 2.3e-16
@@ -56,7 +56,7 @@ inline fn Probes.set_from(edit self, first: Probe, point_number: fn(Probe) -> Po
 }
 
 const zero = Point { re: 0.0, im: 0.0 }
-const one = Point { re: 1.0, im: 0.0 }
+pub const one = Point { re: 1.0, im: 0.0 }
 
 // The orbits of real points from -2 to 0 may wander forever, but never past ±c: from there, z² + c
 // is between c and c² + c, which is at most -c. Rounding can't cross a bound that's a float.
@@ -315,6 +315,29 @@ pub fn identify(points: [Point], shortest: Size, longest: Size, tried: [Size]) -
       }
     }
   }
+}
+
+// The orbit of 0 takes this many of the longest trips before it serves as a guess.
+const trips_before_guessing = 64
+
+// Tries harder than `identify`, for one point. Its guesses fail near the smaller bulbs' necks too,
+// but there the orbit of 0 heads straight for the cycle.
+pub fn cycle_of(c: Point, longest: Size) -> Cycle? {
+  if identify([c], 1, longest, [])[0] is some(cycle) { return cycle }
+  late = Fractal.mandelbrot.start(c).advanced(trips_before_guessing * longest)
+  if late.has_escaped() { return none }
+
+  var z = zero, closest = F64.infinity()
+  for period in 1..=longest {
+    z = step(z, c)
+    if z.norm() >= closest { continue }
+    closest = z.norm()
+    guess = late.advanced(late.count.round_up(period)).z
+    found = examine(Probes.of(_ => c), [period; probe_count], Probes.of(_ => guess), false)
+    if found.is_inside[0] { return Cycle { period, z: found.z.get(0) } }
+  }
+
+  none
 }
 
 // With fewer points than this, disks wouldn't pay for the probes that find them.

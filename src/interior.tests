@@ -22,6 +22,12 @@ test "the largest bulb is found right up to its neck" {
   expect period_at(-0.75, 0.0) is none and period_at(-0.75001, 0.003) is none
 }
 
+test "a single point is found at the smaller bulbs' necks too, and not outside them" {
+  expect cycle_of(Point { re: each(-1.2501, -1.250001), im: 0.0 }, 100)?.period == 4
+  expect cycle_of(Point { re: -0.125, im: 0.64953 }, 100)?.period == 3
+  expect cycle_of(Point { re: -1.25, im: each(0.0, 1e-6, 0.1) }, 100) is none
+}
+
 test "no step leaves the spike's bounds" (seed: u32) {
   var rng = random.new(seed)
   gap = rng.float().ldexp(-rng.below(60))

@@ -6,6 +6,7 @@ import ./orbit { Fractal, Point }
 import ./palette { Palette }
 import ./samples { GridSize }
 import ./tile { Scene }
+import ./trap
 import ./view { Refusal, Side, View }
 
 // Draws the Mandelbrot set, or a Julia set, as a PNG picture.
@@ -91,6 +92,7 @@ pub fn Options.scene(self) -> Scene {
     min_limit: @min_limit else min(default_min_limit, @max_limit),
     max_limit: @max_limit,
     grid_size: @smooth,
+    trap: trap.find(fractal, @max_limit),
   }
 
   if blur.merges_pixels(fractal, scene.view, @max_limit) { fail Refusal.orbits_merge }

@@ -1,5 +1,4 @@
-// Sets aside the orbits that are known to be inside the Mandelbrot set. Their pixels are black
-// either way.
+// Sets aside the orbits that are known to be inside the set. Their pixels are black either way.
 part of batch
 
 // A round that's longer than this earns no more probing.
@@ -16,7 +15,16 @@ const one_by_one_limit = 8192
 const one_by_one_size = 4
 const steps_per_period = 32
 
-// Stops following the orbits that can be shown never to escape.
+// Stops following a Julia set's orbits that have reached its trap.
+fn Batch.park_caught(edit self, trap: Trap) {
+  proved require @is_exact() and @rules.can_park()
+  claim @continues(old self)
+
+  if not trap.is_worth_checking_at(@limit) { return }
+  @park(List.filled_by(@open.size, at => trap.catches(@open.get(at).z)))
+}
+
+// Stops following the Mandelbrot set's orbits that can be shown never to escape.
 fn Batch.park_interior(edit self) {
   proved require @is_exact() and @rules.fractal is :mandelbrot and @rules.may_park
   claim @continues(old self)
@@ -48,7 +56,7 @@ fn Batch.common_cycle(self) -> Cycle? {
 
 // Parks the open orbits that are marked as inside.
 fn Batch.park(edit self, inside: [Bool]) {
-  proved require @is_exact() and @rules.fractal is :mandelbrot and @rules.may_park
+  proved require @is_exact() and @rules.can_park()
   require inside.size == @open.size
   claim @continues(old self)
   claim every k in old @set_aside.size..@set_aside.size {

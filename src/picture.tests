@@ -5,6 +5,7 @@ import ./decoding { Image, decode_png }
 import ./orbit { Fractal, Point }
 import ./palette { Palette }
 import ./plain
+import ./trap
 import ./view { Side, View }
 
 fn scene_of(fractal: Fractal, width: Side, height: Side) -> Scene {
@@ -85,6 +86,8 @@ table Place    | re: F64      | im: F64 | zoom: F64 | constant: Point? {
   seahorses    | -0.7453      | 0.1127  | 400.0     | none
   rabbit       | 0.0          | 0.0     | 1.0       | Point { re: -0.123, im: 0.745 }
   basilica     | 0.0          | 0.0     | 1.0       | Point { re: -1.0, im: 0.0 }
+  slow_spiral  | 0.0          | 0.0     | 1.0       | Point { re: 0.319, im: 0.047 }
+  fat_rabbit   | 0.0          | 0.0     | 1.0       | Point { re: -0.125, im: 0.65 }
   dust         | 0.0          | 0.0     | 1.3       | Point { re: -0.8, im: 0.156 }
   far_constant | 32.0         | 0.0     | 1e4       | Point { re: -992.0, im: 0.0 }
 }
@@ -94,6 +97,7 @@ fn Place.scene(self, width: Side, height: Side) -> Scene {
   Scene {
     ..scene_of(fractal, width, height),
     view: View(Point { re: @re, im: @im }, @zoom, width, height),
+    trap: trap.find(fractal, 1_000_000),
   }
 }
 

@@ -6,6 +6,7 @@ import ./lanes { Escapes, Outcome, Start, first_outcome }
 import ./orbit { Fractal, Point }
 import ./palette { Palette }
 import ./samples { GridSize, Samples }
+import ./trap { Trap }
 import ./view { View }
 
 // Samples settle in batches of up to this many, which stay in a core's cache.
@@ -19,7 +20,10 @@ pub data Scene {
   min_limit: Limit,
   max_limit: Limit,
   grid_size: GridSize,
-  may_park: Bool = true,  // This changes no pixel, only the limits that tiles need.
+
+  // These change no pixel, only the limits that tiles need.
+  trap: Trap? = none,
+  may_park: Bool = true,
 } where min_limit <= max_limit
 
 // A rectangle of pixels.
@@ -41,7 +45,13 @@ pub fn Effort.add(edit self, other: Effort) {
 }
 
 fn Scene.rules(self) -> Rules {
-  Rules { fractal: @fractal, min_limit: @min_limit, max_limit: @max_limit, may_park: @may_park }
+  Rules {
+    fractal: @fractal,
+    min_limit: @min_limit,
+    max_limit: @max_limit,
+    trap: @trap,
+    may_park: @may_park,
+  }
 }
 
 // A margin gives a tile's outermost pixels their neighbors, so that smoothing leaves no seams.

@@ -35,7 +35,7 @@ VIEWS = [
     ("7c6745fcc1da", "-s 640x512 -j -0.4,0.6 --smooth 2"),
     ("81c10ba7a343", "-s 200x100 -j -0.75,0 --max-limit 100000"),
     ("443c511e3a82", "-s 200x100 -j 0.25000001,0 --max-limit 100000"),
-    ("ad7635298140", "-s 300x200 -j -0.74,0.11"),
+    ("d1611a2a90e5", "-s 300x200 -j -0.74,0.11"),
     ("75d30d97a9d9", "-s 65x65 -j -992,0 -c 32,0 -z 1e4"),
     ("e10e961c1d20", "-s 301x201 -j -1.9,1e-310"),
     ("a63ec6f4e0dc", "-s 300x200 -j 0,1 -z 0.004"),

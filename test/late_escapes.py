@@ -33,6 +33,10 @@ check_counts("-j 0.258162831968,0.001506214525 -z 200 -s 16x16", 22_560,
 # Where nothing is late, the limit stays low.
 assert run("-j -0.8,0.156 -s 300x200 --smooth 1")[1].endswith("The highest limit was 2048\n")
 
+# These would run to any limit, if their orbits weren't caught in traps.
+for constant, limit in [("0.3202,0.047", 32_768), ("-1.2501,0", 4096)]:
+    assert run(f"-j {constant} -s 300x200")[1].endswith(f"limit was {limit}\n"), constant
+
 
 def check_limits(view, min_limit, max_limit):
     """A tile that starts at the highest limit has no chance to stop early, or to park a point."""
