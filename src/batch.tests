@@ -140,6 +140,15 @@ test "a batch whose orbits neither escape nor repeat runs to the highest limit" 
   expect batch.limit == 50_000 and not batch.is_settled()
 }
 
+test "with a trap, it's settled early, and has the same escapes" {
+  fractal = Fractal.julia(Point { re: each(0.25, -0.75), im: 0.0 })
+  points = grid(Point { re: 0.0, im: 0.0 }, 2.0)
+  rules = Rules { fractal, min_limit: 256, max_limit: 5000, trap: trap.find(fractal, 5000) }
+  batch = finished(rules.batch_of(points))
+  expect batch.limit <= 2048 and batch.is_settled()
+  expect batch.counts() == points.map(point => plain_count(fractal, point, 5000))
+}
+
 test "a batch whose orbits all escape late is followed to the end" {
   barely_broken = Fractal.julia(Point { re: 0.25000001, im: 0.0 })
   batch = settled(barely_broken, grid(Point { re: 0.0, im: 0.0 }, 2.0), 70_000)

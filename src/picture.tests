@@ -86,6 +86,8 @@ table Place    | re: F64      | im: F64 | zoom: F64 | constant: Point? {
   seahorses    | -0.7453      | 0.1127  | 400.0     | none
   rabbit       | 0.0          | 0.0     | 1.0       | Point { re: -0.123, im: 0.745 }
   basilica     | 0.0          | 0.0     | 1.0       | Point { re: -1.0, im: 0.0 }
+  cauliflower  | 0.0          | 0.0     | 1.0       | Point { re: 0.25, im: 0.0 }
+  san_marco    | 0.0          | 0.0     | 1.0       | Point { re: -0.75, im: 0.0 }
   slow_spiral  | 0.0          | 0.0     | 1.0       | Point { re: 0.319, im: 0.047 }
   fat_rabbit   | 0.0          | 0.0     | 1.0       | Point { re: -0.125, im: 0.65 }
   dust         | 0.0          | 0.0     | 1.3       | Point { re: -0.8, im: 0.156 }

@@ -18,16 +18,23 @@ pub type Trap {
   region: Region,
 }
 
-type Region = disk(center: Point, radius: F64)
+type Region = disk(center: Point, radius: F64) | square | petal
 
 fn Region.has(self, z: Point) -> Bool {
   match self {
     :disk(center, radius) => z.minus(center).norm() < radius * radius
+    :square => is_in_square(z)
+    :petal => is_in_petal(z)
   }
 }
 
 pub fn find(fractal: Fractal, max_limit: Size) -> Trap? {
   :julia(c) = fractal else return none
+
+  // The cycles of 1/4 and -3/4 only attract from one side, so they have no disk.
+  if c.im == 0.0 and c.re.abs() <= 0.25 { return Trap { c, period: 1, region: :square } }
+  if c.im == 0.0 and c.re == -0.75 { return Trap { c, period: 2, region: :petal } }
+
   steps = min(max_limit, longest_search)
   cycle = try interior.cycle_of(c, steps / trips_before_looking)
   Trap { c, period: cycle.period, region: try disk_around(cycle, c, 4 * steps) }
@@ -46,6 +53,25 @@ pub fn Trap.catches(self, z: Point) -> Bool {
   }
 
   false
+}
+
+// For a real c within ±1/4, no step leaves this square: x² - y² + c is within ±1/2, and 2xy is no
+// larger than y. Rounding can't cross a bound that's a float.
+fn is_in_square(z: Point) -> Bool { z.re.abs() <= 0.5 and z.im.abs() <= 0.5 }
+
+const petal_tip = 1.0 / F64(1 << 20)
+const petal_base = 1.0 / 32.0
+const thinnest_petal = 1.0 / F64(1 << 28)
+
+// For c = -3/4, an orbit in this petal is back in it after two steps. They take w = z + 1/2, which
+// is u + iy, to w - 2w³ + w⁴. That lowers u, and lowers |y| / u² by a share of about 2u² or more.
+//
+// That outweighs rounding until u is 2⁻¹⁶, where the petal is at its thinnest. From there on, y²
+// is rounded away when it's added to c, so u moves as it would on the real line, and y only
+// shrinks. Rounding keeps real points in order, and holds the tip still, so u can't pass it.
+fn is_in_petal(z: Point) -> Bool {
+  u = z.re + 0.5
+  petal_tip <= u <= petal_base and z.im.abs() <= max(16.0 * u * u, thinnest_petal)
 }
 
 // In one step, rounding moves a point by less than this, if it and c are within 2 of 0.

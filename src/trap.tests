@@ -1,4 +1,5 @@
 import math { tau }
+import random
 
 fn trap_of(re: F64, im: F64, max_limit: Size = 1_000_000) -> Trap? {
   find(:julia(Point { re, im }), max_limit)
@@ -27,6 +28,44 @@ test "there's no trap where rounding could push an orbit out" {
   expect interior.cycle_of(c, 20)?.period == 12 and find(:julia(c), 100_000) is none
 }
 
+test "the square and the petal are only for the constants that they hold for" {
+  expect trap_of(each(-0.25, 0.25), each(0.0, -0.0))?.region == :square
+  expect trap_of(-0.75, each(0.0, -0.0))?.region == :petal
+  for (re, toward) in [(0.25, 1.0), (-0.75, 1.0), (-0.75, -1.0)] {
+    expect trap_of(re, 5e-324, 4096) is none and trap_of(re.nextafter(toward), 0.0, 4096) is none
+  }
+}
+
+// Returns the last float that passes a test, on the way from one that does to one that doesn't.
+fn last_where(first: F64, last: F64, passes: fn(F64) -> Bool) -> F64 {
+  var inside = first, outside = last
+  for _ in 0..120 {
+    middle = (inside + outside) / 2.0
+    if passes(middle) { inside = middle } else { outside = middle }
+  }
+
+  inside
+}
+
+// The points are on the region's rim, or any distance within it, and crowd toward its left end.
+test "a trip never leaves the square or the petal" (seed: u32) {
+  var rng = random.new(seed)
+  for (re, inside) in [(0.25, 0.0), (-0.25, 0.0), (0.25 * rng.float(), 0.0), (-0.75, -0.49)] {
+    found = trap_of(re, 0.0) else panic("each has a trap")
+    [left, right] = [-2.0, 2.0].map(end => {
+      last_where(inside, end, x => found.region.has(Point { re: x, im: 0.0 }))
+    }) else panic("there are two ends")
+
+    for x in [left, right, left + (right - left) * rng.float().ldexp(-rng.below(20))] {
+      top = last_where(0.0, 2.0, y => found.region.has(Point { re: x, im: y }))
+      for y in [top, -top, top * rng.float(), top.ldexp(-rng.below(1100))] {
+        orbit = Fractal.julia(found.c).start(Point { re: x, im: y })
+        expect found.region.has(orbit.z) and found.region.has(orbit.advanced(found.period).z)
+      }
+    }
+  }
+}
+
 type Closeness = Int where 2 <= it <= 300
 
 // The cardioid's points are λ/2 - λ²/4, and the largest bulb's are λ/4 - 1.
@@ -34,8 +73,9 @@ test "orbits from a disk's rim end at its cycle" (turn: u8, closeness: Closeness
   half = polar(0.5 - 0.5 / F64(closeness), F64(turn) / 256.0)
   in_bulb = Point { re: half.re / 2.0 - 1.0, im: half.im / 2.0 }
   c = if is_bulb { in_bulb } else { half.minus(half.times(half)) }
-  found = trap_of(c.re, c.im, 4096) else panic("c is well inside")
-  :disk(center, radius) = found.region
+  cycle = interior.cycle_of(c, 4) else panic("c is well inside")
+  :disk(center, radius) = disk_around(cycle, c, 16_384) else panic("c is well inside")
+  found = Trap { c, period: cycle.period, region: :disk(center, radius) }
 
   steps = 32 * closeness
   goal = Fractal.mandelbrot.start(c).advanced(steps).z

@@ -33,7 +33,7 @@ VIEWS = [
     ("e011786fc816", "-s 301x201 -j -1,0"),
     ("bea81acee1ee", "-s 300x200 -j -0.8,0.156 -z 1.3 --smooth 4"),
     ("7c6745fcc1da", "-s 640x512 -j -0.4,0.6 --smooth 2"),
-    ("81c10ba7a343", "-s 200x100 -j -0.75,0 --max-limit 100000"),
+    ("9967922cdecc", "-s 200x100 -j -0.75,0 --max-limit 100000"),
     ("443c511e3a82", "-s 200x100 -j 0.25000001,0 --max-limit 100000"),
     ("d1611a2a90e5", "-s 300x200 -j -0.74,0.11"),
     ("75d30d97a9d9", "-s 65x65 -j -992,0 -c 32,0 -z 1e4"),

@@ -34,7 +34,9 @@ check_counts("-j 0.258162831968,0.001506214525 -z 200 -s 16x16", 22_560,
 assert run("-j -0.8,0.156 -s 300x200 --smooth 1")[1].endswith("The highest limit was 2048\n")
 
 # These would run to any limit, if their orbits weren't caught in traps.
-for constant, limit in [("0.3202,0.047", 32_768), ("-1.2501,0", 4096)]:
+for constant, limit in [
+    ("0.25,0", 1024), ("-0.75,0", 65_536), ("0.3202,0.047", 32_768), ("-1.2501,0", 4096),
+]:
     assert run(f"-j {constant} -s 300x200")[1].endswith(f"limit was {limit}\n"), constant
 
 
@@ -53,6 +55,12 @@ def near_a_rim(rng):
     c = rng.choice([multiplier / 2 - multiplier ** 2 / 4, multiplier / 4 - 1])
     return f"{c.real:.9f},{c.imag:.9f}"
 
+
+# A trap changes no pixel, even where orbits are slowest to reach it, or the constant is a hair off.
+for c, pinch in [("0.25,0", "0.5,0"), ("0.25000001,0", "0.5,0"), ("0.25,1e-5", "0.5,0"),
+                 ("-0.75,0", "-0.5,0"), ("-0.75,1e-4", "-0.5,0"), ("0.3202,0.047", "0.4,0.3")]:
+    for zoom in [1, 20, 400]:
+        check_limits(f"-j {c} -c {pinch} -z {zoom} -s 31x31", 256, 100_000)
 
 rng = random.Random(1)
 for _ in range(200):
