@@ -115,6 +115,14 @@ test "a zoom at which a Julia set's orbits merge is refused" with scenarios {
   })
 }
 
+test "so is it in a wide picture and a tall one" with scenarios {
+  with_tool(() => {
+    refusal = run_command("-o new.png -j 0,1 -z 1e7 -s {each("1600x400", "400x1600")}")
+    expect refusal.exit_code == 2 and refusal.stderr.contains("too deep")
+    expect read_file_bytes("new.png") is none
+  })
+}
+
 test "a bad option is named, and nothing is written" with scenarios {
   with_tool(() => {
     for bad in [

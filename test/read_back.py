@@ -27,3 +27,6 @@ check_outline("--julia -0.8,0.156", 0, lambda point: (point, -0.8 + 0.156j))
 assert draw("-s 9000x6000")[:2] == (9000, 6000)
 assert draw("-s 1000000x2 -z 400000")[:2] == (1000000, 2)
 assert draw("-s 2x1000000 -z 400000")[:2] == (2, 1000000)
+
+# A few orbits merge here, but too few to refuse it.
+assert draw("-j 0,1 -z 1e6")[:2] == (1200, 800)
