@@ -1,11 +1,7 @@
 # Notes
 
 ## Open questions about the spec
-- How many pixels have to merge before a zoom is "too deep"? Right beside 0, a Julia set's orbits
-  merge well before the rest do. A picture is refused once that affects about 1/64 of it, and just
-  short of that, it has a false spot. `-j 0,1 -z 3.2e6` has a black one 16 pixels wide, and with
-  `-z 1.15e6 -s 9000x6000` it's 44. Refusing any merged pair would also refuse the first of those at
-  a zoom of 1e6, where only about 14 pairs merge.
+None.
 
 ## Rules that must always hold
 1. Every pixel's escape count is the one that a plain loop gives, doing the same arithmetic.
