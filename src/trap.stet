@@ -31,7 +31,7 @@ fn Region.has(self, z: Point) -> Bool {
 pub fn find(fractal: Fractal, max_limit: Size) -> Trap? {
   :julia(c) = fractal else return none
 
-  // The cycles of 1/4 and -3/4 only attract from one side, so they have no disk.
+  // The cycles of 1/4 and -3/4 repel in some directions, so no disk around them is safe.
   if c.im == 0.0 and c.re.abs() <= 0.25 { return Trap { c, period: 1, region: :square } }
   if c.im == 0.0 and c.re == -0.75 { return Trap { c, period: 2, region: :petal } }
 
