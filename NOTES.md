@@ -1,18 +1,24 @@
 # Notes
 
 ## Open questions about the spec
-None.
+- If a text file leaves out `--center`, and I add `--julia`, which default holds? For now it's the
+  file's own, -0.6,0, since a typed option replaces just its own setting.
 
 ## Rules that must always hold
 1. Every pixel's escape count is the one that a plain loop gives, doing the same arithmetic.
 2. Resuming a tile gives the same counts as starting it with the higher limit.
-3. A zoom too deep to tell neighboring pixels apart is refused, and an ordinary zoom isn't.
+3. A zoom too deep to tell neighboring pixels apart is refused, however the settings arrive, and an
+   ordinary zoom isn't.
 4. The limit rises only where the picture needs it, and never past the highest that I allow.
 5. Smoothing changes only the pixels on an edge.
 6. The file holds exactly the picture that was drawn, and a failed run leaves my old file alone.
 7. In either fractal, a point that the plain loop takes out of the circle within `--max-limit` is
    colored by that count.
 8. `--min-limit` never changes a pixel.
+9. Reopening a picture with nothing changed gives the same file, byte for byte, however deep its
+   zoom. So does pasting its line.
+10. `--at` and `--julia-at` give exactly the point that was iterated for that pixel's center.
+11. A file that I was sent never chooses what gets written.
 
 ## Other rules
 - The arithmetic is 64-bit floats with fused multiply-adds, and the circle has a radius of 256.
@@ -29,3 +35,14 @@ None.
 - A summary goes to standard error. It counts tiles by their pixels' centers, and not their samples.
 - `--min-limit` defaults to 256, or to `--max-limit` if that's lower.
 - A file that exists already is replaced.
+- A number in the settings line has an exponent only below 0.000001 or from 1e+21 up. A negative
+  zero is written as `-0`, and `--shift` as it was given, even outside 0 to 1.
+- `--show` writes no file even with `--out`, and prints no summary.
+- A settings file is one line, quoted as in a shell, with any blank space around it. As on the
+  command line, it may use short names such as `-z`, and the last of a repeated option counts.
+- A PNG's first `fractal` chunk counts. It's damaged if it's cut short or its checksum is wrong.
+  Other chunks' checksums and the pixels aren't checked, and `zTXt` and `iTXt` chunks aren't read.
+- A source's zoom may be too deep if I replace it or the size, but nothing can be picked from a
+  source whose own pixels' coordinates can't be told apart.
+- `--min-limit` is compared with the `--max-limit` that's in force, which may be the source's.
+- A box's zoom is rounded like any float, so the box fits to within that rounding.
