@@ -5,6 +5,7 @@ import system
 import ./blur
 import ./options { Options }
 import ./picture
+import ./settings { Settings }
 import ./tile { Effort }
 import ./view { Refusal, View }
 
@@ -15,17 +16,17 @@ fn two_digits(number: F64) -> Text {
 }
 
 // The deepest zoom that the coordinates allow is only named if nothing else refuses it.
-fn suggestion(options: Options, deepest_zoom: F64) -> Text {
+fn suggestion(settings: Settings, deepest_zoom: F64) -> Text {
   digits = two_digits(deepest_zoom * 0.999)
   zoom = digits.to_float() else panic("two_digits writes a number")
-  _ = Options { ..options, zoom }.scene() catch _ { return "" }
+  _ = Settings { ..settings, zoom }.scene() catch _ { return "" }
   ". At this center and size, 64-bit floats reach a zoom of about {digits}"
 }
 
-fn explain(refusal: Refusal, options: Options) -> Text {
+fn explain(refusal: Refusal, settings: Settings) -> Text {
   match refusal {
     :too_deep(deepest_zoom) =>
-      "this zoom is too deep to tell neighboring pixels apart{suggestion(options, deepest_zoom)}"
+      "this zoom is too deep to tell neighboring pixels apart{suggestion(settings, deepest_zoom)}"
     :orbits_merge =>
       "this zoom is too deep to tell neighboring pixels apart. In this part of the Julia set, "
         + "rounding merges their orbits"
@@ -53,10 +54,17 @@ fn main() -> u8 {
   claim never uses files except [io.save_or_print]
 
   options = cli.read<Options>("fractal") catch e { return cli.report(e) }
-  scene = options.scene() catch refusal { return report(2, explain(refusal, options)) }
+  settings = options.settings() catch e { return cli.report(cli.invalid("fractal", e.message)) }
+  scene = settings.scene(options.min_limit) catch e { return report(2, explain(e, settings)) }
 
+  if options.show {
+    io.write_stdout("{settings.line()}\n") catch e { return report(1, "{e}") }
+    return 0
+  }
+
+  out = options.out else panic("--out is needed without --show")
   var effort = Effort {}
-  io.save_or_print(options.out.path(), add => { effort = picture.write(scene, add) }) catch e {
+  io.save_or_print(out.path(), add => { effort = picture.write(scene, add) }) catch e {
     return report(1, "{e}")
   }
 

@@ -165,3 +165,41 @@ test "two runs that write one file leave one whole picture" with scenarios {
     () => check_concurrent("-o old.png -s 4x4 -p red,blue", "-o old.png -s 2x2 -p red,blue")
   )
 }
+
+// Returns the line that --show prints.
+fn shown(arguments: Str) -> Text {
+  outcome = run_command("{arguments} --show")
+  expect outcome.exit_code == 0 and outcome.stderr == ""
+  outcome.stdout.strip_suffix("\n") else panic("the line has no end")
+}
+
+test "--show prints every setting in order, and writes nothing" with scenarios {
+  with_tool(() => {
+    expect shown("-o old.png --min-limit 7")
+      == "--center -0.6,0 --zoom 1 --size 1200x800 --palette ocean --density 1 --shift 0 "
+        + "--smooth 3 --max-limit 1000000"
+    expect shown("-p ember -s 600x400 -j -0.80,.156 -z 13e-1")
+      == "--center 0,0 --zoom 1.3 --julia -0.8,0.156 --size 600x400 --palette ember --density 1 "
+        + "--shift 0 --smooth 3 --max-limit 1000000"
+    expect shown("-c -0,-1e-7 -p 'navy, #FC0' --density 2.5 --shift -3 --smooth 1 --max-limit 9")
+      == "--center -0,-1e-7 --zoom 1 --size 1200x800 --palette '#000080,#ffcc00' --density 2.5 "
+        + "--shift -3 --smooth 1 --max-limit 9"
+    expect read_file("old.png") == "an old picture"
+  })
+}
+
+test "--show refuses what drawing refuses" with scenarios {
+  with_tool(() => {
+    for bad in ["-z 1e15", "-z 1e-99", "-j 0,1 -z 1e8", "--smooth 17", "--min-limit 1000001"] {
+      refusal = run_command("{bad} --show")
+      expect refusal.exit_code == 2 and refusal == run_command("{bad} -o old.png")
+    }
+  })
+}
+
+test "drawing needs --out" with scenarios {
+  with_tool(() => {
+    expect run_command("-s 1x1")
+      == CommandResult { exit_code: 2, stderr: "fractal: --out is needed (see --help)\n" }
+  })
+}
