@@ -1,7 +1,7 @@
 #!/usr/bin/env python3
 """Times an artist's session of 40 previews and 4 prints, as in `slow/session.py tmp/fractal`.
 
-Each digest is of the file and the summary that the program should write.
+Each digest is of the file that the program should write, without its settings, and of the summary.
 """
 import hashlib
 import os
@@ -9,6 +9,9 @@ import subprocess
 import sys
 import tempfile
 import time
+
+sys.path.insert(0, os.path.join(os.path.dirname(__file__), "..", "test"))
+from pictures import without_settings
 
 # A view's digests with --smooth 1 and with the default smoothing.
 PREVIEWS = [
@@ -50,7 +53,8 @@ def seconds_for(digest, arguments):
         seconds = time.monotonic() - start
         assert run.returncode == 0, run.stderr
         with open(path, "rb") as file:
-            assert hashlib.sha256(file.read() + run.stderr).hexdigest()[:12] == digest, arguments
+            picture = without_settings(file.read())
+        assert hashlib.sha256(picture + run.stderr).hexdigest()[:12] == digest, arguments
     return seconds
 
 

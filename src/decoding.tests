@@ -109,7 +109,7 @@ pub fn decode_png(file: [u8]) -> Image {
   }
 
   names.dedup()
-  expect names.join(" ") == "IHDR sRGB IDAT IEND" and file[24..29] == [8, 2, 0, 0, 0]
+  expect names.join(" ") == "IHDR sRGB tEXt IDAT IEND" and file[24..29] == [8, 2, 0, 0, 0]
   (width, height) = (Int(file.load_be32(16)), Int(file.load_be32(20)))
   Image { width, height, pixels: unfilter(inflate(stream), width, height) }
 }

@@ -56,15 +56,16 @@ fn main() -> u8 {
   options = cli.read<Options>("fractal") catch e { return cli.report(e) }
   settings = options.settings() catch e { return cli.report(cli.invalid("fractal", e.message)) }
   scene = settings.scene(options.min_limit) catch e { return report(2, explain(e, settings)) }
+  line = settings.line()
 
   if options.show {
-    io.write_stdout("{settings.line()}\n") catch e { return report(1, "{e}") }
+    io.write_stdout("{line}\n") catch e { return report(1, "{e}") }
     return 0
   }
 
   out = options.out else panic("--out is needed without --show")
   var effort = Effort {}
-  io.save_or_print(out.path(), add => { effort = picture.write(scene, add) }) catch e {
+  io.save_or_print(out.path(), add => { effort = picture.write(scene, line, add) }) catch e {
     return report(1, "{e}")
   }
 

@@ -203,3 +203,25 @@ test "drawing needs --out" with scenarios {
       == CommandResult { exit_code: 2, stderr: "fractal: --out is needed (see --help)\n" }
   })
 }
+
+// Returns the file that's drawn.
+fn drawn(arguments: Str) -> List<u8> {
+  expect run_command("{arguments} -o new.png").exit_code == 0
+  read_file_bytes("new.png") else panic("nothing was written")
+}
+
+const small_views: List<Text> = [
+  "-s 5x3 --max-limit 300",
+  "-s 3x4 -j -0.8,0.156 -z 1.3 -p 'navy, #FC0' --density 0.1 --shift -1e-7 --max-limit 300",
+  "-s 3x3 -c -0,1.0000000000000002 -z 2.2e15 --smooth 2 --min-limit 7 --max-limit 300",
+]
+
+test "a picture records the line that --show prints, which draws the same file" with scenarios {
+  view = small_views[each(0..small_views.size)]
+  with_tool(() => {
+    (file, line) = (drawn(view), shown(view))
+    text = concat(["fractal", [0], line])
+    expect file.contains(concat([u32(text.size).be_bytes(), "tEXt", text]))
+    expect decode_png(file).width > 0 and drawn(line) == file
+  })
+}

@@ -15,9 +15,10 @@ const tiles_per_strip = 100
 // leave cores idle more often, while they wait for its slowest strip.
 const strips_per_wave = 16
 
-// Calls `add` with each piece of the file, in order.
+// Calls `add` with each piece of the file, in order. The file records the line `settings`.
 pub fn write<E>(
   scene: Scene,
+  settings: Str,
   add: fn([u8]) fails E,
   strip_size: Size = tiles_per_strip,
   wave_size: Size = strips_per_wave,
@@ -30,7 +31,7 @@ pub fn write<E>(
   strip_height = max(strip_size / band_size, 1) * tile_size
   var checksum = Checksum([]), total = Effort {}
 
-  add(png.header(scene.view.width, height))
+  add(png.header(scene.view.width, height, settings))
   for top in 0..height by wave_size * strip_height {
     count = min(wave_size, (height - top).ceil_div(strip_height))
     for (bands, effort) in parallel.filled_by(count, i => {

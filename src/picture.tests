@@ -22,7 +22,7 @@ fn scene_of(fractal: Fractal, width: Side, height: Side) -> Scene {
 
 fn rendered(scene: Scene, strip_size: Size = tiles_per_strip) -> (Image, Effort) {
   var file = List<u8>()
-  effort = write(scene, bytes => file.extend(bytes), strip_size, wave_size: 2)
+  effort = write(scene, "", bytes => file.extend(bytes), strip_size, wave_size: 2)
   (decode_png(file), effort)
 }
 
@@ -167,5 +167,5 @@ test "no limit rises inside the set, however near its rim" (
     max_limit: 1024,
   }
 
-  expect write(scene, _ => {}) == Effort { tiles: 1, highest_limit: 256 }
+  expect write(scene, "", _ => {}) == Effort { tiles: 1, highest_limit: 256 }
 }

@@ -6,17 +6,27 @@ import ./view { Side }
 import ./zlib { Checksum }
 
 const signature: [u8] = [0x89, 'P', 'N', 'G', '\r', '\n', 0x1a, '\n']
+
+// The tEXt chunk that holds a picture's settings begins with this keyword and its terminator.
+const settings_keyword = "fractal\0"
+
 const max_chunk_size = 1 << 20
 const chunk_overhead = 12
 const sub_filter: u8 = 1
 const paeth_filter: u8 = 4
 
-pub fn header(width: Side, height: Side) -> List<u8> {
+pub fn header(width: Side, height: Side, settings: Str) -> List<u8> {
   var fields = List<u8>()
   fields.put_be32(u32(width))
   fields.put_be32(u32(height))
   fields.extend([8, 2, 0, 0, 0])  // 8 bits each of red, green and blue, with no interlacing.
-  concat([signature, chunk("IHDR", fields), chunk("sRGB", [0]), chunk("IDAT", zlib.header)])
+  concat([
+    signature,
+    chunk("IHDR", fields),
+    chunk("sRGB", [0]),
+    chunk("tEXt", concat([settings_keyword, settings])),
+    chunk("IDAT", zlib.header),
+  ])
 }
 
 pub data Band { chunks: List<u8>, checksum: Checksum }

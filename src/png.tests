@@ -17,7 +17,7 @@ test "any pixels read back, however they're cut into bands" (
     for edit channel in pixel { channel = u8(rng.below(Int(brightest) + 1)) }
   }
 
-  var file = header(width, height), checksum = Checksum([])
+  var file = header(width, height, "--zoom 1"), checksum = Checksum([])
   for rows in pixels.chunks(width * band_height) {
     band = Band(width, rows.size / width, (y, edit row) => {
       row.copy_from(rows.chunk(y, width).flat_map(pixel => pixel.list()))

@@ -1,12 +1,14 @@
 #!/usr/bin/env python3
 """Checks that ordinary and odd views give the files and summaries that were recorded for them.
 
-If the compression changes on purpose, compare the pixels with the previous build's before you record
-new digests.
+The digests leave out the chunk of settings. If the compression changes on purpose, compare the
+pixels with the previous build's before you record new digests.
 """
 import hashlib
 import os
 import subprocess
+
+from pictures import without_settings
 
 VIEWS = [
     ("141598d376c7", "-s 1x1"),
@@ -46,4 +48,5 @@ VIEWS = [
 for digest, arguments in VIEWS:
     command = [os.environ["PROGRAM"], "-o", "-", *arguments.split()]
     run = subprocess.run(command, check=True, capture_output=True)
-    assert hashlib.sha256(run.stdout + run.stderr).hexdigest()[:12] == digest, arguments
+    file = without_settings(run.stdout)
+    assert hashlib.sha256(file + run.stderr).hexdigest()[:12] == digest, arguments

@@ -4,6 +4,8 @@ import struct
 import subprocess
 import zlib
 
+SIGNATURE = b"\x89PNG\r\n\x1a\n"
+
 
 def run(arguments):
     """Returns the file that's printed, and the summary."""
@@ -13,20 +15,33 @@ def run(arguments):
     return done.stdout, done.stderr.decode()
 
 
-def draw(arguments):
-    """Returns the width, the height and the filtered rows of the picture that's printed."""
-    file, _ = run(arguments)
-    assert file[:8] == b"\x89PNG\r\n\x1a\n" and file[-8:-4] == b"IEND"
-
-    at, stream = 8, bytearray()
+def chunks_of(file):
+    """Yields each chunk's name and contents."""
+    assert file[:8] == SIGNATURE and file[-8:-4] == b"IEND"
+    at = 8
     while at < len(file):
         size, name = struct.unpack_from(">I4s", file, at)
         end = at + 8 + size
         assert struct.unpack_from(">I", file, end)[0] == zlib.crc32(file[at + 4:end])
-        if name == b"IDAT":
-            stream += file[at + 8:end]
+        yield name, file[at + 8:end]
         at = end + 4
 
+
+def file_of(chunks):
+    return SIGNATURE + b"".join(
+        struct.pack(">I4s", len(data), name) + data + struct.pack(">I", zlib.crc32(name + data))
+        for name, data in chunks
+    )
+
+
+def without_settings(file):
+    return file_of((name, data) for name, data in chunks_of(file) if name != b"tEXt")
+
+
+def draw(arguments):
+    """Returns the width, the height and the filtered rows of the picture that's printed."""
+    file, _ = run(arguments)
+    stream = b"".join(data for name, data in chunks_of(file) if name == b"IDAT")
     width, height = struct.unpack_from(">II", file, 16)
     rows = zlib.decompress(stream)
     assert len(rows) == height * (1 + 3 * width)
