@@ -1,4 +1,4 @@
-// The `fractal` command. It exits with 2 if it refuses its options, and 1 if it can't write.
+// The `fractal` command. It exits with 2 if it refuses, and 1 if it can't read or write.
 import cli
 import io
 import system
@@ -6,6 +6,7 @@ import ./blur
 import ./options { Options }
 import ./picture
 import ./settings { Settings }
+import ./source { Flaw, Source }
 import ./tile { Effort }
 import ./view { Refusal, View }
 
@@ -51,10 +52,23 @@ fn report(exit_code: u8, message: Str) -> u8 {
 fn main() -> u8 {
   // A zoom that's refused writes nothing.
   claim before io.save_or_print(_, _) { View.new returned _ and blur.merges_pixels returned false }
-  claim never uses files except [io.save_or_print]
+  claim never uses files except [io.save_or_print, files.read]
 
   options = cli.read<Options>("fractal") catch e { return cli.report(e) }
-  settings = options.settings() catch e { return cli.report(cli.invalid("fractal", e.message)) }
+  var opened: Source? = none
+  if options.from is some(file) {
+    opened = source.open(file.path()) catch e {
+      return match e {
+        Flaw(flaw) => report(2, "\"{file.text()}\": {flaw.message()}")
+        io.Error(reason) => report(1, "{reason}")
+      }
+    }
+  }
+
+  settings = options.settings(opened) catch e {
+    return cli.report(cli.invalid("fractal", e.message))
+  }
+
   scene = settings.scene(options.min_limit) catch e { return report(2, explain(e, settings)) }
   line = settings.line()
 

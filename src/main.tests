@@ -1,6 +1,7 @@
 // These tests run the real main on a simulated machine.
 import server/scenarios {
   CommandResult, check_all_or_nothing, check_concurrent, read_file, read_file_bytes, run_command,
+  write_file,
 }
 import ./color { black }
 import ./decoding { Image, decode_png }
@@ -223,5 +224,101 @@ test "a picture records the line that --show prints, which draws the same file" 
     text = concat(["fractal", [0], line])
     expect file.contains(concat([u32(text.size).be_bytes(), "tEXt", text]))
     expect decode_png(file).width > 0 and drawn(line) == file
+  })
+}
+
+// The command has to be refused for that reason, whether it draws or shows, and to write nothing.
+fn expect_refusal(arguments: Str, reason: Str) {
+  before = read_file_bytes("old.png")
+  for action in ["-o old.png", "-o out.png", "--show"] {
+    outcome = run_command("{arguments} {action}")
+    expect outcome.exit_code == 2 and outcome.stdout == "" and outcome.stderr.contains(reason)
+  }
+
+  expect read_file_bytes("old.png") == before and read_file_bytes("out.png") is none
+}
+
+const saved_line = "--center 0.5,0.25 --zoom 3 --julia 0,1 --size 512x256 --palette ink "
+  + "--density 2.5 --shift 0.25 --smooth 1 --max-limit 5000"
+
+test "each option that's typed replaces just that setting of a text file" with scenarios {
+  with_tool(() => {
+    write_file("view.txt", "{each("", "\u{feff}", "\n  ")}{saved_line}{each("", "\r\n\n")}")
+    expect shown("--from view.txt") == saved_line
+
+    // Most of these are the defaults, which have to count as typed.
+    for (saved, typed) in [
+      ("--center 0.5,0.25", "--center 0,0"),
+      ("--zoom 3", "--zoom 1"),
+      ("--julia 0,1", "--julia -1,0"),
+      ("--size 512x256", "--size 1200x800"),
+      ("--palette ink", "--palette ocean"),
+      ("--density 2.5", "--density 1"),
+      ("--shift 0.25", "--shift 0"),
+      ("--smooth 1", "--smooth 3"),
+      ("--max-limit 5000", "--max-limit 1000000"),
+    ] {
+      expect shown("{typed} --from view.txt") == saved_line.replace(saved, typed)
+    }
+  })
+}
+
+test "a center that a file leaves out is its own fractal's" with scenarios {
+  with_tool(() => {
+    write_file("view.txt", "--zoom 2")
+    expect shown("--from view.txt -j 0,1").starts_with("--center -0.6,0 --zoom 2 --julia 0,1 ")
+  })
+}
+
+test "--min-limit is compared with the file's --max-limit" with scenarios {
+  with_tool(() => {
+    write_file("view.txt", "--max-limit 5000000")
+    expect shown("--from view.txt --min-limit 5000000").ends_with("--max-limit 5000000")
+    expect_refusal("--from view.txt --min-limit 5000001", "--min-limit is above --max-limit")
+  })
+}
+
+test "a file can't choose what's written" with scenarios {
+  with_tool(() => {
+    write_file("sent.txt", "--zoom 2 --size 60x40 --out other.png\n")
+    expect_refusal("--from sent.txt", "\"sent.txt\": it holds --out, which isn't")
+    expect read_file_bytes("other.png") is none
+  })
+}
+
+test "a file with no settings or invalid ones is refused, even if I replace them" with scenarios {
+  with_tool(() => {
+    write_file("empty.txt", "")
+    write_file("bad.txt", "--zoom 0")
+    expect_refusal("--from empty.txt", "no settings")
+    expect_refusal("--from old.png", "no settings")
+    expect_refusal("--from bad.txt -z 1", "--zoom: has to be above 0")
+  })
+}
+
+test "a file that can't be read is reported" with scenarios {
+  with_tool(() => {
+    expect run_command("--from missing.png -o old.png") == CommandResult {
+      exit_code: 1,
+      stderr: "fractal: \"missing.png\": no such file or folder\n",
+    }
+
+    expect run_command("--from . -o old.png").exit_code == 1
+    expect read_file("old.png") == "an old picture"
+  })
+}
+
+test "a file's zoom is refused if it's too deep for the new picture" with scenarios {
+  with_tool(() => {
+    write_file(
+      "deep.txt",
+      "--center -0.743643887037151,0.13182590420533 --zoom 5e12 --size 1200x800\n",
+    )
+    expect shown("--from deep.txt").contains("--zoom 5000000000000 ")
+    expect_refusal("--from deep.txt -s 9000x6000", "too deep")
+
+    write_file("merged.txt", "--julia 0,1 --zoom 1e8")
+    expect_refusal("--from merged.txt", "merges their orbits")
+    expect shown("--from merged.txt -z 5").contains("--zoom 5 ")
   })
 }

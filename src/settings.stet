@@ -23,15 +23,15 @@ pub data Settings {
 
 // The settings that someone has given.
 pub data Choices {
-  center: Coordinates?,   // the picture's middle, or else -0.6,0 (0,0 with --julia)
-  zoom: Positive?,        // the picture's shorter side spans 3 / ZOOM (1 by default)
-  julia: Coordinates?,    // draw the Julia set of this constant
-  size: Dimensions?,      // in pixels (1200x800 by default)
-  palette: PaletteText?,  // ocean (the default), ember, aurora, orchid, ink, or a list: navy,#fc0
-  density: Positive?,     // how fast the colors change (1 by default)
-  shift: Finite?,         // where in the palette to start, from 0 to 1 (0 by default)
-  smooth: GridSize?,      // sample pixels on an edge N by N times, or else 3, where 1 is quickest
-  max_limit: Limit?,      // the highest limit that a tile is resumed with, or else 1000000
+  center: Coordinates? = none,   // the picture's middle, or else -0.6,0 (0,0 with --julia)
+  zoom: Positive? = none,        // the picture's shorter side spans 3 / ZOOM (1 by default)
+  julia: Coordinates? = none,    // draw the Julia set of this constant
+  size: Dimensions? = none,      // in pixels (1200x800 by default)
+  palette: PaletteText? = none,  // ocean (default), ember, aurora, orchid, ink, or a list: red,#fc0
+  density: Positive? = none,     // how fast the colors change (1 by default)
+  shift: Finite? = none,         // where in the palette to start, from 0 to 1 (0 by default)
+  smooth: GridSize? = none,      // sample pixels on an edge N by N times, or else 3. 1 is quickest
+  max_limit: Limit? = none,      // the highest limit that a tile is resumed with, or else 1000000
 }
 
 pub Choices is cli.Cli {
