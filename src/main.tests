@@ -1,10 +1,12 @@
 // These tests run the real main on a simulated machine.
+import crc
 import server/scenarios {
   CommandResult, check_all_or_nothing, check_concurrent, read_file, read_file_bytes, run_command,
   write_file,
 }
 import ./color { black }
 import ./decoding { Image, decode_png }
+import ./png
 
 fn with_tool(commands: fn()) {
   scenarios.run(main, autostart: false, files: [("old.png", "an old picture")], commands)
@@ -320,5 +322,95 @@ test "a file's zoom is refused if it's too deep for the new picture" with scenar
     write_file("merged.txt", "--julia 0,1 --zoom 1e8")
     expect_refusal("--from merged.txt", "merges their orbits")
     expect shown("--from merged.txt -z 5").contains("--zoom 5 ")
+  })
+}
+
+test "reopening a picture gives the same file, even in its place" with scenarios {
+  view = small_views[each(0..small_views.size)]
+  with_tool(() => {
+    file = drawn(view)
+    expect shown("--from new.png") == shown(view) and drawn("--from new.png") == file
+  })
+}
+
+fn chunk(name: Str, contents: [u8]) -> List<u8> {
+  body = concat([name, contents])
+  concat([u32(contents.size).be_bytes(), body, crc.crc32(0, body).be_bytes()])
+}
+
+fn settings_chunk(line: Str) -> List<u8> { chunk("tEXt", "fractal\0{line}") }
+
+// Only its shape is a picture's. Some of its chunks look much like the settings.
+fn picture_with(settings: [u8], place: Size = 1, width: u32 = 512, height: u32 = 256) -> List<u8> {
+  var chunks: List<List<u8>> = [
+    chunk("IHDR", concat([width.be_bytes(), height.be_bytes(), [8, 2, 0, 0, 0]])),
+    chunk("tEXt", "fractals\0--zoom 9"),
+    chunk("tEXt", "fractal"),
+    chunk("IDAT", settings_chunk("--zoom 9")),
+    chunk("IDAT", List.filled(5000, u8(7))),
+  ]
+
+  chunks.insert(place, settings)
+  concat([png.signature, chunks.flat_map(bytes => bytes), chunk("IEND", [])])
+}
+
+test "the chunk may lie anywhere in a picture" with scenarios {
+  with_tool(() => {
+    for place in 0..=5 {
+      write_file("moved.png", picture_with(settings_chunk(saved_line), place))
+      expect shown("--from moved.png") == saved_line
+    }
+  })
+}
+
+test "a picture's settings may be longer than one read" with scenarios {
+  line = saved_line.replace("ink", "'{"#000080,".repeat(3)}#ffcc00'")
+  with_tool(() => {
+    write_file("long.png", picture_with(settings_chunk(line.replace(" ", " ".repeat(500)))))
+    expect shown("--from long.png") == line
+  })
+}
+
+test "a picture with no settings, or with damaged or invalid ones, is refused" with scenarios {
+  good = settings_chunk("--zoom 2")
+  with_tool(() => {
+    for (file, reason) in [
+      (picture_with([]), "no settings"),
+      (picture_with([]) + good, "no settings"),
+      (picture_with(settings_chunk("")), "no settings"),
+      (picture_with(settings_chunk("--zoom 2 --out other.png")), "--out"),
+      (picture_with(good.replace("zoom 2", "zoom 3")), "damaged"),
+      (picture_with(concat([[0xff], good[1..]])), "damaged"),
+      (concat([png.signature, good]), "damaged"),
+    ] {
+      write_file("sent.png", file)
+      expect_refusal("--from sent.png", reason)
+    }
+  })
+}
+
+test "a picture that's cut short opens only if its settings are whole" with scenarios {
+  good = settings_chunk("--zoom 25")
+  file = picture_with(good)
+  end = (file.find_bytes(good) else panic("it was put there")) + good.size
+  with_tool(() => {
+    for size in 0..=end {
+      write_file("cut.png", file[..size])
+      expect run_command("--from cut.png --show").exit_code == if size < end { 2 } else { 0 }
+    }
+  })
+}
+
+test "whatever fails, a picture that's redrawn in place is the old or the new one" with scenarios {
+  with_tool(() => {
+    _ = drawn("-s 2x2 -p red,blue")
+    check_all_or_nothing("--from new.png -s 4x4 -o new.png")
+  })
+}
+
+test "a picture that's replaced as it's opened gives its old or its new settings" with scenarios {
+  with_tool(() => {
+    _ = drawn("-s 2x2 -p red,blue")
+    check_concurrent("--from new.png --show", "-o new.png -s 3x3 -p red,lime")
   })
 }

@@ -5,13 +5,13 @@ import ./canvas { pixel_size }
 import ./view { Side }
 import ./zlib { Checksum }
 
-const signature: [u8] = [0x89, 'P', 'N', 'G', '\r', '\n', 0x1a, '\n']
+pub const signature: [u8] = [0x89, 'P', 'N', 'G', '\r', '\n', 0x1a, '\n']
 
 // The tEXt chunk that holds a picture's settings begins with this keyword and its terminator.
-const settings_keyword = "fractal\0"
+pub const settings_keyword = "fractal\0"
 
 const max_chunk_size = 1 << 20
-const chunk_overhead = 12
+pub const chunk_overhead = 12
 const sub_filter: u8 = 1
 const paeth_filter: u8 = 4
 

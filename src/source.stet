@@ -1,10 +1,15 @@
 // Reads the settings in the file that --from names, which may have come from anyone.
 import cli
+import crc
 import io
 import shlex
+import ./png
 import ./settings { Choices, Settings }
 
-pub data Source { settings: Settings }
+pub data Source {
+  settings: Settings,
+  real_size: (Int, Int)? = none,  // A PNG's width and height, which an editor may have changed.
+}
 
 // Why a file that can be read is refused.
 pub type Flaw = no_settings | damaged | several_lines | foreign_option(Text) | bad_value(Text)
@@ -25,6 +30,54 @@ pub fn open(path: Path) -> Source {
   claim never uses files except [files.read]
 
   var input = io.reader(path)
+  if skip_prefix(edit input, png.signature) { read_picture(edit input) } else { read_text(input) }
+}
+
+// Skips from chunk to chunk, so that a large print is never in memory.
+fn read_picture(edit input: io.Reader) -> Source {
+  var real_size: (Int, Int)? = none, found: Settings? = none
+  while input.fill(png.chunk_overhead) >= png.chunk_overhead {
+    (size, name) = (Int(input.buffered().load_be32(0)), input.buffered()[4..8].utf8_lossy())
+    next = input.position() + size + png.chunk_overhead
+    input.skip(8)
+    if name == "IHDR" and size >= 8 and input.fill(8) >= 8 {
+      real_size = (Int(input.buffered().load_be32(0)), Int(input.buffered().load_be32(4)))
+    }
+
+    line_size = size - png.settings_keyword.size
+    if name == "tEXt"
+        and found is none
+        and line_size >= 0
+        and skip_prefix(edit input, png.settings_keyword) {
+      found = parse_line(read_chunk_line(edit input, line_size))
+    }
+
+    if found is some(settings) and real_size is not none { return Source { settings, real_size } }
+    if name == "IEND" or not input.seek(next) { break }
+  }
+
+  if found is none { fail Flaw.no_settings }
+  fail Flaw.damaged
+}
+
+// Reads what follows the keyword in the chunk of settings.
+fn read_chunk_line(edit input: io.Reader, size: Size) -> List<u8> {
+  var line = List<u8>()
+  while line.size < size {
+    piece_size = min(input.fill(1), size - line.size)
+
+    // A chunk's text has no zeros, so a damaged size is noticed before it takes in the pixels.
+    if piece_size == 0 or input.buffered()[..piece_size].has(0) { fail Flaw.damaged }
+    line.extend(input.buffered()[..piece_size])
+    input.skip(piece_size)
+  }
+
+  checksum = crc.crc32(0, concat(["tEXt", png.settings_keyword, line]))
+  if not skip_prefix(edit input, checksum.be_bytes()) { fail Flaw.damaged }
+  line
+}
+
+fn read_text(take input: io.Reader) -> Source {
   _ = skip_prefix(edit input, byte_order_mark)
   while input.fill(1) > 0 and input.buffered()[0].is_space() { input.skip(1) }
 
