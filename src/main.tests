@@ -131,6 +131,8 @@ test "a bad option is named, and nothing is written" with scenarios {
     for bad in [
       "--zoom 0",
       "--zoom -1",
+      "--closer 0",
+      "--closer -2",
       "--center 1",
       "--julia 1e999,0",
       "--size 0x9",
@@ -412,5 +414,25 @@ test "a picture that's replaced as it's opened gives its old or its new settings
   with_tool(() => {
     _ = drawn("-s 2x2 -p red,blue")
     check_concurrent("--from new.png --show", "-o new.png -s 3x3 -p red,lime")
+  })
+}
+
+test "--closer multiplies the zoom, wherever that came from" with scenarios {
+  with_tool(() => {
+    write_file("view.txt", saved_line)
+    expect shown("--closer 4") == shown("-z 4")
+    expect shown("--closer 0.25 -z 6") == shown("-z 1.5")
+    expect shown("--from view.txt --closer 2") == saved_line.replace("--zoom 3", "--zoom 6")
+    expect shown("--from view.txt --closer 2 -z 5") == saved_line.replace("--zoom 3", "--zoom 10")
+  })
+}
+
+test "it's the multiplied zoom that's refused or accepted" with scenarios {
+  with_tool(() => {
+    expect_refusal("-z 1e10 --closer 1e10", "too deep")
+    expect_refusal("-z 1e300 --closer 1e300", "too deep")
+    expect_refusal("-j 0,1 --closer 1e8", "merges their orbits")
+    expect_refusal("-z 1e-300 --closer 1e-300", "too far out")
+    expect shown("-z 1e20 --closer 1e-10") == shown("-z 1e10")
   })
 }
