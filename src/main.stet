@@ -3,7 +3,8 @@ import cli
 import io
 import system
 import ./blur
-import ./options { Options }
+import ./options { LimitsCross, Options }
+import ./pick { Miss }
 import ./picture
 import ./settings { Settings }
 import ./source { Flaw, Source }
@@ -66,7 +67,10 @@ fn main() -> u8 {
   }
 
   settings = options.settings(opened) catch e {
-    return cli.report(cli.invalid("fractal", e.message))
+    return match e {
+      Miss(miss) => report(2, miss.message())
+      LimitsCross(_) => cli.report(cli.invalid("fractal", "--min-limit is above --max-limit"))
+    }
   }
 
   scene = settings.scene(options.min_limit) catch e { return report(2, explain(e, settings)) }

@@ -436,3 +436,94 @@ test "it's the multiplied zoom that's refused or accepted" with scenarios {
     expect shown("-z 1e20 --closer 1e-10") == shown("-z 1e10")
   })
 }
+
+const mandelbrot_line = "--center -0.75,0.125 --zoom 3 --size 512x256 --palette '#000080,#ffcc00' "
+  + "--density 2.5 --shift 0.25 --smooth 1 --max-limit 5000\n"
+
+test "a preview leads through a pick to a print" with scenarios {
+  set_time_limit(120s)
+  with_tool(() => {
+    for command in [
+      "-o p.png -c -0.75,0.125 -z 3 -s 512x256 -p 'navy, #FC0' --smooth 1 --min-limit 7 "
+        + "--max-limit 5000",
+      "--from p.png --at 384,64 --closer 4 -o p.png",
+    ] {
+      outcome = run_command(command)
+      expect outcome.exit_code == 0 and outcome.stdout == "" and outcome.stderr.contains("drew")
+    }
+
+    expect shown("--from p.png -s 9000x6000 --smooth 4")
+      == "--center -0.248046875,0.373046875 --zoom 12 --size 9000x6000 --palette '#000080,#ffcc00' "
+        + "--density 1 --shift 0 --smooth 4 --max-limit 5000"
+  })
+}
+
+test "--at counts pixels in the source's view, whatever else is typed" with scenarios {
+  with_tool(() => {
+    write_file("view.txt", mandelbrot_line)
+    for typed in ["", "-s 7x9 -z 50 --closer 2", "-j 0,1"] {
+      expect shown("--from view.txt --at 511,0 {typed}")
+        == shown("--from view.txt -c 0.248046875,0.623046875 {typed}")
+    }
+  })
+}
+
+test "--julia-at shows a whole Julia set, unless a center or a zoom is typed" with scenarios {
+  with_tool(() => {
+    write_file("view.txt", mandelbrot_line)
+    expect shown("--from view.txt --julia-at 256,96 -s 600x400 -p ember --closer 1.5")
+      == "--center 0,0 --zoom 1.5 --julia -0.748046875,0.248046875 --size 600x400 --palette ember "
+        + "--density 2.5 --shift 0.25 --smooth 1 --max-limit 5000"
+    expect shown("--from view.txt --julia-at 256,96 -c 1,2 -z 7")
+      .starts_with("--center 1,2 --zoom 7 --julia -0.748046875,0.248046875 --size 512x256 ")
+  })
+}
+
+// At this depth, a point that's off by its last bit mostly has another color.
+test "a picked pixel, drawn alone, has the color that it had" with scenarios {
+  with_tool(() => {
+    image = draw("-s 4x3 -c 0,1 -z 2e15 --density 50 --max-limit 300")
+    write_file("deep.png", read_file_bytes("new.png") else panic("it was drawn"))
+    expect Set.of(image.pixels).size == 12
+    for i, pixel in image.pixels {
+      expect draw("--from deep.png --at {i % 4},{i / 4} -s 1x1").pixels == [pixel]
+    }
+  })
+}
+
+test "a pick is refused where it can't be made" with scenarios {
+  with_tool(() => {
+    write_file("view.txt", mandelbrot_line)
+    write_file("julia.txt", saved_line)
+    write_file("deep.txt", "--zoom 1e20")
+    for (arguments, reason) in [
+      ("--at 1,1", "need --from"),
+      ("--julia-at 1,1", "need --from"),
+      ("--from view.txt --at 1,1 --julia-at 1,1", "only one"),
+      ("--from view.txt --at 1,1 -c 0,0", "--at can't go with --center"),
+      ("--from view.txt --julia-at 1,1 -j 0,0", "--julia-at can't go with --julia"),
+      ("--from julia.txt --julia-at 1,1", "from a Julia set"),
+      ("--from view.txt --at 1.5,1", "a column and a row"),
+      ("--from view.txt --at 1,1,1", "a column and a row"),
+      ("--from view.txt --at 512,0 -s 9000x6000", "outside"),
+      ("--from view.txt --at 0,-1", "outside"),
+      ("--from view.txt --julia-at 0,256", "outside"),
+      ("--from view.txt --julia-at -1,0", "outside"),
+      ("--from view.txt --at 1,1 --closer 1e15", "too deep"),
+      ("--from deep.txt --at 1,1 -z 1", "too deep"),
+    ] {
+      expect_refusal(arguments, reason)
+    }
+  })
+}
+
+test "a cropped picture opens, but can't be picked from" with scenarios {
+  (width, height) = each((u32(511), u32(256)), (u32(512), u32(257)), (u32(256), u32(512)))
+  with_tool(() => {
+    write_file("cropped.png", picture_with(settings_chunk(mandelbrot_line), 5, width, height))
+    expect shown("--from cropped.png") == mandelbrot_line.trim()
+    for pick in ["--at 1,1", "--julia-at 1,1"] {
+      expect_refusal("--from cropped.png {pick} -s {width}x{height}", "the recorded 512x256")
+    }
+  })
+}

@@ -1,6 +1,7 @@
 // The command line, and the settings that it asks for.
 import cli
 import ./batch { Limit }
+import ./pick { Pick, Pixel }
 import ./settings { Choices, Positive, Settings }
 import ./source { Source }
 
@@ -9,25 +10,38 @@ pub data Options {
   out: cli.FileOrDash?,    // the file to write
   show: Bool,              // print the settings as one line, in place of drawing
   from: cli.File?,         // take the other settings from a picture or a text file
+  at: Pixel?,              // center on this pixel of the source
+  julia_at: Pixel?,        // draw the Julia set of this pixel of the source
   closer: Positive = 1.0,  // multiply the zoom by N, after all else
   choices: Choices,
   min_limit: Limit?,  // the iteration limit that every tile starts with, or else 256
-} where show or out is not none, "--out is needed"
+}
+  where show or out is not none, "--out is needed",
+    at is none or julia_at is none, "only one of --at and --julia-at can be given",
+    from is not none or (at is none and julia_at is none), "--at and --julia-at need --from",
+    at is none or choices.center is none, "--at can't go with --center",
+    julia_at is none or choices.julia is none, "--julia-at can't go with --julia"
 
-pub Options is cli.Cli { out as "-o --out FILE", from as "--from FILE" }
+pub Options is cli.Cli {
+  out as "-o --out FILE", from as "--from FILE", at as "--at X,Y", julia_at as "--julia-at X,Y"
+}
 
-// Options that don't go together.
-pub table Conflict | message: LogLine {
-  limits_cross     | "--min-limit is above --max-limit"
+// --min-limit is above --max-limit, which isn't known until the source has been read.
+pub data LimitsCross {}
+
+fn Options.pick(self) -> Pick? {
+  if @at is some(pixel) { return :at(pixel) }
+  if @julia_at is some(pixel) { return :julia_at(pixel) }
+  none
 }
 
 pub fn Options.settings(self, source: Source?) -> Settings {
-  chosen = if source is some(file) {
-    @choices.over(file.settings)
-  } else {
-    @choices.over_defaults()
+  chosen = match (source, @pick()) {
+    (some(file), some(pick)) => pick.settings(file, @choices)
+    (some(file), none) => @choices.over(file.settings)
+    (none, _) => @choices.over_defaults()
   }
 
-  if (@min_limit else 1) > chosen.max_limit { fail Conflict.limits_cross }
+  if (@min_limit else 1) > chosen.max_limit { fail LimitsCross {} }
   Settings { ..chosen, zoom: chosen.zoom * @closer }
 }
