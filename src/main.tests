@@ -496,6 +496,7 @@ test "a pick is refused where it can't be made" with scenarios {
     write_file("view.txt", mandelbrot_line)
     write_file("julia.txt", saved_line)
     write_file("deep.txt", "--zoom 1e20")
+    write_file("edge.txt", "--zoom 5e12")
     for (arguments, reason) in [
       ("--at 1,1", "need --from"),
       ("--julia-at 1,1", "need --from"),
@@ -511,9 +512,34 @@ test "a pick is refused where it can't be made" with scenarios {
       ("--from view.txt --julia-at -1,0", "outside"),
       ("--from view.txt --at 1,1 --closer 1e15", "too deep"),
       ("--from deep.txt --at 1,1 -z 1", "too deep"),
+      ("--box 1,1,1,1", "need --from"),
+      ("--from view.txt --box 1,1,1,1 --at 1,1", "only one"),
+      ("--from view.txt --box 1,1,1,1 --julia-at 1,1", "only one"),
+      ("--from view.txt --box 1,1,1,1 -c 0,0", "--box can't go with --center"),
+      ("--from view.txt --box 1,1,1,1 -z 1", "--box can't go with --zoom"),
+      ("--from view.txt --box 1,1,1", "a width and a height"),
+      ("--from view.txt --box 1,1,0,5", "empty"),
+      ("--from view.txt --box 9,9,5,-1", "empty"),
+      ("--from view.txt --box 500,0,13,10 -s 1200x800", "outside"),
+      ("--from view.txt --box 0,250,10,7", "outside"),
+      ("--from view.txt --box -1,0,10,10", "outside"),
+      ("--from view.txt --box 1,1,{Int.max_value()},1", "outside"),
+      ("--from view.txt --box 1,{Int.max_value()},1,1", "outside"),
+      ("--from edge.txt --box 0,0,1,1", "too deep"),
     ] {
       expect_refusal(arguments, reason)
     }
+  })
+}
+
+test "--box fits the box to the new picture's size, before --closer" with scenarios {
+  with_tool(() => {
+    write_file("view.txt", "--size 512x256 --zoom 3 --center -0.75,0.125 --max-limit 5000000\n")
+    expect shown("--from view.txt --box 64,32,128,32 -s 1024x2048 --min-limit 2000000")
+      == "--center -1.25,0.4375 --zoom 6 --size 1024x2048 --palette ocean --density 1 --shift 0 "
+        + "--smooth 3 --max-limit 5000000"
+    expect shown("--from view.txt --box 511,255,1,1 --closer 0.5")
+      .starts_with("--center 0.248046875,-0.373046875 --zoom 384 --size 512x256 ")
   })
 }
 
@@ -522,7 +548,7 @@ test "a cropped picture opens, but can't be picked from" with scenarios {
   with_tool(() => {
     write_file("cropped.png", picture_with(settings_chunk(mandelbrot_line), 5, width, height))
     expect shown("--from cropped.png") == mandelbrot_line.trim()
-    for pick in ["--at 1,1", "--julia-at 1,1"] {
+    for pick in ["--at 1,1", "--box 1,1,1,1", "--julia-at 1,1"] {
       expect_refusal("--from cropped.png {pick} -s {width}x{height}", "the recorded 512x256")
     }
   })

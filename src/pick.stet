@@ -21,20 +21,38 @@ pub Pixel is FromText {
   }
 }
 
+// A rectangle of pixels, whose top left one is x,y.
+pub data Area { x: Int, y: Int, width: Int, height: Int }
+
+pub Area is Shown {
+  fn text(self) -> Text { "{@x},{@y},{@width},{@height}" }
+}
+
+pub Area is FromText {
+  misfit = "has to be a column, a row, a width and a height, as in 300,200,60,40"
+
+  fn read(text: Str) -> Area? {
+    numbers = try whole_numbers(text)
+    [x, y, width, height] = numbers else return none
+    Area { x, y, width, height }
+  }
+}
+
 fn whole_numbers(text: Str) -> List<Int>? {
   var numbers = List<Int>()
   for part in text.split(',') { numbers.push(try part.trim().to_int()) }
   numbers
 }
 
-pub type Pick = at(Pixel) | julia_at(Pixel)
+pub type Pick = at(Pixel) | box(Area) | julia_at(Pixel)
 
 // Why a pick is refused.
-pub type Miss = outside(Dimensions) | resized(Dimensions) | no_view | from_julia
+pub type Miss = outside(Dimensions) | empty_box | resized(Dimensions) | no_view | from_julia
 
 pub fn Miss.message(self) -> Text {
   match self {
     :outside(size) => "this pick reaches outside the source, which is {size} and counts from 0,0"
+    :empty_box => "this box is empty. Its width and its height have to be at least 1"
     :resized(size) =>
       "nothing can be picked from this picture, since its size is no longer the recorded {size}"
     :no_view => "nothing can be picked from this source, since its zoom is too deep or too far out"
@@ -52,6 +70,11 @@ pub fn Pick.settings(self, source: Source, typed: Choices) -> Settings {
   view = saved.view() catch _ { fail Miss.no_view }
   match self {
     :at(pixel) => Settings { ..typed.over(saved), center: pixel.center_in(view) }
+    :box(area) => {
+      center = area.middle_in(view)
+      chosen = typed.over(saved)
+      Settings { ..chosen, center, zoom: area.zoom_to_fit(saved, chosen.size) }
+    }
     :julia_at(pixel) => {
       if saved.fractal is :julia(_) { fail Miss.from_julia }
       whole = settings.defaults(:julia(pixel.center_in(view)))
@@ -68,6 +91,29 @@ pub fn Pick.settings(self, source: Source, typed: Choices) -> Settings {
 fn Pixel.center_in(self, view: View) -> Point {
   if not (0 <= @x < view.width and 0 <= @y < view.height) { fail outside(view) }
   view.pixel_center(@x, @y)
+}
+
+fn Area.middle_in(self, view: View) -> Point {
+  if @width < 1 or @height < 1 { fail Miss.empty_box }
+  if not (0 <= @x <= view.width - @width and 0 <= @y <= view.height - @height) {
+    fail outside(view)
+  }
+
+  view.point_at(F64(@x) + F64(@width) / 2.0, F64(@y) + F64(@height) / 2.0)
+}
+
+// Returns the greatest zoom at which this area of the source fits in a picture of that size.
+fn Area.zoom_to_fit(self, saved: Settings, size: Dimensions) -> F64 {
+  require 1 <= @width <= saved.size.width, 1 <= @height <= saved.size.height
+
+  fills_width = @width * size.height >= @height * size.width
+  (room, taken) = if fills_width { (size.width, @width) } else { (size.height, @height) }
+
+  // A zoom goes by the shorter side. In lowest terms, a box of the whole source keeps it exactly.
+  numerator = room * min(saved.size.width, saved.size.height)
+  denominator = taken * min(size.width, size.height)
+  common = numerator.gcd(denominator)
+  saved.zoom * F64(numerator / common) / F64(denominator / common)
 }
 
 fn outside(view: View) -> Miss {
