@@ -51,8 +51,26 @@ fn report(exit_code: u8, message: Str) -> u8 {
 }
 
 fn main() -> u8 {
-  // A zoom that's refused writes nothing.
-  claim before io.save_or_print(_, _) { View.new returned _ and blur.merges_pixels returned false }
+  // A zoom that's refused writes and shows nothing. A pick makes a view too, so the last one
+  // counts.
+  claim before io.save_or_print(_, _) {
+    last View.new returned _ and last blur.merges_pixels returned false
+  }
+
+  claim before io.write_stdout(_) {
+    last View.new returned _ and last blur.merges_pixels returned false
+  }
+
+  // The scene that's drawn is the one that was checked.
+  claim before picture.write(drawn, _, _, _, _) {
+    last View.new returned checked and identical(checked, drawn.view)
+  }
+
+  claim before picture.write(drawn, _, _, _, _) {
+    last blur.merges_pixels(fractal, checked, limit) returned false
+      and identical((fractal, checked, limit), (drawn.fractal, drawn.view, drawn.max_limit))
+  }
+
   claim never uses files except [io.save_or_print, files.read]
 
   options = cli.read<Options>("fractal") catch e { return cli.report(e) }

@@ -49,6 +49,15 @@ fn Options.pick(self) -> Pick? {
 }
 
 pub fn Options.settings(self, source: Source?) -> Settings {
+  // Nothing else that's typed moves a picked point.
+  claim if succeeds and source is some(file) and @at is some(pixel) {
+    pixel.has_center(result.center, file.settings)
+  }
+
+  claim if succeeds and source is some(file) and @julia_at is some(pixel) {
+    result.fractal is :julia(constant) and pixel.has_center(constant, file.settings)
+  }
+
   chosen = match (source, @pick()) {
     (some(file), some(pick)) => pick.settings(file, @choices)
     (some(file), none) => @choices.over(file.settings)

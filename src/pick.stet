@@ -60,8 +60,34 @@ pub fn Miss.message(self) -> Text {
   }
 }
 
+// Whether `point` is the one that a tile iterates for this pixel, as `Tile.is_center` has it.
+pub spec fn Pixel.has_center(self, point: Point, drawn: Settings) -> Bool {
+  view = drawn.view() catch _ { return false }
+  identical(point, view.point_at(F64(@x) + 0.5, F64(@y) + 0.5))
+}
+
+spec fn Pick.lies_in(self, size: Dimensions) -> Bool {
+  match self {
+    :at(pixel) | :julia_at(pixel) => 0 <= pixel.x < size.width and 0 <= pixel.y < size.height
+    :box(area) => 0 <= area.x < area.x + area.width <= size.width
+      and 0 <= area.y < area.y + area.height <= size.height
+  }
+}
+
+spec fn has_recorded_size(source: Source) -> Bool {
+  (width, height) = source.real_size else return true
+  width == source.settings.size.width and height == source.settings.size.height
+}
+
 // Pixels are counted in the source's own view, whatever is typed.
 pub fn Pick.settings(self, source: Source, typed: Choices) -> Settings {
+  claim if succeeds { @lies_in(source.settings.size) and has_recorded_size(source) }
+  claim if @lies_in(source.settings.size) and has_recorded_size(source) {
+    succeeds
+      or fails Miss.no_view
+      or (self is :julia_at(_) and source.settings.fractal is :julia(_))
+  }
+
   saved = source.settings
   if source.real_size is some(size) and size != (saved.size.width, saved.size.height) {
     fail Miss.resized(saved.size)

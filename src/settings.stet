@@ -148,6 +148,9 @@ pub fn Settings.view(self) -> View { View(@center, @zoom, @size.width, @size.hei
 // The first limit isn't a setting, since it changes no pixel.
 pub fn Settings.scene(self, min_limit: Limit? = none) -> Scene {
   require (min_limit else 1) <= @max_limit
+  claim if succeeds {
+    identical(result.view, @view()) and identical(result.fractal, @fractal)
+  }
 
   scene = Scene {
     fractal: @fractal,
