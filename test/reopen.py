@@ -1,0 +1,65 @@
+#!/usr/bin/env python3
+"""Reopens real files, pastes their lines into a real shell, and checks picks in Python."""
+import os
+import random
+import subprocess
+from pathlib import Path
+
+from pictures import chunks_of, file_of
+
+
+def fractal(arguments):
+    """Runs the program through a shell, and returns what it prints."""
+    done = subprocess.run(f'"$PROGRAM" {arguments}', shell=True, capture_output=True, text=True)
+    assert done.returncode == 0, (arguments, done.stderr)
+    return done.stdout
+
+
+def recorded_line(file):
+    [text] = [data for name, data in chunks_of(file) if name == b"tEXt"]
+    keyword, line = text.decode().split("\0")
+    assert keyword == "fractal"
+    return line
+
+
+def point_after(option, line):
+    words = line.split()
+    return tuple(map(float, words[words.index(option) + 1].split(",")))
+
+
+rng = random.Random(1)
+for _ in range(40):
+    zoom, width, height = 10 ** rng.uniform(0, 13.5), rng.randint(1, 70), rng.randint(1, 70)
+    re, im = rng.uniform(-1, 1) / zoom, 1 + rng.uniform(-1, 1) / zoom
+    julia = rng.choice(["", "-j 0,1"])
+    palette = rng.choice(["ink", "'Navy, #FC0, hsl(10 50% 50%)'"])
+    fractal(f"-o a.png -c {re},{im} -z {zoom} {julia} -s {width}x{height} -p {palette} "
+            f"--density {rng.uniform(0.1, 9)} --shift {rng.uniform(-2, 2)} "
+            f"--min-limit {rng.randint(1, 2000)} --max-limit 2000")
+    file = Path("a.png").read_bytes()
+    line = recorded_line(file)
+    assert fractal("--from a.png --show") == line + "\n"
+
+    fractal("--from a.png -o a.png")
+    fractal(f"{line} -o b.png")
+    assert Path("a.png").read_bytes() == Path("b.png").read_bytes() == file, line
+
+    x, y, spacing = rng.randrange(width), rng.randrange(height), 3 / min(width, height) / zoom
+    point = (re + (x + 0.5 - width / 2) * spacing, im - (y + 0.5 - height / 2) * spacing)
+    assert point_after("--center", fractal(f"--from a.png --at {x},{y} --show")) == point, line
+    if not julia:
+        shown = fractal(f"--from a.png --julia-at {x},{y} --show")
+        assert point_after("--julia", shown) == point, line
+
+# The settings come after 6 GB of the largest chunks there can be, which are holes in the file.
+chunks = dict(chunks_of(file))
+with open("huge.png", "wb") as huge:
+    huge.write(file_of([(b"IHDR", chunks[b"IHDR"])]))
+    for _ in range(3):
+        huge.write(b"\x7f\xff\xff\xffIDAT")
+        huge.seek(0x7fffffff + 4, os.SEEK_CUR)
+    huge.write(file_of([(b"tEXt", chunks[b"tEXt"]), (b"IEND", b"")])[8:])
+try:
+    assert fractal("--from huge.png --show") == line + "\n"
+finally:
+    os.remove("huge.png")
