@@ -74,6 +74,11 @@ spec fn Pick.lies_in(self, size: Dimensions) -> Bool {
   }
 }
 
+spec fn has_view(saved: Settings) -> Bool {
+  _ = saved.view() catch _ { return false }
+  true
+}
+
 spec fn has_recorded_size(source: Source) -> Bool {
   (width, height) = source.real_size else return true
   width == source.settings.size.width and height == source.settings.size.height
@@ -81,12 +86,11 @@ spec fn has_recorded_size(source: Source) -> Bool {
 
 // Pixels are counted in the source's own view, whatever is typed.
 pub fn Pick.settings(self, source: Source, typed: Choices) -> Settings {
-  claim if succeeds { @lies_in(source.settings.size) and has_recorded_size(source) }
-  claim if @lies_in(source.settings.size) and has_recorded_size(source) {
-    succeeds
-      or fails Miss.no_view
-      or (self is :julia_at(_) and source.settings.fractal is :julia(_))
-  }
+  claim succeeds
+    == (@lies_in(source.settings.size)
+      and has_recorded_size(source)
+      and has_view(source.settings)
+      and not (self is :julia_at(_) and source.settings.fractal is :julia(_)))
 
   saved = source.settings
   if source.real_size is some(size) and size != (saved.size.width, saved.size.height) {
