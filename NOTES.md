@@ -1,8 +1,9 @@
 # Notes
 
 ## Open questions about the spec
-- If a text file leaves out `--center`, and I add `--julia`, which default holds? For now it's the
-  file's own, -0.6,0, since a typed option replaces just its own setting.
+- If I type `--box` with an angle that isn't the source's, should the whole box still fit? For now
+  it does: the box lies turned in the new picture, and the zoom is the greatest that keeps its
+  corners in.
 
 ## Rules that must always hold
 1. Every pixel's escape count is the one that a plain loop gives, doing the same arithmetic.
@@ -19,6 +20,8 @@
    zoom. So does pasting its line.
 10. `--at` and `--julia-at` give exactly the point that was iterated for that pixel's center.
 11. A file that I was sent never chooses what gets written.
+12. With `--smooth 1`, a multiple of 90 degrees gives exactly the pixels of an unturned picture
+    that's turned in an editor. For a quarter turn, that's one with the width and height swapped.
 
 ## Other rules
 - The arithmetic is 64-bit floats with fused multiply-adds, and the circle has a radius of 256.
@@ -28,7 +31,7 @@
   same goes for the samples that smooth its edges.
 - A Julia set's orbit is known to be inside once it has reached a trap that it can never leave.
 - Pixels have to be at least 4.5e-16 apart, times the center's larger part if that's above 1. They
-  can't be more than 1e30 apart.
+  can't be more than 1e30 apart. Both limits are the same at every angle.
 - A refusal names the deepest zoom that the coordinates allow, if that zoom would be accepted.
 - A pixel is on an edge if a channel differs by more than 8 from one of its eight neighbors'. Its
   samples settle under limits of their own, and are averaged as light.
@@ -37,6 +40,7 @@
 - A file that exists already is replaced.
 - A number in the settings line has an exponent only below 0.000001 or from 1e+21 up. A negative
   zero is written as `-0`, and `--shift` as it was given, even outside 0 to 1.
+- An angle is written as it was given, so `--rotate 360` stays in the line. 0 and -0 are left out.
 - `--show` writes no file even with `--out`, and prints no summary.
 - A settings file is one line, quoted as in a shell, with any blank space around it. As on the
   command line, it may use short names such as `-z`, and the last of a repeated option counts.
@@ -46,3 +50,7 @@
   source whose own pixels' coordinates can't be told apart.
 - `--min-limit` is compared with the `--max-limit` that's in force, which may be the source's.
 - A box's zoom is rounded like any float, so the box fits to within that rounding.
+- Picks count a turned source's pixels as I see them. Each keeps the source's angle unless I type
+  one, and that includes `--julia-at`.
+- If neither a file nor I give a center, it's the default for the fractal that's drawn. A pick still
+  counts pixels in the view that the file would draw by itself.
