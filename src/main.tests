@@ -267,10 +267,33 @@ test "each option that's typed replaces just that setting of a text file" with s
   })
 }
 
-test "a center that a file leaves out is its own fractal's" with scenarios {
+test "a center that nobody gives is the default for the fractal that's drawn" with scenarios {
   with_tool(() => {
-    write_file("view.txt", "--zoom 2")
-    expect shown("--from view.txt -j 0,1").starts_with("--center -0.6,0 --zoom 2 --julia 0,1 ")
+    write_file("style.txt", "--palette ember --size 600x400\n")
+    expect shown("--from style.txt --julia -0.8,0.156")
+      == "--center 0,0 --zoom 1 --julia -0.8,0.156 --size 600x400 --palette ember --density 1 "
+        + "--shift 0 --smooth 3 --max-limit 1000000"
+    expect shown("--from style.txt").starts_with("--center -0.6,0 ")
+    expect shown("--from style.txt -j 0,1 -c 1,2").starts_with("--center 1,2 ")
+  })
+}
+
+test "a center that a file gives is kept, even if it's a default" with scenarios {
+  with_tool(() => {
+    write_file("view.txt", "--center -0.6,0")
+    _ = drawn("-s 2x2")
+    for file in ["view.txt", "new.png"] {
+      expect shown("--from {file} -j 0,1").starts_with("--center -0.6,0 --zoom 1 --julia 0,1 ")
+    }
+  })
+}
+
+test "a pick from a file with no center counts in the file's own view" with scenarios {
+  with_tool(() => {
+    write_file("style.txt", "--size 3x3")
+    for pick in ["--at 1,0", "--box 1,0,1,1"] {
+      expect shown("--from style.txt {pick} -j 0,1").starts_with("--center -0.6,1 ")
+    }
   })
 }
 

@@ -60,7 +60,7 @@ pub fn Options.settings(self, source: Source?) -> Settings {
 
   chosen = match (source, @pick()) {
     (some(file), some(pick)) => pick.settings(file, @choices)
-    (some(file), none) => @choices.over(file.settings)
+    (some(file), none) => file.reopened(@choices)
     (none, _) => @choices.over_defaults()
   }
 

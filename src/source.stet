@@ -8,7 +8,15 @@ import ./settings { Choices, Settings }
 
 pub data Source {
   settings: Settings,
+  gives_center: Bool = true,
   real_size: (Int, Int)? = none,  // A PNG's width and height, which an editor may have changed.
+}
+
+// A center that nobody gives is the default for the fractal that's drawn, which may be a typed one.
+pub fn Source.reopened(self, typed: Choices) -> Settings {
+  chosen = typed.over(@settings)
+  if @gives_center or typed.center is not none { return chosen }
+  Settings { ..chosen, center: settings.defaults(chosen.fractal).center }
 }
 
 // Why a file that can be read is refused.
@@ -35,7 +43,7 @@ pub fn open(path: Path) -> Source {
 
 // Skips from chunk to chunk, so that a large print is never in memory.
 fn read_picture(edit input: io.Reader) -> Source {
-  var real_size: (Int, Int)? = none, found: Settings? = none
+  var real_size: (Int, Int)? = none, found: Source? = none
   while input.fill(png.chunk_overhead) >= png.chunk_overhead {
     (size, name) = (Int(input.buffered().load_be32(0)), input.buffered()[4..8].utf8_lossy())
     next = input.position() + size + png.chunk_overhead
@@ -52,7 +60,7 @@ fn read_picture(edit input: io.Reader) -> Source {
       found = parse_line(read_chunk_line(edit input, line_size))
     }
 
-    if found is some(settings) and real_size is not none { return Source { settings, real_size } }
+    if found is some(source) and real_size is not none { return Source { ..source, real_size } }
     if name == "IEND" or not input.seek(next) { break }
   }
 
@@ -83,7 +91,7 @@ fn read_text(take input: io.Reader) -> Source {
 
   // Any other kind of file, however large, is refused without being read.
   if not input.buffered().starts_with("-") { fail Flaw.no_settings }
-  Source { settings: parse_line(input.read_all()) }
+  parse_line(input.read_all())
 }
 
 fn skip_prefix(edit input: io.Reader, prefix: [u8]) -> Bool {
@@ -94,7 +102,7 @@ fn skip_prefix(edit input: io.Reader, prefix: [u8]) -> Bool {
 }
 
 // Choices has no field for a file, so a line can't name one.
-fn parse_line(bytes: [u8]) -> Settings {
+fn parse_line(bytes: [u8]) -> Source {
   line = bytes.utf8() else fail Flaw.damaged
   words = shlex.split(line) else fail Flaw.damaged
   choices = cli.parse<Choices>("fractal", words.map(word => word[..])) catch e {
@@ -107,5 +115,5 @@ fn parse_line(bytes: [u8]) -> Settings {
 
   if choices == Choices {} { fail Flaw.no_settings }
   if line.trim().has('\n') { fail Flaw.several_lines }
-  choices.over_defaults()
+  Source { settings: choices.over_defaults(), gives_center: choices.center is not none }
 }
