@@ -6,6 +6,7 @@ import ./orbit { Fractal, Point }
 import ./palette { Palette }
 import ./plain
 import ./trap
+import ./turn { Degrees }
 import ./view { Side, View }
 
 fn scene_of(fractal: Fractal, width: Side, height: Side) -> Scene {
@@ -94,11 +95,11 @@ table Place    | re: F64      | im: F64 | zoom: F64 | constant: Point? {
   far_constant | 32.0         | 0.0     | 1e4       | Point { re: -992.0, im: 0.0 }
 }
 
-fn Place.scene(self, width: Side, height: Side) -> Scene {
+fn Place.scene(self, width: Side, height: Side, angle: Degrees = 0.0) -> Scene {
   fractal: Fractal = if @constant is some(c) { :julia(c) } else { :mandelbrot }
   Scene {
     ..scene_of(fractal, width, height),
-    view: View(Point { re: @re, im: @im }, @zoom, width, height),
+    view: View(Point { re: @re, im: @im }, @zoom, width, height, angle),
     trap: trap.find(fractal, 1_000_000),
   }
 }
@@ -134,6 +135,39 @@ test "so do they under any limits" (place: Place, size: [Few; 3], limits: [LowLi
   }
 
   expect_to_match_model(scene)
+}
+
+test "and at any angle" (place: Place, size: [Few; 3], turn: u8) {
+  turned = place.scene(size[0], size[1], F64(turn) / 255.0 * 720.0 - 360.0)
+  expect_to_match_model(Scene { ..turned, max_limit: 300, grid_size: size[2].ceil_div(2) })
+}
+
+test "a turned picture is filled and smoothed across its tiles" {
+  scene = Scene { ..Place.whole_set.scene(67, 66, 22.5), grid_size: 3 }
+  expect rendered(scene).0 == plain_image(scene)
+}
+
+// Turns a picture counterclockwise, as an editor does.
+fn quarter_turned(image: Image) -> Image {
+  (width, height) = (image.height, image.width)
+  pixels = List.filled_by(width * height, i => {
+    image.pixels[i % width * image.width + image.width - 1 - i / width]
+  })
+
+  Image { width, height, pixels }
+}
+
+type Quarters = Int where -4 <= it <= 4
+
+test "a multiple of 90 degrees gives the pixels that an editor would" (
+  place: Place,
+  size: [Few; 2],
+  quarters: Quarters,
+) {
+  var edited = rendered(Scene { ..place.scene(size[0], size[1]), max_limit: 1000 }).0
+  for _ in 0..quarters.floor_mod(4) { edited = quarter_turned(edited) }
+  turned = place.scene(edited.width, edited.height, 90.0 * F64(quarters))
+  expect rendered(Scene { ..turned, max_limit: 1000 }).0 == edited
 }
 
 // The middle pixel takes about π / im steps. `plain_image` has no rule for settling.

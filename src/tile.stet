@@ -257,13 +257,13 @@ simd fn Tile.add_centers(self, view: View, edit start: Start) {
   claim @has_centers(start.given, start.fractal(), view, @height)
   claim identical(start.fractal(), (old start).fractal()) and start.limit == old start.limit
 
-  columns = List.filled_by(@width, x => view.pixel_center(@left + x, @top).re)
+  columns = List.filled_by(@width, x => F64(@left + x) + 0.5)
   ids = List.filled_by(@width * @height, id => u32(id))
   for y in 0..@height {
     invariant @has_centers(start.given, start.fractal(), view, y)
 
-    (im, row_ids) = (view.pixel_center(@left, @top + y).im, ids.chunk(y, @width))
-    start.add(@width, x => (row_ids[x], Point { re: columns[x], im }))
+    (row, row_ids) = (F64(@top + y) + 0.5, ids.chunk(y, @width))
+    start.add(@width, x => (row_ids[x], view.point_at(columns[x], row)))
   }
 }
 

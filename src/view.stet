@@ -1,5 +1,6 @@
 // Which point each pixel stands for, and how deep a zoom can go before 64-bit floats give out.
 import ./orbit { Point }
+import ./turn { Degrees, Turn }
 
 // At a zoom of 1, the picture's shorter side spans this much, which shows a whole fractal.
 const full_span = 3.0
@@ -21,6 +22,7 @@ pub type View {
   pub readonly spacing: F64,  // The distance between neighboring pixels.
   pub readonly width: Side,
   pub readonly height: Side,
+  turn: Turn,
 }
   claim is_resolved(@center, @spacing) and @spacing <= widest_spacing
 
@@ -31,7 +33,7 @@ fn is_resolved(center: Point, spacing: F64) -> Bool {
     and spacing >= resolution * center.im.abs()
 }
 
-pub fn View.new(center: Point, zoom: F64, width: Side, height: Side) -> View {
+pub fn View.new(center: Point, zoom: F64, width: Side, height: Side, angle: Degrees = 0.0) -> View {
   claim if center.re.abs() <= 2.0
       and center.im.abs() <= 2.0
       and 0.001 <= zoom <= 1e10
@@ -47,16 +49,18 @@ pub fn View.new(center: Point, zoom: F64, width: Side, height: Side) -> View {
     fail Refusal.too_deep(unzoomed_spacing / (resolution * scale))
   }
 
-  View { center, spacing, width, height }
+  View { center, spacing, width, height, turn: Turn(angle) }
 }
 
 fn offset(position: F64, side: Side, spacing: F64) -> F64 { (position - F64(side) / 2.0) * spacing }
 
 // Returns the point that's `x` pixels to the right of the top left corner, and `y` below it.
+// The center is added last, so that a deep zoom rounds as little when it's turned as when it isn't.
 pub fn View.point_at(self, x: F64, y: F64) -> Point {
+  (right, down) = (offset(x, @width, @spacing), offset(y, @height, @spacing))
   Point {
-    re: @center.re + offset(x, @width, @spacing),
-    im: @center.im - offset(y, @height, @spacing),
+    re: @center.re + (right * @turn.cos - down * @turn.sin),
+    im: @center.im - (down * @turn.cos + right * @turn.sin),
   }
 }
 

@@ -8,6 +8,19 @@ test "the shorter side spans 3 divided by the zoom, and up is positive" {
   expect View(origin, 1.0, 3, 5).pixel_center(0, 0) == Point { re: -1.0, im: 2.0 }
 }
 
+test "the fractal turns counterclockwise about the center, at the same scale" {
+  center = Point { re: -1.0, im: 2.0 }
+  expect View(center, 0.5, 12, 6, 30.0).point_at(6.0, 3.0) == center
+
+  // What was 2 to the left of the center is now above it, and then below it.
+  expect View(center, 0.5, 12, 6, -90.0).point_at(6.0, 1.0) == Point { re: -3.0, im: 2.0 }
+  expect View(center, 0.5, 12, 6, 90.0).point_at(6.0, 5.0) == Point { re: -3.0, im: 2.0 }
+
+  // What was to its right is now on the rising diagonal.
+  diagonal = View(center, 0.5, 12, 6, 45.0).point_at(7.0, 2.0)
+  expect diagonal.minus(Point { re: -1.0 + (2.0).sqrt(), im: 2.0 }).length() < 1e-15
+}
+
 test "a refusal names the depth at which refusals begin" (
   re: i8,
   im: i8,
