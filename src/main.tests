@@ -219,6 +219,8 @@ const small_views: List<Text> = [
   "-s 5x3 --max-limit 300",
   "-s 3x4 -j -0.8,0.156 -z 1.3 -p 'navy, #FC0' --density 0.1 --shift -1e-7 --max-limit 300",
   "-s 3x3 -c -0,1.0000000000000002 -z 2.2e15 --smooth 2 --min-limit 7 --max-limit 300",
+  "-s 4x3 -c 0,1 -z 2e15 --rotate -33.333333333333336 --max-limit 300",
+  "-s 3x3 -c -0,-0 --rotate -0 --max-limit 300",
 ]
 
 test "a picture records the line that --show prints, which draws the same file" with scenarios {
@@ -504,8 +506,9 @@ test "--julia-at shows a whole Julia set, unless a center or a zoom is typed" wi
 
 // At this depth, a point that's off by its last bit mostly has another color.
 test "a picked pixel, drawn alone, has the color that it had" with scenarios {
+  angle = each("", "--rotate 45", "--rotate -100.1")
   with_tool(() => {
-    image = draw("-s 4x3 -c 0,1 -z 2e15 --density 50 --max-limit 300")
+    image = draw("-s 4x3 -c 0,1 -z 2e15 --density 50 --max-limit 300 {angle}")
     write_file("deep.png", read_file_bytes("new.png") else panic("it was drawn"))
     expect Set.of(image.pixels).size == 12
     for i, pixel in image.pixels {
@@ -574,5 +577,78 @@ test "a cropped picture opens, but can't be picked from" with scenarios {
     for pick in ["--at 1,1", "--box 1,1,1,1", "--julia-at 1,1"] {
       expect_refusal("--from cropped.png {pick} -s {width}x{height}", "the recorded 512x256")
     }
+  })
+}
+
+test "--rotate turns either fractal counterclockwise" with scenarios {
+  with_tool(() => {
+    // The needle ends at -2.
+    expect outline(draw("-s 5x5 -c 0,0 -z 0.6 --rotate -90")) == "..#.. ..#.. .###. ..... ....."
+    expect outline(draw("-s 5x5 -c 0,0 -z 0.6 --rotate 90")) == "..... ..... .###. ..#.. ..#.."
+
+    // 1 is to the left of this center, and is on the rim of the unit disk.
+    expect outline(draw("-s 3x3 -j 0,0 -c 2,0")) == "... #.. ..."
+    expect outline(draw("-s 3x3 -j 0,0 -c 2,0 --rotate 45")) == "... ... #.."
+  })
+}
+
+test "the angle follows the zoom in the line, as it was given, unless it's 0" with scenarios {
+  with_tool(() => {
+    expect shown("--rotate 22.50 -j -0.8,0.156 -z 1.3 -s 600x400 -p ember")
+      == "--center 0,0 --zoom 1.3 --rotate 22.5 --julia -0.8,0.156 --size 600x400 --palette ember "
+        + "--density 1 --shift 0 --smooth 3 --max-limit 1000000"
+
+    write_file("view.txt", "--rotate -360 --center -0.6,0 --size 600x400\n")
+    expect shown("--from view.txt --julia -0.8,0.156")
+      == "--center -0.6,0 --zoom 1 --rotate -360 --julia -0.8,0.156 --size 600x400 --palette ocean "
+        + "--density 1 --shift 0 --smooth 3 --max-limit 1000000"
+    expect shown("--rotate 360").contains(" --rotate 360 ")
+    for zero in ["0", "-0"] { expect drawn("-s 5x3 --rotate {zero}") == drawn("-s 5x3") }
+  })
+}
+
+test "a picture keeps its angle, and one that's typed replaces it" with scenarios {
+  set_time_limit(120s)
+  rest = "--palette ocean --density 1 --shift 0 --smooth 3 --max-limit 1000000"
+  with_tool(() => {
+    outcome = run_command("-o up.png --rotate -90 -s 400x600")
+    expect outcome.exit_code == 0 and outcome.stdout == "" and outcome.stderr.contains("drew")
+    expect shown("--from up.png -s 6000x9000")
+      == "--center -0.6,0 --zoom 1 --rotate -90 --size 6000x9000 {rest}"
+    expect shown("--from up.png --rotate 30 --closer 2")
+      == "--center -0.6,0 --zoom 2 --rotate 30 --size 400x600 {rest}"
+    expect shown("--from up.png --rotate 0") == "--center -0.6,0 --zoom 1 --size 400x600 {rest}"
+  })
+}
+
+test "any other angle is refused by name, typed or in a file" with scenarios {
+  with_tool(() => {
+    for bad in ["360.5", "-360.00000000000006", "1e999", "nan", "inf", "90deg", "''"] {
+      write_file("bad.txt", "--rotate {bad}")
+      expect_refusal("--rotate {bad} -s 60x40", "--rotate")
+      expect_refusal("--from bad.txt -s 60x40", "--rotate")
+    }
+  })
+}
+
+test "a zoom that's too deep is refused at any angle" with scenarios {
+  with_tool(() => {
+    for angle in ["45", "-90", "200.5"] {
+      expect_refusal("-s 8x8 -c 0,1 -z 1e15 --rotate {angle}", "a zoom of about 8.3e14")
+      expect_refusal("-j 0,1 -z 1e7 -s 1600x400 --rotate {angle}", "merges their orbits")
+      expect Set.of(draw("-s 3x3 -c 0,1 -z 2.2e15 --density 50 --rotate {angle}").pixels).size == 9
+    }
+  })
+}
+
+test "a pick counts a turned source's pixels as they're seen, and keeps its angle" with scenarios {
+  with_tool(() => {
+    write_file("up.txt", "--center 1,0 --rotate -90 --size 3x5")
+    expect shown("--from up.txt --at 2,0").starts_with("--center -1,1 --zoom 1 --rotate -90 ")
+    expect shown("--from up.txt --at 2,0 --rotate 7")
+      .starts_with("--center -1,1 --zoom 1 --rotate 7 ")
+    expect shown("--from up.txt --box 2,0,1,1").starts_with("--center -1,1 --zoom 3 --rotate -90 ")
+    expect shown("--from up.txt --julia-at 2,0")
+      .starts_with("--center 0,0 --zoom 1 --rotate -90 --julia -1,1 ")
   })
 }

@@ -1,4 +1,4 @@
-// The nine settings that decide a picture, and the line that records them.
+// The ten settings that decide a picture, and the line that records them.
 import cli
 import ./batch { Limit }
 import ./blur
@@ -7,11 +7,13 @@ import ./palette { Palette, Preset }
 import ./samples { GridSize }
 import ./tile { Scene }
 import ./trap
+import ./turn { Degrees }
 import ./view { Refusal, Side, View }
 
 pub data Settings {
   center: Point,
   zoom: F64,  // `view` refuses one that's out of range.
+  rotate: Degrees,
   fractal: Fractal,
   size: Dimensions,
   palette: PaletteText,
@@ -25,6 +27,7 @@ pub data Settings {
 pub data Choices {
   center: Coordinates? = none,   // the picture's middle, or else -0.6,0 (0,0 with --julia)
   zoom: Positive? = none,        // the picture's shorter side spans 3 / ZOOM (1 by default)
+  rotate: Degrees? = none,       // turn counterclockwise, by -360 to 360 (0 by default)
   julia: Coordinates? = none,    // draw the Julia set of this constant
   size: Dimensions? = none,      // in pixels (1200x800 by default)
   palette: PaletteText? = none,  // ocean (default), ember, aurora, orchid, ink, or a list: red,#fc0
@@ -37,6 +40,7 @@ pub data Choices {
 pub Choices is cli.Cli {
   center as "-c --center RE,IM",
   zoom as "-z --zoom ZOOM",
+  rotate as "--rotate DEGREES",
   julia as "-j --julia RE,IM",
   size as "-s --size WxH",
   palette as "-p --palette PALETTE"
@@ -90,6 +94,7 @@ pub fn defaults(fractal: Fractal) -> Settings {
       :julia(_) => Point { re: 0.0, im: 0.0 }
     },
     zoom: 1.0,
+    rotate: 0.0,
     fractal,
     size: Dimensions { width: 1200, height: 800 },
     palette: "ocean",
@@ -105,6 +110,7 @@ pub fn Choices.over(self, base: Settings) -> Settings {
   Settings {
     center: @center?.point else base.center,
     zoom: @zoom else base.zoom,
+    rotate: @rotate else base.rotate,
     fractal: @fractal() else base.fractal,
     size: @size else base.size,
     palette: @palette else base.palette,
@@ -121,8 +127,9 @@ fn Choices.fractal(self) -> Fractal? { :julia((try @julia).point) }
 
 // Returns the options that draw this picture, ready to paste into a shell.
 pub fn Settings.line(self) -> Text {
+  rotate = if @rotate != 0.0 { " --rotate {number_text(@rotate)}" } else { "" }
   julia = if @fractal is :julia(constant) { " --julia {point_text(constant)}" } else { "" }
-  "--center {point_text(@center)} --zoom {number_text(@zoom)}{julia} --size {@size} "
+  "--center {point_text(@center)} --zoom {number_text(@zoom)}{rotate}{julia} --size {@size} "
     + "--palette {@palette_word()} --density {number_text(@density)} "
     + "--shift {number_text(@shift)} --smooth {@smooth} --max-limit {@max_limit}"
 }
@@ -143,7 +150,7 @@ fn Settings.stops(self) -> palette.Stops {
   palette.parse_stops(@palette) else panic("a PaletteText always parses")
 }
 
-pub fn Settings.view(self) -> View { View(@center, @zoom, @size.width, @size.height) }
+pub fn Settings.view(self) -> View { View(@center, @zoom, @size.width, @size.height, @rotate) }
 
 // The first limit isn't a setting, since it changes no pixel.
 pub fn Settings.scene(self, min_limit: Limit? = none) -> Scene {

@@ -13,15 +13,18 @@ fn finite(bits: u64) -> F64 {
 
 fn positive(bits: u64) -> F64 { max(finite(bits).abs(), 5e-324) }
 
+// A negative zero is left out of the line, as 0 is.
+fn angle(bits: u64) -> F64 { finite(bits) % 360.0 + 0.0 }
+
 fn numbers_of(settings: Settings) -> List<u64> {
   var numbers: List<F64> = [settings.center.re, settings.center.im, settings.zoom]
   if settings.fractal is :julia(constant) { numbers.extend([constant.re, constant.im]) }
-  numbers.extend([settings.density, settings.shift])
+  numbers.extend([settings.rotate, settings.density, settings.shift])
   numbers.map(number => number.bits())
 }
 
 test "any settings read back from their line, bit for bit" (
-  bits: [u64; 7],
+  bits: [u64; 8],
   is_julia: Bool,
   size: Dimensions,
   preset: palette.Preset?,
@@ -34,6 +37,7 @@ test "any settings read back from their line, bit for bit" (
   written = Settings {
     center: Point { re: finite(bits[2]), im: finite(bits[3]) },
     zoom: positive(bits[4]),
+    rotate: angle(bits[7]),
     fractal: if is_julia { :julia(constant) } else { :mandelbrot },
     size,
     palette: preset?.name else codes,
