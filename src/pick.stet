@@ -2,6 +2,7 @@
 import ./orbit { Point }
 import ./settings { Choices, Dimensions, Settings }
 import ./source { Source }
+import ./turn { Turn }
 import ./view { View }
 
 // A column and a row, from 0,0 at the top left.
@@ -103,7 +104,7 @@ pub fn Pick.settings(self, source: Source, typed: Choices) -> Settings {
     :box(area) => {
       center = area.middle_in(view)
       chosen = typed.over(saved)
-      Settings { ..chosen, center, zoom: area.zoom_to_fit(saved, chosen.size) }
+      Settings { ..chosen, center, zoom: area.zoom_to_fit(saved, chosen) }
     }
     :julia_at(pixel) => {
       if saved.fractal is :julia(_) { fail Miss.from_julia }
@@ -132,16 +133,28 @@ fn Area.middle_in(self, view: View) -> Point {
   view.point_at(F64(@x) + F64(@width) / 2.0, F64(@y) + F64(@height) / 2.0)
 }
 
-// Returns the greatest zoom at which this area of the source fits in a picture of that size.
-fn Area.zoom_to_fit(self, saved: Settings, size: Dimensions) -> F64 {
+// Returns the greatest zoom at which this area of the source fits in the chosen picture, where it
+// lies turned by the difference between their angles.
+fn Area.zoom_to_fit(self, saved: Settings, chosen: Settings) -> F64 {
   require 1 <= @width <= saved.size.width, 1 <= @height <= saved.size.height
 
-  fills_width = @width * size.height >= @height * size.width
-  (room, taken) = if fills_width { (size.width, @width) } else { (size.height, @height) }
+  // A zoom goes by the shorter side.
+  size = chosen.size
+  (saved_side, side) = (min(saved.size.width, saved.size.height), min(size.width, size.height))
+  turn = Turn(chosen.rotate - saved.rotate)
+  if turn.cos != 0.0 and turn.sin != 0.0 {
+    across = F64(@width) * turn.cos.abs() + F64(@height) * turn.sin.abs()
+    down = F64(@width) * turn.sin.abs() + F64(@height) * turn.cos.abs()
+    scale = min(F64(size.width) / across, F64(size.height) / down)
+    return saved.zoom * scale * F64(saved_side) / F64(side)
+  }
 
-  // A zoom goes by the shorter side. In lowest terms, a box of the whole source keeps it exactly.
-  numerator = room * min(saved.size.width, saved.size.height)
-  denominator = taken * min(size.width, size.height)
+  (width, height) = if turn.sin == 0.0 { (@width, @height) } else { (@height, @width) }
+  fills_width = width * size.height >= height * size.width
+  (room, taken) = if fills_width { (size.width, width) } else { (size.height, height) }
+
+  // In lowest terms, a box of the whole source keeps its zoom exactly.
+  (numerator, denominator) = (room * saved_side, taken * side)
   common = numerator.gcd(denominator)
   saved.zoom * F64(numerator / common) / F64(denominator / common)
 }

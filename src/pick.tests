@@ -30,6 +30,49 @@ test "a box is in the middle of the new picture, and just fits" (
   expect max(across, down).is_near(1.0, 1e-5)
 }
 
+type Angle = Int where -48 <= it <= 48  // In steps of 7.5 degrees.
+
+test "so does it when either picture is turned" (
+  sides: [Length; 4],
+  cuts: [Length; 4],
+  angles: [Angle; 2],
+) {
+  (saved_angle, angle) = (7.5 * F64(angles[0]), 7.5 * F64(angles[1]))
+  saved = Settings { ..source_of(sides[0], sides[1], 99).settings, rotate: saved_angle }
+  (x, y) = (cuts[0] % sides[0], cuts[1] % sides[1])
+  area = Area { x, y, width: 1 + cuts[2] % (sides[0] - x), height: 1 + cuts[3] % (sides[1] - y) }
+  typed = Choices { size: Dimensions { width: sides[2], height: sides[3] }, rotate: angle }
+  picked = Pick.box(area).settings(Source { settings: saved }, typed)
+
+  // Each corner is measured from the new picture's center, in its pixels.
+  spacing = 3.0 / picked.zoom / F64(min(sides[2], sides[3]))
+  rightward = Point {
+    re: spacing * angle.to_radians().cos(),
+    im: -spacing * angle.to_radians().sin(),
+  }
+
+  var reach = 0.0
+  for column in [x, x + area.width] {
+    for row in [y, y + area.height] {
+      corner = saved.view().point_at(F64(column), F64(row)).minus(picked.center).over(rightward)
+      reach = max(reach, max(corner.re.abs() / F64(sides[2]), corner.im.abs() / F64(sides[3])))
+    }
+  }
+
+  expect reach.is_near(0.5, 1e-5)
+}
+
+test "a box of the whole source keeps its zoom when it's stood on its side" (
+  width: Length,
+  height: Length,
+  depth: Depth,
+) {
+  source = source_of(width, height, depth)
+  typed = Choices { size: Dimensions { width: height, height: width }, rotate: -90.0 }
+  expect Pick.box(Area { x: 0, y: 0, width, height }).settings(source, typed).zoom
+    == source.settings.zoom
+}
+
 test "a box of the whole source changes nothing" (width: Length, height: Length, depth: Depth) {
   source = source_of(width, height, depth)
   expect Pick.box(Area { x: 0, y: 0, width, height }).settings(source, Choices {})
