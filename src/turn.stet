@@ -9,9 +9,11 @@ pub type Turn { pub readonly cos: F64, pub readonly sin: F64 }
 
 // Whole quarter turns are made by swapping, since a right angle in radians would be rounded.
 pub fn Turn.new(degrees: F64) -> Turn {
+  claim if degrees == 0.0 { result.cos == 1.0 and result.sin == 0.0 }
+
   quarters = (degrees / 90.0).round()
   rest = (degrees - 90.0 * quarters).to_radians()
-  (cos, sin) = (rest.cos(), rest.sin())
+  (cos, sin) = if rest == 0.0 { (1.0, 0.0) } else { (rest.cos(), rest.sin()) }
   match (quarters.to_int() else panic("an angle is finite")).floor_mod(4) {
     0 => Turn { cos, sin }
     1 => Turn { cos: -sin, sin: cos }

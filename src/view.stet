@@ -41,6 +41,8 @@ pub fn View.new(center: Point, zoom: F64, width: Side, height: Side, angle: Degr
     succeeds
   }
 
+  claim if succeeds { identical(result.turn, Turn(angle)) }
+
   unzoomed_spacing = full_span / F64(min(width, height))
   spacing = unzoomed_spacing / zoom
   if spacing > widest_spacing { fail Refusal.too_wide }
@@ -66,10 +68,45 @@ pub fn View.point_at(self, x: F64, y: F64) -> Point {
 
 pub fn View.pixel_center(self, x: Int, y: Int) -> Point { @point_at(F64(x) + 0.5, F64(y) + 0.5) }
 
+// Whether a coordinate has changed in the direction of `share`, if that's the larger part of a
+// step.
+spec fn moves_with(share: F64, from: F64, to: F64) -> Bool {
+  (if share >= 0.7 { from < to }) and (if share <= -0.7 { from > to })
+}
+
+// With no turn, this says that `re` rises along a row, and `im` falls down a column.
 pub proof fn neighbors_are_apart(view: View, x: Size, y: Size) {
   require x < view.width, y < view.height
-  claim view.pixel_center(x, y).re < view.pixel_center(x + 1, y).re
-  claim view.pixel_center(x, y).im > view.pixel_center(x, y + 1).im
+
+  spec here = view.pixel_center(x, y)
+  spec beside = view.pixel_center(x + 1, y)
+  spec below = view.pixel_center(x, y + 1)
+  claim here != beside and here != below
+  claim moves_with(view.turn.cos, here.re, beside.re)
+  claim moves_with(view.turn.sin, beside.im, here.im)
+  claim moves_with(view.turn.cos, below.im, here.im)
+  claim moves_with(view.turn.sin, below.re, here.re)
 
   prove view.center.re.abs() <= 1e46 and view.center.im.abs() <= 1e46
+  spec right = offset(F64(x) + 0.5, view.width, view.spacing)
+  spec down = offset(F64(y) + 0.5, view.height, view.spacing)
+  (cos, sin) = (view.turn.cos, view.turn.sin)
+  a_step_survives(view.center.re, view.spacing, x, view.width, cos, down * sin)
+  a_step_survives(view.center.im, view.spacing, x, view.width, sin, down * cos)
+  a_step_survives(view.center.im, view.spacing, y, view.height, cos, right * sin)
+  a_step_survives(view.center.re, view.spacing, y, view.height, sin, right * cos)
+}
+
+// Rounding can't hide the larger part of a step, in any of the four places that it has in
+// `point_at`.
+proof fn a_step_survives(center: F64, spacing: F64, at: Size, side: Side, share: F64, rest: F64) {
+  require resolution <= spacing <= widest_spacing, spacing >= resolution * center.abs()
+  require center.abs() <= 1e46, at < side, share.abs() <= 1.0, rest.abs() <= 2e9 * spacing
+
+  spec from = offset(F64(at) + 0.5, side, spacing) * share
+  spec to = offset(F64(at + 1) + 0.5, side, spacing) * share
+  claim moves_with(share, center + (from - rest), center + (to - rest))
+  claim moves_with(share, center - (rest + to), center - (rest + from))
+  claim moves_with(share, center - (to + rest), center - (from + rest))
+  claim moves_with(share, center + (rest - to), center + (rest - from))
 }

@@ -21,6 +21,37 @@ test "the fractal turns counterclockwise about the center, at the same scale" {
   expect diagonal.minus(Point { re: -1.0 + (2.0).sqrt(), im: 2.0 }).length() < 1e-15
 }
 
+// The prover can't tell that half a pixel is exact in a float, so this is a test.
+test "a multiple of 90 degrees moves each point to where an editor would move its pixel" (
+  width: Side,
+  height: Side,
+  place: [u32; 2],
+  depth: u8,
+) {
+  (center, zoom) = (Point { re: -0.7453, im: 0.1127 }, 1.05.powi(depth))
+  (x, y) = (Int(place[0]) % width, Int(place[1]) % height)
+  (from_right, from_bottom) = (width - 1 - x, height - 1 - y)
+  point = View(center, zoom, width, height).pixel_center(x, y)
+  for start in [-360.0, 0.0] {
+    expect View(center, zoom, height, width, start + 90.0).pixel_center(y, from_right) == point
+    expect View(center, zoom, width, height, start + 180.0).pixel_center(from_right, from_bottom)
+      == point
+    expect View(center, zoom, height, width, start + 270.0).pixel_center(from_bottom, x) == point
+    expect View(center, zoom, width, height, start + 360.0).pixel_center(x, y) == point
+  }
+}
+
+// A pick writes the sign of a zero in its line.
+test "with no turn, a point is the center plus its offset, down to the sign of a zero" {
+  (zero, angle) = (each(0.0, -0.0), each(0.0, -0.0))
+  view = View(Point { re: zero, im: zero }, 1.0, 3, 3, angle)
+  for i in 0..9 {
+    point = view.pixel_center(i % 3, i / 3)
+    expect point.re.bits() == (zero + F64(i % 3 - 1)).bits()
+    expect point.im.bits() == (zero - F64(i / 3 - 1)).bits()
+  }
+}
+
 test "a refusal names the depth at which refusals begin" (
   re: i8,
   im: i8,
