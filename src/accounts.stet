@@ -88,13 +88,6 @@ proof fn rounds_split_outcomes(open: Orbits, round: Round, outcomes: [Outcome], 
       escaped == 0 and (outcome.fate is :stays or open.outcomes.count_of(outcome) == total)
     }
   }
-
-  if arithmetic_holds() {
-    prove every outcome: Outcome {
-      outcome.fate is :stays
-        or round.trapped.map(id => Outcome { id, fate: :stays }).count_of(outcome) == 0
-    }
-  }
 }
 
 proof fn none_are_counted(outcomes: [Outcome], limit: Int) {

@@ -146,6 +146,7 @@ fn Drawing.carry_on(edit self, scene: Scene) {
 
   var batches = @waiting.take(), purposes = @purposes.take()
   while batches.pop() is some(batch) and purposes.pop() is some(purpose) {
+    // The two lists stay in step, so each batch is popped with its own purpose.
     invariant batches.size == purposes.size and every next in batches { next.is_exact() }
     invariant every next in purposes { @is_ready_for(next) }
     invariant purposes.size <= 1 or @unsmoothed is not none
