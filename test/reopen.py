@@ -1,5 +1,7 @@
 #!/usr/bin/env python3
 """Reopens real files, pastes their lines into a real shell, and checks picks in Python."""
+import cmath
+import math
 import os
 import random
 import subprocess
@@ -50,6 +52,23 @@ for _ in range(40):
     if not julia:
         shown = fractal(f"--from a.png --julia-at {x},{y} --show")
         assert point_after("--julia", shown) == point, line
+
+# Turned pictures reopen too. Python's sines round differently, so its picks are only near.
+for _ in range(20):
+    zoom, angle = 10 ** rng.uniform(0, 13.5), rng.uniform(-360, 360)
+    fractal(f"-o a.png -c 0,1 -z {zoom} --rotate {angle} {rng.choice(['', '-j 0,1'])} -s 70x30")
+    file = Path("a.png").read_bytes()
+    line = recorded_line(file)
+    assert point_after("--rotate", line) == (angle,)
+
+    fractal("--from a.png -o a.png")
+    fractal(f"{line} -o b.png")
+    assert Path("a.png").read_bytes() == Path("b.png").read_bytes() == file, line
+
+    x, y = rng.randrange(70), rng.randrange(30)
+    point = 1j + complex(x - 34.5, 14.5 - y) * cmath.rect(0.1 / zoom, -math.radians(angle))
+    picked = complex(*point_after("--center", fractal(f"--from a.png --at {x},{y} --show")))
+    assert abs(picked - point) < 3e-16 + 1e-14 / zoom, line
 
 # The settings come after 6 GB of the largest chunks there can be, which are holes in the file.
 chunks = dict(chunks_of(file))
