@@ -32,8 +32,8 @@ for view in [
         for angle in [90, 180, 270, 360]:
             edited = quarter_turned(edited)
             for same in [angle, angle - 360] + [-360] * (angle == 360):
-                size = f"{len(edited[0])}x{len(edited)}"
-                assert pixels(f"{view} --smooth 1 -s {size} --rotate {same}") == edited, (view, same)
+                turned = f"{view} --smooth 1 -s {len(edited[0])}x{len(edited)} --rotate {same}"
+                assert pixels(turned) == edited, turned
 
 
 def escapes(z, c):
