@@ -50,3 +50,56 @@ takes 10 s, where `-z 3700` is drawn in 0.6 s.
   short or damaged at each of their first 220 bytes, or had another picture inside.
 - Links, pipes, the program piped into itself, redrawing in place, a full disk and Ctrl-C. Ctrl-C
   keeps the old picture, and leaves a hidden, partly written file beside it.
+
+## 2027-01-07, a second look, at 985ada1
+One more bug, which also costs time. I found no wrong pixel, no panic and no lost file. The code
+hasn't changed since the review above, so its bug and its questions are still open.
+
+### Bug: Mandelbrot views near a bulb's neck take minutes, mostly on plain black
+    tmp/main -c -0.124038,0.6495239 -z 2e5 -s 3600x2400 -o tmp/valley.png
+
+This is the valley under the large top bulb, with every limit at its default. Its upper half is
+inside that bulb.
+
+**Right answer:** the picture, with next to no time spent on that half. SPEC.md raises the limit only
+where the picture needs it, and README.md says that only Julia pictures are slow. The matching place
+in the seahorse valley, `-c -0.7500125,0.0025 -z 8e4`, takes 10 s at this size.
+
+**What it did:** it took 2 min 11 s on four cores, and 16 s at 1200x800. Three quarters of that goes
+to the black half: the top 376 rows of the preview, drawn by themselves, take 12 s.
+
+Other necks are slow too. Each of these 1200x800 views is all black, and well inside the set:
+
+| View | Where | Time | Highest limit | Unsettled tiles |
+|-|-|-|-|-|
+| `-c -0.75001,0 -z 1e6` | the largest bulb's neck | under 0.1 s | 256 | none |
+| `-c -1.25001,0 -z 1e6` | the next bulb's | 25 s | 1,000,000 | all 247 |
+| `-c -0.125,0.64953 -z 1e6` | the top bulb's | 25 s | 1,000,000 | all 247 |
+
+The last two say "A higher --max-limit may show more", though there's nothing more to show. The
+cusps of tiny copies behave in the same way.
+
+### A known gap, for the owner to decide
+**Should a picture still open if an editor has stored its settings as `zTXt` or `iTXt`?** NOTES.md
+says that those chunks aren't read. With the same line in either, `--from` exits with 2 and says "it
+holds no settings", so the user would think that they're lost. I made those files by hand, and didn't
+try a real editor.
+
+### What I tried
+- Whether a parked point escapes late. 2,800 small views of both fractals, with points or constants
+  as near as 1e-9 of a bulb's size to its rim, at `--max-limit 20000000`. Each gave the same file as
+  a run that starts at that limit, and so parks nothing.
+- The times of 16,500 views inside bulbs and tiny copies, and of their Julia sets. That found the bug.
+- Smoothing, against a picture that's 2 to 16 times as large and averaged as light, in 60 views with
+  mixed angles, palettes and limits. Each edge matched to within one level, and no other inner pixel
+  changed.
+- Julia zooms that are too shallow to be checked for merged orbits, with constants just outside a
+  cusp or a neck, against arithmetic with twice the digits. In `-j -0.75,0.00001 -z 3700`, 8% of the
+  sampled neighbors' orbits merge, but every count is right. In 28 such views, no more than about 2%
+  of the sampled pixels had a count that was far enough off to show.
+- Memory and time at 64x5000000, 5000000x64 (1.4 GB) and 20000000x1, with `--smooth 16` on a print,
+  and with the highest `--max-limit`.
+- Eight runs saving to one file at once, a private file's mode, and names that are 255 bytes long,
+  aren't UTF-8 or are a folder's.
+- Palettes in `rgb()`, `hsl()` and `oklch()`, which reopen as the same file. Settings files with
+  comments, shell syntax, `--` and terminal escapes.
