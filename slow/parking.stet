@@ -7,8 +7,9 @@ import random { Rng }
 import /src/batch { Batch, Rules }
 import /src/interior { Cycle }
 import /src/lanes { Start, lane_count }
-import /src/orbit { Fractal, Point, step }
+import /src/orbit { Fractal, Point }
 import /src/trap { Trap }
+import /test/components { Component, component_near, scattered }
 
 const component_count = 300
 const crowd_size = 400
@@ -16,42 +17,9 @@ const longest_period = 64
 const steps_to_follow = 200_000
 const max_limit = 40_000
 
-const zero = Point { re: 0.0, im: 0.0 }
-const one = Point { re: 1.0, im: 0.0 }
-
-data Component { center: Point, period: Size, size: F64 }
-
-// Newton's method looks for a c whose orbit is back at 0 after the period.
-fn component_near(guess: Point, period: Size) -> Component? {
-  var c = guess
-  for _ in 0..200 {
-    var z = zero, by_c = zero
-    for _ in 0..period { (z, by_c) = (step(z, c), z.doubled().times(by_c).plus(one)) }
-    c = c.minus(z.over(by_c))
-  }
-
-  var z = c, stretch = one, sum = one
-  for _ in 1..period {
-    stretch = stretch.times(z.doubled())
-    (z, sum) = (step(z, c), sum.plus(one.over(stretch)))
-  }
-
-  size = 1.0 / (sum.length() * stretch.norm())
-  if 1e-16 < size <= 1.0 and z.length() < 1e-3 {
-    Component { center: c, period, size }
-  } else {
-    none
-  }
+fn cycle_at(c: Point, component: Component) -> Cycle? {
+  interior.identify([c], component.period, component.period, [])[0]
 }
-
-fn scattered(center: Point, reach: F64, edit rng: Rng) -> Point {
-  center.plus(Point {
-    re: reach * (2.0 * rng.float() - 1.0),
-    im: reach * (2.0 * rng.float() - 1.0),
-  })
-}
-
-fn Component.cycle_at(self, c: Point) -> Cycle? { interior.identify([c], @period, @period, [])[0] }
 
 // Searches the line from a point that passes a test to one that doesn't.
 fn last_where(first: Point, last: Point, passes: fn(Point) -> Bool) -> Point {
@@ -65,13 +33,15 @@ fn last_where(first: Point, last: Point, passes: fn(Point) -> Bool) -> Point {
 }
 
 // Returns the last point in some direction that's still taken to be inside.
-fn Component.rim(self, edit rng: Rng) -> Point {
-  last_where(@center, scattered(@center, 8.0 * @size, edit rng), c => @cycle_at(c) is not none)
+fn rim_of(component: Component, edit rng: Rng) -> Point {
+  outside = scattered(component.center, 8.0 * component.size, edit rng)
+  last_where(component.center, outside, c => cycle_at(c, component) is not none)
 }
 
 // Returns whether it found a trap, as near to the component's rim as one can be found.
-fn Component.try_last_trap(self, edit rng: Rng) -> Bool {
-  c = last_where(@center, @rim(edit rng), c => trap.find(:julia(c), max_limit) is not none)
+fn try_last_trap(component: Component, edit rng: Rng) -> Bool {
+  rim = rim_of(component, edit rng)
+  c = last_where(component.center, rim, c => trap.find(:julia(c), max_limit) is not none)
   found = trap.find(:julia(c), max_limit) else return false
   inside = Fractal.mandelbrot.start(c).advanced(steps_to_follow).z
   if not found.catches(inside) { panic("the trap of {c.re},{c.im} misses the orbit of 0") }
@@ -149,11 +119,11 @@ fn main() {
     guess = scattered(Point { re: -0.75, im: 0.0 }, 1.25, edit rng)
     component = component_near(guess, rng.between(1, longest_period)) else continue
     components += 1
-    traps += Int(component.try_last_trap(edit rng))
+    traps += Int(try_last_trap(component, edit rng))
 
-    cycle = component.cycle_at(component.center)
+    cycle = cycle_at(component.center, component)
     for zoom in [0.5, 30.0, 3000.0, 1e7] {
-      center = component.rim(edit rng)
+      center = rim_of(component, edit rng)
       points = List.filled_by(crowd_size, _ => scattered(center, component.size / zoom, edit rng))
       parked += follow_the_parked(points, cycle, edit rng)
       if settled_counts(points, may_park: true) != settled_counts(points, may_park: false) {

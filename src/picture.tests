@@ -1,4 +1,6 @@
 import math { tau }
+import random
+import /test/components { any_component }
 import ./batch { Escape }
 import ./color { Rgb }
 import ./decoding { Image, decode_png }
@@ -202,4 +204,19 @@ test "no limit rises inside the set, however near its rim" (
   }
 
   expect write(scene, "", _ => {}) == Effort { tiles: 1, highest_limit: 256 }
+}
+
+// Rounding hides what's inside only nearer the rim than this, and sooner in a smaller component.
+test "nor is a tile left unsettled in any bulb or copy, even at its neck or its cusp" (seed: u32) {
+  var rng = random.new(seed)
+  component = any_component(24, edit rng)
+  depth = min((1e-12 / component.size).sqrt().pow(1.0 - rng.float().powi(3)), 1.0)
+  scene = Scene {
+    ..scene_of(:mandelbrot, 4, 4),
+    view: View(component.point_at_depth(depth, edit rng), 8e14, 4, 4),
+    min_limit: 256,
+    max_limit: 16_384,
+  }
+
+  expect write(scene, "", _ => {}).unsettled_tiles == 0
 }
