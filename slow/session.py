@@ -18,9 +18,9 @@ PREVIEWS = [
     ("534c4c24d369", "216aa103b455", "-z 1"),
     ("b52b1593b137", "4b97eae26afa", "-c -0.75,0.1 -z 10"),
     ("ad727b887012", "f910b962f365", "-c -0.16,1.0405 -z 60"),
-    ("a57c1d066726", "432ca49a3028", "-c -0.7453,0.1127 -z 400"),
+    ("193970ecd3af", "9512b85630ee", "-c -0.7453,0.1127 -z 400"),
     ("f11e705092d7", "be881c301957", "-c -1.7685,0.001 -z 60"),
-    ("59b8c1cc95b8", "af19021cf1a7", "-c 0.2925,0.0149 -z 300"),
+    ("5980c099dc1a", "79a54bcee8e7", "-c 0.2925,0.0149 -z 300"),
     ("2997629a4aac", "d68f998795f0", "-c -1.25066,0.02012 -z 5000"),
     ("d2ccba0becea", "fbcfcc727c71", "-c -0.77568377,0.13646737 -z 1e5"),
     ("11487cca078d", "7b590b3af724", "-c -0.10109636384562,0.95628651080914 -z 1e6"),

@@ -22,7 +22,12 @@ const disk_margin = 256.0
 // boundary. Within a fifth, δ is still at least 0.44 of the center's.
 const disk_share = 0.2
 
-const most_newton_steps = 8
+// Cycles crowd together at a neck or a cusp, and until Newton's method can tell them apart, a step
+// only raises its accuracy by a bit or two.
+const most_newton_steps = 32
+
+// Near a neck, a few of a cycle's points are about as close to 0, and any of them will do.
+const nearly_closest = 1.25
 
 // These points are examined side by side.
 pub const probe_count = 16
@@ -65,7 +70,7 @@ pub fn is_on_spike(c: Point) -> Bool { c.im == 0.0 and -2.0 <= c.re <= 0.0 }
 // A cycle that attracts, or that might.
 pub data Cycle {
   period: Size,
-  z: Point,  // Its point that's closest to 0.
+  z: Point,  // Its point that's closest to 0, or nearly so.
 }
 
 // Each probe has a period of its own, and they never rise.
@@ -105,13 +110,20 @@ simd fn solve(c: Probes, starts: [Start], guess: Probes) -> Probes {
     var moving: u16 = 0
     for k in 0..probe_count {
       multiplier = a.get(k).times(z.get(k).doubled())
-      move = w.get(k).minus(z.get(k)).over(multiplier.minus(one))
-      z.set(k, z.get(k).minus(move))
+      excess = multiplier.minus(one)
+      move = w.get(k).minus(z.get(k)).over(excess)
 
       // A probe that's far from any attracting cycle isn't worth waiting for.
       slack = 1.0 - multiplier.length()
       is_moving = (move.times(a.get(k)).norm() > 1e-3 * slack * slack) & (slack > -1.0)
-      moving |= if is_moving { u16(1) << k } else { 0 }
+
+      // Beside a cusp, a cycle has a twin whose excess is about the opposite of its own. Near the
+      // rim, Newton's method may end at the one that repels, and then has to cross over.
+      has_twin =
+        (not is_moving) & (excess.norm() < 4.0 * excess.re) & (excess.re < 0.1 * excess.im.abs())
+      to_twin = excess.over(a.get(k))
+      z.set(k, z.get(k).minus(if has_twin { to_twin } else { move }))
+      moving |= if is_moving | has_twin { u16(1) << k } else { 0 }
     }
 
     if moving == 0 { break }
@@ -137,7 +149,7 @@ inline fn check(c: Probes, starts: [Start], z: Probes, wants_disks: Bool) -> Fin
   // These are where the trip has got to, and its derivatives by its start and by c.
   var w = Probes {}, dz = Probes {}, dc = Probes {}, dz_dz = Probes {}, dz_dc = Probes {}
   var a = [0.0; probe_count], rounding = [0.0; probe_count], closest = [0.0; probe_count]
-  var c_length = [0.0; probe_count]
+  var c_length = [0.0; probe_count], nearest_return = [0.0; probe_count]
   for k in 0..probe_count { c_length[k] = c.get(k).length() }
   for start in starts {
     first = start.first
@@ -150,6 +162,7 @@ inline fn check(c: Probes, starts: [Start], z: Probes, wants_disks: Bool) -> Fin
       a[k] = if k >= first { 1.0 } else { a[k] }
       rounding[k] = if k >= first { z.get(k).norm() + c_length[k] } else { rounding[k] }
       closest[k] = if k >= first { F64.infinity() } else { closest[k] }
+      nearest_return[k] = if k >= first { F64.infinity() } else { nearest_return[k] }
     }
 
     for _ in 0..start.steps {
@@ -169,6 +182,8 @@ inline fn check(c: Probes, starts: [Start], z: Probes, wants_disks: Bool) -> Fin
         a[k] *= stretch
         rounding[k] = rounding[k].mul_add(stretch, at.norm() + c_length[k])
         closest[k] = if at.norm() < closest[k] { at.norm() } else { closest[k] }
+        away = at.minus(z.get(k)).norm()
+        nearest_return[k] = if away < nearest_return[k] { away } else { nearest_return[k] }
       }
     }
   }
@@ -179,10 +194,11 @@ inline fn check(c: Probes, starts: [Start], z: Probes, wants_disks: Bool) -> Fin
     error = w.get(k).minus(z.get(k)).length() + step_error * rounding[k]
     margin = slack * slack / (error * a[k])
 
-    // The last test also fails if the true period is shorter, which would make the disk too large.
+    // The last test fails if the true period is shorter, which would make the disk too large.
     is_inside = (slack > 0.0)
       & (margin > point_margin)
-      & (closest[k].sqrt() > z.get(k).length() + 4.0 * error / slack)
+      & (z.get(k).length() < nearly_closest * closest[k].sqrt())
+      & (nearest_return[k].sqrt() > 4.0 * error / slack)
     inside[k] = is_inside
 
     bend = dz_dc.get(k).plus(dz_dz.get(k).times(dc.get(k)).over(one.minus(dz.get(k))))
@@ -202,6 +218,10 @@ data Suspect { at: Size, cycle: Cycle }
 
 // A guess at a multiplier is rough, so one is followed up even if it's a little above 1.
 const largest_guess = 1.15
+
+// At a neck, where the multiplier is 1, the guess is off by up to 0.55, and would lead to the wrong
+// cycle. But there the orbit of 0 heads straight for the right one, so Newton's method starts at b.
+const neck_reach = 0.6
 
 // After its cycle's period, the orbit of 0 is closer to 0 than it has ever been. The trip there
 // then gives a and b, and with them a guess at the cycle's multiplier, which is 1 - √(1 - 4ab).
@@ -246,7 +266,8 @@ simd fn add_suspects(
 inline fn guess_multiplier(a: Point, b: Point) -> Point {
   square = one.minus(a.times(b).doubled().doubled())
   root_re = (0.5 * (square.length() + square.re)).sqrt()
-  one.minus(Point { re: root_re, im: 0.5 * square.im / root_re })
+  root_im = (0.5 * (square.length() - square.re)).sqrt()
+  one.minus(Point { re: root_re, im: root_im.copysign(square.im) })
 }
 
 inline fn push_suspects(
@@ -257,15 +278,16 @@ inline fn push_suspects(
   b: Probes,
   edit suspects: List<Suspect>,
 ) {
-  var guess = Probes {}, rest = u64(probes)
-  for k in 0..probe_count {
-    guess.set(k, guess_multiplier(a.get(k), b.get(k)).over(a.get(k).doubled()))
-  }
+  var multiplier = Probes {}, guess = Probes {}, rest = u64(probes)
+  for k in 0..probe_count { multiplier.set(k, guess_multiplier(a.get(k), b.get(k))) }
+  for k in 0..probe_count { guess.set(k, multiplier.get(k).over(a.get(k).doubled())) }
 
   while rest != 0 {
     k = masks.first_set_bit(rest)
     rest = masks.clear_first_set_bit(rest)
-    suspects.push(Suspect { at: first + k, cycle: Cycle { period, z: guess.get(k) } })
+    is_near_neck = multiplier.get(k).minus(one).norm() < neck_reach * neck_reach
+    z = if is_near_neck { b.get(k) } else { guess.get(k) }
+    suspects.push(Suspect { at: first + k, cycle: Cycle { period, z } })
   }
 }
 

@@ -28,6 +28,17 @@ test "a single point is found at the smaller bulbs' necks too, and not outside t
   expect cycle_of(Point { re: -1.25, im: each(0.0, 1e-6, 0.1) }, 100) is none
 }
 
+test "so are points whose first guess is a poor one" {
+  // Beside the real line, the guess takes the root of a negative number.
+  expect period_at(-1.7500000000002678, each(0.0, -1.6e-14)) == 3
+
+  // Newton's method first ends at the twin of this one's cycle.
+  expect period_at(-0.5314575178132981, -0.6683388359936174) == 7
+
+  // The orbit of 0 doesn't head for the closest point of this one's.
+  expect period_at(0.271226709901, 0.006547571472) == 21
+}
+
 test "no step leaves the spike's bounds" (seed: u32) {
   var rng = random.new(seed)
   gap = rng.float().ldexp(-rng.below(60))

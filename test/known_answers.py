@@ -41,7 +41,7 @@ VIEWS = [
     ("75d30d97a9d9", "-s 65x65 -j -992,0 -c 32,0 -z 1e4"),
     ("e10e961c1d20", "-s 301x201 -j -1.9,1e-310"),
     ("a63ec6f4e0dc", "-s 300x200 -j 0,1 -z 0.004"),
-    ("3320d84407d1", "-s 100000x3 -z 30000"),
+    ("6b4a7ec39a0e", "-s 100000x3 -z 30000"),
     ("acff285cbba7", "-s 3x100000 -z 30000"),
 ]
 
