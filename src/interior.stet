@@ -8,7 +8,7 @@
 // push of about δ² / 4|a| on each trip to move an orbit out. A point only counts as inside if the
 // worst that rounding could do is well below that.
 import masks
-import ./orbit { Fractal, Point, step }
+import ./orbit { Point, step }
 
 // In one step, rounding moves a point by less than this share of |z|² + |c|.
 const step_error = 2.3e-16
@@ -291,16 +291,6 @@ inline fn push_suspects(
   }
 }
 
-// That guess fails near the largest bulb's neck. But its cycle is known to solve z² + z + c + 1
-// = 0.
-fn add_bulb_suspects(points: [Point], edit suspects: List<Suspect>) {
-  for at, c in points {
-    if not (c.plus(one).length() < 0.25) { continue }
-    z = guess_multiplier(one, c.plus(one)).times(Point { re: -0.5, im: 0.0 })
-    suspects.push(Suspect { at, cycle: Cycle { period: 2, z } })
-  }
-}
-
 // Looks for each point's own cycle, among the periods in a range that haven't been `tried`.
 pub fn identify(points: [Point], shortest: Size, longest: Size, tried: [Size]) -> List<Cycle?> {
   var suspects = List<Suspect>(), cycles: List<Cycle?> = List.filled(points.size, none)
@@ -308,7 +298,6 @@ pub fn identify(points: [Point], shortest: Size, longest: Size, tried: [Size]) -
     add_suspects(points, first, shortest, longest, edit suspects)
   }
 
-  if shortest <= 2 <= longest { add_bulb_suspects(points, edit suspects) }
   suspects.retain(suspect => suspect.at < points.size and not tried.has(suspect.cycle.period))
   if shortest < longest { suspects.sort_by_int(suspect => -suspect.cycle.period) }
 
@@ -339,28 +328,7 @@ pub fn identify(points: [Point], shortest: Size, longest: Size, tried: [Size]) -
   }
 }
 
-// The orbit of 0 takes this many of the longest trips before it serves as a guess.
-const trips_before_guessing = 64
-
-// Tries harder than `identify`, for one point. Its guesses fail near the smaller bulbs' necks too,
-// but there the orbit of 0 heads straight for the cycle.
-pub fn cycle_of(c: Point, longest: Size) -> Cycle? {
-  if identify([c], 1, longest, [])[0] is some(cycle) { return cycle }
-  late = Fractal.mandelbrot.start(c).advanced(trips_before_guessing * longest)
-  if late.has_escaped() { return none }
-
-  var z = zero, closest = F64.infinity()
-  for period in 1..=longest {
-    z = step(z, c)
-    if z.norm() >= closest { continue }
-    closest = z.norm()
-    guess = late.advanced(late.count.round_up(period)).z
-    found = examine(Probes.of(_ => c), [period; probe_count], Probes.of(_ => guess), false)
-    if found.is_inside[0] { return Cycle { period, z: found.z.get(0) } }
-  }
-
-  none
-}
+pub fn cycle_of(c: Point, longest: Size) -> Cycle? { identify([c], 1, longest, [])[0] }
 
 // With fewer points than this, disks wouldn't pay for the probes that find them.
 const disk_crowd = 256
