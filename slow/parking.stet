@@ -1,7 +1,7 @@
 // That a parked point never escapes isn't proved, so this looks hard for one that does. It finds
 // bulbs and copies of the set of every size, down to where rounding matters, and zooms in on their
-// boundaries. There it follows each point that would be parked, and settles each crowd of points
-// both with parking and without. It also follows the rims of the Julia sets' traps there.
+// boundaries, necks and cusps. There it follows each point that would be parked, and settles each
+// crowd of points both with parking and without. It also follows the rims of the Julia sets' traps.
 // test/parking.sh builds it with optimizations, and runs it.
 import random { Rng }
 import /src/batch { Batch, Rules }
@@ -9,9 +9,10 @@ import /src/interior { Cycle }
 import /src/lanes { Start, lane_count }
 import /src/orbit { Fractal, Point }
 import /src/trap { Trap }
-import /test/components { Component, component_near, scattered }
+import /test/components { Component, any_component, component_near, polar, scattered }
 
 const component_count = 300
+const neck_count = 60
 const crowd_size = 400
 const longest_period = 64
 const steps_to_follow = 200_000
@@ -113,6 +114,32 @@ fn settled_counts(points: [Point], may_park: Bool) -> List<Int> {
   counts
 }
 
+// Returns how many of the points would be parked.
+fn try_crowd(component: Component, center: Point, reach: F64, edit rng: Rng) -> Int {
+  points = List.filled_by(crowd_size, _ => scattered(center, reach, edit rng))
+  if settled_counts(points, may_park: true) != settled_counts(points, may_park: false) {
+    panic("parking changes the counts around {center.re},{center.im}")
+  }
+
+  follow_the_parked(points, cycle_at(component.center, component), edit rng)
+}
+
+// Tries crowds at the neck or the cusp, and on the rim beside it. Returns how many would be parked.
+fn try_neck(component: Component, edit rng: Rng) -> Int {
+  var parked = 0
+  for depth in [0.1, 1e-3, 1e-5] {
+    turns = (rng.float() - 0.5) * depth.pow(2.0 * rng.float())
+    inside = component.point_with(polar(1.0 - depth, turns))
+    rim = component.point_with(polar(1.0 - 1e-9, turns))
+    last = last_where(inside, rim, c => cycle_at(c, component) is not none)
+    for reach in [inside.minus(rim).length(), last.minus(rim).length()] {
+      parked += try_crowd(component, last, 2.0 * reach, edit rng)
+    }
+  }
+
+  parked
+}
+
 fn main() {
   var rng = random.new(1), components = 0, parked = 0, traps = 0
   while components < component_count {
@@ -121,19 +148,19 @@ fn main() {
     components += 1
     traps += Int(try_last_trap(component, edit rng))
 
-    cycle = cycle_at(component.center, component)
     for zoom in [0.5, 30.0, 3000.0, 1e7] {
-      center = rim_of(component, edit rng)
-      points = List.filled_by(crowd_size, _ => scattered(center, component.size / zoom, edit rng))
-      parked += follow_the_parked(points, cycle, edit rng)
-      if settled_counts(points, may_park: true) != settled_counts(points, may_park: false) {
-        panic("parking changes the counts around {center.re},{center.im}")
-      }
+      parked += try_crowd(component, rim_of(component, edit rng), component.size / zoom, edit rng)
     }
+  }
+
+  var parked_at_necks = 0
+  for _ in 0..neck_count {
+    parked_at_necks += try_neck(any_component(200, edit rng), edit rng)
   }
 
   // Code that parked nothing would pass all of that.
   if parked < component_count * crowd_size / 2 { panic("only {parked} points would be parked") }
+  if parked_at_necks < neck_count * crowd_size / 2 { panic("only {parked_at_necks} at necks") }
   if traps < component_count / 4 { panic("only {traps} traps were found") }
-  Console.print("followed {parked} parked points, and the rims of {traps} traps")
+  Console.print("followed {parked + parked_at_necks} parked points, and the rims of {traps} traps")
 }
