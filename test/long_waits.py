@@ -1,6 +1,10 @@
 #!/usr/bin/env python3
 """Checks that no time goes to following orbits whose fate is known."""
-from pictures import draw, run
+import os
+import resource
+import subprocess
+
+from pictures import draw, run, without_settings
 
 
 def is_black(arguments):
@@ -18,3 +22,26 @@ for view in ["-c -1.25001,0 -z 1e6", "-c -0.125,0.64953 -z 1e6", "-c -1.75000000
 # These are the top 256 rows of the valley under the top bulb.
 summary = run("-c -0.124038,0.649529 -z 6.25e5 -s 1200x256")[1]
 assert summary == "fractal: drew 76 tiles, and resumed 0. The highest limit was 256\n", summary
+
+
+def timed(arguments):
+    """Returns the processor's seconds, which a busy machine hardly changes, and the output."""
+    before = resource.getrusage(resource.RUSAGE_CHILDREN).ru_utime
+    command = [os.environ["PROGRAM"], "-o", "-", *arguments.split()]
+    done = subprocess.run(command, capture_output=True, check=True, timeout=300)
+    seconds = resource.getrusage(resource.RUSAGE_CHILDREN).ru_utime - before
+    return seconds, done.stdout, done.stderr.decode()
+
+
+# From a zoom of 3750, a Julia view of this size is checked for merged orbits.
+cusp = "-j 0.25,0 -c 0.5,0"
+unchecked = timed(f"{cusp} -z 3700 --max-limit 100000000")[0]
+seconds, file, summary = timed(f"{cusp} -z 3800 --max-limit 100000000")
+assert seconds < 3 * unchecked, (seconds, unchecked)
+assert summary.endswith("The highest limit was 1048576\n"), summary
+assert without_settings(file) == without_settings(run(f"{cusp} -z 3800 --max-limit 2000000")[0])
+
+seconds, line, _ = timed("-j -0.75,0 -c 1.5,0 -z 3800 --max-limit 300000000 --show")
+assert seconds < 0.5, seconds
+assert line == (b"--center 1.5,0 --zoom 3800 --julia -0.75,0 --size 1200x800 --palette ocean "
+                b"--density 1 --shift 0 --smooth 3 --max-limit 300000000\n")
