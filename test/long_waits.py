@@ -1,6 +1,9 @@
 #!/usr/bin/env python3
 """Checks that no time goes to following orbits whose fate is known."""
+import cmath
 import os
+import random
+import re
 import resource
 import subprocess
 
@@ -45,3 +48,24 @@ seconds, line, _ = timed("-j -0.75,0 -c 1.5,0 -z 3800 --max-limit 300000000 --sh
 assert seconds < 0.5, seconds
 assert line == (b"--center 1.5,0 --zoom 3800 --julia -0.75,0 --size 1200x800 --palette ocean "
                 b"--density 1 --shift 0 --smooth 3 --max-limit 300000000\n")
+
+
+def slow_constants(rng):
+    """Their Julia sets' orbits close in on a cycle slowly, and the last four's hardly at all."""
+    for _ in range(12):
+        multiplier = cmath.rect(1 - 10 ** rng.uniform(-4.3, -3), rng.uniform(0, cmath.tau))
+        yield rng.choice([multiplier / 2 - multiplier ** 2 / 4, multiplier / 4 - 1])
+    yield from [-1.25002, -1.7500001, 0.25, -0.75, 0.25 - 1e-14, -0.75 + 1e-8]
+
+
+# A limit that's above the one that a picture reports adds no time, at 0 or at either fixed point.
+rng = random.Random(1)
+for c in slow_constants(rng):
+    root = cmath.sqrt(0.25 - c)
+    for center in [0, 0.5 - root, 0.5 + root]:
+        zoom = 10 ** rng.uniform(5.3, 9)
+        view = f"-j {c.real},{c.imag} -c {center.real},{center.imag} -z {zoom} -s 16x16 --smooth 1"
+        needed = re.search(r"limit was (\d+)", run(view)[1])[1]
+        enough = timed(f"{view} --max-limit {needed} --show")[0]
+        seconds = timed(f"{view} --max-limit {2 ** 56} --show")[0]
+        assert seconds < 4 * enough + 0.5, (view, seconds, enough)
