@@ -67,7 +67,7 @@ fn main() -> u8 {
   }
 
   claim before picture.write(drawn, _, _, _, _) {
-    last blur.merges_pixels(fractal, checked, limit) returned false
+    last blur.merges_pixels(fractal, checked, limit, _) returned false
       and identical((fractal, checked, limit), (drawn.fractal, drawn.view, drawn.max_limit))
   }
 

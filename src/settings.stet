@@ -169,6 +169,6 @@ pub fn Settings.scene(self, min_limit: Limit? = none) -> Scene {
     trap: trap.find(@fractal, @max_limit),
   }
 
-  if blur.merges_pixels(@fractal, scene.view, @max_limit) { fail Refusal.orbits_merge }
+  if blur.merges_pixels(@fractal, scene.view, @max_limit, scene.trap) { fail Refusal.orbits_merge }
   scene
 }
