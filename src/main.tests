@@ -1,5 +1,6 @@
 // These tests run the real main on a simulated machine.
 import crc
+import gzip
 import server/scenarios {
   CommandResult, check_all_or_nothing, check_concurrent, read_file, read_file_bytes, run_command,
   write_file,
@@ -386,6 +387,21 @@ test "the chunk may lie anywhere in a picture" with scenarios {
     for place in 0..=5 {
       write_file("moved.png", picture_with(settings_chunk(saved_line), place))
       expect shown("--from moved.png") == saved_line
+    }
+  })
+}
+
+fn packed(line: [u8]) -> List<u8> { gzip.compress(line, :zlib) }
+
+test "a picture opens from a zTXt or an iTXt chunk" with scenarios {
+  with_tool(() => {
+    for settings in [
+      chunk("zTXt", concat(["fractal\0\0", packed(saved_line)])),
+      chunk("iTXt", "fractal\0\0\0\0\0{saved_line}"),
+      chunk("iTXt", concat(["fractal\0", [1, 0], "en\0\0", packed(saved_line)])),
+    ] {
+      write_file("edited.png", picture_with(settings))
+      expect shown("--from edited.png") == saved_line
     }
   })
 }
