@@ -406,6 +406,94 @@ test "a picture opens from a zTXt or an iTXt chunk" with scenarios {
   })
 }
 
+// Every way that PNG has to store a text.
+type Storage = text | packed_text | international | packed_international
+
+// Only an iTXt has the labels, which are a language and a translated keyword.
+fn Storage.chunk_of(self, line: [u8], labels: [u8] = "en\0fractale\0") -> List<u8> {
+  match self {
+    :text => chunk("tEXt", concat(["fractal\0", line]))
+    :packed_text => chunk("zTXt", concat(["fractal\0\0", packed(line)]))
+    :international => chunk("iTXt", concat(["fractal\0\0\0", labels, line]))
+    :packed_international => chunk("iTXt", concat(["fractal\0", [1, 0], labels, packed(line)]))
+  }
+}
+
+type ChunkPlace = Int where 0 <= it <= 5
+
+test "only the first chunk's line matters, and not how it's stored" (
+  first: Storage,
+  second: Storage,
+  place: ChunkPlace,
+  labels: [List<u8>; 2],
+  choice: u8,
+) with scenarios {
+  lines = [mandelbrot_line, "--zoom 2", "--out x.png", "--zoom 0", "", "-z 2\0", "--é"]
+  line = lines[choice % 7]
+  ended = labels.flat_map(label => label.filter(byte => byte != 0) + [0])
+  edited = first.chunk_of(line, ended) + second.chunk_of("--zoom 7")
+  with_tool(() => {
+    for pick in ["", "--at 3,4"] {
+      write_file("sent.png", picture_with(settings_chunk(line)))
+      expected = run_command("--from sent.png {pick} --show")
+      write_file("sent.png", picture_with(edited, place))
+      expect run_command("--from sent.png {pick} --show") == expected
+    }
+  })
+}
+
+test "a change to any byte after the keyword is noticed, however it's stored" with scenarios {
+  good = each(Storage.all).chunk_of("--zoom 2")
+  with_tool(() => {
+    for at in 16..good.size {
+      var bad = copy good
+      bad[at] ^= 1
+      write_file("sent.png", picture_with(bad + good))
+      expect_refusal("--from sent.png", "damaged")
+    }
+  })
+}
+
+test "so is a malformed chunk whose checksum is right" with scenarios {
+  stream = packed("--zoom 2")
+  with_tool(() => {
+    for (name, rest) in [
+      ("zTXt", concat([""])),
+      ("zTXt", concat([[0]])),
+      ("zTXt", concat([[1], stream])),
+      ("zTXt", concat([[0], "--zoom 2"])),
+      ("zTXt", concat([[0], gzip.compress("--zoom 2", :gzip)])),
+      ("zTXt", concat([[0], stream[..stream.size - 1]])),
+      ("zTXt", concat([[0], stream[..stream.size - 1], [~stream[stream.size - 1]]])),
+      ("zTXt", concat([[0], stream, [0]])),
+      ("zTXt", concat([[0], stream, stream])),
+      ("iTXt", concat([[0]])),
+      ("iTXt", concat([[0, 0], "--zoom 2"])),
+      ("iTXt", concat([[0, 0, 0], "--zoom 2"])),
+      ("iTXt", concat([[1, 0, 0, 0], "--zoom 2"])),
+      ("iTXt", concat([[1, 1, 0, 0], stream])),
+      ("iTXt", concat([[2, 0, 0, 0], stream])),
+      ("iTXt", concat([[2, 0, 0, 0], "--zoom 2"])),
+    ] {
+      bad = chunk(name, concat(["fractal\0", rest]))
+      write_file("sent.png", picture_with(bad + settings_chunk("--zoom 3")))
+      expect_refusal("--from sent.png", "damaged")
+    }
+  })
+}
+
+test "a line may unpack to a million bytes, and no more" with scenarios {
+  (storage, size) = (each(Storage.all), each(1_000_000, 1_000_001))
+  with_tool(() => {
+    write_file("long.png", picture_with(storage.chunk_of(saved_line.pad_end(size))))
+    if size > 1_000_000 and storage is :packed_text | :packed_international {
+      expect_refusal("--from long.png", "damaged")
+    } else {
+      expect shown("--from long.png") == saved_line
+    }
+  })
+}
+
 test "a picture's settings may be longer than one read" with scenarios {
   line = saved_line.replace("ink", "'{"#000080,".repeat(3)}#ffcc00'")
   with_tool(() => {
@@ -433,7 +521,7 @@ test "a picture with no settings, or with damaged or invalid ones, is refused" w
 }
 
 test "a picture that's cut short opens only if its settings are whole" with scenarios {
-  good = settings_chunk("--zoom 25")
+  good = each(Storage.all).chunk_of("--zoom 25")
   file = picture_with(good)
   end = (file.find_bytes(good) else panic("it was put there")) + good.size
   with_tool(() => {

@@ -1,0 +1,55 @@
+#!/usr/bin/env python3
+"""Reopens a real picture whose settings Python has stored in the other kinds of text chunk."""
+import os
+import resource
+import subprocess
+import zlib
+from pathlib import Path
+
+from pictures import chunks_of, file_of, run
+
+original, _ = run("-c -0.75,0.1 -z 10 -s 600x400")
+text = dict(chunks_of(original))[b"tEXt"]
+line = text.split(b"\0")[1]
+
+
+def edit(*replacements):
+    """Writes edited.png, with these chunks in place of the tEXt."""
+    Path("edited.png").write_bytes(file_of(
+        new for old in chunks_of(original) for new in (replacements if old[0] == b"tEXt" else [old])
+    ))
+
+
+def show():
+    command = [os.environ["PROGRAM"], "--from", "edited.png", "--show"]
+    return subprocess.run(command, capture_output=True, text=True)
+
+
+def packed(contents):
+    return b"zTXt", b"fractal\0\0" + zlib.compress(contents)
+
+
+edit(packed(b"--zoom 2"), (b"tEXt", text))
+assert " --zoom 2 " in show().stdout
+
+edit(packed(b"--out x.png"))
+refusal = show()
+assert refusal.returncode == 2 and "it holds --out" in refusal.stderr, refusal
+
+for chunk in [
+    packed(line),
+    (b"iTXt", b"fractal\0\0\0\0\0" + line),
+    (b"iTXt", b"fractal\0\1\0en\0\0" + zlib.compress(line)),
+]:
+    edit(chunk)
+    assert run("--from edited.png")[0] == original, chunk
+
+# Half a megabyte that would unpack to 500.
+packer = zlib.compressobj()
+pieces = [packer.compress(piece) for piece in [line] + [b" " * 1_000_000] * 500]
+edit((b"zTXt", b"fractal\0\0" + b"".join(pieces) + packer.flush()))
+refusal = show()
+assert refusal.returncode == 2 and "damaged" in refusal.stderr, refusal
+
+# This is the peak of any run so far, in kilobytes, and includes Python's own at the fork.
+assert resource.getrusage(resource.RUSAGE_CHILDREN).ru_maxrss < 100_000
