@@ -7,7 +7,7 @@ import ./zlib { Checksum }
 
 pub const signature: [u8] = [0x89, 'P', 'N', 'G', '\r', '\n', 0x1a, '\n']
 
-// The tEXt chunk that holds a picture's settings begins with this keyword and its terminator.
+// A text chunk that holds a picture's settings begins with this keyword and its terminator.
 pub const settings_keyword = "fractal\0"
 
 const max_chunk_size = 1 << 20

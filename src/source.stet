@@ -1,10 +1,10 @@
 // Reads the settings in the file that --from names, which may have come from anyone.
 import cli
-import crc
 import io
 import shlex
 import ./png
 import ./settings { Choices, Settings }
+import ./text_chunk { Damaged }
 
 pub data Source {
   settings: Settings,
@@ -52,12 +52,16 @@ fn read_picture(edit input: io.Reader) -> Source {
       real_size = (Int(input.buffered().load_be32(0)), Int(input.buffered().load_be32(4)))
     }
 
-    line_size = size - png.settings_keyword.size
-    if name == "tEXt"
+    rest_size = size - png.settings_keyword.size
+    if text_chunk.holds_text(name)
         and found is none
-        and line_size >= 0
+        and rest_size >= 0
         and skip_prefix(edit input, png.settings_keyword) {
-      found = parse_line(read_chunk_line(edit input, line_size))
+      line = text_chunk.read(edit input, name, png.settings_keyword, rest_size) catch Damaged(_) {
+        fail Flaw.damaged
+      }
+
+      found = parse_line(line)
     }
 
     if found is some(source) and real_size is not none { return Source { ..source, real_size } }
@@ -66,23 +70,6 @@ fn read_picture(edit input: io.Reader) -> Source {
 
   if found is none { fail Flaw.no_settings }
   fail Flaw.damaged
-}
-
-// Reads what follows the keyword in the chunk of settings.
-fn read_chunk_line(edit input: io.Reader, size: Size) -> List<u8> {
-  var line = List<u8>()
-  while line.size < size {
-    piece_size = min(input.fill(1), size - line.size)
-
-    // A chunk's text has no zeros, so a damaged size is noticed before it takes in the pixels.
-    if piece_size == 0 or input.buffered()[..piece_size].has(0) { fail Flaw.damaged }
-    line.extend(input.buffered()[..piece_size])
-    input.skip(piece_size)
-  }
-
-  checksum = crc.crc32(0, concat(["tEXt", png.settings_keyword, line]))
-  if not skip_prefix(edit input, checksum.be_bytes()) { fail Flaw.damaged }
-  line
 }
 
 fn read_text(take input: io.Reader) -> Source {
