@@ -25,6 +25,11 @@ def show():
     return subprocess.run(command, capture_output=True, text=True)
 
 
+def peak_megabytes():
+    """This is for any run so far, and may include what Python itself had at the fork."""
+    return resource.getrusage(resource.RUSAGE_CHILDREN).ru_maxrss // 1024
+
+
 def packed(contents):
     return b"zTXt", b"fractal\0\0" + zlib.compress(contents)
 
@@ -50,6 +55,9 @@ pieces = [packer.compress(piece) for piece in [line] + [b" " * 1_000_000] * 500]
 edit((b"zTXt", b"fractal\0\0" + b"".join(pieces) + packer.flush()))
 refusal = show()
 assert refusal.returncode == 2 and "damaged" in refusal.stderr, refusal
+assert peak_megabytes() < 100
 
-# This is the peak of any run so far, in kilobytes, and includes Python's own at the fork.
-assert resource.getrusage(resource.RUSAGE_CHILDREN).ru_maxrss < 100_000
+# A kilobyte that unpacks to a palette of a quarter of a million colors.
+edit(packed(b"-s 60x40 -p " + b"red," * 249_000 + b"blue"))
+run("--from edited.png")
+assert peak_megabytes() < 200, peak_megabytes()
