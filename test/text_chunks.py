@@ -57,7 +57,14 @@ refusal = show()
 assert refusal.returncode == 2 and "damaged" in refusal.stderr, refusal
 assert peak_megabytes() < 100
 
-# A kilobyte that unpacks to a palette of a quarter of a million colors.
-edit(packed(b"-s 60x40 -p " + b"red," * 249_000 + b"blue"))
-run("--from edited.png")
-assert peak_megabytes() < 200, peak_megabytes()
+# Nor does a line that's within the limit fill memory, whichever part of it is long.
+for start, repeated, end, exit_code in [
+    ("-p ", "red,", "blue", 0), ("-p ", "#000,#fff,", "#00f", 0), ("-p ", ",", "", 2),
+    ("", "-z 1 ", "", 0), ("", "-p red,blue ", "", 0), ("", "a ", "", 2), ("", "'' ", "", 2),
+    ("-z 1.", "0", "", 0), ("-c 0,0.", "1", "", 0), ("-s ", "9", "x9", 2), ("--", "z", "", 2),
+]:
+    long_line = f"-s 60x40 {start}{repeated * (999_900 // len(repeated))}{end}"
+    edit(packed(long_line.encode()))
+    command = [os.environ["PROGRAM"], "--from", "edited.png", "-o", "-"]
+    assert subprocess.run(command, capture_output=True).returncode == exit_code, long_line[:40]
+    assert peak_megabytes() < 200, (long_line[:40], peak_megabytes())
