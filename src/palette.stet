@@ -32,33 +32,52 @@ pub fn parse_stops(text: Str) -> Stops? {
 // This is enough that the steps between shades are too small to see.
 const shades_per_stop = 512
 
+// A table takes 10 KB for each stop, so shades past this many are blended when they're needed.
+const longest_table = 4096 * shades_per_stop
+
 // Counts soar near the set, so colors follow their square root. At a density of 1, the palette
 // repeats each time that grows by this much.
 const cycle_length = 12.0
 
 pub type Palette {
-  pub readonly shades: List<Rgb>,
-  pub readonly lights: List<Light>,  // One for each shade.
+  stops: Stops,
+  shade_count: Size,
+  shades: List<Rgb>,    // The table, which may stop short of that count.
+  lights: List<Light>,  // One for each of those.
   density: F64,
   shift: F64,
-} where shades.size > 0
+} where shade_count > 0
 
 // `density` multiplies how fast the colors change, and `shift` is the part of a cycle to start at.
-pub fn Palette.new(stops: Stops, density: F64, shift: F64) -> Palette {
-  var shades = List<Rgb>()
-  for i, stop in stops {
-    next = stops[(i + 1) % stops.size]
-    for k in 0..shades_per_stop {
-      shades.push(blend(stop, next, F64(k) / F64(shades_per_stop)))
-    }
-  }
-
+pub fn Palette.new(
+  stops: Stops,
+  density: F64,
+  shift: F64,
+  table_size: Size = longest_table,
+) -> Palette {
+  shade_count = stops.size * shades_per_stop
+  shades = List.filled_by(min(shade_count, table_size), at => blended(stops, at))
   Palette {
+    stops,
+    shade_count,
     lights: shades.map(shade => color.light_of(shade)),
     shades,
     density,
     shift: fraction(shift),
   }
+}
+
+pub inline fn Palette.shade(self, at: Size) -> Rgb {
+  if at < @shades.size { @shades[at] } else { blended(@stops, at) }
+}
+
+pub inline fn Palette.light(self, at: Size) -> Light {
+  if at < @lights.size { @lights[at] } else { color.light_of(blended(@stops, at)) }
+}
+
+fn blended(stops: Stops, at: Size) -> Rgb {
+  (i, k) = (at / shades_per_stop, at % shades_per_stop)
+  blend(stops[i], stops[(i + 1) % stops.size], F64(k) / F64(shades_per_stop))
 }
 
 // Blends in Oklab, where the steps look even, and eases off near a stop so that it leaves no
@@ -75,15 +94,15 @@ fn blend(from: Color, to: Color, progress: F64) -> Rgb {
 // A point that hasn't escaped is black.
 pub fn Palette.color_of(self, escape: Escape?) -> Rgb {
   found = escape else return color.black
-  @shades[@shade_at(smooth_count(found))]
+  @shade(@shade_at(smooth_count(found)))
 }
 
 inline fn Palette.shade_at(self, smooth_count: F64) -> Int {
   cycles = smooth_count.sqrt() * (@density / cycle_length) + @shift
-  (fraction(cycles) * F64(@shades.size)).to_int_clamped(0, @shades.size - 1)
+  (fraction(cycles) * F64(@shade_count)).to_int_clamped(0, @shade_count - 1)
 }
 
-// Returns where each escape's color is in `shades`.
+// Returns the number of each escape's shade.
 pub inline fn Palette.shades_of(self, escapes: Escapes) -> [u32; lane_count] {
   var entries = [u32(0); lane_count], all_bits: u32 = 0
   for k in 0..lane_count {

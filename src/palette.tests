@@ -59,6 +59,14 @@ test "a group of escapes gets the colors that each would alone" (
   shades = palette.shades_of(group)
   for k in 0..group.size {
     alone = palette.color_of(Escape { count: group.count[k], norm: group.norm[k] })
-    expect palette.shades[shades[k]] == alone
+    expect palette.shade(shades[k]) == alone
+  }
+}
+
+test "a shade is the same whether or not it's in the table" {
+  stops = parse_stops("red,lime,blue") else panic("they're colors")
+  (whole, short) = (Palette(stops, 1.0, 0.0), Palette(stops, 1.0, 0.0, each(0, 700)))
+  for at in 0..3 * shades_per_stop {
+    expect short.shade(at) == whole.shades[at] and short.light(at) == whole.lights[at]
   }
 }

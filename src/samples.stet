@@ -88,7 +88,7 @@ pub simd fn Samples.add_light(edit self, escapes: [Escapes], palette: Palette) {
   for found in escapes {
     shades = palette.shades_of(found)
     for k in 0..found.size {
-      color.add_light(edit @totals[found.id[k] >> sample_bits], palette.lights[shades[k]])
+      color.add_light(edit @totals[found.id[k] >> sample_bits], palette.light(shades[k]))
     }
   }
 }

@@ -272,7 +272,7 @@ simd fn Tile.add_centers(self, view: View, edit start: Start) {
 simd fn paint(escapes: [Escapes], palette: Palette, edit canvas: Canvas, edit counts: [u32]) {
   for found in escapes {
     shades = palette.shades_of(found)
-    for k in 0..found.size { canvas.set(found.id[k], palette.shades[shades[k]]) }
+    for k in 0..found.size { canvas.set(found.id[k], palette.shade(shades[k])) }
     if counts.is_empty() { continue }
     for k in 0..found.size { counts[found.id[k]] = u32.of(found.count[k]) else 0 }
   }
