@@ -295,8 +295,29 @@ test "a pick from a file with no center counts in the file's own view" with scen
   with_tool(() => {
     write_file("style.txt", "--size 3x3")
     for pick in ["--at 1,0", "--box 1,0,1,1"] {
-      expect shown("--from style.txt {pick} -j 0,1").starts_with("--center -0.6,1 ")
+      expect shown("--from style.txt {pick}").starts_with("--center -0.6,1 ")
     }
+
+    expect shown("--from style.txt --julia-at 1,0").contains(" --julia -0.6,1 ")
+  })
+}
+
+test "but around 0,0 if I type --julia" with scenarios {
+  rest = "--zoom 1 --julia -0.8,0.156 --size 600x400 --palette ink --density 1 --shift 0 "
+    + "--smooth 3 --max-limit 1000000"
+  with_tool(() => {
+    write_file("style.txt", "-p ink -s 600x400\n")
+    write_file("view.txt", "-c -0.6,0 -p ink -s 600x400\n")
+    expect shown("--from style.txt -j -0.8,0.156 --at 300,200")
+      == "--center 0.00375,-0.00375 {rest}"
+    expect shown("--from style.txt -j -0.8,0.156 --box 0,0,600,400") == "--center 0,0 {rest}"
+    expect shown("--from view.txt -j -0.8,0.156 --at 300,200")
+      == "--center -0.59625,-0.00375 {rest}"
+
+    // The size, the zoom and the angle that it counts by are still the file's.
+    write_file("turned.txt", "--size 3x5 --zoom 2 --rotate -90")
+    expect shown("--from turned.txt -j 0,1 --at 2,0 -s 9x9 -z 7 --rotate 30")
+      .starts_with("--center -1,0.5 --zoom 7 --rotate 30 ")
   })
 }
 
