@@ -321,6 +321,23 @@ test "but around 0,0 if I type --julia" with scenarios {
   })
 }
 
+// Returns the options whose bits are set.
+fn some_of(options: [Str], bits: u8) -> Text {
+  List.filled_by(options.size, i => if (bits >> i) & 1 == 1 { options[i] } else { "" }).join(" ")
+}
+
+test "picking the middle never moves a picture" (in_file: u8, typed: u8) with scenarios {
+  line = some_of(["-c 0.5,0.25", "-j -1,0", "-z 3", "--rotate 30"], in_file)
+  options = some_of(["-j 0,1", "-s 4x6", "--rotate 90", "--closer 2"], typed)
+  with_tool(() => {
+    write_file("view.txt", "-s 5x3 {line}")
+    center = shown("--from view.txt {options}").cut_text(" --zoom").0
+    for pick in ["--at 2,1", "--box 0,0,5,3", "--box 1,1,3,1"] {
+      expect shown("--from view.txt {options} {pick}").starts_with("{center} ")
+    }
+  })
+}
+
 test "--min-limit is compared with the file's --max-limit" with scenarios {
   with_tool(() => {
     write_file("view.txt", "--max-limit 5000000")

@@ -1,6 +1,7 @@
 // The command line, and the settings that it asks for.
 import cli
 import ./batch { Limit }
+import ./orbit { Point }
 import ./pick { Area, Pick, Pixel }
 import ./settings { Choices, Positive, Settings }
 import ./source { Source }
@@ -48,10 +49,16 @@ fn Options.pick(self) -> Pick? {
   none
 }
 
+// If the file gives no center and --julia is typed, pixels are counted around 0,0.
+spec fn Options.picture_picked_from(self, file: Source) -> Settings {
+  if file.gives_center or @choices.julia is none { return file.settings }
+  Settings { ..file.settings, center: Point { re: 0.0, im: 0.0 } }
+}
+
 pub fn Options.settings(self, source: Source?) -> Settings {
-  // Nothing else that's typed moves a picked point.
+  // Nothing else that's typed moves a picked point, apart from that one exception.
   claim if succeeds and source is some(file) and @at is some(pixel) {
-    pixel.has_center(result.center, file.settings)
+    pixel.has_center(result.center, @picture_picked_from(file))
   }
 
   claim if succeeds and source is some(file) and @julia_at is some(pixel) {
