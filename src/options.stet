@@ -56,7 +56,7 @@ spec fn Options.picture_picked_from(self, file: Source) -> Settings {
 }
 
 pub fn Options.settings(self, source: Source?) -> Settings {
-  // Nothing else that's typed moves a picked point, apart from that one exception.
+  // Nothing else that's typed moves a picked point, apart from the exception above.
   claim if succeeds and source is some(file) and @at is some(pixel) {
     pixel.has_center(result.center, @picture_picked_from(file))
   }
@@ -67,7 +67,7 @@ pub fn Options.settings(self, source: Source?) -> Settings {
 
   chosen = match (source, @pick()) {
     (some(file), some(pick)) => pick.settings(file, @choices)
-    (some(file), none) => file.reopened(@choices)
+    (some(file), none) => @choices.over(file.settings_under(@choices))
     (none, _) => @choices.over_defaults()
   }
 

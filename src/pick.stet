@@ -85,15 +85,15 @@ spec fn has_recorded_size(source: Source) -> Bool {
   width == source.settings.size.width and height == source.settings.size.height
 }
 
-// Pixels are counted in the source's own view, whatever is typed.
+// Pixels are counted in the source's own view. What's typed can only choose its default center.
 pub fn Pick.settings(self, source: Source, typed: Choices) -> Settings {
   claim succeeds
     == (@lies_in(source.settings.size)
       and has_recorded_size(source)
-      and has_view(source.settings)
+      and has_view(source.settings_under(typed))
       and not (self is :julia_at(_) and source.settings.fractal is :julia(_)))
 
-  saved = source.settings
+  saved = source.settings_under(typed)
   if source.real_size is some(size) and size != (saved.size.width, saved.size.height) {
     fail Miss.resized(saved.size)
   }

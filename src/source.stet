@@ -12,11 +12,11 @@ pub data Source {
   real_size: (Int, Int)? = none,  // A PNG's width and height, which an editor may have changed.
 }
 
-// A center that nobody gives is the default for the fractal that's drawn, which may be a typed one.
-pub fn Source.reopened(self, typed: Choices) -> Settings {
-  chosen = typed.over(@settings)
-  if @gives_center or typed.center is not none { return chosen }
-  Settings { ..chosen, center: settings.defaults(chosen.fractal).center }
+// A center that the file doesn't give is the default for the fractal that's drawn, which may be a
+// typed one.
+pub fn Source.settings_under(self, typed: Choices) -> Settings {
+  if @gives_center or typed.julia is none { return @settings }
+  Settings { ..@settings, center: settings.defaults(typed.over(@settings).fractal).center }
 }
 
 // Why a file that can be read is refused.
