@@ -1,9 +1,8 @@
 # Notes
 
 ## Open questions about the spec
-- If I type `--box` with an angle that isn't the source's, should the whole box still fit? For now
-  it does: the box lies turned in the new picture, and the zoom is the greatest that keeps its
-  corners in.
+- Should a chunk that isn't compressed be damaged too if its line has over 1,000,000 bytes? For now
+  it isn't, since it unpacks to nothing larger, and any picture that was drawn has to reopen.
 
 ## Rules that must always hold
 1. Every pixel's escape count is the one that a plain loop gives, doing the same arithmetic.
@@ -19,9 +18,11 @@
 9. Reopening a picture with nothing changed gives the same file, byte for byte, however deep its
    zoom. So does pasting its line.
 10. `--at` and `--julia-at` give exactly the point that was iterated for that pixel's center.
+    If a file gives no center and I type `--julia`, `--at` counts around 0,0, where that's drawn.
 11. A file that I was sent never chooses what gets written.
 12. With `--smooth 1`, a multiple of 90 degrees gives exactly the pixels of an unturned picture
     that's turned in an editor. For a quarter turn, that's one with the width and height swapped.
+13. A small file that I was sent can't fill my memory by being unpacked.
 
 ## Other rules
 - The arithmetic is 64-bit floats with fused multiply-adds, and the circle has a radius of 256.
@@ -44,13 +45,14 @@
 - `--show` writes no file even with `--out`, and prints no summary.
 - A settings file is one line, quoted as in a shell, with any blank space around it. As on the
   command line, it may use short names such as `-z`, and the last of a repeated option counts.
-- A PNG's first `fractal` chunk counts. It's damaged if it's cut short or its checksum is wrong.
-  Other chunks' checksums and the pixels aren't checked, and `zTXt` and `iTXt` chunks aren't read.
+- A `fractal` chunk is malformed if it's cut short, has a zero in its text, names an unknown kind of
+  compression, or has bytes after its compressed text. A later chunk doesn't stand in for it. An
+  `iTXt`'s language and translated keyword are ignored, and so is its method if it isn't compressed.
+  Other chunks' checksums and the pixels aren't checked.
 - A source's zoom may be too deep if I replace it or the size, but nothing can be picked from a
   source whose own pixels' coordinates can't be told apart.
 - `--min-limit` is compared with the `--max-limit` that's in force, which may be the source's.
 - A box's zoom is rounded like any float, so the box fits to within that rounding.
 - Picks count a turned source's pixels as I see them. Each keeps the source's angle unless I type
   one, and that includes `--julia-at`.
-- If neither a file nor I give a center, it's the default for the fractal that's drawn. A pick still
-  counts pixels in the view that the file would draw by itself.
+- If neither a file nor I give a center, it's the default for the fractal that's drawn.
