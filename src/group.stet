@@ -168,7 +168,7 @@ inline fn Points.move_if_inside(edit self, z: Rows) {
 type Group {
   z: Points = Points {},
   c: Points = Points {},
-  first_z: Points = Points {},  // An orbit that gets back here is trapped.
+  first_z: Points = Points {},  // An orbit that gets back here has repeated itself.
   id: [u32; lane_count] = [0; lane_count],
 }
 
@@ -193,14 +193,14 @@ inline fn Group.begin_round(edit self, used: LaneCount) {
   }
 
   for lane in 0..lane_count {
-    // Without this, an empty lane could sit at 0, and look trapped after every lap.
+    // Without this, an empty lane could sit at 0, and seem to repeat after every lap.
     @z.re[lane] = if lane < used { @z.re[lane] } else { F64.nan() }
     @first_z.set(lane, @z.get(lane))
   }
 }
 
 // A bit for each lane that has finished in either way.
-data Finished { escaped: u64, trapped: u64 }
+data Finished { escaped: u64, repeated: u64 }
 
 // Each lane in use has moved to where the plain loop would be, unless that escapes on the way.
 spec fn Group.has_strided(
@@ -212,14 +212,14 @@ spec fn Group.has_strided(
   halves: Bool,
 ) -> Bool {
   identical(self, Group { ..before, z: @z })
-    and finished.escaped & finished.trapped == 0
+    and finished.escaped & finished.repeated == 0
     and every lane in 0..min(used, lane_count) {
       (z, c) = (before.z.get(lane), before.c.get(lane))
       if arithmetic_holds() and can_stride(z, c, stride, halves) {
         stays = stays_inside(z, c, stride)
         has_bit(finished.escaped, lane) == not stays
           and identical(@z.get(lane), if stays { iterate(z, c, stride) } else { z })
-          and (not has_bit(finished.trapped, lane) or visits(@first_z.get(lane), z, c, stride))
+          and (not has_bit(finished.repeated, lane) or visits(@first_z.get(lane), z, c, stride))
       }
     }
 }
@@ -228,10 +228,10 @@ spec fn Group.has_strided(
 inline fn Group.take_stride(edit self, stride: Size, halves: Bool, rows: Size) -> Finished {
   claim @has_strided(old self, result, rows * row_size, stride, halves)
 
-  var z = Rows.of(@z), trapped: u64 = 0
+  var z = Rows.of(@z), repeated: u64 = 0
   for _laps in 0..stride / lap {
     invariant every lane in 0..min(rows * row_size, lane_count) {
-      not has_bit(trapped, lane)
+      not has_bit(repeated, lane)
         or comes_to(@first_z.get(lane), @z.get(lane), @c.get(lane), stride / 2, halves)
     }
 
@@ -242,7 +242,7 @@ inline fn Group.take_stride(edit self, stride: Size, halves: Bool, rows: Size) -
       shortcuts.pairs_add_up(@z.get(lane), @c.get(lane), _laps * 8, 8, halves)
     }
 
-    if z.has_any_re_of(@first_z, rows) { trapped |= z.lanes_at(@first_z) }
+    if z.has_any_re_of(@first_z, rows) { repeated |= z.lanes_at(@first_z) }
   }
 
   z.take_steps(@c, stride % lap, halves)
@@ -266,7 +266,7 @@ inline fn Group.take_stride(edit self, stride: Size, halves: Bool, rows: Size) -
     if arithmetic_holds()
         and can_stride(@z.get(lane), @c.get(lane), stride, halves)
         and z.at(lane).is_inside()
-        and has_bit(trapped, lane) {
+        and has_bit(repeated, lane) {
       visits(@first_z.get(lane), @z.get(lane), @c.get(lane), stride)
     }
   } by {
@@ -275,7 +275,7 @@ inline fn Group.take_stride(edit self, stride: Size, halves: Bool, rows: Size) -
 
   @z.move_if_inside(z)
   escaped = lanes_where((row, k) => not z.get(row, k).is_inside())
-  Finished { escaped, trapped: trapped & ~escaped }
+  Finished { escaped, repeated: repeated & ~escaped }
 }
 
 // Up to this many rows take no longer than one does, since each step waits for the last.

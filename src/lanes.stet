@@ -23,7 +23,7 @@ const longest_stride = 1024
 // The orbits that finished on the way to a limit.
 pub data Round {
   escapes: List<Escapes> = [],
-  trapped: List<u32> = [],  // These have repeated themselves exactly, so they can never escape.
+  repeated: List<u32> = [],  // These are exactly where they were before, so they never escape.
 }
 
 pub fn Round.add_escape(edit self, id: u32, count: Int, norm: F64) {
@@ -31,7 +31,7 @@ pub fn Round.add_escape(edit self, id: u32, count: Int, norm: F64) {
     outcomes_of(@escapes),
     outcomes_of(old @escapes) + [Outcome { id, fate: :escapes(count, norm) }],
   )
-  claim @trapped == old @trapped
+  claim @repeated == old @repeated
 
   if (@escapes.last()?.size else lane_count) == lane_count { @escapes.push(Escapes {}) }
   edit last = @escapes[@escapes.size - 1]
@@ -118,7 +118,7 @@ pub fn Orbits.renumber(edit self, new_id: fn(u32) -> u32) {
   }
 }
 
-// Advances each orbit until it escapes, reaches the limit or is found to be trapped.
+// Advances each orbit until it escapes, reaches the limit or is found to have repeated itself.
 pub fn Orbits.advance(edit self, limit: Size) -> Round {
   require limit >= @count
   proved require @is_sound()

@@ -19,7 +19,7 @@ fn expect_plain_results(orbits: [Orbit], limit: Size) {
     }
   }
 
-  for id in round.trapped { expect not orbits[id].advanced(4 * limit).has_escaped() }
+  for id in round.repeated { expect not orbits[id].advanced(4 * limit).has_escaped() }
   for job in lanes.jobs() {
     plain = orbits[job.id].advanced(limit)
     expect not plain.has_escaped()
@@ -27,7 +27,7 @@ fn expect_plain_results(orbits: [Orbit], limit: Size) {
     seen.push(job.id)
   }
 
-  expect (seen + round.trapped).sorted() == List.filled_by(orbits.size, id => u32(id))
+  expect (seen + round.repeated).sorted() == List.filled_by(orbits.size, id => u32(id))
 }
 
 test "scattered orbits end where the plain loop's do" (seed: u32, size: u8, limit: u8) {
@@ -89,12 +89,12 @@ test "an orbit that can't take strides still runs to the limit" {
   expect_plain_results([fixed], 100)
 }
 
-test "a cycle is trapped after one lap, and an orbit that only lingers isn't" {
+test "a cycle has repeated after one lap, and an orbit that only lingers hasn't" {
   cycle = Fractal.mandelbrot.start(Point { re: -1.0, im: 0.0 })
-  expect in_lanes([cycle]).advance(lap - 1).trapped == []
-  expect in_lanes([cycle]).advance(lap).trapped == [0]
+  expect in_lanes([cycle]).advance(lap - 1).repeated == []
+  expect in_lanes([cycle]).advance(lap).repeated == [0]
 
   lingering = Fractal.mandelbrot.start(Point { re: 0.25000001, im: 0.0 }).advanced(15_700)
   round = in_lanes([lingering]).advance(40_000)
-  expect round.trapped == [] and round.escapes.size == 1
+  expect round.repeated == [] and round.escapes.size == 1
 }

@@ -156,7 +156,7 @@ simd fn find_escapes(edit leavers: Leavers, halves: Bool) {
 
 fn Leavers.pass_on(edit self, halves: Bool, count: ProofOnly<Int>, edit round: Round) {
   proved require @is_sound(@escapes.size, Mode { halves, may_return: @reach <= 1 }, count)
-  claim @escapes.size == 0 and @reach == 0 and round.trapped == old round.trapped
+  claim @escapes.size == 0 and @reach == 0 and round.repeated == old round.repeated
   claim same_outcomes(
     round.outcomes(),
     (old round).outcomes() + (old self).outcomes(old @escapes.size),

@@ -25,7 +25,7 @@ pub spec fn outcomes_of(escapes: [Escapes]) -> [Outcome] {
 }
 
 pub spec fn Round.outcomes(self) -> [Outcome] {
-  outcomes_of(@escapes) + @trapped.map(id => Outcome { id, fate: :stays })
+  outcomes_of(@escapes) + @repeated.map(id => Outcome { id, fate: :stays })
 }
 
 pub spec fn all_escape_by(escapes: [Escapes], limit: Int) -> Bool {
@@ -112,7 +112,7 @@ spec fn Slot.can_take(self, sweep: Sweep) -> Bool {
     and (not arithmetic_holds() or can_stride(@job.z, @job.c, sweep.stride, sweep.mode.halves))
 }
 
-spec fn Slot.has_taken(self, sweep: Sweep, has_escaped: Bool, is_trapped: Bool) -> Bool {
+spec fn Slot.has_taken(self, sweep: Sweep, has_escaped: Bool, has_repeated: Bool) -> Bool {
   opaque
 
   (count, end, mode) = (sweep.count, sweep.count + sweep.stride, sweep.mode)
@@ -120,7 +120,7 @@ spec fn Slot.has_taken(self, sweep: Sweep, has_escaped: Bool, is_trapped: Bool) 
     return @is_at(count, mode) and is_leaving(@job, count, end, mode)
   }
 
-  @is_open(end, mode) and (not (arithmetic_holds() and is_trapped) or @outcome.fate is :stays)
+  @is_open(end, mode) and (not (arithmetic_holds() and has_repeated) or @outcome.fate is :stays)
 }
 
 spec fn Orbits.can_take(self, stride: Int, end: Int) -> Bool {
@@ -129,12 +129,12 @@ spec fn Orbits.can_take(self, stride: Int, end: Int) -> Bool {
 
 spec fn Orbits.group_has_taken(self, stride: Int, i: Size, finished: Finished) -> Bool {
   first = i * lane_count
-  finished.escaped & finished.trapped == 0
+  finished.escaped & finished.repeated == 0
     and every at in first..min(first + lane_count, @slot_count()) {
       @slot(at).has_taken(
         @next_sweep(stride),
         has_bit(finished.escaped, at - first),
-        has_bit(finished.trapped, at - first),
+        has_bit(finished.repeated, at - first),
       )
     }
 }
@@ -213,7 +213,7 @@ proof fn strides_keep_outcomes(
   moved: Slot,
   sweep: Sweep,
   has_escaped: Bool,
-  is_trapped: Bool,
+  has_repeated: Bool,
 ) {
   spec z = slot.job.z
   spec c = slot.job.c
@@ -230,22 +230,22 @@ proof fn strides_keep_outcomes(
     job: Job { ..slot.job, z: if has_escaped { z } else { iterate(z, c, stride) } },
   })
 
-  require not is_trapped or visits(slot.first_z, z, c, stride)
+  require not has_repeated or visits(slot.first_z, z, c, stride)
 
-  claim moved.has_taken(sweep, has_escaped, is_trapped)
+  claim moved.has_taken(sweep, has_escaped, has_repeated)
 
   fate.steps_keep_fates(z, c, sweep.count, stride)
   if not has_escaped {
     shortcuts.strides_are_exact(z, c, stride, sweep.mode.halves)
     fate.paths_grow(slot.first_z, z, c, sweep.count, stride)
-    if is_trapped {
-      shortcuts.trapped_orbits_stay(slot.first_z, z, c, sweep.count, stride)
+    if has_repeated {
+      shortcuts.repeating_orbits_stay(slot.first_z, z, c, sweep.count, stride)
     }
   }
 }
 
-// How many of these lanes would give this outcome, if they were reported as trapped.
-spec fn trapped_outcomes(ids: [u32; lane_count], lanes: u64, outcome: Outcome) -> Int {
+// How many of these lanes would give this outcome, if they were reported as repeated.
+spec fn repeated_outcomes(ids: [u32; lane_count], lanes: u64, outcome: Outcome) -> Int {
   opaque
 
   claim lanes != 0 or result == 0
@@ -260,7 +260,7 @@ spec fn lanes_with_id(ids: [u32; lane_count], lanes: u64, id: u32, end: LaneCoun
   lanes_with_id(ids, lanes, id, end - 1) + Int(has_bit(lanes, end - 1) and ids[end - 1] == id)
 }
 
-proof fn one_fewer_trapped(
+proof fn one_fewer_repeated(
   ids: [u32; lane_count],
   lanes: u64,
   new_ids: [u32; lane_count],
@@ -273,8 +273,8 @@ proof fn one_fewer_trapped(
   }
 
   claim every outcome: Outcome {
-    trapped_outcomes(ids, lanes, outcome)
-      == trapped_outcomes(new_ids, rest, outcome)
+    repeated_outcomes(ids, lanes, outcome)
+      == repeated_outcomes(new_ids, rest, outcome)
         + Int(has_bit(lanes, lane) and identical(outcome, Outcome { id: ids[lane], fate: :stays }))
   }
 }

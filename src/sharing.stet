@@ -235,11 +235,11 @@ fn deal_round(
   }
 
   spec dealt = owned(outcomes_of(round.escapes), origins)
-  spec trapped = owned(round.trapped.map(id => Outcome { id, fate: :stays }), origins)
-  for n, id in round.trapped {
-    invariant rounds.size == batch_count and are_shares(rounds, dealt + trapped[..n], limit)
+  spec repeated = owned(round.repeated.map(id => Outcome { id, fate: :stays }), origins)
+  for n, id in round.repeated {
+    invariant rounds.size == batch_count and are_shares(rounds, dealt + repeated[..n], limit)
 
-    rounds[origins[id].batch].trapped.push(origins[id].id)
+    rounds[origins[id].batch].repeated.push(origins[id].id)
   }
 
   rounds

@@ -137,7 +137,7 @@ pub proof fn visits_are_real(goal: Point, z: Point, c: Point, steps: Int, halves
 }
 
 // An orbit that gets back to an equal point, without escaping on the way, never escapes.
-pub proof fn trapped_orbits_stay(first: Point, z: Point, c: Point, count: Int, stride: Int) {
+pub proof fn repeating_orbits_stay(first: Point, z: Point, c: Point, count: Int, stride: Int) {
   require arithmetic_holds(), count <= horizon, leads_to(first, z, c, count)
   require stays_inside(z, c, stride), visits(first, z, c, stride)
   claim fate_of(z, c, count) is :stays

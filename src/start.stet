@@ -180,7 +180,7 @@ simd fn launch(edit launched: Launched, points: Points, id: [u32; lane_count], s
   spec sweep = launched.orbits.next_sweep(launched.stride)
   prove every lane in 0..size {
     group.slot(lane, outcomes[lane])
-      .has_taken(sweep, has_bit(finished.escaped, lane), has_bit(finished.trapped, lane))
+      .has_taken(sweep, has_bit(finished.escaped, lane), has_bit(finished.repeated, lane))
   } by {
     prove placed.slot(lane, outcomes[lane]).can_take(sweep) by {
       unfold placed.slot(lane, outcomes[lane]).can_take(sweep)
@@ -192,7 +192,7 @@ simd fn launch(edit launched: Launched, points: Points, id: [u32; lane_count], s
         group.slot(lane, outcomes[lane]),
         sweep,
         has_bit(finished.escaped, lane),
-        has_bit(finished.trapped, lane),
+        has_bit(finished.repeated, lane),
       )
     }
   }
@@ -228,12 +228,12 @@ inline fn Launched.push(
     and @orbits.size % lane_count == 0
     and outcomes.size == size
     and size > 0
-  proved require finished.escaped & finished.trapped == 0
+  proved require finished.escaped & finished.repeated == 0
   proved require every lane in 0..size {
     group.slot(lane, outcomes[lane]).has_taken(
       @orbits.next_sweep(@stride),
       has_bit(finished.escaped, lane),
-      has_bit(finished.trapped, lane),
+      has_bit(finished.repeated, lane),
     )
   }
 

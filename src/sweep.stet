@@ -15,7 +15,7 @@ simd fn Orbits.sweep(edit self, stride: Size, edit leavers: Leavers, edit round:
     (old self).all_outcomes(old leavers, old round),
   )
 
-  var finished = Finished { escaped: 0, trapped: 0 }
+  var finished = Finished { escaped: 0, repeated: 0 }
   for i in reverse 0..@groups.size {
     invariant @has_room() and @keeps(old self, 0) and @size >= min(i * lane_count + 1, old @size)
     invariant @can_take(stride, i * lane_count)
@@ -53,7 +53,7 @@ inline fn Orbits.stride_group(edit self, i: Size, stride: Size) -> Finished {
     @slot(at).has_taken(
       @next_sweep(stride),
       has_bit(finished.escaped, at - i * lane_count),
-      has_bit(finished.trapped, at - i * lane_count),
+      has_bit(finished.repeated, at - i * lane_count),
     )
   } by {
     lane = at - i * lane_count
@@ -64,7 +64,7 @@ inline fn Orbits.stride_group(edit self, i: Size, stride: Size) -> Finished {
         @slot(at),
         @next_sweep(stride),
         has_bit(finished.escaped, lane),
-        has_bit(finished.trapped, lane),
+        has_bit(finished.repeated, lane),
       )
     }
   }
@@ -104,14 +104,14 @@ inline fn Orbits.retire(
     (old self).all_outcomes(old leavers, old round),
   )
 
-  if finished.escaped | finished.trapped == 0 { return }
+  if finished.escaped | finished.repeated == 0 { return }
   used = (u64(1) << min(@size - i * lane_count, lane_count)) - 1
-  var lanes = (finished.escaped | finished.trapped) & used
+  var lanes = (finished.escaped | finished.repeated) & used
   if lanes == 0 { return }
-  round.add_trapped(@groups[i].id, lanes & ~finished.escaped)
+  round.add_repeated(@groups[i].id, lanes & ~finished.escaped)
 
   // Within a run, the new orbits all come from one group, and the leavers have room. Until its lane
-  // is refilled, a trapped orbit is in the round as well, so the invariants count it twice.
+  // is refilled, an orbit that has repeated is in the round too, so the invariants count it twice.
   count = @count
   while lanes != 0 {
     invariant @has_room()
@@ -121,7 +121,7 @@ inline fn Orbits.retire(
     invariant not arithmetic_holds() or every outcome: Outcome {
       @all_outcomes(leavers, round).count_of(outcome)
         == (old self).all_outcomes(old leavers, old round).count_of(outcome)
-          + trapped_outcomes(@groups[i].id, lanes & ~finished.escaped, outcome)
+          + repeated_outcomes(@groups[i].id, lanes & ~finished.escaped, outcome)
     }
 
     last = (@size - 1) / lane_count
@@ -139,7 +139,7 @@ inline fn Orbits.retire(
             + leavers.outcomes(to).count_of(outcome)
             + round.outcomes().count_of(outcome)
           == (old self).all_outcomes(old leavers, old round).count_of(outcome)
-            + trapped_outcomes(@groups[i].id, lanes & ~finished.escaped, outcome)
+            + repeated_outcomes(@groups[i].id, lanes & ~finished.escaped, outcome)
       }
 
       spec (before, lanes_before, left_before) = (self, lanes, leavers.outcomes(to))
@@ -161,7 +161,7 @@ inline fn Orbits.retire(
       from -= 1
       @refill(i, lane, last, from)
       prove has_bit(lanes_before & ~finished.escaped, lane) == not has_escaped
-      proof one_fewer_trapped(
+      proof one_fewer_repeated(
         before.groups[i].id,
         lanes_before & ~finished.escaped,
         @groups[i].id,
@@ -209,23 +209,23 @@ inline fn Orbits.refill(edit self, i: Size, lane: Lane, last: Size, from: Lane) 
   @outcomes = proof_only(@outcomes.with_item_at(at, @outcomes[end])[..end])
 }
 
-inline fn Round.add_trapped(edit self, ids: [u32; lane_count], lanes: u64) {
+inline fn Round.add_repeated(edit self, ids: [u32; lane_count], lanes: u64) {
   claim identical(@escapes, old @escapes)
   claim every outcome: Outcome {
     @outcomes().count_of(outcome)
-      == (old self).outcomes().count_of(outcome) + trapped_outcomes(ids, lanes, outcome)
+      == (old self).outcomes().count_of(outcome) + repeated_outcomes(ids, lanes, outcome)
   }
 
   var rest = lanes
   while rest != 0 {
     invariant every outcome: Outcome {
-      @outcomes().count_of(outcome) + trapped_outcomes(ids, rest, outcome)
-        == (old self).outcomes().count_of(outcome) + trapped_outcomes(ids, lanes, outcome)
+      @outcomes().count_of(outcome) + repeated_outcomes(ids, rest, outcome)
+        == (old self).outcomes().count_of(outcome) + repeated_outcomes(ids, lanes, outcome)
     }
 
     lane = Lane(masks.first_set_bit(rest))
-    @trapped.push(ids[lane])
-    proof one_fewer_trapped(ids, rest, ids, masks.clear_first_set_bit(rest), lane)
+    @repeated.push(ids[lane])
+    proof one_fewer_repeated(ids, rest, ids, masks.clear_first_set_bit(rest), lane)
     rest = masks.clear_first_set_bit(rest)
   }
 }
