@@ -52,7 +52,10 @@ fn merges_with_neighbor(start: Point, c: Point, spacing: F64, limit: Size, trap:
     gap *= 2.0 * z.norm().sqrt() + gap
     narrowest = min(narrowest, gap)
     z = step(z, c)
-    if not z.is_inside() or gap > narrowest * decisive_growth { return narrowest < F64.epsilon() }
+    if not z.is_in_circle() or gap > narrowest * decisive_growth {
+      return narrowest < F64.epsilon()
+    }
+
     if gap < vanished_gap { break }
 
     // As in a tile, the trap is tried each time that the count doubles.

@@ -13,9 +13,9 @@ pub spec fn fate_of(z: Point, c: Point, count: Int) -> Fate {
   opaque
 
   decreases horizon - count
-  claim if result is :escapes(at, _) { count + Int(z.is_inside()) <= at <= max(count, horizon) }
+  claim if result is :escapes(at, _) { count + Int(z.is_in_circle()) <= at <= max(count, horizon) }
 
-  if not z.is_inside() { return :escapes(count, z.norm()) }
+  if not z.is_in_circle() { return :escapes(count, z.norm()) }
   if count >= horizon { :stays } else { fate_of(step(z, c), c, count + 1) }
 }
 
@@ -54,10 +54,10 @@ pub spec fn iterate(z: Point, c: Point, steps: Int) -> Point {
   if steps <= 0 { z } else { step(iterate(z, c, steps - 1), c) }
 }
 
-pub spec fn stays_inside(z: Point, c: Point, steps: Int) -> Bool {
-  claim result == every k in 0..=steps { iterate(z, c, k).is_inside() }
+pub spec fn stays_in_circle(z: Point, c: Point, steps: Int) -> Bool {
+  claim result == every k in 0..=steps { iterate(z, c, k).is_in_circle() }
 
-  steps < 0 or (stays_inside(z, c, steps - 1) and iterate(z, c, steps).is_inside())
+  steps < 0 or (stays_in_circle(z, c, steps - 1) and iterate(z, c, steps).is_in_circle())
 }
 
 pub spec fn visits(goal: Point, z: Point, c: Point, most_steps: Int) -> Bool {
@@ -69,8 +69,8 @@ pub proof fn steps_add_up(z: Point, c: Point, first: Int, more: Int) {
 
   spec middle = iterate(z, c, first)
   claim identical(iterate(middle, c, more), iterate(z, c, first + more))
-  claim stays_inside(z, c, first + more)
-    == (stays_inside(z, c, first) and stays_inside(middle, c, more))
+  claim stays_in_circle(z, c, first + more)
+    == (stays_in_circle(z, c, first) and stays_in_circle(middle, c, more))
 
   decreases more
 
@@ -79,8 +79,8 @@ pub proof fn steps_add_up(z: Point, c: Point, first: Int, more: Int) {
 
 pub proof fn steps_keep_fates(z: Point, c: Point, count: Int, steps: Int) {
   require steps >= 0, count + steps <= horizon
-  claim stays_inside(z, c, steps) == not fate_of(z, c, count).escapes_by(count + steps)
-  claim if stays_inside(z, c, steps - 1) {
+  claim stays_in_circle(z, c, steps) == not fate_of(z, c, count).escapes_by(count + steps)
+  claim if stays_in_circle(z, c, steps - 1) {
     identical(fate_of(iterate(z, c, steps), c, count + steps), fate_of(z, c, count))
   }
 
@@ -96,16 +96,16 @@ pub spec fn leads_to(first: Point, z: Point, c: Point, most_steps: Int) -> Bool 
   claim if most_steps >= 0 and identical(first, z) { result }
 
   any steps in 0..=most_steps {
-    stays_inside(first, c, steps - 1) and identical(iterate(first, c, steps), z)
+    stays_in_circle(first, c, steps - 1) and identical(iterate(first, c, steps), z)
   }
 }
 
 pub proof fn paths_grow(first: Point, z: Point, c: Point, most_steps: Int, more: Int) {
-  require leads_to(first, z, c, most_steps), more >= 0, stays_inside(z, c, more)
+  require leads_to(first, z, c, most_steps), more >= 0, stays_in_circle(z, c, more)
   claim leads_to(first, iterate(z, c, more), c, most_steps + more)
 
   prove every steps in 0..=most_steps {
-    if stays_inside(first, c, steps - 1) and identical(iterate(first, c, steps), z) {
+    if stays_in_circle(first, c, steps - 1) and identical(iterate(first, c, steps), z) {
       leads_to(first, iterate(z, c, more), c, most_steps + more)
     }
   } by {

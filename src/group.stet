@@ -150,17 +150,17 @@ inline fn has_no_gap(a: Point, b: Point) -> Bool {
 }
 
 // Moves each point to where its lane has got to, unless that's outside the circle.
-inline fn Points.move_if_inside(edit self, z: Rows) {
+inline fn Points.move_if_in_circle(edit self, z: Rows) {
   claim every lane in 0..lane_count {
-    identical(@get(lane), if z.at(lane).is_inside() { z.at(lane) } else { (old self).get(lane) })
+    identical(@get(lane), if z.at(lane).is_in_circle() { z.at(lane) } else { (old self).get(lane) })
   }
 
   for row in 0..row_count {
     for k in 0..row_size {
       lane = row * row_size + k
-      is_inside = z.get(row, k).is_inside()
-      @re[lane] = if is_inside { z.re[row][k] } else { @re[lane] }
-      @im[lane] = if is_inside { z.im[row][k] } else { @im[lane] }
+      is_in_circle = z.get(row, k).is_in_circle()
+      @re[lane] = if is_in_circle { z.re[row][k] } else { @re[lane] }
+      @im[lane] = if is_in_circle { z.im[row][k] } else { @im[lane] }
     }
   }
 }
@@ -216,7 +216,7 @@ spec fn Group.has_strided(
     and every lane in 0..min(used, lane_count) {
       (z, c) = (before.z.get(lane), before.c.get(lane))
       if arithmetic_holds() and can_stride(z, c, stride, halves) {
-        stays = stays_inside(z, c, stride)
+        stays = stays_in_circle(z, c, stride)
         has_bit(finished.escaped, lane) == not stays
           and identical(@z.get(lane), if stays { iterate(z, c, stride) } else { z })
           and (not has_bit(finished.repeated, lane) or visits(@first_z.get(lane), z, c, stride))
@@ -254,8 +254,8 @@ inline fn Group.take_stride(edit self, stride: Size, halves: Bool, rows: Size) -
 
   prove every lane in 0..min(rows * row_size, lane_count) {
     if arithmetic_holds() and can_stride(@z.get(lane), @c.get(lane), stride, halves) {
-      z.at(lane).is_inside() == stays_inside(@z.get(lane), @c.get(lane), stride)
-        and (not z.at(lane).is_inside()
+      z.at(lane).is_in_circle() == stays_in_circle(@z.get(lane), @c.get(lane), stride)
+        and (not z.at(lane).is_in_circle()
           or identical(z.at(lane), iterate(@z.get(lane), @c.get(lane), stride)))
     }
   } by {
@@ -265,7 +265,7 @@ inline fn Group.take_stride(edit self, stride: Size, halves: Bool, rows: Size) -
   prove every lane in 0..min(rows * row_size, lane_count) {
     if arithmetic_holds()
         and can_stride(@z.get(lane), @c.get(lane), stride, halves)
-        and z.at(lane).is_inside()
+        and z.at(lane).is_in_circle()
         and has_bit(repeated, lane) {
       visits(@first_z.get(lane), @z.get(lane), @c.get(lane), stride)
     }
@@ -273,8 +273,8 @@ inline fn Group.take_stride(edit self, stride: Size, halves: Bool, rows: Size) -
     shortcuts.visits_are_real(@first_z.get(lane), @z.get(lane), @c.get(lane), stride, halves)
   }
 
-  @z.move_if_inside(z)
-  escaped = lanes_where((row, k) => not z.get(row, k).is_inside())
+  @z.move_if_in_circle(z)
+  escaped = lanes_where((row, k) => not z.get(row, k).is_in_circle())
   Finished { escaped, repeated: repeated & ~escaped }
 }
 

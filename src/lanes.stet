@@ -11,7 +11,7 @@
 part group, leavers, ledger, start, sweep
 
 import masks
-import ./fate { Fate, fate_of, iterate, leads_to, stays_inside, visits }
+import ./fate { Fate, fate_of, iterate, leads_to, stays_in_circle, visits }
 import ./orbit { Fractal, Orbit, Point, escape_norm, step }
 import ./shortcuts {
   after_pairs, after_stride, arithmetic_holds, can_halve, can_stride, cannot_return, comes_to,
@@ -91,7 +91,7 @@ pub fn Orbits.push(edit self, job: Job) {
   @size += 1
   @outcomes = proof_only(@outcomes + [job.outcome(@count)])
   @halves = @halves and can_halve(job.z, job.c)
-  @may_return = @may_return or not job.c.is_inside()
+  @may_return = @may_return or not job.c.is_in_circle()
 }
 
 pub fn Orbits.renumber(edit self, new_id: fn(u32) -> u32) {

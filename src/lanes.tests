@@ -79,7 +79,7 @@ test "an orbit that escapes and comes back has still escaped" {
   // Under a large c, some orbits leave the circle for a step and return.
   c = Point { re: -65_792.0, im: 0.0 }
   orbit = Orbit { z: Point { re: 255.999, im: 0.0 }, c }
-  expect not step(orbit.z, c).is_inside() and step(step(orbit.z, c), c).is_inside()
+  expect not step(orbit.z, c).is_in_circle() and step(step(orbit.z, c), c).is_in_circle()
   expect_plain_results([orbit, Orbit { z: step(orbit.z, c), c }], 100)
 }
 

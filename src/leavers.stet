@@ -115,8 +115,8 @@ inline fn Leavers.try_steps(edit self, steps: Size, halves: Bool) {
   claim every lane in 0..lane_count {
     (from, count) = ((old @z).get(lane), (old @escapes).count[lane])
     to = after_stride(from, @c.get(lane), steps, halves)
-    identical(@z.get(lane), if to.is_inside() { to } else { from })
-      and @escapes.count[lane] == if to.is_inside() { count +% steps } else { count }
+    identical(@z.get(lane), if to.is_in_circle() { to } else { from })
+      and @escapes.count[lane] == if to.is_in_circle() { count +% steps } else { count }
   }
 
   var z = Rows.of(@z)
@@ -125,26 +125,26 @@ inline fn Leavers.try_steps(edit self, steps: Size, halves: Bool) {
     for k in 0..row_size {
       // A count can't wrap, since it stops at the limit. A guard would cost more than the sum.
       edit count = @escapes.count[row * row_size + k]
-      count = if z.get(row, k).is_inside() { count +% steps } else { count }
+      count = if z.get(row, k).is_in_circle() { count +% steps } else { count }
     }
   }
 
-  @z.move_if_inside(z)
+  @z.move_if_in_circle(z)
 }
 
 inline fn Leavers.take_last_step(edit self) {
   claim @escapes.size == old @escapes.size and @escapes.id == old @escapes.id
   claim every lane in 0..lane_count {
     z = (old @z).get(lane)
-    last = if z.is_inside() { step(z, (old @c).get(lane)) } else { z }
+    last = if z.is_in_circle() { step(z, (old @c).get(lane)) } else { z }
     identical(@escapes.norm[lane], last.norm())
-      and @escapes.count[lane] == (old @escapes).count[lane] +% Int(z.is_inside())
+      and @escapes.count[lane] == (old @escapes).count[lane] +% Int(z.is_in_circle())
   }
 
   for lane in 0..lane_count {
     z = @z.get(lane)
-    @escapes.norm[lane] = if z.is_inside() { step(z, @c.get(lane)).norm() } else { z.norm() }
-    @escapes.count[lane] = @escapes.count[lane] +% Int(z.is_inside())
+    @escapes.norm[lane] = if z.is_in_circle() { step(z, @c.get(lane)).norm() } else { z.norm() }
+    @escapes.count[lane] = @escapes.count[lane] +% Int(z.is_in_circle())
   }
 }
 

@@ -95,7 +95,7 @@ spec fn Slot.is_under_way(self, count: Int, mode: Mode) -> Bool {
 }
 
 spec fn Slot.is_open(self, count: Int, mode: Mode) -> Bool {
-  @is_under_way(count, mode) and (not arithmetic_holds() or @job.z.is_inside())
+  @is_under_way(count, mode) and (not arithmetic_holds() or @job.z.is_in_circle())
 }
 
 // A sweep takes each slot from `can_take` to `has_taken`.
@@ -224,7 +224,7 @@ proof fn strides_keep_outcomes(
     0 <= sweep.count,
     0 <= stride,
     sweep.count + stride <= 1 << 56
-  require has_escaped == not stays_inside(z, c, stride)
+  require has_escaped == not stays_in_circle(z, c, stride)
   require identical(moved, Slot {
     ..slot,
     job: Job { ..slot.job, z: if has_escaped { z } else { iterate(z, c, stride) } },

@@ -33,7 +33,7 @@ pub inline fn Point.over(self, other: Point) -> Point {
 pub inline fn Point.length(self) -> F64 { @norm().sqrt() }
 
 // This is false for a point that has overflowed to infinity or NaN.
-pub inline fn Point.is_inside(self) -> Bool { @norm() <= escape_norm }
+pub inline fn Point.is_in_circle(self) -> Bool { @norm() <= escape_norm }
 
 // One round of squaring and adding. Every loop calls this, so that they all round alike.
 pub inline fn step(z: Point, c: Point) -> Point {
@@ -46,7 +46,7 @@ pub inline fn step(z: Point, c: Point) -> Point {
 // A point that has reached `z` after `count` steps, each of which added `c`.
 pub data Orbit { z: Point, c: Point, count: Size = 0 }
 
-pub fn Orbit.has_escaped(self) -> Bool { not @z.is_inside() }
+pub fn Orbit.has_escaped(self) -> Bool { not @z.is_in_circle() }
 
 pub type Fractal = mandelbrot | julia(Point)
 

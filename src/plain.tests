@@ -15,9 +15,9 @@ fn runner_at(fractal: Fractal, point: Point) -> Runner {
   }
 }
 
-fn is_inside(x: F64, y: F64) -> Bool { x.mul_add(x, y * y) <= 65_536.0 }
+fn is_in_circle(x: F64, y: F64) -> Bool { x.mul_add(x, y * y) <= 65_536.0 }
 
-fn Runner.is_open(self) -> Bool { is_inside(@x, @y) and not @has_repeated }
+fn Runner.is_open(self) -> Bool { is_in_circle(@x, @y) and not @has_repeated }
 
 // An orbit has repeated itself if it's back where this round began, at a multiple of 16 steps.
 fn Runner.run(edit self, limit: Int) {
@@ -26,12 +26,12 @@ fn Runner.run(edit self, limit: Int) {
     (@x, @y) = (@x.mul_add(@x, @y.mul_add(-@y, @a)), (2.0 * @x).mul_add(@y, @b))
     @count += 1
     @has_repeated =
-      @x == first_x and @y == first_y and (@count - first_count) % 16 == 0 and is_inside(@a, @b)
+      @x == first_x and @y == first_y and (@count - first_count) % 16 == 0 and is_in_circle(@a, @b)
   }
 }
 
 fn Runner.escape(self) -> Escape? {
-  if is_inside(@x, @y) { return none }
+  if is_in_circle(@x, @y) { return none }
   Escape { count: @count, norm: @x.mul_add(@x, @y * @y) }
 }
 

@@ -4,7 +4,7 @@
 // need of floats is gathered in `arithmetic_holds_at`, which is only tested. Every claim that rests
 // on it has `arithmetic_holds()` as a condition.
 import ./fate {
-  fate_of, horizon, iterate, leads_to, stays_inside, steps_add_up, steps_keep_fates, visits,
+  fate_of, horizon, iterate, leads_to, stays_in_circle, steps_add_up, steps_keep_fates, visits,
 }
 import ./orbit { Point, step }
 
@@ -28,13 +28,13 @@ pub inline fn can_halve(z: Point, c: Point) -> Bool {
 // squaring gains far more than adding c can take back, and an overflow stays infinite or NaN.
 fn is_gone(z: Point, c: Point) -> Bool {
   is_smaller = max(z.re.abs(), z.im.abs()) < max(c.re.abs(), c.im.abs())
-  not z.is_inside() and (c.is_inside() or not is_smaller)
+  not z.is_in_circle() and (c.is_in_circle() or not is_smaller)
 }
 
 pub const origin = Point { re: 0.0, im: 0.0 }
 
 // Once this orbit has escaped, it's gone.
-pub spec fn cannot_return(z: Point, c: Point) -> Bool { c.is_inside() or z == origin }
+pub spec fn cannot_return(z: Point, c: Point) -> Bool { c.is_in_circle() or z == origin }
 
 fn bits_of(point: Point) -> (u64, u64) { (point.re.bits(), point.im.bits()) }
 
@@ -43,16 +43,18 @@ pub fn arithmetic_holds_at(z: Point, twin: Point, c: Point) -> Bool {
   next = step(z, c)
 
   // Halving changes no bit inside the circle.
-  halving_is_exact = not (can_halve(z, c) and z.is_inside() and next.is_inside())
+  halving_is_exact = not (can_halve(z, c) and z.is_in_circle() and next.is_in_circle())
     or (bits_of(two_steps(z, c)) == bits_of(step(next, c)) and can_halve(next, c))
 
   // An orbit that's gone stays gone, and so is one that starts at 0 and escapes at once.
-  gone_stays_gone = (is_gone(next, c) or not (is_gone(z, c) or (z == origin and not c.is_inside())))
+  gone_stays_gone = (is_gone(next, c)
+      or not (is_gone(z, c) or (z == origin and not c.is_in_circle())))
     and (is_gone(two_steps(z, c), c) or not is_gone(next, c))
 
   // Equal points can differ in the sign of a zero, but that changes nothing else.
   twins_agree = z != twin
-    or (z.is_inside() == twin.is_inside() and (next == step(twin, c) or not next.is_inside()))
+    or (z.is_in_circle() == twin.is_in_circle()
+      and (next == step(twin, c) or not next.is_in_circle()))
 
   halving_is_exact and gone_stays_gone and twins_agree
 }
@@ -104,7 +106,7 @@ pub proof fn pairs_add_up(z: Point, c: Point, first: Int, more: Int, halves: Boo
 
 // Whether an orbit can take this many steps before it's tested for an escape.
 pub spec fn can_stride(z: Point, c: Point, steps: Int, halves: Bool) -> Bool {
-  (can_halve(z, c) or not halves) and (cannot_return(z, c) or steps <= Int(z.is_inside()))
+  (can_halve(z, c) or not halves) and (cannot_return(z, c) or steps <= Int(z.is_in_circle()))
 }
 
 // A stride ends inside the circle only if the plain loop stays there, and then at the same point.
@@ -112,10 +114,10 @@ pub proof fn strides_are_exact(z: Point, c: Point, steps: Int, halves: Bool) {
   require arithmetic_holds(), steps >= 0, can_stride(z, c, steps, halves)
 
   spec lane = after_stride(z, c, steps, halves)
-  claim lane.is_inside() == stays_inside(z, c, steps)
-  claim if lane.is_inside() { identical(lane, iterate(z, c, steps)) }
-  claim if lane.is_inside() and halves { can_halve(lane, c) }
-  claim if lane.is_inside() and cannot_return(z, c) { cannot_return(lane, c) }
+  claim lane.is_in_circle() == stays_in_circle(z, c, steps)
+  claim if lane.is_in_circle() { identical(lane, iterate(z, c, steps)) }
+  claim if lane.is_in_circle() and halves { can_halve(lane, c) }
+  claim if lane.is_in_circle() and cannot_return(z, c) { cannot_return(lane, c) }
 
   use_arithmetic(z, z, c)
   if cannot_return(z, c) {
@@ -126,7 +128,7 @@ pub proof fn strides_are_exact(z: Point, c: Point, steps: Int, halves: Bool) {
 
 pub proof fn visits_are_real(goal: Point, z: Point, c: Point, steps: Int, halves: Bool) {
   require arithmetic_holds(), steps >= 0, can_stride(z, c, steps, halves)
-  require stays_inside(z, c, steps), comes_to(goal, z, c, steps / 2, halves)
+  require stays_in_circle(z, c, steps), comes_to(goal, z, c, steps / 2, halves)
   claim visits(goal, z, c, steps)
 
   prove every pairs in 1..=steps / 2 {
@@ -139,54 +141,54 @@ pub proof fn visits_are_real(goal: Point, z: Point, c: Point, steps: Int, halves
 // An orbit that gets back to an equal point, without escaping on the way, never escapes.
 pub proof fn repeating_orbits_stay(first: Point, z: Point, c: Point, count: Int, stride: Int) {
   require arithmetic_holds(), count <= horizon, leads_to(first, z, c, count)
-  require stays_inside(z, c, stride), visits(first, z, c, stride)
+  require stays_in_circle(z, c, stride), visits(first, z, c, stride)
   claim fate_of(z, c, count) is :stays
 
   prove every before in 0..=count {
-    if stays_inside(first, c, before - 1) and identical(iterate(first, c, before), z) {
-      stays_inside(z, c, horizon - count)
+    if stays_in_circle(first, c, before - 1) and identical(iterate(first, c, before), z) {
+      stays_in_circle(z, c, horizon - count)
     }
   } by {
     prove every after in 1..=stride {
-      if iterate(z, c, after) == first { stays_inside(z, c, horizon - count) }
+      if iterate(z, c, after) == first { stays_in_circle(z, c, horizon - count) }
     } by {
-      loops_stay_inside(first, c, before, after, horizon - count)
+      loops_stay_in_circle(first, c, before, after, horizon - count)
     }
   }
 
   steps_keep_fates(z, c, count, horizon - count)
 }
 
-proof fn loops_stay_inside(first: Point, c: Point, before: Int, after: Int, steps: Int) {
+proof fn loops_stay_in_circle(first: Point, c: Point, before: Int, after: Int, steps: Int) {
   spec z = iterate(first, c, before)
 
   require arithmetic_holds(), before >= 0, after > 0, steps >= 0
-  require stays_inside(first, c, before - 1),
-    stays_inside(z, c, after),
+  require stays_in_circle(first, c, before - 1),
+    stays_in_circle(z, c, after),
     iterate(z, c, after) == first
 
-  claim stays_inside(z, c, steps)
+  claim stays_in_circle(z, c, steps)
 
   steps_add_up(first, c, before, after)
-  cycles_stay_inside(first, c, before + after, before + steps)
+  cycles_stay_in_circle(first, c, before + after, before + steps)
   steps_add_up(first, c, before, steps)
 }
 
-proof fn cycles_stay_inside(z: Point, c: Point, period: Int, steps: Int) {
-  require arithmetic_holds(), period > 0, stays_inside(z, c, period), iterate(z, c, period) == z
-  claim stays_inside(z, c, steps)
+proof fn cycles_stay_in_circle(z: Point, c: Point, period: Int, steps: Int) {
+  require arithmetic_holds(), period > 0, stays_in_circle(z, c, period), iterate(z, c, period) == z
+  claim stays_in_circle(z, c, steps)
   decreases steps
 
   if steps > period {
-    cycles_stay_inside(z, c, period, steps - period)
+    cycles_stay_in_circle(z, c, period, steps - period)
     twins_stay_equal(z, iterate(z, c, period), c, steps - period)
     steps_add_up(z, c, period, steps - period)
   }
 }
 
 proof fn twins_stay_equal(z: Point, twin: Point, c: Point, steps: Int) {
-  require arithmetic_holds(), steps >= 0, z == twin, stays_inside(z, c, steps)
-  claim iterate(z, c, steps) == iterate(twin, c, steps) and stays_inside(twin, c, steps)
+  require arithmetic_holds(), steps >= 0, z == twin, stays_in_circle(z, c, steps)
+  claim iterate(z, c, steps) == iterate(twin, c, steps) and stays_in_circle(twin, c, steps)
   decreases steps
 
   if steps > 0 {
@@ -199,7 +201,7 @@ proof fn twins_stay_equal(z: Point, twin: Point, c: Point, steps: Int) {
 
 // The lane is where the plain loop would be, or else the orbit has escaped and the lane shows it.
 spec fn keeps_up(lane: Point, z: Point, c: Point, steps: Int, halves: Bool) -> Bool {
-  if stays_inside(z, c, steps) {
+  if stays_in_circle(z, c, steps) {
     identical(lane, iterate(z, c, steps))
       and cannot_return(lane, c)
       and (can_halve(lane, c) or not halves)

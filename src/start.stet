@@ -32,7 +32,7 @@ type Launched {
 spec fn Launched.is_sound(self) -> Bool {
   @orbits.is_packed()
     and @orbits.count == 0
-    and @orbits.may_return == (@fractal is :julia(c) and not c.is_inside())
+    and @orbits.may_return == (@fractal is :julia(c) and not c.is_in_circle())
     and @quick_reach <= @stride <= if @orbits.may_return { 0 } else { lap }
     and all_escape_by(@round.escapes, @stride)
     and @finished.size == @orbits.groups.size
@@ -62,7 +62,7 @@ pub spec fn Start.fractal(self) -> Fractal { @launched.fractal }
 pub fn Start.new(fractal: Fractal, limit: Size, room: Size) -> Start {
   claim identical(result.fractal(), fractal) and result.limit == limit and result.given.is_empty()
 
-  may_return = fractal is :julia(c) and not c.is_inside()
+  may_return = fractal is :julia(c) and not c.is_in_circle()
   stride = if may_return { 0 } else { min(lap, limit) }
   var launched = Launched { fractal, stride, orbits: Orbits { may_return } }
   launched.orbits.groups.reserve_exact(room.ceil_div(lane_count))
@@ -261,13 +261,13 @@ inline fn Launched.pass_on_if_gone(
   var leavers = Leavers { escapes: Escapes { size, id }, reach: @quick_reach }
   place(@fractal, points, edit leavers.z, edit leavers.c)
   leavers.find_escapes(false)
-  var is_any_inside = false, highest = 0
+  var is_any_in_circle = false, highest = 0
   for lane in 0..lane_count {
-    is_any_inside = is_any_inside | (leavers.escapes.norm[lane] <= escape_norm)
+    is_any_in_circle = is_any_in_circle | (leavers.escapes.norm[lane] <= escape_norm)
     highest = max(highest, leavers.escapes.count[lane])
   }
 
-  if is_any_inside { return false }
+  if is_any_in_circle { return false }
   prove if arithmetic_holds() {
     identical(leavers.escapes.outcomes(), first_outcomes(@fractal, points, id, size))
   }
