@@ -11,7 +11,7 @@ import masks
 import ./orbit { Point, step }
 
 // In one step, rounding moves a point by less than this share of |z|² + |c|.
-const step_error = 2.3e-16
+const relative_step_error = 2.3e-16
 
 // The errors have to be this many times smaller than δ² / |a|. A disk needs more, since δ varies
 // across it.
@@ -77,29 +77,29 @@ pub data Cycle {
 type Periods = [Int; probe_count]
 
 // So that all of the trips end together, the probes from `first` on start over when its period is
-// all that's left. This many more steps then come before the next start.
-data Start { first: Probe, steps: Int }
+// all that's left. This many more steps then come before the next restart.
+data Restart { first: Probe, steps: Int }
 
-fn starts_for(periods: Periods) -> List<Start> {
-  var starts = List<Start>(), next_period = 1
+fn restarts_for(periods: Periods) -> List<Restart> {
+  var restarts = List<Restart>(), next_period = 1
   for first in reverse 0..probe_count {
     if first > 0 and periods[first - 1] == periods[first] { continue }
-    starts.push(Start { first, steps: periods[first] - next_period })
+    restarts.push(Restart { first, steps: periods[first] - next_period })
     next_period = periods[first]
   }
 
-  starts.reversed()
+  restarts.reversed()
 }
 
 // Returns where Newton's method ends, as it looks for points that come back after their periods.
-simd fn solve(c: Probes, starts: [Start], guess: Probes) -> Probes {
+simd fn solve(c: Probes, restarts: [Restart], guess: Probes) -> Probes {
   var z = copy guess
   for _ in 0..most_newton_steps {
     var w = Probes {}, a = Probes {}
-    for start in starts {
-      w.set_from(start.first, k => step(z.get(k), c.get(k)))
-      a.set_from(start.first, _ => one)
-      for _ in 0..start.steps {
+    for restart in restarts {
+      w.set_from(restart.first, k => step(z.get(k), c.get(k)))
+      a.set_from(restart.first, _ => one)
+      for _ in 0..restart.steps {
         for k in 0..probe_count {
           a.set(k, a.get(k).times(w.get(k).doubled()))
           w.set(k, step(w.get(k), c.get(k)))
@@ -139,20 +139,20 @@ data Findings {
 }
 
 simd fn examine(c: Probes, periods: Periods, guess: Probes, wants_disks: Bool) -> Findings {
-  starts = starts_for(periods)
-  z = solve(c, starts, guess)
-  if wants_disks { check(c, starts, z, true) } else { check(c, starts, z, false) }
+  restarts = restarts_for(periods)
+  z = solve(c, restarts, guess)
+  if wants_disks { check(c, restarts, z, true) } else { check(c, restarts, z, false) }
 }
 
 // Nothing here trusts z, whose error is counted along with rounding's.
-inline fn check(c: Probes, starts: [Start], z: Probes, wants_disks: Bool) -> Findings {
+inline fn check(c: Probes, restarts: [Restart], z: Probes, wants_disks: Bool) -> Findings {
   // These are where the trip has got to, and its derivatives by its start and by c.
   var w = Probes {}, dz = Probes {}, dc = Probes {}, dz_dz = Probes {}, dz_dc = Probes {}
   var a = [0.0; probe_count], rounding = [0.0; probe_count], closest = [0.0; probe_count]
   var c_length = [0.0; probe_count], nearest_return = [0.0; probe_count]
   for k in 0..probe_count { c_length[k] = c.get(k).length() }
-  for start in starts {
-    first = start.first
+  for restart in restarts {
+    first = restart.first
     w.set_from(first, k => step(z.get(k), c.get(k)))
     dz.set_from(first, k => z.get(k).doubled())
     dc.set_from(first, _ => one)
@@ -165,7 +165,7 @@ inline fn check(c: Probes, starts: [Start], z: Probes, wants_disks: Bool) -> Fin
       nearest_return[k] = if k >= first { F64.infinity() } else { nearest_return[k] }
     }
 
-    for _ in 0..start.steps {
+    for _ in 0..restart.steps {
       for k in 0..probe_count {
         (at, by_z, by_c) = (w.get(k), dz.get(k), dc.get(k))
         if wants_disks {
@@ -191,7 +191,7 @@ inline fn check(c: Probes, starts: [Start], z: Probes, wants_disks: Bool) -> Fin
   var inside = [false; probe_count], radius = [0.0; probe_count]
   for k in 0..probe_count {
     slack = 1.0 - dz.get(k).length()
-    error = w.get(k).minus(z.get(k)).length() + step_error * rounding[k]
+    error = w.get(k).minus(z.get(k)).length() + relative_step_error * rounding[k]
     margin = slack * slack / (error * a[k])
 
     // The last test fails if the true period is shorter, which would make the disk too large.

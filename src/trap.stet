@@ -75,7 +75,7 @@ fn is_in_petal(z: Point) -> Bool {
 }
 
 // In one step, rounding moves a point by less than this, if it and c are within 2 of 0.
-const step_error = 1.4e-15
+const absolute_step_error = 1.4e-15
 
 // One trip around a cycle, from a point that's nearly on it. A start that's moved by a small w
 // moves the end by λw + bw², where λ is the cycle's multiplier.
@@ -95,7 +95,7 @@ fn Trip.new(start: Point, c: Point, period: Size) -> Trip {
     trip.end = step(z, c)
     trip.multiplier = z.doubled().times(slope)
     trip.b = z.doubled().times(trip.b).plus(slope.times(slope))
-    trip.error += step_error / trip.multiplier.length()
+    trip.error += absolute_step_error / trip.multiplier.length()
   }
 
   trip.error += trip.end.minus(start).length() / trip.multiplier.length()
