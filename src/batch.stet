@@ -7,12 +7,11 @@ import ./lanes {
   Escapes, Job, Orbits, Outcome, Round, Start, all_escape_by, lane_count, none_escape_by,
   outcomes_of, same_outcomes,
 }
-import ./orbit { Fractal, Point }
+import ./orbit { Fractal, Point, largest_limit }
 import ./shortcuts { arithmetic_holds }
 import ./trap { Trap }
 
-// The upper end is the largest Size, which no run could reach.
-pub type Limit = Int where 1 <= it <= 1 << 56
+pub type Limit = Int where 1 <= it <= largest_limit
 
 pub data Escape {
   count: Size,

@@ -1,3 +1,4 @@
+import ./orbit { zero }
 import ./plain
 import ./view { View }
 
@@ -21,7 +22,7 @@ fn batch_of(
   fractal: Fractal,
   points: [Point],
   limit: Limit,
-  max_limit: Limit = 1 << 56,
+  max_limit: Limit = largest_limit,
   may_park: Bool = false,
 ) -> Batch {
   Rules { fractal, min_limit: limit, max_limit, may_park }.batch_of(points)
@@ -113,7 +114,7 @@ test "settling stops early, and finds what a much higher limit would" {
 test "a long quiet spell doesn't settle a batch" {
   // Some of these points escape at once, and the rest take thousands of steps.
   barely_broken = Fractal.julia(Point { re: 0.250001, im: 0.0 })
-  points = grid(Point { re: 0.0, im: 0.0 }, 1.5)
+  points = grid(zero, 1.5)
   expect batch_of(barely_broken, points, 256).by_point()
     == batch_of(barely_broken, points, 1024).by_point()
   expect settled(barely_broken, points, 100_000).by_point().all(escape => escape is not none)
@@ -136,13 +137,13 @@ test "one pixel that sits exactly on a fixed point doesn't settle a batch" {
 
 test "a batch whose orbits neither escape nor repeat runs to the highest limit" {
   cauliflower = Fractal.julia(Point { re: 0.25, im: 0.0 })
-  batch = settled(cauliflower, grid(Point { re: 0.0, im: 0.0 }, 2.0), 50_000)
+  batch = settled(cauliflower, grid(zero, 2.0), 50_000)
   expect batch.limit == 50_000 and not batch.is_settled()
 }
 
 test "with a trap, it's settled early, and has the same escapes" {
   fractal = Fractal.julia(Point { re: each(0.25, -0.75), im: 0.0 })
-  points = grid(Point { re: 0.0, im: 0.0 }, 2.0)
+  points = grid(zero, 2.0)
   rules = Rules { fractal, min_limit: 256, max_limit: 5000, trap: trap.find(fractal, 5000) }
   batch = finished(rules.batch_of(points))
   expect batch.limit <= 2048 and batch.is_settled()
@@ -151,7 +152,7 @@ test "with a trap, it's settled early, and has the same escapes" {
 
 test "a batch whose orbits all escape late is followed to the end" {
   barely_broken = Fractal.julia(Point { re: 0.25000001, im: 0.0 })
-  batch = settled(barely_broken, grid(Point { re: 0.0, im: 0.0 }, 2.0), 70_000)
+  batch = settled(barely_broken, grid(zero, 2.0), 70_000)
   expect batch.highest_count() > 16_384 and batch.by_point().all(escape => escape is not none)
 }
 
@@ -212,7 +213,7 @@ test "parking changes no escape" {
 
 test "parked points don't cost their steps" {
   points = crowd(grid(Point { re: -0.7499, im: 0.0 }, 1e5))
-  batch = settled(:mandelbrot, points, 1 << 56, may_park: true)
+  batch = settled(:mandelbrot, points, largest_limit, may_park: true)
   expect batch.limit == 256 and batch.is_settled() and batch.escapes.is_empty()
 }
 

@@ -1,13 +1,13 @@
 import math { tau }
 import random { Rng }
 import /test/components { any_component, polar }
+import ./orbit { zero }
 import ./trap
 
 fn is_merged(c: Point, center: Point, zoom: F64) -> Bool {
   merges_pixels(:julia(c), View(center, zoom, 600, 400), 1000, none)
 }
 
-const zero = Point { re: 0.0, im: 0.0 }
 const i = Point { re: 0.0, im: 1.0 }
 
 test "pixels merge at a modest zoom around 0, and around a point that's sent there" {

@@ -8,7 +8,7 @@
 // push of about δ² / 4|a| on each trip to move an orbit out. A point only counts as inside if the
 // worst that rounding could do is well below that.
 import masks
-import ./orbit { Point, step }
+import ./orbit { Point, one, step, zero }
 
 // In one step, rounding moves a point by less than this share of |z|² + |c|.
 const relative_step_error = 2.3e-16
@@ -59,9 +59,6 @@ inline fn Probes.set_from(edit self, first: Probe, point_number: fn(Probe) -> Po
     @im[k] = if k >= first { point.im } else { @im[k] }
   }
 }
-
-const zero = Point { re: 0.0, im: 0.0 }
-pub const one = Point { re: 1.0, im: 0.0 }
 
 // The orbits of real points from -2 to 0 may wander forever, but never past ±c: from there, z² + c
 // is between c and c² + c, which is at most -c. Rounding can't cross a bound that's a float.

@@ -12,7 +12,7 @@ part group, leavers, ledger, start, sweep
 
 import masks
 import ./fate { Fate, fate_of, iterate, leads_to, stays_in_circle, visits }
-import ./orbit { Fractal, Orbit, Point, escape_norm, step }
+import ./orbit { Fractal, Orbit, Point, escape_norm, largest_limit, step, zero }
 import ./shortcuts {
   after_pairs, after_stride, arithmetic_holds, can_halve, can_stride, cannot_return, comes_to,
   pair_of_steps,

@@ -43,7 +43,7 @@ spec fn Leavers.fate_at(self, lane: Lane) -> Fate {
 
 spec fn Leavers.can_search(self, lane: Lane, halves: Bool) -> Bool {
   arithmetic_holds()
-    and 0 <= @escapes.count[lane] <= 1 << 56
+    and 0 <= @escapes.count[lane] <= largest_limit
     and (@reach <= 1 or can_stride(@z.get(lane), @c.get(lane), @reach, halves))
 }
 

@@ -50,7 +50,7 @@ spec fn Leavers.is_sound(self, size: LaneCount, mode: Mode, count: Int) -> Bool 
 
 spec fn is_leaving(job: Job, count: Int, end: Int, mode: Mode) -> Bool {
   not arithmetic_holds()
-    or (0 <= count <= 1 << 56 and mode.suits(job) and job.outcome(count).fate.escapes_by(end))
+    or (0 <= count <= largest_limit and mode.suits(job) and job.outcome(count).fate.escapes_by(end))
 }
 
 spec fn Leavers.outcomes(self, size: LaneCount) -> [Outcome] {
@@ -164,7 +164,7 @@ spec fn Orbits.is_retiring(self, stride: Int, i: Size, lanes: u64, escaped: u64)
 }
 
 spec fn Orbits.allows(self, stride: Int) -> Bool {
-  @count + stride <= 1 << 56 and (stride <= 1 or not @may_return)
+  @count + stride <= largest_limit and (stride <= 1 or not @may_return)
 }
 
 // The orbits that had these outcomes have run to the limit. Each is either still inside the circle,
@@ -223,7 +223,7 @@ proof fn strides_keep_outcomes(
     slot.can_take(sweep),
     0 <= sweep.count,
     0 <= stride,
-    sweep.count + stride <= 1 << 56
+    sweep.count + stride <= largest_limit
   require has_escaped == not stays_in_circle(z, c, stride)
   require identical(moved, Slot {
     ..slot,

@@ -5,8 +5,14 @@
 const escape_radius = 256.0
 pub const escape_norm = escape_radius * escape_radius
 
+// No limit on an orbit's steps is higher. It's the largest Size, which no run could reach.
+pub const largest_limit = 1 << 56
+
 // A complex number.
 pub data Point { re: F64, im: F64 }
+
+pub const zero = Point { re: 0.0, im: 0.0 }
+pub const one = Point { re: 1.0, im: 0.0 }
 
 // Returns the square of the distance from 0.
 pub inline fn Point.norm(self) -> F64 { @re.mul_add(@re, @im * @im) }
@@ -52,7 +58,7 @@ pub type Fractal = mandelbrot | julia(Point)
 
 pub fn Fractal.start(self, point: Point) -> Orbit {
   match self {
-    :mandelbrot => Orbit { z: Point { re: 0.0, im: 0.0 }, c: point }
+    :mandelbrot => Orbit { z: zero, c: point }
     :julia(c) => Orbit { z: point, c }
   }
 }

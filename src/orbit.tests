@@ -11,7 +11,7 @@ test "counts that were worked out by hand" {
 }
 
 test "a point on the circle hasn't escaped, and one that starts outside takes no steps" {
-  squaring = Fractal.julia(Point { re: 0.0, im: 0.0 })
+  squaring = Fractal.julia(zero)
   expect escape_count(squaring, 0.0, 256.0) == 1
   expect escape_count(squaring, 0.0, 256.001) == 0
 }

@@ -2,7 +2,7 @@
 import cli
 import ./batch { Limit }
 import ./blur
-import ./orbit { Fractal, Point }
+import ./orbit { Fractal, Point, zero }
 import ./palette { Palette, Preset }
 import ./samples { GridSize }
 import ./tile { Scene }
@@ -91,7 +91,7 @@ pub fn defaults(fractal: Fractal) -> Settings {
   Settings {
     center: match fractal {
       :mandelbrot => Point { re: -0.6, im: 0.0 }
-      :julia(_) => Point { re: 0.0, im: 0.0 }
+      :julia(_) => zero
     },
     zoom: 1.0,
     rotate: 0.0,

@@ -6,7 +6,7 @@
 import ./fate {
   fate_of, horizon, iterate, leads_to, stays_in_circle, steps_add_up, steps_keep_fates, visits,
 }
-import ./orbit { Point, step }
+import ./orbit { Point, step, zero }
 
 // Two steps in seven operations, where `step` would take eight. The first finds half of the
 // imaginary part, which needs no doubling. Scaling by 2 is exact, so this rounds just as `step`
@@ -31,10 +31,8 @@ fn is_gone(z: Point, c: Point) -> Bool {
   not z.is_in_circle() and (c.is_in_circle() or not is_smaller)
 }
 
-pub const origin = Point { re: 0.0, im: 0.0 }
-
 // Once this orbit has escaped, it's gone.
-pub spec fn cannot_return(z: Point, c: Point) -> Bool { c.is_in_circle() or z == origin }
+pub spec fn cannot_return(z: Point, c: Point) -> Bool { c.is_in_circle() or z == zero }
 
 fn bits_of(point: Point) -> (u64, u64) { (point.re.bits(), point.im.bits()) }
 
@@ -48,7 +46,7 @@ pub fn arithmetic_holds_at(z: Point, twin: Point, c: Point) -> Bool {
 
   // An orbit that's gone stays gone, and so is one that starts at 0 and escapes at once.
   gone_stays_gone = (is_gone(next, c)
-      or not (is_gone(z, c) or (z == origin and not c.is_in_circle())))
+      or not (is_gone(z, c) or (z == zero and not c.is_in_circle())))
     and (is_gone(two_steps(z, c), c) or not is_gone(next, c))
 
   // Equal points can differ in the sign of a zero, but that changes nothing else.

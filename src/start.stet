@@ -142,7 +142,7 @@ inline fn place(fractal: Fractal, points: Points, edit z: Points, edit c: Points
 
   match fractal {
     :mandelbrot => for lane in 0..lane_count {
-      z.set(lane, Point { re: 0.0, im: 0.0 })
+      z.set(lane, zero)
       c.set(lane, points.get(lane))
     }
     :julia(constant) => for lane in 0..lane_count {

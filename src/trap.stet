@@ -2,9 +2,8 @@
 //
 // An orbit inside the set comes to repeat itself exactly, but that can take millions of steps if
 // the constant is near the Mandelbrot set's boundary. It reaches a trap much sooner.
-import ./interior { Cycle, one }
-import ./orbit { Fractal, Point, step }
-import ./shortcuts { origin }
+import ./interior { Cycle }
+import ./orbit { Fractal, Point, one, step, zero }
 
 // Where a cycle attracts strongly, orbits have repeated within this many trips, at no extra cost.
 const trips_before_looking = 1024
@@ -83,7 +82,7 @@ type Trip {
   points: List<Point> = [],
   end: Point,
   multiplier: Point = one,
-  b: Point = origin,
+  b: Point = zero,
   error: F64 = 0.0,  // Moving the start this far would outweigh rounding, and the gap to the end.
 }
 

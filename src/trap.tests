@@ -97,7 +97,7 @@ test "a disk reaches most of the way to |ζ| = 1/2, and no farther" (
     panic("c is well inside")
   }
 
-  of_zero = late_offset(origin, fixed, 12 * closeness)
+  of_zero = late_offset(zero, fixed, 12 * closeness)
   for k in 0..8 {
     rim = center.plus(polar(radius, F64(k) / 8.0))
     expect 0.3 < late_offset(rim, fixed, 12 * closeness) / of_zero < 0.5

@@ -1,11 +1,11 @@
-const origin = Point { re: 0.0, im: 0.0 }
+import ./orbit { zero }
 
 test "the shorter side spans 3 divided by the zoom, and up is positive" {
   wide = View(Point { re: -1.0, im: 2.0 }, 0.5, 12, 6)
   expect wide.point_at(6.0, 3.0) == Point { re: -1.0, im: 2.0 }
   expect wide.point_at(0.0, 0.0) == Point { re: -7.0, im: 5.0 }
   expect wide.pixel_center(11, 5) == Point { re: 4.5, im: -0.5 }
-  expect View(origin, 1.0, 3, 5).pixel_center(0, 0) == Point { re: -1.0, im: 2.0 }
+  expect View(zero, 1.0, 3, 5).pixel_center(0, 0) == Point { re: -1.0, im: 2.0 }
 }
 
 test "the fractal turns counterclockwise about the center, at the same scale" {
@@ -43,12 +43,12 @@ test "a multiple of 90 degrees moves each point to where an editor would move it
 
 // A pick writes the sign of a zero in its line.
 test "with no turn, a point is the center plus its offset, down to the sign of a zero" {
-  (zero, angle) = (each(0.0, -0.0), each(0.0, -0.0))
-  view = View(Point { re: zero, im: zero }, 1.0, 3, 3, angle)
+  (signed_zero, angle) = (each(0.0, -0.0), each(0.0, -0.0))
+  view = View(Point { re: signed_zero, im: signed_zero }, 1.0, 3, 3, angle)
   for i in 0..9 {
     point = view.pixel_center(i % 3, i / 3)
-    expect point.re.bits() == (zero + F64(i % 3 - 1)).bits()
-    expect point.im.bits() == (zero - F64(i / 3 - 1)).bits()
+    expect point.re.bits() == (signed_zero + F64(i % 3 - 1)).bits()
+    expect point.im.bits() == (signed_zero - F64(i / 3 - 1)).bits()
   }
 }
 
@@ -68,7 +68,7 @@ test "a refusal names the depth at which refusals begin" (
 
 test "numbers that aren't finite, or that would overflow, are refused" {
   odd = each(F64.nan(), F64.infinity())
-  expect View(origin, odd, 8, 8) fails :too_deep(_)
+  expect View(zero, odd, 8, 8) fails :too_deep(_)
   expect View(Point { re: odd, im: 0.0 }, 1.0, 8, 8) fails :too_deep(_)
-  expect View(origin, each(0.0, 1e-308), 8, 8) fails :too_wide
+  expect View(zero, each(0.0, 1e-308), 8, 8) fails :too_wide
 }

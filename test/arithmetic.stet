@@ -1,8 +1,8 @@
 // The proofs about the lanes say nothing if `arithmetic_holds_at` is false of even one input. So
 // this tries it on millions, aimed at where it's closest to failing.
 import random { Rng }
-import /src/orbit { Point, step }
-import /src/shortcuts { arithmetic_holds_at, origin }
+import /src/orbit { Point, step, zero }
+import /src/shortcuts { arithmetic_holds_at }
 
 const random_cases = 5_000_000
 
@@ -61,7 +61,7 @@ fn nudged(number: F64, edit rng: Rng) -> F64 {
 }
 
 fn hard_constant(z: Point, edit rng: Rng) -> Point {
-  square = step(z, origin)
+  square = step(z, zero)
   aim = match rng.below(5) {
     0 => Point { re: -square.re, im: -square.im }
     1 => Point { re: any_float(edit rng), im: -square.im }

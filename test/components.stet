@@ -2,10 +2,7 @@
 // tests. It works from a multiplier to its point, so it shares no method with src/interior.stet.
 import math { tau }
 import random { Rng }
-import /src/orbit { Point, step }
-
-const zero = Point { re: 0.0, im: 0.0 }
-const one = Point { re: 1.0, im: 0.0 }
+import /src/orbit { Point, one, step, zero }
 
 // A bulb or a cardioid, whose points all have an attracting cycle of this period.
 pub data Component { center: Point, period: Size, size: F64 }
