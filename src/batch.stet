@@ -21,8 +21,10 @@ pub data Escape {
 // All that decides how a batch's orbits run.
 pub data Rules {
   fractal: Fractal,
-  min_limit: Limit,
   max_limit: Limit,
+
+  // These change no pixel, only the limits that batches reach.
+  min_limit: Limit,
   trap: Trap? = none,
   may_park: Bool = true,
 } where min_limit <= max_limit, if trap is some(known) { fractal == :julia(known.c) }

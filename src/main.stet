@@ -68,7 +68,10 @@ fn main() -> u8 {
 
   claim before picture.write(drawn, _, _, _, _) {
     last blur.merges_pixels(fractal, checked, limit, _) returned false
-      and identical((fractal, checked, limit), (drawn.fractal, drawn.view, drawn.max_limit))
+      and identical(
+        (fractal, checked, limit),
+        (drawn.rules.fractal, drawn.view, drawn.rules.max_limit),
+      )
   }
 
   claim never uses files except [io.save_or_print, files.read]

@@ -1,7 +1,7 @@
 import math { tau }
 import random
 import /test/components { any_component }
-import ./batch { Escape }
+import ./batch { Escape, Limit, Rules }
 import ./color { Rgb }
 import ./decoding { Image, decode_png }
 import ./orbit { Fractal, Point }
@@ -14,13 +14,15 @@ import ./view { Side, View }
 fn scene_of(fractal: Fractal, width: Side, height: Side) -> Scene {
   stops = palette.parse_stops("ocean") else panic("ocean is a preset")
   Scene {
-    fractal,
+    rules: Rules { fractal, min_limit: 40, max_limit: 40 },
     view: View(Point { re: -0.4, im: 0.3 }, 1.2, width, height),
     palette: Palette(stops, 1.0, 0.0),
-    min_limit: 40,
-    max_limit: 40,
     grid_size: 1,
   }
+}
+
+fn Scene.with_limits(self, min_limit: Limit, max_limit: Limit) -> Scene {
+  Scene { ..self, rules: Rules { ..@rules, min_limit, max_limit } }
 }
 
 fn rendered(scene: Scene, strip_size: Size = tiles_per_strip) -> (Image, Effort) {
@@ -30,7 +32,7 @@ fn rendered(scene: Scene, strip_size: Size = tiles_per_strip) -> (Image, Effort)
 }
 
 fn plain_color(scene: Scene, x: F64, y: F64) -> Rgb {
-  orbit = scene.fractal.start(scene.view.point_at(x, y)).advanced(scene.max_limit)
+  orbit = scene.rules.fractal.start(scene.view.point_at(x, y)).advanced(scene.rules.max_limit)
   if not orbit.has_escaped() { return color.black }
   scene.palette.color_of(Escape { count: orbit.count, norm: orbit.z.norm() })
 }
@@ -62,7 +64,7 @@ test "the file holds the plain loop's picture, wherever tiles, strips and waves 
 }
 
 test "only the tile that has the set in it is resumed" {
-  scene = Scene { ..scene_of(:mandelbrot, 192, 16), min_limit: 128, max_limit: 20_000 }
+  scene = scene_of(:mandelbrot, 192, 16).with_limits(128, 20_000)
   (image, effort) = rendered(scene)
   expect image == plain_image(scene)
   expect (effort.tiles, effort.resumed_tiles, effort.unsettled_tiles) == (3, 1, 0)
@@ -99,17 +101,16 @@ table Place    | re: F64      | im: F64 | zoom: F64 | constant: Point? {
 
 fn Place.scene(self, width: Side, height: Side, angle: Degrees = 0.0) -> Scene {
   fractal: Fractal = if @constant is some(c) { :julia(c) } else { :mandelbrot }
-  Scene {
-    ..scene_of(fractal, width, height),
-    view: View(Point { re: @re, im: @im }, @zoom, width, height, angle),
-    trap: trap.find(fractal, 1_000_000),
-  }
+  var scene = scene_of(fractal, width, height)
+  scene.view = View(Point { re: @re, im: @im }, @zoom, width, height, angle)
+  scene.rules.trap = trap.find(fractal, 1_000_000)
+  scene
 }
 
 // The model parks nothing, so its limits are those of a scene that may not.
 fn expect_to_match_model(scene: Scene) {
   model = plain.draw(scene)
-  expect rendered(Scene { ..scene, may_park: false }) == model
+  expect rendered(Scene { ..scene, rules: Rules { ..scene.rules, may_park: false } }) == model
 
   (image, effort) = rendered(scene)
   expect image == model.0 and effort.tiles == model.1.tiles
@@ -121,7 +122,7 @@ fn expect_to_match_model(scene: Scene) {
 test "pixels and the summary match the plain model, as the limit rises" {
   set_time_limit(120s)
   place = each(Place.all)
-  scene = Scene { ..place.scene(13, 9), min_limit: 256, max_limit: 9000, grid_size: each(1, 3) }
+  scene = Scene { ..place.scene(13, 9).with_limits(256, 9000), grid_size: each(1, 3) }
   expect_to_match_model(scene)
 }
 
@@ -130,9 +131,7 @@ type LowLimit = Int where 1 <= it <= 1500
 
 test "so do they under any limits" (place: Place, size: [Few; 3], limits: [LowLimit; 2]) {
   scene = Scene {
-    ..place.scene(size[0], size[1]),
-    min_limit: limits[0].ceil_div(4),
-    max_limit: limits[0] + limits[1] - 1,
+    ..place.scene(size[0], size[1]).with_limits(limits[0].ceil_div(4), limits[0] + limits[1] - 1),
     grid_size: size[2].ceil_div(2),
   }
 
@@ -141,7 +140,7 @@ test "so do they under any limits" (place: Place, size: [Few; 3], limits: [LowLi
 
 test "and at any angle" (place: Place, size: [Few; 3], turn: u8) {
   turned = place.scene(size[0], size[1], F64(turn) / 255.0 * 720.0 - 360.0)
-  expect_to_match_model(Scene { ..turned, max_limit: 300, grid_size: size[2].ceil_div(2) })
+  expect_to_match_model(Scene { ..turned.with_limits(40, 300), grid_size: size[2].ceil_div(2) })
 }
 
 test "a turned picture is filled and smoothed across its tiles" {
@@ -166,20 +165,18 @@ test "a multiple of 90 degrees gives the pixels that an editor would" (
   size: [Few; 2],
   quarters: Quarters,
 ) {
-  var edited = rendered(Scene { ..place.scene(size[0], size[1]), max_limit: 1000 }).0
+  var edited = rendered(place.scene(size[0], size[1]).with_limits(40, 1000)).0
   for _ in 0..quarters.floor_mod(4) { edited = quarter_turned(edited) }
   turned = place.scene(edited.width, edited.height, 90.0 * F64(quarters))
-  expect rendered(Scene { ..turned, max_limit: 1000 }).0 == edited
+  expect rendered(turned.with_limits(40, 1000)).0 == edited
 }
 
 // The middle pixel takes about π / im steps. `plain_image` has no rule for settling.
 test "no late escape is lost, whatever the first limit" (size: Few, lateness: Few, first: Few) {
   side = 2 * size + 1
   scene = Scene {
-    ..scene_of(:mandelbrot, side, side),
+    ..scene_of(:mandelbrot, side, side).with_limits(first * first, 1200),
     view: View(Point { re: -0.75, im: 0.02 / F64(lateness) }, 1.0, side, side),
-    min_limit: first * first,
-    max_limit: 1200,
   }
 
   expect rendered(scene).0 == plain_image(scene)
@@ -197,10 +194,8 @@ test "no limit rises inside the set, however near its rim" (
   half = Point { re: length * angle.cos(), im: length * angle.sin() }
   in_bulb = Point { re: half.re / 2.0 - 1.0, im: half.im / 2.0 }
   scene = Scene {
-    ..scene_of(:mandelbrot, 16, 16),
+    ..scene_of(:mandelbrot, 16, 16).with_limits(256, 1024),
     view: View(if is_bulb { in_bulb } else { half.minus(half.times(half)) }, 1e12, 16, 16),
-    min_limit: 256,
-    max_limit: 1024,
   }
 
   expect write(scene, "", _ => {}) == Effort { tiles: 1, highest_limit: 256 }
@@ -212,10 +207,8 @@ test "nor is a tile left unsettled in any bulb or copy, even at its neck or its 
   component = any_component(24, edit rng)
   depth = min((1e-12 / component.size).sqrt().pow(1.0 - rng.float().powi(3)), 1.0)
   scene = Scene {
-    ..scene_of(:mandelbrot, 4, 4),
+    ..scene_of(:mandelbrot, 4, 4).with_limits(256, 16_384),
     view: View(component.point_at_depth(depth, edit rng), 8e14, 4, 4),
-    min_limit: 256,
-    max_limit: 16_384,
   }
 
   expect write(scene, "", _ => {}).unsettled_tiles == 0

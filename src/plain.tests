@@ -51,6 +51,10 @@ pub fn settle(fractal: Fractal, points: [Point], min_limit: Int, max_limit: Int)
   }
 }
 
+fn settle_in(scene: Scene, points: [Point]) -> Outcome {
+  settle(scene.rules.fractal, points, scene.rules.min_limit, scene.rules.max_limit)
+}
+
 pub fn draw(scene: Scene) -> (Image, Effort) {
   (width, height) = (scene.view.width, scene.view.height)
   var image = Image { width, height, pixels: List.filled(width * height, color.black) }
@@ -59,7 +63,7 @@ pub fn draw(scene: Scene) -> (Image, Effort) {
     for left in 0..width by 64 {
       centers = draw_tile(scene, left, top, edit image)
       effort.tiles += 1
-      effort.resumed_tiles += Int(centers.limit > scene.min_limit)
+      effort.resumed_tiles += Int(centers.limit > scene.rules.min_limit)
       effort.unsettled_tiles += Int(not centers.is_settled)
       effort.highest_limit = max(effort.highest_limit, centers.limit)
     }
@@ -77,7 +81,7 @@ fn draw_tile(scene: Scene, left: Int, top: Int, edit image: Image) -> Outcome {
     scene.view.point_at(F64(left - margin + i % width) + 0.5, F64(top - margin + i / width) + 0.5)
   })
 
-  centers = settle(scene.fractal, points, scene.min_limit, scene.max_limit)
+  centers = settle_in(scene, points)
   colors = colors_of(scene, centers)
   var edges = List<(Int, Int)>()
   for y in top..bottom {
@@ -107,7 +111,7 @@ fn smooth(scene: Scene, edges: [(Int, Int)], edit image: Image) {
     )
   })
 
-  samples = colors_of(scene, settle(scene.fractal, points, scene.min_limit, scene.max_limit))
+  samples = colors_of(scene, settle_in(scene, points))
   for i, (x, y) in edges {
     image.pixels[y * image.width + x] = color.average(samples.chunk(i, n * n))
   }

@@ -1,6 +1,6 @@
 // The ten settings that decide a picture, and the line that records them.
 import cli
-import ./batch { Limit }
+import ./batch { Limit, Rules }
 import ./blur
 import ./orbit { Fractal, Point, zero }
 import ./palette { Palette, Preset }
@@ -156,19 +156,17 @@ pub fn Settings.view(self) -> View { View(@center, @zoom, @size.width, @size.hei
 pub fn Settings.scene(self, min_limit: Limit? = none) -> Scene {
   require (min_limit else 1) <= @max_limit
   claim if succeeds {
-    identical(result.view, @view()) and identical(result.fractal, @fractal)
+    identical(result.view, @view()) and identical(result.rules.fractal, @fractal)
   }
 
-  scene = Scene {
+  view = @view()
+  rules = Rules {
     fractal: @fractal,
-    view: @view(),
-    palette: Palette(@stops(), @density, @shift),
-    min_limit: min_limit else min(default_min_limit, @max_limit),
     max_limit: @max_limit,
-    grid_size: @smooth,
+    min_limit: min_limit else min(default_min_limit, @max_limit),
     trap: trap.find(@fractal, @max_limit),
   }
 
-  if blur.merges_pixels(@fractal, scene.view, @max_limit, scene.trap) { fail Refusal.orbits_merge }
-  scene
+  if blur.merges_pixels(@fractal, view, @max_limit, rules.trap) { fail Refusal.orbits_merge }
+  Scene { rules, view, palette: Palette(@stops(), @density, @shift), grid_size: @smooth }
 }

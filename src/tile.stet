@@ -1,30 +1,18 @@
 // Draws tiles. No tile's result depends on another's, so they can be drawn on any core, in any
 // order and in any company.
-import ./batch { Batch, Limit, Rules }
+import ./batch { Batch, Rules }
 import ./canvas { Canvas }
 import ./lanes { Escapes, Outcome, Start, first_outcome }
 import ./orbit { Fractal, Point }
 import ./palette { Palette }
 import ./samples { GridSize, Samples }
-import ./trap { Trap }
 import ./view { View }
 
 // Samples settle in batches of up to this many, which stay in a core's cache.
 const samples_per_batch = 16_384
 
-// All that decides what a picture looks like.
-pub data Scene {
-  fractal: Fractal,
-  view: View,
-  palette: Palette,
-  min_limit: Limit,
-  max_limit: Limit,
-  grid_size: GridSize,
-
-  // These change no pixel, only the limits that tiles need.
-  trap: Trap? = none,
-  may_park: Bool = true,
-} where min_limit <= max_limit
+// All that's needed to draw a picture.
+pub data Scene { rules: Rules, view: View, palette: Palette, grid_size: GridSize }
 
 // A rectangle of pixels.
 pub data Tile { left: Int, top: Int, width: Size, height: Size }
@@ -42,16 +30,6 @@ pub fn Effort.add(edit self, other: Effort) {
   @resumed_tiles += other.resumed_tiles
   @unsettled_tiles += other.unsettled_tiles
   @highest_limit = max(@highest_limit, other.highest_limit)
-}
-
-fn Scene.rules(self) -> Rules {
-  Rules {
-    fractal: @fractal,
-    min_limit: @min_limit,
-    max_limit: @max_limit,
-    trap: @trap,
-    may_park: @may_park,
-  }
 }
 
 // A margin gives a tile's outermost pixels their neighbors, so that smoothing leaves no seams.
@@ -192,7 +170,7 @@ fn Drawing.run(edit self, take batch: Batch, take purpose: Purpose, scene: Scene
 fn effort_of(centers: Batch, scene: Scene) -> Effort {
   Effort {
     tiles: 1,
-    resumed_tiles: Int(centers.limit > scene.min_limit),
+    resumed_tiles: Int(centers.limit > scene.rules.min_limit),
     unsettled_tiles: Int(not centers.is_settled()),
     highest_limit: centers.limit,
   }
@@ -203,13 +181,13 @@ fn Drawing.start_smoothing(edit self, counts: [u32], scene: Scene) {
   claim @is_sound() and identical(@unsmoothed, old @unsmoothed)
 
   if scene.grid_size == 1 { return }
-  (rules, width) = (scene.rules(), @area.width)
+  width = @area.width
   for edges in @canvas.find_edges().chunks(samples_per_batch / scene.grid_size.pow(2)) {
     grids = Samples(scene.grid_size, edges, edge => {
       counts.get(Int(edge.y) * width + Int(edge.x)) else 0
     })
 
-    @run(grids.start(rules, scene.view, @area.left, @area.top), :samples(grids), scene)
+    @run(grids.start(scene.rules, scene.view, @area.left, @area.top), :samples(grids), scene)
   }
 }
 
@@ -223,12 +201,11 @@ fn Tile.grown_by(self, margin: Size) -> Tile {
 }
 
 fn Tile.centers(self, scene: Scene) -> Batch {
-  claim result.is_exact() and @has_centers(result.points, scene.fractal, scene.view, @height)
+  claim result.is_exact() and @has_centers(result.points, scene.rules.fractal, scene.view, @height)
 
-  rules = scene.rules()
-  var start = rules.start(@width * @height)
+  var start = scene.rules.start(@width * @height)
   @add_centers(scene.view, edit start)
-  Batch(rules, start)
+  Batch(scene.rules, start)
 }
 
 // These are the outcomes of the centers in the first few rows. A center's id is its pixel's number.
