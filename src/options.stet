@@ -51,8 +51,8 @@ fn Options.pick(self) -> Pick? {
 
 // If the file gives no center and --julia is typed, pixels are counted around 0,0.
 spec fn Options.picture_picked_from(self, file: Source) -> Settings {
-  if file.gives_center or @choices.julia is none { return file.settings }
-  Settings { ..file.settings, center: Point { re: 0.0, im: 0.0 } }
+  if file.choices.center is not none or @choices.julia is none { return file.own_settings() }
+  Settings { ..file.own_settings(), center: Point { re: 0.0, im: 0.0 } }
 }
 
 pub fn Options.settings(self, source: Source?) -> Settings {
@@ -62,7 +62,7 @@ pub fn Options.settings(self, source: Source?) -> Settings {
   }
 
   claim if succeeds and source is some(file) and @julia_at is some(pixel) {
-    result.fractal is :julia(constant) and pixel.has_center(constant, file.settings)
+    result.fractal is :julia(constant) and pixel.has_center(constant, file.own_settings())
   }
 
   chosen = match (source, @pick()) {

@@ -82,16 +82,16 @@ spec fn has_view(saved: Settings) -> Bool {
 
 spec fn has_recorded_size(source: Source) -> Bool {
   (width, height) = source.real_size else return true
-  width == source.settings.size.width and height == source.settings.size.height
+  width == source.own_settings().size.width and height == source.own_settings().size.height
 }
 
 // Pixels are counted in the source's own view. What's typed can only choose its default center.
 pub fn Pick.settings(self, source: Source, typed: Choices) -> Settings {
   claim succeeds
-    == (@lies_in(source.settings.size)
+    == (@lies_in(source.own_settings().size)
       and has_recorded_size(source)
       and has_view(source.settings_under(typed))
-      and not (self is :julia_at(_) and source.settings.fractal is :julia(_)))
+      and not (self is :julia_at(_) and source.own_settings().fractal is :julia(_)))
 
   saved = source.settings_under(typed)
   if source.real_size is some(size) and size != (saved.size.width, saved.size.height) {
@@ -107,7 +107,7 @@ pub fn Pick.settings(self, source: Source, typed: Choices) -> Settings {
       Settings { ..chosen, center, zoom: area.zoom_to_fit(saved, chosen) }
     }
     :julia_at(pixel) => {
-      if saved.fractal is :julia(_) { fail Miss.from_julia }
+      if source.choices.julia is not none { fail Miss.from_julia }
       whole = settings.defaults(:julia(pixel.center_in(view)))
       typed.over(Settings {
         ..saved,

@@ -2,9 +2,9 @@ type Length = Int where 1 <= it <= 10_000
 type Depth = Int where 0 <= it <= 255
 
 // Its zoom is from 1 to about 10⁵, and has all 17 digits.
-fn source_of(width: Length, height: Length, depth: Depth) -> Source {
+fn source_of(width: Length, height: Length, depth: Depth, angle: F64 = 0.0) -> Source {
   size = Dimensions { width, height }
-  Source { settings: Settings { ..settings.defaults(:mandelbrot), size, zoom: 1.046.powi(depth) } }
+  Source { choices: Choices { size, zoom: 1.046.powi(depth), rotate: angle } }
 }
 
 // This only looks at where the box's corners are in the new picture.
@@ -19,7 +19,7 @@ test "a box is in the middle of the new picture, and just fits" (
   typed = Choices { size: Dimensions { width: sides[2], height: sides[3] } }
   picked = Pick.box(area).settings(source, typed)
 
-  before = source.settings.view()
+  before = source.choices.over_defaults().view()
   top_left = before.point_at(F64(x), F64(y)).minus(picked.center)
   bottom_right = before.point_at(F64(x + area.width), F64(y + area.height)).minus(picked.center)
   expect top_left.plus(bottom_right).length() < 1e-5 * before.spacing
@@ -38,11 +38,12 @@ test "so does it when either picture is turned" (
   angles: [Angle; 2],
 ) {
   (saved_angle, angle) = (7.5 * F64(angles[0]), 7.5 * F64(angles[1]))
-  saved = Settings { ..source_of(sides[0], sides[1], 99).settings, rotate: saved_angle }
+  source = source_of(sides[0], sides[1], 99, saved_angle)
+  saved = source.choices.over_defaults()
   (x, y) = (cuts[0] % sides[0], cuts[1] % sides[1])
   area = Area { x, y, width: 1 + cuts[2] % (sides[0] - x), height: 1 + cuts[3] % (sides[1] - y) }
   typed = Choices { size: Dimensions { width: sides[2], height: sides[3] }, rotate: angle }
-  picked = Pick.box(area).settings(Source { settings: saved }, typed)
+  picked = Pick.box(area).settings(source, typed)
 
   // Each corner is measured from the new picture's center, in its pixels.
   spacing = 3.0 / picked.zoom / F64(min(sides[2], sides[3]))
@@ -70,22 +71,18 @@ test "a box of the whole source keeps its zoom when it's stood on its side" (
   source = source_of(width, height, depth)
   typed = Choices { size: Dimensions { width: height, height: width }, rotate: -90.0 }
   expect Pick.box(Area { x: 0, y: 0, width, height }).settings(source, typed).zoom
-    == source.settings.zoom
+    == source.choices.zoom
 }
 
 test "a box of the whole source changes nothing" (width: Length, height: Length, depth: Depth) {
   source = source_of(width, height, depth)
   expect Pick.box(Area { x: 0, y: 0, width, height }).settings(source, Choices {})
-    == source.settings
+    == source.choices.over_defaults()
 }
 
 test "a box of the largest source can be fitted to the largest picture" {
   side = (1 << 31) - 1
-  saved = Settings {
-    ..settings.defaults(:mandelbrot),
-    size: Dimensions { width: side, height: side },
-  }
-
+  source = Source { choices: Choices { size: Dimensions { width: side, height: side } } }
   area = Area { x: 0, y: 0, width: side, height: each(1, side) }
-  expect Pick.box(area).settings(Source { settings: saved }, Choices {}).zoom == 1.0
+  expect Pick.box(area).settings(source, Choices {}).zoom == 1.0
 }

@@ -123,7 +123,7 @@ pub fn Choices.over(self, base: Settings) -> Settings {
 
 pub fn Choices.over_defaults(self) -> Settings { @over(defaults(@fractal() else :mandelbrot)) }
 
-fn Choices.fractal(self) -> Fractal? { :julia((try @julia).point) }
+pub fn Choices.fractal(self) -> Fractal? { :julia((try @julia).point) }
 
 // Returns the options that draw this picture, ready to paste into a shell.
 pub fn Settings.line(self) -> Text {

@@ -7,17 +7,17 @@ import ./settings { Choices, Settings }
 import ./text_chunk { Damaged }
 
 pub data Source {
-  settings: Settings,
-  gives_center: Bool = true,
+  choices: Choices,               // Just what the file gives.
   real_size: (Int, Int)? = none,  // A PNG's width and height, which an editor may have changed.
 }
 
-// A center that the file doesn't give is the default for the fractal that's drawn, which may be a
-// typed one.
+// What the file leaves out is the default for the fractal that's drawn, which may be a typed one.
 pub fn Source.settings_under(self, typed: Choices) -> Settings {
-  if @gives_center or typed.julia is none { return @settings }
-  Settings { ..@settings, center: settings.defaults(typed.over(@settings).fractal).center }
+  @choices.over(settings.defaults(typed.fractal() else @choices.fractal() else :mandelbrot))
 }
+
+// What the file would draw with nothing typed, for claims to refer to.
+pub spec fn Source.own_settings(self) -> Settings { @choices.over_defaults() }
 
 // Why a file that can be read is refused.
 pub type Flaw = no_settings | damaged | several_lines | foreign_option(Text) | bad_value(Text)
@@ -43,7 +43,7 @@ pub fn open(path: Path) -> Source {
 
 // Skips from chunk to chunk, so that a large print is never in memory.
 fn read_picture(edit input: io.Reader) -> Source {
-  var real_size: (Int, Int)? = none, found: Source? = none
+  var real_size: (Int, Int)? = none, found: Choices? = none
   while input.fill(png.chunk_overhead) >= png.chunk_overhead {
     (size, name) = (Int(input.buffered().load_be32(0)), input.buffered()[4..8].utf8_lossy())
     next = input.position() + size + png.chunk_overhead
@@ -64,7 +64,7 @@ fn read_picture(edit input: io.Reader) -> Source {
       found = parse_line(line)
     }
 
-    if found is some(source) and real_size is not none { return Source { ..source, real_size } }
+    if found is some(choices) and real_size is not none { return Source { choices, real_size } }
     if name == "IEND" or not input.seek(next) { break }
   }
 
@@ -78,7 +78,7 @@ fn read_text(take input: io.Reader) -> Source {
 
   // Any other kind of file, however large, is refused without being read.
   if not input.buffered().starts_with("-") { fail Flaw.no_settings }
-  parse_line(input.read_all())
+  Source { choices: parse_line(input.read_all()) }
 }
 
 fn skip_prefix(edit input: io.Reader, prefix: [u8]) -> Bool {
@@ -89,7 +89,7 @@ fn skip_prefix(edit input: io.Reader, prefix: [u8]) -> Bool {
 }
 
 // Choices has no field for a file, so a line can't name one.
-fn parse_line(bytes: [u8]) -> Source {
+fn parse_line(bytes: [u8]) -> Choices {
   line = bytes.utf8() else fail Flaw.damaged
   words = shlex.split(line) else fail Flaw.damaged
   choices = cli.parse<Choices>("fractal", words.map(word => word[..])) catch e {
@@ -102,5 +102,5 @@ fn parse_line(bytes: [u8]) -> Source {
 
   if choices == Choices {} { fail Flaw.no_settings }
   if line.trim().has('\n') { fail Flaw.several_lines }
-  Source { settings: choices.over_defaults(), gives_center: choices.center is not none }
+  choices
 }

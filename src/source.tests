@@ -47,12 +47,12 @@ test "any settings read back from their line, bit for bit" (
     max_limit,
   }
 
-  read = parse_line(written.line()).settings
+  read = parse_line(written.line()).over_defaults()
   expect read == written and numbers_of(read) == numbers_of(written)
 }
 
 test "a line may leave out options, or reorder them" {
-  expect parse_line("--smooth 1 --julia 0,1 -z 2").settings.line()
+  expect parse_line("--smooth 1 --julia 0,1 -z 2").over_defaults().line()
     == "--center 0,0 --zoom 2 --julia 0,1 --size 1200x800 --palette ocean --density 1 --shift 0 "
       + "--smooth 1 --max-limit 1000000"
 }
