@@ -3,7 +3,7 @@ import ./orbit { Point }
 import ./settings { Choices, Dimensions, Settings }
 import ./source { Source }
 import ./turn { Turn }
-import ./view { View }
+import ./view { Side, View }
 
 // A column and a row, from 0,0 at the top left.
 pub data Pixel { x: Int, y: Int }
@@ -138,26 +138,37 @@ fn Area.middle_in(self, view: View) -> Point {
 fn Area.zoom_to_fit(self, saved: Settings, chosen: Settings) -> F64 {
   require 1 <= @width <= saved.size.width, 1 <= @height <= saved.size.height
 
-  // A zoom goes by the shorter side.
-  size = chosen.size
-  (saved_side, side) = (min(saved.size.width, saved.size.height), min(size.width, size.height))
   turn = Turn(chosen.rotate - saved.rotate)
-  if turn.cos != 0.0 and turn.sin != 0.0 {
-    across = F64(@width) * turn.cos.abs() + F64(@height) * turn.sin.abs()
-    down = F64(@width) * turn.sin.abs() + F64(@height) * turn.cos.abs()
-    scale = min(F64(size.width) / across, F64(size.height) / down)
-    return saved.zoom * scale * F64(saved_side) / F64(side)
+  if turn.sin == 0.0 {
+    zoom_to_fit_upright(@width, @height, saved, chosen.size)
+  } else if turn.cos == 0.0 {
+    zoom_to_fit_upright(@height, @width, saved, chosen.size)
+  } else {
+    @zoom_to_fit_slanted(turn, saved, chosen.size)
   }
+}
 
-  (width, height) = if turn.sin == 0.0 { (@width, @height) } else { (@height, @width) }
+// The box's sides lie along the picture's, so the fit can be worked out in whole numbers.
+fn zoom_to_fit_upright(width: Side, height: Side, saved: Settings, size: Dimensions) -> F64 {
   fills_width = width * size.height >= height * size.width
   (room, taken) = if fills_width { (size.width, width) } else { (size.height, height) }
 
   // In lowest terms, a box of the whole source keeps its zoom exactly.
-  (numerator, denominator) = (room * saved_side, taken * side)
+  (numerator, denominator) = (room * shorter_side(saved.size), taken * shorter_side(size))
   common = numerator.gcd(denominator)
   saved.zoom * F64(numerator / common) / F64(denominator / common)
 }
+
+// The box touches the picture's border with its corners.
+fn Area.zoom_to_fit_slanted(self, turn: Turn, saved: Settings, size: Dimensions) -> F64 {
+  across = F64(@width) * turn.cos.abs() + F64(@height) * turn.sin.abs()
+  down = F64(@width) * turn.sin.abs() + F64(@height) * turn.cos.abs()
+  scale = min(F64(size.width) / across, F64(size.height) / down)
+  saved.zoom * scale * F64(shorter_side(saved.size)) / F64(shorter_side(size))
+}
+
+// A zoom goes by this side.
+fn shorter_side(size: Dimensions) -> Side { min(size.width, size.height) }
 
 fn outside(view: View) -> Miss {
   :outside(Dimensions { width: view.width, height: view.height })
