@@ -143,71 +143,125 @@ simd fn examine(c: Probes, periods: Periods, guess: Probes, wants_disks: Bool) -
 
 // Nothing here trusts z, whose error is counted along with rounding's.
 inline fn check(c: Probes, restarts: [Restart], z: Probes, wants_disks: Bool) -> Findings {
-  // These are where the trip has got to, and its derivatives by its start and by c.
-  var w = Probes {}, dz = Probes {}, dc = Probes {}, dz_dz = Probes {}, dz_dc = Probes {}
-  var a = [0.0; probe_count], rounding = [0.0; probe_count], closest = [0.0; probe_count]
-  var c_length = [0.0; probe_count], nearest_return = [0.0; probe_count]
+  trips = walk(c, restarts, z, wants_disks)
+  var is_inside = [false; probe_count], radius = [0.0; probe_count]
+  for k in 0..probe_count {
+    verdict = trips.judge(k, z.get(k))
+    is_inside[k] = verdict.is_inside
+    reach = trips.disk_radius(k)
+    radius[k] = if wants_disks & verdict.allows_disk { reach } else { 0.0 }
+  }
+
+  Findings { z, is_inside, radius }
+}
+
+// Each probe's trip around its cycle, from a point z that should be on it.
+type Trips {
+  end: Probes = Probes {},
+  dz: Probes = Probes {},  // The end's derivative by z, which is the cycle's multiplier.
+
+  // Only a disk needs the end's derivative by c, and the multiplier's by z and by c.
+  dc: Probes = Probes {},
+  dz_dz: Probes = Probes {},
+  dz_dc: Probes = Probes {},
+
+  a: [F64; probe_count] = [0.0; probe_count],  // This is |a|, in az² + b.
+
+  // How far rounding may have moved the end, in units of `relative_step_error`.
+  rounding: [F64; probe_count] = [0.0; probe_count],
+
+  // The squares of how near the points on the way came to 0, and to z.
+  closest: [F64; probe_count] = [0.0; probe_count],
+  nearest_return: [F64; probe_count] = [0.0; probe_count],
+}
+
+inline fn walk(c: Probes, restarts: [Restart], z: Probes, wants_disks: Bool) -> Trips {
+  var trips = Trips {}, c_length = [0.0; probe_count]
   for k in 0..probe_count { c_length[k] = c.get(k).length() }
   for restart in restarts {
-    first = restart.first
-    w.set_from(first, k => step(z.get(k), c.get(k)))
-    dz.set_from(first, k => z.get(k).doubled())
-    dc.set_from(first, _ => one)
-    dz_dz.set_from(first, _ => one.doubled())
-    dz_dc.set_from(first, _ => zero)
-    for k in 0..probe_count {
-      a[k] = if k >= first { 1.0 } else { a[k] }
-      rounding[k] = if k >= first { z.get(k).norm() + c_length[k] } else { rounding[k] }
-      closest[k] = if k >= first { F64.infinity() } else { closest[k] }
-      nearest_return[k] = if k >= first { F64.infinity() } else { nearest_return[k] }
-    }
-
+    trips.take_first_step(restart.first, z, c, c_length)
     for _ in 0..restart.steps {
       for k in 0..probe_count {
-        (at, by_z, by_c) = (w.get(k), dz.get(k), dc.get(k))
-        if wants_disks {
-          dz_dz.set(k, by_z.times(by_z).plus(at.times(dz_dz.get(k))).doubled())
-          dz_dc.set(k, by_z.times(by_c).plus(at.times(dz_dc.get(k))).doubled())
-          dc.set(k, at.doubled().times(by_c).plus(one))
-        }
-
-        dz.set(k, at.doubled().times(by_z))
-        w.set(k, step(at, c.get(k)))
-
-        // A rough square root is good enough for a margin, and is several times faster.
-        stretch = F64(F32(4.0 * at.norm()).sqrt())
-        a[k] *= stretch
-        rounding[k] = rounding[k].mul_add(stretch, at.norm() + c_length[k])
-        closest[k] = if at.norm() < closest[k] { at.norm() } else { closest[k] }
-        away = at.minus(z.get(k)).norm()
-        nearest_return[k] = if away < nearest_return[k] { away } else { nearest_return[k] }
+        trips.take_step(k, z.get(k), c.get(k), c_length[k], wants_disks)
       }
     }
   }
 
-  var inside = [false; probe_count], radius = [0.0; probe_count]
+  trips
+}
+
+// The probes from `first` on start over from z.
+inline fn Trips.take_first_step(
+  edit self,
+  first: Probe,
+  z: Probes,
+  c: Probes,
+  c_length: [F64; probe_count],
+) {
+  @end.set_from(first, k => step(z.get(k), c.get(k)))
+  @dz.set_from(first, k => z.get(k).doubled())
+  @dc.set_from(first, _ => one)
+  @dz_dz.set_from(first, _ => one.doubled())
+  @dz_dc.set_from(first, _ => zero)
   for k in 0..probe_count {
-    slack = 1.0 - dz.get(k).length()
-    error = w.get(k).minus(z.get(k)).length() + relative_step_error * rounding[k]
-    margin = slack * slack / (error * a[k])
+    @a[k] = if k >= first { 1.0 } else { @a[k] }
+    @rounding[k] = if k >= first { z.get(k).norm() + c_length[k] } else { @rounding[k] }
+    @closest[k] = if k >= first { F64.infinity() } else { @closest[k] }
+    @nearest_return[k] = if k >= first { F64.infinity() } else { @nearest_return[k] }
+  }
+}
 
-    // The last test fails if the true period is shorter, which would make the disk too large.
-    is_inside = (slack > 0.0)
-      & (margin > point_margin)
-      & (z.get(k).length() < nearly_closest * closest[k].sqrt())
-      & (nearest_return[k].sqrt() > 4.0 * error / slack)
-    inside[k] = is_inside
-
-    bend = dz_dc.get(k).plus(dz_dz.get(k).times(dc.get(k)).over(one.minus(dz.get(k))))
-    distance = (1.0 - dz.get(k).norm()) / bend.length()
-    radius[k] = if wants_disks & is_inside & (margin > disk_margin) {
-      disk_share * distance
-    } else {
-      0.0
-    }
+inline fn Trips.take_step(
+  edit self,
+  k: Probe,
+  z: Point,
+  c: Point,
+  c_length: F64,
+  wants_disks: Bool,
+) {
+  (at, by_z, by_c) = (@end.get(k), @dz.get(k), @dc.get(k))
+  if wants_disks {
+    @dz_dz.set(k, by_z.times(by_z).plus(at.times(@dz_dz.get(k))).doubled())
+    @dz_dc.set(k, by_z.times(by_c).plus(at.times(@dz_dc.get(k))).doubled())
+    @dc.set(k, at.doubled().times(by_c).plus(one))
   }
 
-  Findings { z, is_inside: inside, radius }
+  @dz.set(k, at.doubled().times(by_z))
+  @end.set(k, step(at, c))
+
+  // A step stretches distances by |2z|. A rough square root is good enough for a margin, and is
+  // several times faster.
+  stretch = F64(F32(4.0 * at.norm()).sqrt())
+  @a[k] *= stretch
+  @rounding[k] = @rounding[k].mul_add(stretch, at.norm() + c_length)
+  @closest[k] = if at.norm() < @closest[k] { at.norm() } else { @closest[k] }
+  away = at.minus(z).norm()
+  @nearest_return[k] = if away < @nearest_return[k] { away } else { @nearest_return[k] }
+}
+
+// z may be error / δ from the true cycle. A trip that comes back within this many times that may
+// have gone around a shorter cycle more than once, which would make the disk too large.
+const return_margin = 4.0
+
+data Verdict { is_inside: Bool, allows_disk: Bool }
+
+inline fn Trips.judge(self, k: Probe, z: Point) -> Verdict {
+  slack = 1.0 - @dz.get(k).length()  // This is δ.
+  error = @end.get(k).minus(z).length() + relative_step_error * @rounding[k]
+  margin = slack * slack / (error * @a[k])
+  is_inside = (slack > 0.0)
+    & (margin > point_margin)
+    & (z.length() < nearly_closest * @closest[k].sqrt())
+    & (@nearest_return[k].sqrt() > return_margin * error / slack)
+  Verdict { is_inside, allows_disk: is_inside & (margin > disk_margin) }
+}
+
+// The distance to the set's boundary is estimated from how fast the multiplier changes with c, as
+// the cycle moves along with it.
+inline fn Trips.disk_radius(self, k: Probe) -> F64 {
+  bend = @dz_dc.get(k).plus(@dz_dz.get(k).times(@dc.get(k)).over(one.minus(@dz.get(k))))
+  distance = (1.0 - @dz.get(k).norm()) / bend.length()
+  disk_share * distance
 }
 
 // A point, by its position, and a guess at its cycle.
