@@ -60,6 +60,8 @@ fn merges_with_neighbor(start: Point, c: Point, spacing: F64, limit: Size, trap:
 
     // As in a tile, the trap is tried each time that the count doubles.
     if count.count_ones() == 1 and trap is some(known) and known.is_worth_checking_at(count) {
+      // A trap may only save time, and mustn't change the verdict. A gap that rounding once hid can
+      // go on growing in the trap. If that could still be decisive, the orbit has to be followed.
       is_close_call =
         narrowest < F64.epsilon() and gap * trapped_growth > narrowest * decisive_growth
       if not is_close_call and known.catches(z) { break }

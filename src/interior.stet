@@ -88,6 +88,25 @@ fn restarts_for(periods: Periods) -> List<Restart> {
   restarts.reversed()
 }
 
+// A move changes the multiplier by 2a times as much. Once |a · move|² is below this share of δ²,
+// that's about 6% of δ, which is near enough for `check` to take over.
+const settled_move = 1e-3
+
+// The twin would attract if |1 - excess| < 1, that is if |excess|² < 2 Re excess. This is twice as
+// wide, since the two excesses are only about opposite.
+const twin_reach = 4.0
+
+// Beside a cusp, the rim is where the excess is nearly imaginary. With `twin_reach`, this also
+// keeps |excess| below 0.4, since there's no telling where the twin is from farther away.
+const rim_slope = 0.1
+
+// Beside a cusp, a cycle has a twin whose excess, which is its multiplier less 1, is about the
+// opposite of its own. Near the rim, Newton's method may end at the one that repels, and then has
+// to cross over. A wrong guess can only miss a cycle, since `check` has the last word.
+inline fn may_have_attracting_twin(excess: Point) -> Bool {
+  (excess.norm() < twin_reach * excess.re) & (excess.re < rim_slope * excess.im.abs())
+}
+
 // Returns where Newton's method ends, as it looks for points that come back after their periods.
 simd fn solve(c: Probes, restarts: [Restart], guess: Probes) -> Probes {
   var z = copy guess
@@ -112,12 +131,9 @@ simd fn solve(c: Probes, restarts: [Restart], guess: Probes) -> Probes {
 
       // A probe that's far from any attracting cycle isn't worth waiting for.
       slack = 1.0 - multiplier.length()
-      is_moving = (move.times(a.get(k)).norm() > 1e-3 * slack * slack) & (slack > -1.0)
+      is_moving = (move.times(a.get(k)).norm() > settled_move * slack * slack) & (slack > -1.0)
 
-      // Beside a cusp, a cycle has a twin whose excess is about the opposite of its own. Near the
-      // rim, Newton's method may end at the one that repels, and then has to cross over.
-      has_twin =
-        (not is_moving) & (excess.norm() < 4.0 * excess.re) & (excess.re < 0.1 * excess.im.abs())
+      has_twin = (not is_moving) & may_have_attracting_twin(excess)
       to_twin = excess.over(a.get(k))
       z.set(k, z.get(k).minus(if has_twin { to_twin } else { move }))
       moving |= if is_moving | has_twin { u16(1) << k } else { 0 }
@@ -429,9 +445,16 @@ fn cover_with_disks(points: [Point], cycle: Cycle, edit inside: [Bool]) {
   }
 }
 
-// Returns the position of probe k among `size` points. The gaps are uneven, so that the probes
-// don't line up in one column of a tile.
-pub fn scattered(k: Size, size: Size) -> Size { (k * 89 + 44) % 144 * size / 144 }
+// These are Fibonacci numbers, so a hop is 0.618 of the way around. Hops of that golden ratio
+// spread out well, but with uneven gaps, so that the probes don't line up in one column of a tile.
+const scatter_places = 144
+const scatter_hop = 89
+
+// Returns the position of probe k among `size` points. The first is half a hop in, which keeps it
+// out of the tile's corner.
+pub fn scattered(k: Size, size: Size) -> Size {
+  (k * scatter_hop + scatter_hop / 2) % scatter_places * size / scatter_places
+}
 
 simd fn cover(re: [F64], im: [F64], edit inside: [Bool], center: Point, radius: F64) {
   require re.size == inside.size, im.size == inside.size
