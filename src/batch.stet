@@ -13,11 +13,6 @@ import ./trap { Trap }
 
 pub type Limit = Int where 1 <= it <= largest_limit
 
-pub data Escape {
-  count: Size,
-  norm: F64,  // The square of how far out the orbit landed.
-}
-
 // All that decides how a batch's orbits run.
 pub data Rules {
   fractal: Fractal,

@@ -1,5 +1,5 @@
 import ./orbit { zero }
-import ./plain
+import ./plain { Escape }
 import ./view { View }
 
 // Places where orbits take very different times.

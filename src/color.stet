@@ -1,20 +1,10 @@
-// Pixels' colors, and how to compare and average them.
+// Pixels' colors, and how to average them.
 import colors
 
 // A pixel's red, green and blue, in sRGB.
 pub type Rgb = [u8; 3]
 
 pub const black: Rgb = [0, 0, 0]
-
-// Returns the largest difference in any channel.
-pub inline fn difference(a: Rgb, b: Rgb) -> Int {
-  var largest = 0
-  for channel in 0..3 {
-    largest = max(largest, (Int(a[channel]) - Int(b[channel])).abs())
-  }
-
-  largest
-}
 
 // These convert between sRGB's levels and amounts of light.
 const full_light = 65_535
@@ -29,19 +19,6 @@ const level_of_light: List<u8> = List.filled_by(
 
 fn scaled(share: F64, full: Size) -> Int {
   (share * F64(full)).round().to_int(0, full) else panic("a share is from 0 to 1")
-}
-
-// Averages the light, as an eye does. Averaging the levels would darken fine, bright detail.
-pub fn average(samples: [Rgb]) -> Rgb {
-  require samples.size > 0
-
-  var mean = black
-  for channel in 0..3 {
-    total = samples.sum(sample => light_of_level[sample[channel]])
-    mean[channel] = level_of_light[total / samples.size]
-  }
-
-  mean
 }
 
 // Amounts of red, green and blue light. The fourth number is only there to fill a vector.
@@ -60,7 +37,8 @@ pub inline fn add_light(edit total: Light, light: Light) {
   for channel in 0..4 { total[channel] = total[channel] +% light[channel] }
 }
 
-// Gives the `average` of some samples, from the sum of their light.
+// Returns the average of some samples, from the sum of their light. An eye averages light too, and
+// averaging the levels would darken fine, bright detail.
 pub inline fn mean(total: Light, samples: u32) -> Rgb {
   var pixel = black
   for channel in 0..3 { pixel[channel] = level_of_light[total[channel] / samples] }

@@ -1,3 +1,28 @@
+// The slow models compare and average single colors with these two functions.
+
+// Returns the largest difference in any channel.
+pub fn difference(a: Rgb, b: Rgb) -> Int {
+  var largest = 0
+  for channel in 0..3 {
+    largest = max(largest, (Int(a[channel]) - Int(b[channel])).abs())
+  }
+
+  largest
+}
+
+// Averages the light, a channel at a time.
+pub fn average(samples: [Rgb]) -> Rgb {
+  require samples.size > 0
+
+  var mean = black
+  for channel in 0..3 {
+    total = samples.sum(sample => light_of_level[sample[channel]])
+    mean[channel] = level_of_light[total / samples.size]
+  }
+
+  mean
+}
+
 test "the average of one color is that color" {
   for level in 0..256 {
     same: Rgb = [u8(level), u8(255 - level), 7]

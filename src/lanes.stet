@@ -61,8 +61,6 @@ pub inline fn Orbits.get(self, at: Size) -> Job {
   @groups[at / lane_count].job(at % lane_count)
 }
 
-pub fn Orbits.jobs(self) -> List<Job> { List.filled_by(@size, at => @get(at)) }
-
 pub fn Orbits.constants(self) -> List<Point> { List.filled_by(@size, at => @get(at).c) }
 
 // The last orbit takes this one's place.

@@ -7,6 +7,8 @@ fn in_lanes(orbits: [Orbit]) -> Orbits {
   lanes
 }
 
+fn Orbits.jobs(self) -> List<Job> { List.filled_by(@size, at => @get(at)) }
+
 fn expect_plain_results(orbits: [Orbit], limit: Size) {
   var lanes = in_lanes(orbits), seen = List<u32>()
   round = lanes.advance(limit)

@@ -1,6 +1,5 @@
 // Turns escapes into colors.
 import colors { Color }
-import ./batch { Escape }
 import ./color { Light, Rgb }
 import ./lanes { Escapes, lane_count }
 import ./orbit { escape_norm }
@@ -91,12 +90,6 @@ fn blend(from: Color, to: Color, progress: F64) -> Rgb {
   [mixed.red(), mixed.green(), mixed.blue()]
 }
 
-// A point that hasn't escaped is black.
-pub fn Palette.color_of(self, escape: Escape?) -> Rgb {
-  found = escape else return color.black
-  @shade(@shade_at(smooth_count(found)))
-}
-
 inline fn Palette.shade_at(self, smooth_count: F64) -> Int {
   cycles = smooth_count.sqrt() * (@density / cycle_length) + @shift
   (fraction(cycles) * F64(@shade_count)).to_int_clamped(0, @shade_count - 1)
@@ -132,8 +125,6 @@ inline fn fraction(x: F64) -> F64 { x - x.floor() }
 const crossing_steps = 3.0
 
 // Returns a count with a fraction, which has no jump where the whole count changes.
-fn smooth_count(escape: Escape) -> F64 { count_before(escape.count, overshoot(escape.norm)) }
-
 inline fn count_before(count: Int, overshoot: F64) -> F64 {
   (F64(count) - overshoot - crossing_steps).max_ignoring_nan(0.0)
 }

@@ -1,4 +1,14 @@
 import ./orbit { Fractal, Point }
+import ./plain { Escape }
+
+// A point that hasn't escaped is black. The slow models color one escape at a time with this, where
+// the program uses `shades_of`.
+pub fn color_of(palette: Palette, escape: Escape?) -> Rgb {
+  found = escape else return color.black
+  palette.shade(palette.shade_at(smooth_count(found)))
+}
+
+fn smooth_count(escape: Escape) -> F64 { count_before(escape.count, overshoot(escape.norm)) }
 
 test "presets and lists of colors are read" {
   expect parse_stops(each(Preset.all).name) is not none
@@ -16,16 +26,16 @@ fn red_and_blue(density: F64, shift: F64) -> Palette {
 fn after(steps: Size) -> Escape { Escape { count: steps + 3, norm: 65_536.5 } }
 
 test "colors cycle through the stops, and the set is black" {
-  expect red_and_blue(1.0, 0.0).color_of(none) == [0, 0, 0]
-  expect red_and_blue(1.0, 0.0).color_of(after(0)) == [255, 0, 0]
-  expect red_and_blue(1.0, 0.0).color_of(after(36)) == [0, 0, 255]
-  expect red_and_blue(1.0, 0.0).color_of(after(144)) == [255, 0, 0]
-  expect red_and_blue(2.0, 0.0).color_of(after(9)) == [0, 0, 255]
-  expect red_and_blue(1.0, -2.5).color_of(after(0)) == [0, 0, 255]
+  expect color_of(red_and_blue(1.0, 0.0), none) == [0, 0, 0]
+  expect color_of(red_and_blue(1.0, 0.0), after(0)) == [255, 0, 0]
+  expect color_of(red_and_blue(1.0, 0.0), after(36)) == [0, 0, 255]
+  expect color_of(red_and_blue(1.0, 0.0), after(144)) == [255, 0, 0]
+  expect color_of(red_and_blue(2.0, 0.0), after(9)) == [0, 0, 255]
+  expect color_of(red_and_blue(1.0, -2.5), after(0)) == [0, 0, 255]
 }
 
 test "any escape has a color" (escape: Escape, density: F64, shift: F64) {
-  expect red_and_blue(density, shift).color_of(escape) != color.black
+  expect color_of(red_and_blue(density, shift), escape) != color.black
 }
 
 test "the table is close to the logarithms, inside its range and beyond" {
@@ -58,7 +68,7 @@ test "a group of escapes gets the colors that each would alone" (
 
   shades = palette.shades_of(group)
   for k in 0..group.size {
-    alone = palette.color_of(Escape { count: group.count[k], norm: group.norm[k] })
+    alone = color_of(palette, Escape { count: group.count[k], norm: group.norm[k] })
     expect palette.shade(shades[k]) == alone
   }
 }

@@ -1,12 +1,12 @@
 import math { tau }
 import random
 import /test/components { any_component }
-import ./batch { Escape, Limit, Rules }
+import ./batch { Limit, Rules }
 import ./color { Rgb }
 import ./decoding { Image, decode_png }
 import ./orbit { Fractal, Point }
 import ./palette { Palette }
-import ./plain
+import ./plain { Escape }
 import ./trap
 import ./turn { Degrees }
 import ./view { Side, View }
@@ -34,7 +34,7 @@ fn rendered(scene: Scene, strip_size: Size = tiles_per_strip) -> (Image, Effort)
 fn plain_color(scene: Scene, x: F64, y: F64) -> Rgb {
   orbit = scene.rules.fractal.start(scene.view.point_at(x, y)).advanced(scene.rules.max_limit)
   if not orbit.has_escaped() { return color.black }
-  scene.palette.color_of(Escape { count: orbit.count, norm: orbit.z.norm() })
+  palette.color_of(scene.palette, Escape { count: orbit.count, norm: orbit.z.norm() })
 }
 
 // The model draws a pixel at a time, with no tiles or lanes, and always to the highest limit.

@@ -1,10 +1,15 @@
 // A slow model of the program, which follows NOTES.md one orbit at a time. It takes no shortcuts,
 // and shares only `point_at` and the functions on single colors with the code that it checks.
-import ./batch { Escape }
 import ./color { Rgb }
 import ./decoding { Image }
 import ./orbit { Fractal, Point }
+import ./palette
 import ./tile { Effort, Scene }
+
+pub data Escape {
+  count: Size,
+  norm: F64,  // The square of how far out the orbit landed.
+}
 
 type Runner { x: F64, y: F64, a: F64, b: F64, count: Size = 0, has_repeated: Bool = false }
 
@@ -118,5 +123,5 @@ fn smooth(scene: Scene, edges: [(Int, Int)], edit image: Image) {
 }
 
 fn colors_of(scene: Scene, outcome: Outcome) -> List<Rgb> {
-  outcome.escapes.map(escape => scene.palette.color_of(escape))
+  outcome.escapes.map(escape => palette.color_of(scene.palette, escape))
 }
