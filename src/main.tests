@@ -13,11 +13,13 @@ fn with_tool(commands: fn()) {
   scenarios.run(main, autostart: false, files: [("old.png", "an old picture")], commands)
 }
 
-// Smoothing is off unless the arguments turn it on.
-fn draw(arguments: Str) -> Image {
-  expect run_command("-o new.png --smooth 1 {arguments}").exit_code == 0
-  decode_png(read_file_bytes("new.png") else panic("nothing was written"))
+// Draws new.png, and returns its bytes.
+fn saved_file(arguments: Str) -> List<u8> {
+  expect run_command("{arguments} -o new.png").exit_code == 0
+  read_file_bytes("new.png") else panic("nothing was written")
 }
+
+fn unsmoothed_image(arguments: Str) -> Image { decode_png(saved_file("--smooth 1 {arguments}")) }
 
 // Shows the pixels that are in the set.
 fn outline(image: Image) -> Text {
@@ -28,26 +30,26 @@ fn outline(image: Image) -> Text {
 test "the center, the zoom and the constant choose what's drawn" with scenarios {
   with_tool(() => {
     // Of the points with whole coordinates, -2, -1, 0, i and -i are in the Mandelbrot set.
-    expect outline(draw("-s 5x3 -c 0,0")) == "..#.. ###.. ..#.."
-    expect outline(draw("-s 5x3 -c -1,1")) == "..... ...#. .###."
-    expect outline(draw("-s 5x3 -c 0,0 -z 0.5")) == "..... .##.. ....."
+    expect outline(unsmoothed_image("-s 5x3 -c 0,0")) == "..#.. ###.. ..#.."
+    expect outline(unsmoothed_image("-s 5x3 -c -1,1")) == "..... ...#. .###."
+    expect outline(unsmoothed_image("-s 5x3 -c 0,0 -z 0.5")) == "..... .##.. ....."
 
     // The Julia set of 0 is the unit disk.
-    expect outline(draw("-s 5x3 --julia 0,0")) == "..#.. .###. ..#.."
+    expect outline(unsmoothed_image("-s 5x3 --julia 0,0")) == "..#.. .###. ..#.."
   })
 }
 
 test "the palette, its shift and its density choose the colors" with scenarios {
   with_tool(() => {
-    expect draw("-s 1x1 -c 99,0 -p red,blue").pixels == [[255, 0, 0]]
-    expect draw("-s 1x1 -c 99,0 -p red,blue --shift 0.5").pixels == [[0, 0, 255]]
-    expect draw("-s 1x1 -c 1,0 --density 2") != draw("-s 1x1 -c 1,0")
+    expect unsmoothed_image("-s 1x1 -c 99,0 -p red,blue").pixels == [[255, 0, 0]]
+    expect unsmoothed_image("-s 1x1 -c 99,0 -p red,blue --shift 0.5").pixels == [[0, 0, 255]]
+    expect unsmoothed_image("-s 1x1 -c 1,0 --density 2") != unsmoothed_image("-s 1x1 -c 1,0")
   })
 }
 
 test "smoothing blends the pixels that are only partly in the set" with scenarios {
   with_tool(() => {
-    expect outline(draw("-s 5x3 --julia 0,0 --smooth 4")) == "..... ..#.. ....."
+    expect outline(decode_png(saved_file("-s 5x3 --julia 0,0 --smooth 4"))) == "..... ..#.. ....."
   })
 }
 
@@ -66,7 +68,9 @@ test "the summary says when the highest limit wasn't enough" with scenarios {
 
 test "a pixel that escapes long after its neighbors isn't left black" with scenarios {
   // The middle one takes about 3,100 steps.
-  with_tool(() => expect draw("-s 9x9 -c -0.75,0.001 --max-limit 4000").pixels[40] != black)
+  with_tool(
+    () => expect unsmoothed_image("-s 9x9 -c -0.75,0.001 --max-limit 4000").pixels[40] != black
+  )
 }
 
 test "a view that's known to be inside the set isn't resumed" with scenarios {
@@ -85,7 +89,7 @@ test "a zoom that's too deep is refused, and the one that's suggested isn't" wit
     }
 
     expect read_file("old.png") == "an old picture"
-    expect draw("-s 8x8 -c 0,1 -z 8.3e14").width == 8
+    expect unsmoothed_image("-s 8x8 -c 0,1 -z 8.3e14").width == 8
   })
 }
 
@@ -103,7 +107,9 @@ test "any zoom that's suggested can be drawn" with scenarios {
   with_tool(() => {
     refusal = run_command("-o new.png {view} -z 1e17")
     expect refusal.exit_code == 2
-    if refusal.stderr.cut_text("about ").1 is some(zoom) { _ = draw("{view} -z {zoom.trim()}") }
+    if refusal.stderr.cut_text("about ").1 is some(zoom) {
+      _ = unsmoothed_image("{view} -z {zoom.trim()}")
+    }
   })
 }
 
@@ -210,12 +216,6 @@ test "drawing needs --out" with scenarios {
   })
 }
 
-// Returns the file that's drawn.
-fn drawn(arguments: Str) -> List<u8> {
-  expect run_command("{arguments} -o new.png").exit_code == 0
-  read_file_bytes("new.png") else panic("nothing was written")
-}
-
 const small_views: List<Text> = [
   "-s 5x3 --max-limit 300",
   "-s 3x4 -j -0.8,0.156 -z 1.3 -p 'navy, #FC0' --density 0.1 --shift -1e-7 --max-limit 300",
@@ -227,10 +227,9 @@ const small_views: List<Text> = [
 test "a picture records the line that --show prints, which draws the same file" with scenarios {
   view = small_views[each(0..small_views.size)]
   with_tool(() => {
-    (file, line) = (drawn(view), shown(view))
-    text = concat(["fractal", [0], line])
-    expect file.contains(concat([u32(text.size).be_bytes(), "tEXt", text]))
-    expect decode_png(file).width > 0 and drawn(line) == file
+    (file, line) = (saved_file(view), shown(view))
+    expect file.contains(settings_chunk(line))
+    expect decode_png(file).width > 0 and saved_file(line) == file
   })
 }
 
@@ -284,7 +283,7 @@ test "a center that nobody gives is the default for the fractal that's drawn" wi
 test "a center that a file gives is kept, even if it's a default" with scenarios {
   with_tool(() => {
     write_file("view.txt", "--center -0.6,0")
-    _ = drawn("-s 2x2")
+    _ = saved_file("-s 2x2")
     for file in ["view.txt", "new.png"] {
       expect shown("--from {file} -j 0,1").starts_with("--center -0.6,0 --zoom 1 --julia 0,1 ")
     }
@@ -394,8 +393,8 @@ test "a file's zoom is refused if it's too deep for the new picture" with scenar
 test "reopening a picture gives the same file, even in its place" with scenarios {
   view = small_views[each(0..small_views.size)]
   with_tool(() => {
-    file = drawn(view)
-    expect shown("--from new.png") == shown(view) and drawn("--from new.png") == file
+    file = saved_file(view)
+    expect shown("--from new.png") == shown(view) and saved_file("--from new.png") == file
   })
 }
 
@@ -404,7 +403,27 @@ fn chunk(name: Str, contents: [u8]) -> List<u8> {
   concat([u32(contents.size).be_bytes(), body, crc.crc32(0, body).be_bytes()])
 }
 
-fn settings_chunk(line: Str) -> List<u8> { chunk("tEXt", "fractal\0{line}") }
+fn packed(line: [u8]) -> List<u8> { gzip.compress(line, :zlib) }
+
+// Every way that PNG has to store a text.
+type Storage = text | packed_text | international | packed_international
+
+// Only an iTXt has the labels, which are a language and a translated keyword.
+fn settings_chunk(
+  line: [u8],
+  storage: Storage = :text,
+  labels: [u8] = "en\0fractale\0",
+) -> List<u8> {
+  match storage {
+    :text => keyword_chunk("tEXt", line)
+    :packed_text => keyword_chunk("zTXt", concat([[0], packed(line)]))
+    :international => keyword_chunk("iTXt", concat([[0, 0], labels, line]))
+    :packed_international => keyword_chunk("iTXt", concat([[1, 0], labels, packed(line)]))
+  }
+}
+
+// It has the keyword of the settings and the right checksum, but the rest may be anything.
+fn keyword_chunk(name: Str, rest: [u8]) -> List<u8> { chunk(name, concat(["fractal\0", rest])) }
 
 // Only its shape is a picture's. Some of its chunks look much like the settings.
 fn picture_with(settings: [u8], place: Size = 1, width: u32 = 512, height: u32 = 256) -> List<u8> {
@@ -429,32 +448,17 @@ test "the chunk may lie anywhere in a picture" with scenarios {
   })
 }
 
-fn packed(line: [u8]) -> List<u8> { gzip.compress(line, :zlib) }
-
 test "a picture opens from a zTXt or an iTXt chunk" with scenarios {
   with_tool(() => {
     for settings in [
-      chunk("zTXt", concat(["fractal\0\0", packed(saved_line)])),
-      chunk("iTXt", "fractal\0\0\0\0\0{saved_line}"),
-      chunk("iTXt", concat(["fractal\0", [1, 0], "en\0\0", packed(saved_line)])),
+      settings_chunk(saved_line, :packed_text),
+      settings_chunk(saved_line, :international, labels: "\0\0"),
+      settings_chunk(saved_line, :packed_international, labels: "en\0\0"),
     ] {
       write_file("edited.png", picture_with(settings))
       expect shown("--from edited.png") == saved_line
     }
   })
-}
-
-// Every way that PNG has to store a text.
-type Storage = text | packed_text | international | packed_international
-
-// Only an iTXt has the labels, which are a language and a translated keyword.
-fn Storage.chunk_of(self, line: [u8], labels: [u8] = "en\0fractale\0") -> List<u8> {
-  match self {
-    :text => chunk("tEXt", concat(["fractal\0", line]))
-    :packed_text => chunk("zTXt", concat(["fractal\0\0", packed(line)]))
-    :international => chunk("iTXt", concat(["fractal\0\0\0", labels, line]))
-    :packed_international => chunk("iTXt", concat(["fractal\0", [1, 0], labels, packed(line)]))
-  }
 }
 
 type ChunkPlace = Int where 0 <= it <= 5
@@ -469,7 +473,7 @@ test "only the first chunk's line matters, and not how it's stored" (
   lines = [mandelbrot_line, "--zoom 2", "--out x.png", "--zoom 0", "", "-z 2\0", "--é"]
   line = lines[choice % 7]
   ended = labels.flat_map(label => label.filter(byte => byte != 0) + [0])
-  edited = first.chunk_of(line, ended) + second.chunk_of("--zoom 7")
+  edited = settings_chunk(line, first, ended) + settings_chunk("--zoom 7", second)
   with_tool(() => {
     for pick in ["", "--at 3,4"] {
       write_file("sent.png", picture_with(settings_chunk(line)))
@@ -481,7 +485,7 @@ test "only the first chunk's line matters, and not how it's stored" (
 }
 
 test "a change to any byte after the keyword is noticed, however it's stored" with scenarios {
-  good = each(Storage.all).chunk_of("--zoom 2")
+  good = settings_chunk("--zoom 2", each(Storage.all))
   with_tool(() => {
     for at in 16..good.size {
       var bad = copy good
@@ -513,7 +517,7 @@ test "so is a malformed chunk whose checksum is right" with scenarios {
       ("iTXt", concat([[2, 0, 0, 0], stream])),
       ("iTXt", concat([[2, 0, 0, 0], "--zoom 2"])),
     ] {
-      bad = chunk(name, concat(["fractal\0", rest]))
+      bad = keyword_chunk(name, rest)
       write_file("sent.png", picture_with(bad + settings_chunk("--zoom 3")))
       expect_refusal("--from sent.png", "damaged")
     }
@@ -523,7 +527,7 @@ test "so is a malformed chunk whose checksum is right" with scenarios {
 test "a line may unpack to a million bytes, and no more" with scenarios {
   (storage, size) = (each(Storage.all), each(1_000_000, 1_000_001))
   with_tool(() => {
-    write_file("long.png", picture_with(storage.chunk_of(saved_line.pad_end(size))))
+    write_file("long.png", picture_with(settings_chunk(saved_line.pad_end(size), storage)))
     if size > 1_000_000 and storage is :packed_text | :packed_international {
       expect_refusal("--from long.png", "damaged")
     } else {
@@ -559,7 +563,7 @@ test "a picture with no settings, or with damaged or invalid ones, is refused" w
 }
 
 test "a picture that's cut short opens only if its settings are whole" with scenarios {
-  good = each(Storage.all).chunk_of("--zoom 25")
+  good = settings_chunk("--zoom 25", each(Storage.all))
   file = picture_with(good)
   end = (file.find_bytes(good) else panic("it was put there")) + good.size
   with_tool(() => {
@@ -572,14 +576,14 @@ test "a picture that's cut short opens only if its settings are whole" with scen
 
 test "whatever fails, a picture that's redrawn in place is the old or the new one" with scenarios {
   with_tool(() => {
-    _ = drawn("-s 2x2 -p red,blue")
+    _ = saved_file("-s 2x2 -p red,blue")
     check_all_or_nothing("--from new.png -s 4x4 -o new.png")
   })
 }
 
 test "a picture that's replaced as it's opened gives its old or its new settings" with scenarios {
   with_tool(() => {
-    _ = drawn("-s 2x2 -p red,blue")
+    _ = saved_file("-s 2x2 -p red,blue")
     check_concurrent("--from new.png --show", "-o new.png -s 3x3 -p red,lime")
   })
 }
@@ -650,11 +654,11 @@ test "--julia-at shows a whole Julia set, unless a center or a zoom is typed" wi
 test "a picked pixel, drawn alone, has the color that it had" with scenarios {
   angle = each("", "--rotate 45", "--rotate -100.1")
   with_tool(() => {
-    image = draw("-s 4x3 -c 0,1 -z 2e15 --density 50 --max-limit 300 {angle}")
+    image = unsmoothed_image("-s 4x3 -c 0,1 -z 2e15 --density 50 --max-limit 300 {angle}")
     write_file("deep.png", read_file_bytes("new.png") else panic("it was drawn"))
     expect Set.of(image.pixels).size == 12
     for i, pixel in image.pixels {
-      expect draw("--from deep.png --at {i % 4},{i / 4} -s 1x1").pixels == [pixel]
+      expect unsmoothed_image("--from deep.png --at {i % 4},{i / 4} -s 1x1").pixels == [pixel]
     }
   })
 }
@@ -725,12 +729,14 @@ test "a cropped picture opens, but can't be picked from" with scenarios {
 test "--rotate turns either fractal counterclockwise" with scenarios {
   with_tool(() => {
     // The needle ends at -2.
-    expect outline(draw("-s 5x5 -c 0,0 -z 0.6 --rotate -90")) == "..#.. ..#.. .###. ..... ....."
-    expect outline(draw("-s 5x5 -c 0,0 -z 0.6 --rotate 90")) == "..... ..... .###. ..#.. ..#.."
+    expect outline(unsmoothed_image("-s 5x5 -c 0,0 -z 0.6 --rotate -90"))
+      == "..#.. ..#.. .###. ..... ....."
+    expect outline(unsmoothed_image("-s 5x5 -c 0,0 -z 0.6 --rotate 90"))
+      == "..... ..... .###. ..#.. ..#.."
 
     // 1 is to the left of this center, and is on the rim of the unit disk.
-    expect outline(draw("-s 3x3 -j 0,0 -c 2,0")) == "... #.. ..."
-    expect outline(draw("-s 3x3 -j 0,0 -c 2,0 --rotate 45")) == "... ... #.."
+    expect outline(unsmoothed_image("-s 3x3 -j 0,0 -c 2,0")) == "... #.. ..."
+    expect outline(unsmoothed_image("-s 3x3 -j 0,0 -c 2,0 --rotate 45")) == "... ... #.."
   })
 }
 
@@ -745,7 +751,9 @@ test "the angle follows the zoom in the line, as it was given, unless it's 0" wi
       == "--center -0.6,0 --zoom 1 --rotate -360 --julia -0.8,0.156 --size 600x400 --palette ocean "
         + "--density 1 --shift 0 --smooth 3 --max-limit 1000000"
     expect shown("--rotate 360").contains(" --rotate 360 ")
-    for zero in ["0", "-0"] { expect drawn("-s 5x3 --rotate {zero}") == drawn("-s 5x3") }
+    for zero in ["0", "-0"] {
+      expect saved_file("-s 5x3 --rotate {zero}") == saved_file("-s 5x3")
+    }
   })
 }
 
@@ -778,7 +786,9 @@ test "a zoom that's too deep is refused at any angle" with scenarios {
     for angle in ["45", "-90", "200.5"] {
       expect_refusal("-s 8x8 -c 0,1 -z 1e15 --rotate {angle}", "a zoom of about 8.3e14")
       expect_refusal("-j 0,1 -z 1e7 -s 1600x400 --rotate {angle}", "merges their orbits")
-      expect Set.of(draw("-s 3x3 -c 0,1 -z 2.2e15 --density 50 --rotate {angle}").pixels).size == 9
+      expect Set.of(
+        unsmoothed_image("-s 3x3 -c 0,1 -z 2.2e15 --density 50 --rotate {angle}").pixels
+      ).size == 9
     }
   })
 }
