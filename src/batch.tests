@@ -141,7 +141,7 @@ test "a batch whose orbits neither escape nor repeat runs to the highest limit" 
   expect batch.limit == 50_000 and not batch.is_settled()
 }
 
-test "with a trap, it's settled early, and has the same escapes" {
+test "a batch with a trap is settled early, and has the plain loop's escapes" {
   fractal = Fractal.julia(Point { re: each(0.25, -0.75), im: 0.0 })
   points = grid(zero, 2.0)
   rules = Rules { fractal, min_limit: 256, max_limit: 5000, trap: trap.find(fractal, 5000) }
@@ -179,7 +179,9 @@ test "batches that share lanes end as they would alone" {
 type Doublings = Int where 0 <= it <= 2
 type Company = List<(Place, Bool, Doublings)> where it.size <= 4
 
-test "so do batches of either fractal, which join at different limits" (company: Company) {
+test "batches of either fractal that join at different limits end as they would alone" (
+  company: Company,
+) {
   fractals: [Fractal; 2] = [:mandelbrot, :julia(Point { re: -0.123, im: 0.745 })]
   var batches = List<Batch>(), models = List<plain.Outcome>()
   for (place, is_julia, doublings) in company {

@@ -21,7 +21,7 @@ test "pixels merge at a modest zoom around 0, and around a point that's sent the
 type Stretch = Int where 2 <= it <= 8
 
 // At this zoom, the spot around 0 where orbits merge is about as wide as the shorter side.
-test "a spot counts anywhere along a long picture, and not beside it" (
+test "a merged spot counts anywhere along a long picture, and not beside it" (
   stretch: Stretch,
   place: u8,
   is_tall: Bool,
@@ -70,13 +70,13 @@ test "no orbit merges for the constants that aren't checked" (seed: u32) {
   }
 }
 
-test "just past those constants, and off the real line, the check is made" {
+test "merging is checked just past -0.75 and 0.25, and off the real line" {
   (re, im) = each((0.2500001, 0.0), (-0.7500001, 0.0), (0.25, 5e-324), (-2.0, 0.0))
   expect not shrinks_gaps_only_inside(Point { re, im })
   expect is_merged(Point { re: -2.0, im: 0.0 }, zero, 1e8)
 }
 
-test "a trap changes no verdict" (seed: u32) {
+test "a trap changes no verdict on merging" (seed: u32) {
   var rng = random.new(seed)
   c = any_component(5, edit rng).point_with(polar(1.0 - 0.01 * rng.float(), rng.float()))
   found = trap.find(:julia(c), 8192)

@@ -28,7 +28,7 @@ test "a single point is found at the smaller bulbs' necks too, and not outside t
   expect cycle_of(Point { re: -1.25, im: each(0.0, 1e-6, 0.1) }, 100) is none
 }
 
-test "so are points whose first guess is a poor one" {
+test "a point's cycle is found even if the first guess is a poor one" {
   // Beside the real line, the guess takes the root of a negative number.
   expect period_at(-1.7500000000002678, each(0.0, -1.6e-14)) == 3
 

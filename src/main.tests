@@ -125,7 +125,7 @@ test "a zoom at which a Julia set's orbits merge is refused" with scenarios {
   })
 }
 
-test "so is it in a wide picture and a tall one" with scenarios {
+test "a zoom at which orbits merge is refused in a wide picture and a tall one" with scenarios {
   with_tool(() => {
     refusal = run_command("-o new.png -j 0,1 -z 1e7 -s {each("1600x400", "400x1600")}")
     expect refusal.exit_code == 2 and refusal.stderr.contains("too deep")
@@ -301,7 +301,7 @@ test "a pick from a file with no center counts in the file's own view" with scen
   })
 }
 
-test "but around 0,0 if I type --julia" with scenarios {
+test "a pick from a file with no center counts around 0,0 if --julia is typed" with scenarios {
   rest = "--zoom 1 --julia -0.8,0.156 --size 600x400 --palette ink --density 1 --shift 0 "
     + "--smooth 3 --max-limit 1000000"
   with_tool(() => {
@@ -439,7 +439,7 @@ fn picture_with(settings: [u8], place: Size = 1, width: u32 = 512, height: u32 =
   concat([png.signature, chunks.flat_map(bytes => bytes), chunk("IEND", [])])
 }
 
-test "the chunk may lie anywhere in a picture" with scenarios {
+test "the settings chunk may lie anywhere in a picture" with scenarios {
   with_tool(() => {
     for place in 0..=5 {
       write_file("moved.png", picture_with(settings_chunk(saved_line), place))
@@ -484,7 +484,7 @@ test "only the first chunk's line matters, and not how it's stored" (
   })
 }
 
-test "a change to any byte after the keyword is noticed, however it's stored" with scenarios {
+test "a change to any byte after a chunk's keyword is noticed, however it's stored" with scenarios {
   good = settings_chunk("--zoom 2", each(Storage.all))
   with_tool(() => {
     for at in 16..good.size {
@@ -496,7 +496,7 @@ test "a change to any byte after the keyword is noticed, however it's stored" wi
   })
 }
 
-test "so is a malformed chunk whose checksum is right" with scenarios {
+test "a malformed chunk is refused, even if its checksum is right" with scenarios {
   stream = packed("--zoom 2")
   with_tool(() => {
     for (name, rest) in [
@@ -598,7 +598,7 @@ test "--closer multiplies the zoom, wherever that came from" with scenarios {
   })
 }
 
-test "it's the multiplied zoom that's refused or accepted" with scenarios {
+test "a zoom is refused or accepted after --closer has multiplied it" with scenarios {
   with_tool(() => {
     expect_refusal("-z 1e10 --closer 1e10", "too deep")
     expect_refusal("-z 1e300 --closer 1e300", "too deep")
@@ -771,7 +771,7 @@ test "a picture keeps its angle, and one that's typed replaces it" with scenario
   })
 }
 
-test "any other angle is refused by name, typed or in a file" with scenarios {
+test "an angle that isn't from -360 to 360 is refused by name, typed or in a file" with scenarios {
   with_tool(() => {
     for bad in ["360.5", "-360.00000000000006", "1e999", "nan", "inf", "90deg", "''"] {
       write_file("bad.txt", "--rotate {bad}")

@@ -3,7 +3,7 @@ fn escape_count(fractal: Fractal, re: F64, im: F64) -> Int? {
   if orbit.has_escaped() { orbit.count } else { none }
 }
 
-test "counts that were worked out by hand" {
+test "the plain loop gives the counts that were worked out by hand" {
   expect escape_count(:mandelbrot, 1.0, 0.0) == 5      // 1, 2, 5, 26, 677
   expect escape_count(:mandelbrot, 1.0, 1.0) == 5      // 1+i, 1+3i, -7+7i, 1-97i, -9407-193i
   expect escape_count(:mandelbrot, 0.0, 1.0) is none   // i, -1+i, -i, -1+i

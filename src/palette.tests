@@ -15,7 +15,7 @@ test "presets and lists of colors are read" {
   expect parse_stops("red, #00f") == [colors.rgb(255, 0, 0), colors.rgb(0, 0, 255)]
 }
 
-test "anything else is refused" {
+test "a palette that isn't a preset or two or more opaque colors is refused" {
   expect parse_stops(each("", "red", "red,", "red,bleu", "red,#00f8", "ocean,red")) is none
 }
 
@@ -38,7 +38,7 @@ test "any escape has a color" (escape: Escape, density: F64, shift: F64) {
   expect color_of(red_and_blue(density, shift), escape) != color.black
 }
 
-test "the table is close to the logarithms, inside its range and beyond" {
+test "the table of overshoots is close to the logarithms, inside its range and beyond" {
   for i in 0..1000 {
     norm = 65_536.0 * 1.013.powi(i)
     expect overshoot(norm).is_near(exact_overshoot(norm), 0.001)

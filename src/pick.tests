@@ -32,7 +32,7 @@ test "a box is in the middle of the new picture, and just fits" (
 
 type Angle = Int where -48 <= it <= 48  // In steps of 7.5 degrees.
 
-test "so does it when either picture is turned" (
+test "a box just fits the new picture when either picture is turned" (
   sides: [Length; 4],
   cuts: [Length; 4],
   angles: [Angle; 2],

@@ -129,7 +129,11 @@ test "pixels and the summary match the plain model, as the limit rises" {
 type Few = Int where 1 <= it <= 7
 type LowLimit = Int where 1 <= it <= 1500
 
-test "so do they under any limits" (place: Place, size: [Few; 3], limits: [LowLimit; 2]) {
+test "pixels and the summary match the plain model under any limits" (
+  place: Place,
+  size: [Few; 3],
+  limits: [LowLimit; 2],
+) {
   scene = Scene {
     ..place.scene(size[0], size[1]).with_limits(limits[0].ceil_div(4), limits[0] + limits[1] - 1),
     grid_size: size[2].ceil_div(2),
@@ -138,7 +142,11 @@ test "so do they under any limits" (place: Place, size: [Few; 3], limits: [LowLi
   expect_to_match_model(scene)
 }
 
-test "and at any angle" (place: Place, size: [Few; 3], turn: u8) {
+test "pixels and the summary match the plain model at any angle" (
+  place: Place,
+  size: [Few; 3],
+  turn: u8,
+) {
   turned = place.scene(size[0], size[1], F64(turn) / 255.0 * 720.0 - 360.0)
   expect_to_match_model(Scene { ..turned.with_limits(40, 300), grid_size: size[2].ceil_div(2) })
 }
@@ -202,7 +210,7 @@ test "no limit rises inside the set, however near its rim" (
 }
 
 // Rounding hides what's inside only nearer the rim than this, and sooner in a smaller component.
-test "nor is a tile left unsettled in any bulb or copy, even at its neck or its cusp" (seed: u32) {
+test "no tile is left unsettled in any bulb or copy, even at its neck or its cusp" (seed: u32) {
   var rng = random.new(seed)
   component = any_component(24, edit rng)
   depth = min((1e-12 / component.size).sqrt().pow(1.0 - rng.float().powi(3)), 1.0)

@@ -57,14 +57,14 @@ test "a line may leave out options, or reorder them" {
       + "--smooth 1 --max-limit 1000000"
 }
 
-test "any other option is refused by name" {
+test "an option that isn't a setting is refused by name" {
   name = each("--out", "-o", "--min-limit", "--from", "--show", "--at", "--closer", "--help", "--x")
   for line in ["{name} 1", "--zoom 2 {name} 1", "--zoom 0 {name} 1", "--zoom 2\n{name} 1"] {
     expect parse_line(line) fails :foreign_option(found) and found == name
   }
 }
 
-test "so is a line that's empty, damaged or invalid" {
+test "a line that's empty, damaged or invalid is refused" {
   expect parse_line(each("", " \n", "--")) fails :no_settings
   expect parse_line("--palette 'red,blue") fails :damaged
   expect parse_line(['-', 0xff]) fails :damaged

@@ -1,4 +1,4 @@
-test "a multiple of 90 degrees is exact" {
+test "a turn by a multiple of 90 degrees is exact" {
   for quarters in -8..=8 {
     turn = Turn(90.0 * F64(quarters))
     expect (turn.cos, turn.sin)
@@ -6,7 +6,7 @@ test "a multiple of 90 degrees is exact" {
   }
 }
 
-test "any other angle has its cosine and its sine, on either side of a diagonal" {
+test "a turn has its angle's cosine and sine, on either side of a diagonal" {
   for eighths in -2880..=2880 {
     for nudge in [-1e-13, 0.0, 5e-324, 1e-13, 0.1] {
       degrees = F64(eighths) / 8.0 + nudge
