@@ -9,7 +9,7 @@ import ./color { black }
 import ./decoding { Image, decode_png }
 import ./png
 
-fn with_tool(commands: fn()) {
+pub fn with_tool(commands: fn()) {
   scenarios.run(main, autostart: false, files: [("old.png", "an old picture")], commands)
 }
 
@@ -19,7 +19,9 @@ fn saved_file(arguments: Str) -> List<u8> {
   read_file_bytes("new.png") else panic("nothing was written")
 }
 
-fn unsmoothed_image(arguments: Str) -> Image { decode_png(saved_file("--smooth 1 {arguments}")) }
+pub fn unsmoothed_image(arguments: Str) -> Image {
+  decode_png(saved_file("--smooth 1 {arguments}"))
+}
 
 // Shows the pixels that are in the set.
 fn outline(image: Image) -> Text {
@@ -179,7 +181,7 @@ test "two runs that write one file leave one whole picture" with scenarios {
 }
 
 // Returns the line that --show prints.
-fn shown(arguments: Str) -> Text {
+pub fn shown(arguments: Str) -> Text {
   outcome = run_command("{arguments} --show")
   expect outcome.exit_code == 0 and outcome.stderr == ""
   outcome.stdout.strip_suffix("\n") else panic("the line has no end")
@@ -234,7 +236,7 @@ test "a picture records the line that --show prints, which draws the same file" 
 }
 
 // The command has to be refused for that reason, whether it draws or shows, and to write nothing.
-fn expect_refusal(arguments: Str, reason: Str) {
+pub fn expect_refusal(arguments: Str, reason: Str) {
   before = read_file_bytes("old.png")
   for action in ["-o old.png", "-o out.png", "--show"] {
     outcome = run_command("{arguments} {action}")
@@ -244,7 +246,7 @@ fn expect_refusal(arguments: Str, reason: Str) {
   expect read_file_bytes("old.png") == before and read_file_bytes("out.png") is none
 }
 
-const saved_line = "--center 0.5,0.25 --zoom 3 --julia 0,1 --size 512x256 --palette ink "
+pub const saved_line = "--center 0.5,0.25 --zoom 3 --julia 0,1 --size 512x256 --palette ink "
   + "--density 2.5 --shift 0.25 --smooth 1 --max-limit 5000"
 
 test "each option that's typed replaces just that setting of a text file" with scenarios {
@@ -286,53 +288,6 @@ test "a center that a file gives is kept, even if it's a default" with scenarios
     _ = saved_file("-s 2x2")
     for file in ["view.txt", "new.png"] {
       expect shown("--from {file} -j 0,1").starts_with("--center -0.6,0 --zoom 1 --julia 0,1 ")
-    }
-  })
-}
-
-test "a pick from a file with no center counts in the file's own view" with scenarios {
-  with_tool(() => {
-    write_file("style.txt", "--size 3x3")
-    for pick in ["--at 1,0", "--box 1,0,1,1"] {
-      expect shown("--from style.txt {pick}").starts_with("--center -0.6,1 ")
-    }
-
-    expect shown("--from style.txt --julia-at 1,0").contains(" --julia -0.6,1 ")
-  })
-}
-
-test "a pick from a file with no center counts around 0,0 if --julia is typed" with scenarios {
-  rest = "--zoom 1 --julia -0.8,0.156 --size 600x400 --palette ink --density 1 --shift 0 "
-    + "--smooth 3 --max-limit 1000000"
-  with_tool(() => {
-    write_file("style.txt", "-p ink -s 600x400\n")
-    write_file("view.txt", "-c -0.6,0 -p ink -s 600x400\n")
-    expect shown("--from style.txt -j -0.8,0.156 --at 300,200")
-      == "--center 0.00375,-0.00375 {rest}"
-    expect shown("--from style.txt -j -0.8,0.156 --box 0,0,600,400") == "--center 0,0 {rest}"
-    expect shown("--from view.txt -j -0.8,0.156 --at 300,200")
-      == "--center -0.59625,-0.00375 {rest}"
-
-    // The size, the zoom and the angle that it counts by are still the file's.
-    write_file("turned.txt", "--size 3x5 --zoom 2 --rotate -90")
-    expect shown("--from turned.txt -j 0,1 --at 2,0 -s 9x9 -z 7 --rotate 30")
-      .starts_with("--center -1,0.5 --zoom 7 --rotate 30 ")
-  })
-}
-
-// Returns the options whose bits are set.
-fn some_of(options: [Str], bits: u8) -> Text {
-  List.filled_by(options.size, i => if (bits >> i) & 1 == 1 { options[i] } else { "" }).join(" ")
-}
-
-test "picking the middle never moves a picture" (in_file: u8, typed: u8) with scenarios {
-  line = some_of(["-c 0.5,0.25", "-j -1,0", "-z 3", "--rotate 30"], in_file)
-  options = some_of(["-j 0,1", "-s 4x6", "--rotate 90", "--closer 2"], typed)
-  with_tool(() => {
-    write_file("view.txt", "-s 5x3 {line}")
-    center = shown("--from view.txt {options}").cut_text(" --zoom").0
-    for pick in ["--at 2,1", "--box 0,0,5,3", "--box 1,1,3,1"] {
-      expect shown("--from view.txt {options} {pick}").starts_with("{center} ")
     }
   })
 }
@@ -409,7 +364,7 @@ fn packed(line: [u8]) -> List<u8> { gzip.compress(line, :zlib) }
 type Storage = text | packed_text | international | packed_international
 
 // Only an iTXt has the labels, which are a language and a translated keyword.
-fn settings_chunk(
+pub fn settings_chunk(
   line: [u8],
   storage: Storage = :text,
   labels: [u8] = "en\0fractale\0",
@@ -426,7 +381,12 @@ fn settings_chunk(
 fn keyword_chunk(name: Str, rest: [u8]) -> List<u8> { chunk(name, concat(["fractal\0", rest])) }
 
 // Only its shape is a picture's. Some of its chunks look much like the settings.
-fn picture_with(settings: [u8], place: Size = 1, width: u32 = 512, height: u32 = 256) -> List<u8> {
+pub fn picture_with(
+  settings: [u8],
+  place: Size = 1,
+  width: u32 = 512,
+  height: u32 = 256,
+) -> List<u8> {
   var chunks: List<List<u8>> = [
     chunk("IHDR", concat([width.be_bytes(), height.be_bytes(), [8, 2, 0, 0, 0]])),
     chunk("tEXt", "fractals\0--zoom 9"),
@@ -608,123 +568,9 @@ test "a zoom is refused or accepted after --closer has multiplied it" with scena
   })
 }
 
-const mandelbrot_line = "--center -0.75,0.125 --zoom 3 --size 512x256 --palette '#000080,#ffcc00' "
-  + "--density 2.5 --shift 0.25 --smooth 1 --max-limit 5000\n"
-
-test "a preview leads through a pick to a print" with scenarios {
-  set_time_limit(120s)
-  with_tool(() => {
-    for command in [
-      "-o p.png -c -0.75,0.125 -z 3 -s 512x256 -p 'navy, #FC0' --smooth 1 --min-limit 7 "
-        + "--max-limit 5000",
-      "--from p.png --at 384,64 --closer 4 -o p.png",
-    ] {
-      outcome = run_command(command)
-      expect outcome.exit_code == 0 and outcome.stdout == "" and outcome.stderr.contains("drew")
-    }
-
-    expect shown("--from p.png -s 9000x6000 --smooth 4")
-      == "--center -0.248046875,0.373046875 --zoom 12 --size 9000x6000 --palette '#000080,#ffcc00' "
-        + "--density 1 --shift 0 --smooth 4 --max-limit 5000"
-  })
-}
-
-test "--at counts pixels in the source's view, whatever else is typed" with scenarios {
-  with_tool(() => {
-    write_file("view.txt", mandelbrot_line)
-    for typed in ["", "-s 7x9 -z 50 --closer 2", "-j 0,1"] {
-      expect shown("--from view.txt --at 511,0 {typed}")
-        == shown("--from view.txt -c 0.248046875,0.623046875 {typed}")
-    }
-  })
-}
-
-test "--julia-at shows a whole Julia set, unless a center or a zoom is typed" with scenarios {
-  with_tool(() => {
-    write_file("view.txt", mandelbrot_line)
-    expect shown("--from view.txt --julia-at 256,96 -s 600x400 -p ember --closer 1.5")
-      == "--center 0,0 --zoom 1.5 --julia -0.748046875,0.248046875 --size 600x400 --palette ember "
-        + "--density 2.5 --shift 0.25 --smooth 1 --max-limit 5000"
-    expect shown("--from view.txt --julia-at 256,96 -c 1,2 -z 7")
-      .starts_with("--center 1,2 --zoom 7 --julia -0.748046875,0.248046875 --size 512x256 ")
-  })
-}
-
-// At this depth, a point that's off by its last bit mostly has another color.
-test "a picked pixel, drawn alone, has the color that it had" with scenarios {
-  angle = each("", "--rotate 45", "--rotate -100.1")
-  with_tool(() => {
-    image = unsmoothed_image("-s 4x3 -c 0,1 -z 2e15 --density 50 --max-limit 300 {angle}")
-    write_file("deep.png", read_file_bytes("new.png") else panic("it was drawn"))
-    expect Set.of(image.pixels).size == 12
-    for i, pixel in image.pixels {
-      expect unsmoothed_image("--from deep.png --at {i % 4},{i / 4} -s 1x1").pixels == [pixel]
-    }
-  })
-}
-
-test "a pick is refused where it can't be made" with scenarios {
-  with_tool(() => {
-    write_file("view.txt", mandelbrot_line)
-    write_file("julia.txt", saved_line)
-    write_file("deep.txt", "--zoom 1e20")
-    write_file("edge.txt", "--zoom 5e12")
-    for (arguments, reason) in [
-      ("--at 1,1", "need --from"),
-      ("--julia-at 1,1", "need --from"),
-      ("--from view.txt --at 1,1 --julia-at 1,1", "only one"),
-      ("--from view.txt --at 1,1 -c 0,0", "--at can't go with --center"),
-      ("--from view.txt --julia-at 1,1 -j 0,0", "--julia-at can't go with --julia"),
-      ("--from julia.txt --julia-at 1,1", "from a Julia set"),
-      ("--from view.txt --at 1.5,1", "a column and a row"),
-      ("--from view.txt --at 1,1,1", "a column and a row"),
-      ("--from view.txt --at 512,0 -s 9000x6000", "outside"),
-      ("--from view.txt --at 0,-1", "outside"),
-      ("--from view.txt --julia-at 0,256", "outside"),
-      ("--from view.txt --julia-at -1,0", "outside"),
-      ("--from view.txt --at 1,1 --closer 1e15", "too deep"),
-      ("--from deep.txt --at 1,1 -z 1", "too deep"),
-      ("--box 1,1,1,1", "need --from"),
-      ("--from view.txt --box 1,1,1,1 --at 1,1", "only one"),
-      ("--from view.txt --box 1,1,1,1 --julia-at 1,1", "only one"),
-      ("--from view.txt --box 1,1,1,1 -c 0,0", "--box can't go with --center"),
-      ("--from view.txt --box 1,1,1,1 -z 1", "--box can't go with --zoom"),
-      ("--from view.txt --box 1,1,1", "a width and a height"),
-      ("--from view.txt --box 1,1,0,5", "empty"),
-      ("--from view.txt --box 9,9,5,-1", "empty"),
-      ("--from view.txt --box 500,0,13,10 -s 1200x800", "outside"),
-      ("--from view.txt --box 0,250,10,7", "outside"),
-      ("--from view.txt --box -1,0,10,10", "outside"),
-      ("--from view.txt --box 1,1,{Int.max_value()},1", "outside"),
-      ("--from view.txt --box 1,{Int.max_value()},1,1", "outside"),
-      ("--from edge.txt --box 0,0,1,1", "too deep"),
-    ] {
-      expect_refusal(arguments, reason)
-    }
-  })
-}
-
-test "--box fits the box to the new picture's size, before --closer" with scenarios {
-  with_tool(() => {
-    write_file("view.txt", "--size 512x256 --zoom 3 --center -0.75,0.125 --max-limit 5000000\n")
-    expect shown("--from view.txt --box 64,32,128,32 -s 1024x2048 --min-limit 2000000")
-      == "--center -1.25,0.4375 --zoom 6 --size 1024x2048 --palette ocean --density 1 --shift 0 "
-        + "--smooth 3 --max-limit 5000000"
-    expect shown("--from view.txt --box 511,255,1,1 --closer 0.5")
-      .starts_with("--center 0.248046875,-0.373046875 --zoom 384 --size 512x256 ")
-  })
-}
-
-test "a cropped picture opens, but can't be picked from" with scenarios {
-  (width, height) = each((u32(511), u32(256)), (u32(512), u32(257)), (u32(256), u32(512)))
-  with_tool(() => {
-    write_file("cropped.png", picture_with(settings_chunk(mandelbrot_line), 5, width, height))
-    expect shown("--from cropped.png") == mandelbrot_line.trim()
-    for pick in ["--at 1,1", "--box 1,1,1,1", "--julia-at 1,1"] {
-      expect_refusal("--from cropped.png {pick} -s {width}x{height}", "the recorded 512x256")
-    }
-  })
-}
+pub const mandelbrot_line =
+  "--center -0.75,0.125 --zoom 3 --size 512x256 --palette '#000080,#ffcc00' "
+    + "--density 2.5 --shift 0.25 --smooth 1 --max-limit 5000\n"
 
 test "--rotate turns either fractal counterclockwise" with scenarios {
   with_tool(() => {
@@ -790,17 +636,5 @@ test "a zoom that's too deep is refused at any angle" with scenarios {
         unsmoothed_image("-s 3x3 -c 0,1 -z 2.2e15 --density 50 --rotate {angle}").pixels
       ).size == 9
     }
-  })
-}
-
-test "a pick counts a turned source's pixels as they're seen, and keeps its angle" with scenarios {
-  with_tool(() => {
-    write_file("up.txt", "--center 1,0 --rotate -90 --size 3x5")
-    expect shown("--from up.txt --at 2,0").starts_with("--center -1,1 --zoom 1 --rotate -90 ")
-    expect shown("--from up.txt --at 2,0 --rotate 7")
-      .starts_with("--center -1,1 --zoom 1 --rotate 7 ")
-    expect shown("--from up.txt --box 2,0,1,1").starts_with("--center -1,1 --zoom 3 --rotate -90 ")
-    expect shown("--from up.txt --julia-at 2,0")
-      .starts_with("--center 0,0 --zoom 1 --rotate -90 --julia -1,1 ")
   })
 }
