@@ -1,9 +1,7 @@
 // Picking a place from a source's pixels, with --at, --box and --julia-at.
 import server/scenarios { read_file_bytes, run_command, write_file }
-import /src/main {
-  expect_refusal, mandelbrot_line, picture_with, saved_line, settings_chunk, shown,
-  unsmoothed_image, with_tool,
-}
+import /src/main { expect_refusal, mandelbrot_line, saved_line, shown, unsmoothed_image, with_tool }
+import ./chunks { picture_with, settings_chunk }
 
 test "a preview leads through a pick to a print" with scenarios {
   set_time_limit(120s)
