@@ -1,5 +1,5 @@
 // What the options draw, and what the summary says of it.
-import server/scenarios { CommandResult, run_command }
+import server/scenarios { CommandResult, read_file_bytes, run_command }
 import /src/color { black }
 import /src/decoding { Image, decode_png }
 import /src/main { saved_file, unsmoothed_image, with_tool }
@@ -67,6 +67,14 @@ test "the summary says when the highest limit wasn't enough" with scenarios {
     expect run_command("{neck} --max-limit 100").stderr
       == "fractal: drew 1 tile, and resumed 0. The highest limit was 100, which left 1 unsettled. "
         + "A higher --max-limit may show more\n"
+  })
+}
+
+test "a pixel that's left unsettled is black" with scenarios {
+  with_tool(() => {
+    outcome = run_command("-o dot.png -s 1x1 -c -0.75,0.001 --smooth 1 --max-limit 100")
+    expect outcome.exit_code == 0 and outcome.stdout == "" and outcome.stderr.contains("unsettled")
+    expect decode_png(read_file_bytes("dot.png") else panic("it was drawn")).pixels == [black]
   })
 }
 

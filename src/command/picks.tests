@@ -55,6 +55,15 @@ test "--box fits the box to the new picture's size, before --closer" with scenar
   })
 }
 
+test "a box of a turned source is fitted as it lies at the angle that's typed" with scenarios {
+  with_tool(() => {
+    write_file("up.txt", "-c -0.75,0.125 -z 3 --rotate -90 -s 512x256\n")
+    expect shown("--from up.txt --box 64,32,128,32 --rotate 0")
+      == "--center -1.0625,-0.375 --zoom 6 --size 512x256 --palette ocean --density 1 --shift 0 "
+        + "--smooth 3 --max-limit 1000000"
+  })
+}
+
 test "--julia-at shows a whole Julia set, unless a center or a zoom is typed" with scenarios {
   with_tool(() => {
     write_file("view.txt", mandelbrot_line)
@@ -86,6 +95,17 @@ test "a pick from a file with no center counts in the file's own view" with scen
     }
 
     expect shown("--from style.txt --julia-at 1,0").contains(" --julia -0.6,1 ")
+  })
+}
+
+test "a file with no center is picked from around its own fractal's default" with scenarios {
+  rest = "--size 3x3 --palette ocean --density 1 --shift 0 --smooth 3 --max-limit 1000000"
+  with_tool(() => {
+    write_file("style.txt", "--size 3x3\n")
+    write_file("julia.txt", "-j -1,0 -s 3x3\n")
+    expect shown("--from style.txt --julia-at 1,0") == "--center 0,0 --zoom 1 --julia -0.6,1 {rest}"
+    expect shown("--from julia.txt --at 0,0") == "--center -1,1 --zoom 1 --julia -1,0 {rest}"
+    expect_refusal("--from julia.txt --julia-at 1,1", "from a Julia set")
   })
 }
 

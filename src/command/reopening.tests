@@ -42,6 +42,15 @@ test "reopening a picture gives the same file, even in its place" with scenarios
   })
 }
 
+test "a text file may use short names, and the last of a repeated option counts" with scenarios {
+  with_tool(() => {
+    write_file("view.txt", "\u{feff}  -z 2 -c -0,0.0000001 -z 4 --shift -3\r\n\n")
+    expect shown("--from view.txt")
+      == "--center -0,1e-7 --zoom 4 --size 1200x800 --palette ocean --density 1 --shift -3 "
+        + "--smooth 3 --max-limit 1000000"
+  })
+}
+
 test "each option that's typed replaces just that setting of a text file" with scenarios {
   with_tool(() => {
     write_file("view.txt", "{each("", "\u{feff}", "\n  ")}{saved_line}{each("", "\r\n\n")}")
