@@ -1,5 +1,5 @@
-import math { tau }
 import random
+import /test/components { cardioid_point, polar }
 import ./orbit { Fractal }
 
 fn period_at(re: F64, im: F64) -> Int? { identify([Point { re, im }], 1, 100, [])[0]?.period }
@@ -49,21 +49,15 @@ test "no step leaves the spike's bounds" (seed: u32) {
   }
 }
 
-// The cardioid's points are λ/2 - λ²/4, where λ is the multiplier.
-fn with_multiplier(length: F64, turns: F64) -> Point {
-  half = Point { re: 0.5 * length * (turns * tau).cos(), im: 0.5 * length * (turns * tau).sin() }
-  half.minus(half.times(half))
-}
-
 test "the cardioid ends where its multiplier reaches 1" {
   turns = each(1..256)
-  points = [0.9999, 1.0, 1.0000001].map(length => with_multiplier(length, F64(turns) / 256.0))
+  points = [0.9999, 1.0, 1.0000001].map(length => cardioid_point(polar(length, F64(turns) / 256.0)))
   expect identify(points, 1, 1, []).map(inside => inside is not none) == [true, false, false]
 }
 
 test "no point that's taken to be inside escapes" (seed: u32, turns: u8, depth: u8) {
   var rng = random.new(seed)
-  (center, reach) = (with_multiplier(1.0, F64(turns) / 256.0), 0.3 / F64(Int(depth) + 1))
+  (center, reach) = (cardioid_point(polar(1.0, F64(turns) / 256.0)), 0.3 / F64(Int(depth) + 1))
   points = List.filled_by(20, _ => {
     center.plus(Point { re: reach * (rng.float() - 0.5), im: reach * (rng.float() - 0.5) })
   })

@@ -7,6 +7,15 @@ fn source_of(width: Length, height: Length, depth: Depth, angle: F64 = 0.0) -> S
   Source { choices: Choices { size, zoom: 1.046.powi(depth), rotate: angle } }
 }
 
+// Picks a box of the source, which starts and ends wherever the cuts fall.
+fn pick_any_box(source: Source, cuts: [Length; 4], typed: Choices) -> (Area, Settings) {
+  size = source.choices.over_defaults().size
+  (x, y) = (cuts[0] % size.width, cuts[1] % size.height)
+  (width, height) = (1 + cuts[2] % (size.width - x), 1 + cuts[3] % (size.height - y))
+  area = Area { x, y, width, height }
+  (area, Pick.box(area).settings(source, typed))
+}
+
 // This only looks at where the box's corners are in the new picture.
 test "a box is in the middle of the new picture, and just fits" (
   sides: [Length; 4],
@@ -14,14 +23,13 @@ test "a box is in the middle of the new picture, and just fits" (
   depth: Depth,
 ) {
   source = source_of(sides[0], sides[1], depth)
-  (x, y) = (cuts[0] % sides[0], cuts[1] % sides[1])
-  area = Area { x, y, width: 1 + cuts[2] % (sides[0] - x), height: 1 + cuts[3] % (sides[1] - y) }
   typed = Choices { size: Dimensions { width: sides[2], height: sides[3] } }
-  picked = Pick.box(area).settings(source, typed)
+  (area, picked) = pick_any_box(source, cuts, typed)
 
   before = source.choices.over_defaults().view()
-  top_left = before.point_at(F64(x), F64(y)).minus(picked.center)
-  bottom_right = before.point_at(F64(x + area.width), F64(y + area.height)).minus(picked.center)
+  top_left = before.point_at(F64(area.x), F64(area.y)).minus(picked.center)
+  bottom_right =
+    before.point_at(F64(area.x + area.width), F64(area.y + area.height)).minus(picked.center)
   expect top_left.plus(bottom_right).length() < 1e-5 * before.spacing
 
   spacing = 3.0 / picked.zoom / F64(min(sides[2], sides[3]))
@@ -40,10 +48,8 @@ test "a box just fits the new picture when either picture is turned" (
   (saved_angle, angle) = (7.5 * F64(angles[0]), 7.5 * F64(angles[1]))
   source = source_of(sides[0], sides[1], 99, saved_angle)
   saved = source.choices.over_defaults()
-  (x, y) = (cuts[0] % sides[0], cuts[1] % sides[1])
-  area = Area { x, y, width: 1 + cuts[2] % (sides[0] - x), height: 1 + cuts[3] % (sides[1] - y) }
   typed = Choices { size: Dimensions { width: sides[2], height: sides[3] }, rotate: angle }
-  picked = Pick.box(area).settings(source, typed)
+  (area, picked) = pick_any_box(source, cuts, typed)
 
   // Each corner is measured from the new picture's center, in its pixels.
   spacing = 3.0 / picked.zoom / F64(min(sides[2], sides[3]))
@@ -53,8 +59,8 @@ test "a box just fits the new picture when either picture is turned" (
   }
 
   var reach = 0.0
-  for column in [x, x + area.width] {
-    for row in [y, y + area.height] {
+  for column in [area.x, area.x + area.width] {
+    for row in [area.y, area.y + area.height] {
       corner = saved.view().point_at(F64(column), F64(row)).minus(picked.center).over(rightward)
       reach = max(reach, max(corner.re.abs() / F64(sides[2]), corner.im.abs() / F64(sides[3])))
     }

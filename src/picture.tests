@@ -1,6 +1,5 @@
-import math { tau }
 import random
-import /test/components { any_component }
+import /test/components { any_component, cardioid_point, largest_bulb_point, polar }
 import ./batch { Limit, Rules }
 import ./color { Rgb }
 import ./decoding { Image, decode_png }
@@ -192,18 +191,16 @@ test "no late escape is lost, whatever the first limit" (size: Few, lateness: Fe
 
 type Digits = Int where 1 <= it <= 5
 
-// The cardioid's points are λ/2 - λ²/4, and the largest bulb's are λ/4 - 1, where |λ| < 1.
 test "no limit rises inside the set, however near its rim" (
   turn: u8,
   nines: Digits,
   is_bulb: Bool,
 ) {
-  (length, angle) = (0.5 - 0.5 * 0.1.powi(nines), F64(turn) / 256.0 * tau)
-  half = Point { re: length * angle.cos(), im: length * angle.sin() }
-  in_bulb = Point { re: half.re / 2.0 - 1.0, im: half.im / 2.0 }
+  multiplier = polar(1.0 - 0.1.powi(nines), F64(turn) / 256.0)
+  center = if is_bulb { largest_bulb_point(multiplier) } else { cardioid_point(multiplier) }
   scene = Scene {
     ..scene_of(:mandelbrot, 16, 16).with_limits(256, 1024),
-    view: View(if is_bulb { in_bulb } else { half.minus(half.times(half)) }, 1e12, 16, 16),
+    view: View(center, 1e12, 16, 16),
   }
 
   expect write(scene, "", _ => {}) == Effort { tiles: 1, highest_limit: 256 }

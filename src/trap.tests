@@ -1,12 +1,8 @@
-import math { tau }
 import random
+import /test/components { cardioid_point, largest_bulb_point, polar }
 
 fn trap_of(re: F64, im: F64, max_limit: Size = 1_000_000) -> Trap? {
   find(:julia(Point { re, im }), max_limit)
-}
-
-fn polar(length: F64, turns: F64) -> Point {
-  Point { re: length * (turns * tau).cos(), im: length * (turns * tau).sin() }
 }
 
 test "a constant just inside the set has a trap, and one just outside doesn't" {
@@ -68,11 +64,9 @@ test "a trip never leaves the square or the petal" (seed: u32) {
 
 type Closeness = Int where 2 <= it <= 300
 
-// The cardioid's points are λ/2 - λ²/4, and the largest bulb's are λ/4 - 1.
 test "orbits from a disk's rim end at its cycle" (turn: u8, closeness: Closeness, is_bulb: Bool) {
-  half = polar(0.5 - 0.5 / F64(closeness), F64(turn) / 256.0)
-  in_bulb = Point { re: half.re / 2.0 - 1.0, im: half.im / 2.0 }
-  c = if is_bulb { in_bulb } else { half.minus(half.times(half)) }
+  multiplier = polar(1.0 - 1.0 / F64(closeness), F64(turn) / 256.0)
+  c = if is_bulb { largest_bulb_point(multiplier) } else { cardioid_point(multiplier) }
   cycle = interior.cycle_of(c, 4) else panic("c is well inside")
   :disk(center, radius) = disk_around(cycle, c, 16_384) else panic("c is well inside")
   found = Trap { c, period: cycle.period, region: :disk(center, radius) }
@@ -92,7 +86,7 @@ test "a disk reaches most of the way to |ζ| = 1/2, and no farther" (
   closeness: Closeness,
 ) {
   fixed = polar(0.5 - 0.5 / F64(closeness), F64(turn) / 256.0)
-  c = fixed.minus(fixed.times(fixed))
+  c = cardioid_point(fixed.doubled())
   :disk(center, radius) = disk_around(Cycle { period: 1, z: fixed }, c, 4096) else {
     panic("c is well inside")
   }

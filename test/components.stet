@@ -13,6 +13,17 @@ pub fn polar(length: F64, turns: F64) -> Point {
   Point { re: length * (turns * tau).cos(), im: length * (turns * tau).sin() }
 }
 
+// The cardioid's points are λ/2 - λ²/4, where λ is the multiplier.
+pub fn cardioid_point(multiplier: Point) -> Point {
+  half = Point { re: multiplier.re / 2.0, im: multiplier.im / 2.0 }
+  half.minus(half.times(half))
+}
+
+// The largest bulb's points are λ/4 - 1.
+pub fn largest_bulb_point(multiplier: Point) -> Point {
+  Point { re: multiplier.re / 4.0 - 1.0, im: multiplier.im / 4.0 }
+}
+
 pub fn scattered(center: Point, reach: F64, edit rng: Rng) -> Point {
   center.plus(Point {
     re: reach * (2.0 * rng.float() - 1.0),
