@@ -3,15 +3,16 @@
 
 Each digest is of the file that the program should write, without its settings, and of the summary.
 """
-import hashlib
 import os
-import subprocess
+import shlex
 import sys
 import tempfile
 import time
 
 sys.path.insert(0, os.path.join(os.path.dirname(__file__), "..", "test"))
-from pictures import without_settings
+from pictures import digest_of, fractal
+
+os.environ["PROGRAM"] = sys.argv[1]
 
 # A view's digests with --smooth 1 and with the default smoothing.
 PREVIEWS = [
@@ -49,12 +50,10 @@ def seconds_for(digest, arguments):
     with tempfile.TemporaryDirectory() as folder:
         path = os.path.join(folder, "picture.png")
         start = time.monotonic()
-        run = subprocess.run([sys.argv[1], "-o", path, *arguments.split()], capture_output=True)
+        _, summary = fractal(f"-o {shlex.quote(path)} {arguments}")
         seconds = time.monotonic() - start
-        assert run.returncode == 0, run.stderr
         with open(path, "rb") as file:
-            picture = without_settings(file.read())
-        assert hashlib.sha256(picture + run.stderr).hexdigest()[:12] == digest, arguments
+            assert digest_of(file.read(), summary) == digest, arguments
     return seconds
 
 

@@ -4,11 +4,7 @@
 The digests leave out the chunk of settings. If the compression changes on purpose, compare the
 pixels with the previous build's before you record new digests.
 """
-import hashlib
-import os
-import subprocess
-
-from pictures import without_settings
+from pictures import digest_of, run
 
 VIEWS = [
     ("141598d376c7", "-s 1x1"),
@@ -46,7 +42,5 @@ VIEWS = [
 ]
 
 for digest, arguments in VIEWS:
-    command = [os.environ["PROGRAM"], "-o", "-", *arguments.split()]
-    run = subprocess.run(command, check=True, capture_output=True)
-    file = without_settings(run.stdout)
-    assert hashlib.sha256(file + run.stderr).hexdigest()[:12] == digest, arguments
+    file, summary = run(arguments)
+    assert digest_of(file, summary) == digest, arguments

@@ -1,11 +1,9 @@
 #!/usr/bin/env python3
 """Checks that no time goes to following orbits whose fate is known."""
 import cmath
-import os
 import random
 import re
 import resource
-import subprocess
 
 from pictures import draw, run, without_settings
 
@@ -30,10 +28,9 @@ assert summary == "fractal: drew 76 tiles, and resumed 0. The highest limit was 
 def timed(arguments):
     """Returns the processor's seconds, which a busy machine hardly changes, and the output."""
     before = resource.getrusage(resource.RUSAGE_CHILDREN).ru_utime
-    command = [os.environ["PROGRAM"], "-o", "-", *arguments.split()]
-    done = subprocess.run(command, capture_output=True, check=True, timeout=300)
+    output, summary = run(arguments)
     seconds = resource.getrusage(resource.RUSAGE_CHILDREN).ru_utime - before
-    return seconds, done.stdout, done.stderr.decode()
+    return seconds, output, summary
 
 
 # From a zoom of 3750, a Julia view of this size is checked for merged orbits.

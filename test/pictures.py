@@ -1,5 +1,5 @@
 """Lets the scripts run the built program, and read its files with Python's zlib."""
-import os
+import hashlib
 import struct
 import subprocess
 import zlib
@@ -7,12 +7,22 @@ import zlib
 SIGNATURE = b"\x89PNG\r\n\x1a\n"
 
 
-def run(arguments):
-    """Returns the file that's printed, and the summary."""
-    command = [os.environ["PROGRAM"], "-o", "-", *arguments.split()]
-    done = subprocess.run(command, capture_output=True)
-    assert done.returncode == 0, (arguments, done.stderr)
+def fractal(arguments, exit_code=0):
+    """Runs $PROGRAM through a real shell, and returns its output's bytes and its messages' text."""
+    command = f'exec "$PROGRAM" {arguments}'
+    done = subprocess.run(command, shell=True, capture_output=True, timeout=300)
+    assert done.returncode == exit_code, (arguments, done.returncode, done.stderr[:500])
     return done.stdout, done.stderr.decode()
+
+
+def run(arguments, exit_code=0):
+    """Returns the file that's printed, and the summary."""
+    return fractal(f"-o - {arguments}", exit_code)
+
+
+def shown(arguments):
+    """Returns what --show prints."""
+    return fractal(f"{arguments} --show")[0].decode()
 
 
 def chunks_of(file):
@@ -36,6 +46,10 @@ def file_of(chunks):
 
 def without_settings(file):
     return file_of((name, data) for name, data in chunks_of(file) if name != b"tEXt")
+
+
+def digest_of(file, summary):
+    return hashlib.sha256(without_settings(file) + summary.encode()).hexdigest()[:12]
 
 
 def draw(arguments):

@@ -4,17 +4,9 @@ import cmath
 import math
 import os
 import random
-import subprocess
 from pathlib import Path
 
-from pictures import chunks_of, file_of
-
-
-def fractal(arguments):
-    """Runs the program through a shell, and returns what it prints."""
-    done = subprocess.run(f'"$PROGRAM" {arguments}', shell=True, capture_output=True, text=True)
-    assert done.returncode == 0, (arguments, done.stderr)
-    return done.stdout
+from pictures import chunks_of, file_of, fractal, shown
 
 
 def recorded_line(file):
@@ -40,7 +32,7 @@ for _ in range(40):
             f"--min-limit {rng.randint(1, 2000)} --max-limit 2000")
     file = Path("a.png").read_bytes()
     line = recorded_line(file)
-    assert fractal("--from a.png --show") == line + "\n"
+    assert shown("--from a.png") == line + "\n"
 
     fractal("--from a.png -o a.png")
     fractal(f"{line} -o b.png")
@@ -48,10 +40,9 @@ for _ in range(40):
 
     x, y, spacing = rng.randrange(width), rng.randrange(height), 3 / min(width, height) / zoom
     point = (re + (x + 0.5 - width / 2) * spacing, im - (y + 0.5 - height / 2) * spacing)
-    assert point_after("--center", fractal(f"--from a.png --at {x},{y} --show")) == point, line
+    assert point_after("--center", shown(f"--from a.png --at {x},{y}")) == point, line
     if not julia:
-        shown = fractal(f"--from a.png --julia-at {x},{y} --show")
-        assert point_after("--julia", shown) == point, line
+        assert point_after("--julia", shown(f"--from a.png --julia-at {x},{y}")) == point, line
 
 # Turned pictures reopen too. Python's sines round differently, so its picks are only near.
 for _ in range(20):
@@ -67,7 +58,7 @@ for _ in range(20):
 
     x, y = rng.randrange(70), rng.randrange(30)
     point = 1j + complex(x - 34.5, 14.5 - y) * cmath.rect(0.1 / zoom, -math.radians(angle))
-    picked = complex(*point_after("--center", fractal(f"--from a.png --at {x},{y} --show")))
+    picked = complex(*point_after("--center", shown(f"--from a.png --at {x},{y}")))
     assert abs(picked - point) < 3e-16 + 1e-14 / zoom, line
 
 # The settings come after 6 GB of the largest chunks there can be, which are holes in the file.
@@ -79,6 +70,6 @@ with open("huge.png", "wb") as huge:
         huge.seek(0x7fffffff + 4, os.SEEK_CUR)
     huge.write(file_of([(b"tEXt", chunks[b"tEXt"]), (b"IEND", b"")])[8:])
 try:
-    assert fractal("--from huge.png --show") == line + "\n"
+    assert shown("--from huge.png") == line + "\n"
 finally:
     os.remove("huge.png")

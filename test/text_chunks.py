@@ -1,12 +1,10 @@
 #!/usr/bin/env python3
 """Reopens a real picture whose settings Python has stored in the other kinds of text chunk."""
-import os
 import resource
-import subprocess
 import zlib
 from pathlib import Path
 
-from pictures import chunks_of, file_of, run
+from pictures import chunks_of, file_of, fractal, run, shown
 
 original, _ = run("-c -0.75,0.1 -z 10 -s 600x400")
 text = dict(chunks_of(original))[b"tEXt"]
@@ -20,9 +18,8 @@ def edit(*replacements):
     ))
 
 
-def show():
-    command = [os.environ["PROGRAM"], "--from", "edited.png", "--show"]
-    return subprocess.run(command, capture_output=True, text=True)
+def refusal():
+    return fractal("--from edited.png --show", exit_code=2)[1]
 
 
 def peak_megabytes():
@@ -35,11 +32,10 @@ def packed(contents):
 
 
 edit(packed(b"--zoom 2"), (b"tEXt", text))
-assert " --zoom 2 " in show().stdout
+assert " --zoom 2 " in shown("--from edited.png")
 
 edit(packed(b"--out x.png"))
-refusal = show()
-assert refusal.returncode == 2 and "it holds --out" in refusal.stderr, refusal
+assert "it holds --out" in refusal(), refusal()
 
 for chunk in [
     packed(line),
@@ -53,8 +49,7 @@ for chunk in [
 packer = zlib.compressobj()
 pieces = [packer.compress(piece) for piece in [line] + [b" " * 1_000_000] * 500]
 edit((b"zTXt", b"fractal\0\0" + b"".join(pieces) + packer.flush()))
-refusal = show()
-assert refusal.returncode == 2 and "damaged" in refusal.stderr, refusal
+assert "damaged" in refusal(), refusal()
 assert peak_megabytes() < 100
 
 # Nor does a line that's within the limit fill memory, whichever part of it is long.
@@ -65,6 +60,6 @@ for start, repeated, end, exit_code in [
 ]:
     long_line = f"-s 60x40 {start}{repeated * (999_900 // len(repeated))}{end}"
     edit(packed(long_line.encode()))
-    command = [os.environ["PROGRAM"], "--from", "edited.png", "-o", "-"]
-    assert subprocess.run(command, capture_output=True).returncode == exit_code, long_line[:40]
+    print(long_line[:40])  # This names the line if its exit code is wrong.
+    run("--from edited.png", exit_code)
     assert peak_megabytes() < 200, (long_line[:40], peak_megabytes())
