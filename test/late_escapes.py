@@ -3,6 +3,7 @@
 import cmath
 import random
 
+from formulas import points_with
 from pictures import draw, run, unfilter
 
 
@@ -52,7 +53,7 @@ def near_a_rim(rng):
     """Orbits are slowest where a cycle's multiplier is near the unit circle, on either side."""
     length = 1 + rng.choice([-1, 1]) * 10 ** rng.uniform(-6, -3)
     multiplier = cmath.rect(length, rng.uniform(0, cmath.tau))
-    c = rng.choice([multiplier / 2 - multiplier ** 2 / 4, multiplier / 4 - 1])
+    c = rng.choice(points_with(multiplier))
     return f"{c.real:.9f},{c.imag:.9f}"
 
 

@@ -5,6 +5,7 @@ import random
 import re
 import resource
 
+from formulas import points_with
 from pictures import draw, run, without_settings
 
 
@@ -51,7 +52,7 @@ def slow_constants(rng):
     """Their Julia sets' orbits close in on a cycle slowly, and the last four's hardly at all."""
     for _ in range(12):
         multiplier = cmath.rect(1 - 10 ** rng.uniform(-4.3, -3), rng.uniform(0, cmath.tau))
-        yield rng.choice([multiplier / 2 - multiplier ** 2 / 4, multiplier / 4 - 1])
+        yield rng.choice(points_with(multiplier))
     yield from [-1.25002, -1.7500001, 0.25, -0.75, 0.25 - 1e-14, -0.75 + 1e-8]
 
 

@@ -1,18 +1,10 @@
 #!/usr/bin/env python3
 """Runs the built program, and checks its files with Python's zlib and Python's own arithmetic."""
+from formulas import escapes
 from pictures import draw, unfilter
 
 
-def escapes(z, c, limit):
-    for _ in range(limit):
-        z = z * z + c
-        if abs(z) > 256:
-            return True
-    return False
-
-
 def check_outline(arguments, center, start):
-    # Python rounds each step differently, so the limit is too low for that to add up.
     width, height, rows = draw(f"-s 200x150 --smooth 1 --max-limit 40 {arguments}")
     for y, row in enumerate(unfilter(width, rows)):
         for x in range(width):

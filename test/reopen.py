@@ -16,6 +16,19 @@ def recorded_line(file):
     return line
 
 
+def round_trip(arguments):
+    """Draws a.png, and returns its line. Reopening it or pasting the line has to redraw it."""
+    fractal(f"-o a.png {arguments}")
+    file = Path("a.png").read_bytes()
+    line = recorded_line(file)
+    assert shown("--from a.png") == line + "\n"
+
+    fractal("--from a.png -o a.png")
+    fractal(f"{line} -o b.png")
+    assert Path("a.png").read_bytes() == Path("b.png").read_bytes() == file, line
+    return line
+
+
 def point_after(option, line):
     words = line.split()
     return tuple(map(float, words[words.index(option) + 1].split(",")))
@@ -27,16 +40,9 @@ for _ in range(40):
     re, im = rng.uniform(-1, 1) / zoom, 1 + rng.uniform(-1, 1) / zoom
     julia = rng.choice(["", "-j 0,1"])
     palette = rng.choice(["ink", "'Navy, #FC0, hsl(10 50% 50%)'"])
-    fractal(f"-o a.png -c {re},{im} -z {zoom} {julia} -s {width}x{height} -p {palette} "
-            f"--density {rng.uniform(0.1, 9)} --shift {rng.uniform(-2, 2)} "
-            f"--min-limit {rng.randint(1, 2000)} --max-limit 2000")
-    file = Path("a.png").read_bytes()
-    line = recorded_line(file)
-    assert shown("--from a.png") == line + "\n"
-
-    fractal("--from a.png -o a.png")
-    fractal(f"{line} -o b.png")
-    assert Path("a.png").read_bytes() == Path("b.png").read_bytes() == file, line
+    line = round_trip(f"-c {re},{im} -z {zoom} {julia} -s {width}x{height} -p {palette} "
+                      f"--density {rng.uniform(0.1, 9)} --shift {rng.uniform(-2, 2)} "
+                      f"--min-limit {rng.randint(1, 2000)} --max-limit 2000")
 
     x, y, spacing = rng.randrange(width), rng.randrange(height), 3 / min(width, height) / zoom
     point = (re + (x + 0.5 - width / 2) * spacing, im - (y + 0.5 - height / 2) * spacing)
@@ -47,14 +53,8 @@ for _ in range(40):
 # Turned pictures reopen too. Python's sines round differently, so its picks are only near.
 for _ in range(20):
     zoom, angle = 10 ** rng.uniform(0, 13.5), rng.uniform(-360, 360)
-    fractal(f"-o a.png -c 0,1 -z {zoom} --rotate {angle} {rng.choice(['', '-j 0,1'])} -s 70x30")
-    file = Path("a.png").read_bytes()
-    line = recorded_line(file)
+    line = round_trip(f"-c 0,1 -z {zoom} --rotate {angle} {rng.choice(['', '-j 0,1'])} -s 70x30")
     assert point_after("--rotate", line) == (angle,)
-
-    fractal("--from a.png -o a.png")
-    fractal(f"{line} -o b.png")
-    assert Path("a.png").read_bytes() == Path("b.png").read_bytes() == file, line
 
     x, y = rng.randrange(70), rng.randrange(30)
     point = 1j + complex(x - 34.5, 14.5 - y) * cmath.rect(0.1 / zoom, -math.radians(angle))
@@ -62,7 +62,7 @@ for _ in range(20):
     assert abs(picked - point) < 3e-16 + 1e-14 / zoom, line
 
 # The settings come after 6 GB of the largest chunks there can be, which are holes in the file.
-chunks = dict(chunks_of(file))
+chunks = dict(chunks_of(Path("a.png").read_bytes()))
 with open("huge.png", "wb") as huge:
     huge.write(file_of([(b"IHDR", chunks[b"IHDR"])]))
     for _ in range(3):

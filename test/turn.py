@@ -3,6 +3,7 @@
 import cmath
 import math
 
+from formulas import escapes
 from pictures import draw, unfilter
 
 
@@ -35,16 +36,6 @@ for view in [
                 turned = f"{view} --smooth 1 -s {len(edited[0])}x{len(edited)} --rotate {same}"
                 assert pixels(turned) == edited, turned
 
-
-def escapes(z, c):
-    # Python rounds each step differently, so the limit is too low for that to add up.
-    for _ in range(20):
-        z = z * z + c
-        if abs(z) > 256:
-            return True
-    return False
-
-
 for angle in [22.5, 45, -100.25, 200]:
     back = cmath.rect(3 / 90, -math.radians(angle))
     for view, start in [("", lambda p: (0, p)), ("-j -0.8,0.156", lambda p: (p, -0.8 + 0.156j))]:
@@ -52,7 +43,7 @@ for angle in [22.5, 45, -100.25, 200]:
         for y, row in enumerate(rows):
             for x, pixel in enumerate(row):
                 point = -0.4 + 0.3j + complex(x + 0.5 - 65, 45 - y - 0.5) * back
-                assert any(pixel) == escapes(*start(point)), (view, angle, x, y)
+                assert any(pixel) == escapes(*start(point), 20), (view, angle, x, y)
 
 # A poster, and a very wide strip.
 assert draw("-s 6000x9000 --rotate -90")[:2] == (6000, 9000)
