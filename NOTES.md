@@ -23,14 +23,9 @@
 ## Other rules
 **Drawing**
 - The arithmetic is 64-bit floats with fused multiply-adds, and the circle has a radius of 256.
-- A tile's limit doubles until each orbit has escaped, has repeated itself exactly, or is known to
-  be inside the set, as a Julia set's is once it has reached a trap that it can never leave.
-- The samples that smooth a tile's edges settle in the same way, under limits of their own, and are
+- The samples that smooth a tile's edges settle as its pixels do, under limits of their own, and are
   averaged as light. The summary doesn't count them.
-- The summary goes to standard error.
-- `--min-limit` defaults to 256, or to `--max-limit` if that's lower. It's compared with the
-  `--max-limit` that's in force, which may be the source's.
-- A file that exists already is replaced.
+- `--min-limit` is compared with the `--max-limit` that's in force, which may be the source's.
 
 **Zooms**
 - At any angle, pixels have to be at least 4.5e-16 apart, times the center's larger part if that's
@@ -52,7 +47,6 @@
   compression, or has bytes after its compressed text. A later chunk doesn't stand in for it. An
   `iTXt`'s language and translated keyword are ignored, and so is its method if it isn't compressed.
   Other chunks' checksums and the pixels aren't checked.
-- The limit of 1,000,000 bytes is only for a chunk that's compressed.
 - If neither a file nor I give a center, it's the default for the fractal that's drawn.
 - Picks count a turned source's pixels as I see them. Each keeps the source's angle unless I type
   one, and that includes `--julia-at`.
